@@ -1,0 +1,17 @@
+# Notes
+
+## Open questions
+- **What is the tie-breaking allowance measured in?** We use the claimant's own value, and not units of goods, since swapping one shift for another is a single unit however much it matters.
+- **Does that allowance excuse anything but favoritism?** We take it that it doesn't. Envy has an allowance of its own, which is 0 unless it's declared, and the other properties have none.
+- **Does a participant who is removed take their share along?** We leave the supply as it was, and look for someone who stays and loses.
+- **Is a loss from splitting unfair too?** We only count a gain.
+
+## Rules that must always hold
+1. A gain from lying is measured by what the liar really wants, and never by the lie.
+2. A difference within the declared tie-breaking allowance is never called favoritism.
+3. Every allocation is first checked for handing out more than exists. One that does so fails the scorecard, and is never evidence for or against a property.
+4. A property that survives is reported with the number of trials that were really judged. With no trials, it hasn't survived.
+5. Every example is real, however far it was shrunk: the rule gives those shares, and someone gains or loses as it says.
+6. A paradox that a trial meets is never passed over.
+
+## Other rules
