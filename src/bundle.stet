@@ -1,0 +1,26 @@
+// Whole amounts of several named goods, for a supply, a share or a request.
+
+pub data Bundle { amounts: Map<Text, Int> = Map() }
+
+// Makes a bundle from pairs such as ("early", 2). A good that's named twice gets the sum.
+pub fn Bundle.new(pairs: [(Str, Int)]) -> Bundle {
+  var bundle = Bundle {}
+  for (good, amount) in pairs { bundle.add(good, amount) }
+  bundle
+}
+
+// A bundle has 0 of any good that it doesn't name.
+pub fn Bundle.amount(self, good: Str) -> Int { @amounts.get(good) else 0 }
+
+pub fn Bundle.add(edit self, good: Str, amount: Int) { @amounts.get_or_insert(good, 0) += amount }
+
+Bundle is Shown {
+  fn text(self) -> Text {
+    parts =
+      @amounts.filter_map((good, amount) => if amount != 0 { "{amount} {good}" } else { none })
+    if parts.is_empty() { "nothing" } else { parts.join(" + ") }
+  }
+}
+
+expect "{Bundle([("early", 2), ("late", 0), ("night", 1), ("early", 1)])}" == "3 early + 1 night"
+expect "{Bundle([("late", 0)])}" == "nothing"

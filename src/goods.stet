@@ -1,0 +1,89 @@
+// What can be divided, and the check that shares of it really exist.
+
+import ./bundle { Bundle }
+
+// Why an allocation is impossible. A good's name is empty if the supply is a plain Int.
+pub type Flaw =
+  // There isn't exactly one share for each claimant.
+  | wrong_count
+  // The share at this position is below zero, which could hide an excess in the others.
+  | negative(Size)
+  // The shares of this good add up to more than its supply.
+  | overdrawn(Text)
+
+// The type of a supply and of its shares: an Int for one good, or a Bundle for several.
+pub trait Goods: Owned + Copy + Shown {
+  // Whether the shares could all be taken out of this supply.
+  spec covers(self, shares: [Self]) -> Bool
+
+  flaw(self, shares: [Self]) -> Flaw? uses nothing
+    claim (result is none) == @covers(shares)
+}
+
+Int is Goods {
+  spec fn covers(self, shares: [Int]) -> Bool {
+    (every share in shares { share >= 0 }) and shares.sum() <= self
+  }
+
+  fn flaw(self, shares: [Int]) -> Flaw? {
+    if shares.find_where(share => share < 0) is some(at) { return :negative(at) }
+    if exceeds(shares, self) { :overdrawn("") } else { none }
+  }
+}
+
+Bundle is Goods {
+  spec fn covers(self, shares: [Bundle]) -> Bool {
+    every good: Text {
+      (every share in shares { share.amount(good) >= 0 })
+        and shares.sum(share => share.amount(good)) <= @amount(good)
+    }
+  }
+
+  fn flaw(self, shares: [Bundle]) -> Flaw? {
+    if shares.find_where(share => share.amounts.any((_, amount) => amount < 0)) is some(at) {
+      return :negative(at)
+    }
+
+    for at, share in shares {
+      invariant every good: Text {
+        @amounts.has(good) or every earlier in shares[..at] { earlier.amount(good) <= 0 }
+      }
+
+      if unknown_good(share, self) is some(good) { return :overdrawn(good) }
+    }
+
+    for good, supply in @amounts {
+      if exceeds(shares.map(share => share.amount(good)), supply) { return :overdrawn(good) }
+    }
+
+    prove every good: Text { shares.sum(share => share.amount(good)) <= @amount(good) } by {
+      if not @amounts.has(good) { sum_le(shares, share => share.amount(good), _ => 0) }
+    }
+
+    none
+  }
+}
+
+// Returns a good that the share has some of, though the supply doesn't name it.
+fn unknown_good(share: Bundle, supply: Bundle) -> Text? {
+  claim if result is some(good) {
+    share.amount(good) > 0 and not supply.amounts.has(good)
+  } else {
+    every good: Text { share.amount(good) <= 0 or supply.amounts.has(good) }
+  }
+
+  for good, amount in share.amounts {
+    if amount > 0 and not supply.amounts.has(good) { return good }
+  }
+
+  none
+}
+
+// The total is wide, since a faulty rule may return shares of any size.
+fn exceeds(amounts: [Int], supply: Int) -> Bool {
+  claim result == (amounts.sum() > supply)
+
+  var total: i128 = 0
+  for amount in amounts { total += amount }
+  total > supply
+}

@@ -1,0 +1,24 @@
+fn int_flaw(supply: Int, shares: [Int]) -> Flaw? { supply.flaw(shares) }
+
+test int_flaw {
+  10, [4, 6]   => none
+  10, [4, 5]   => none
+  0, []        => none
+  10, [5, 6]   => :overdrawn("")
+  10, [11, -1] => :negative(1)
+  Int.max_value(), [Int.max_value(), Int.max_value(), 2] => :overdrawn("")
+}
+
+test "each good is checked on its own" {
+  supply = Bundle([("early", 2), ("late", 5)])
+  early = Bundle([("early", 1)])
+  expect supply.flaw([early, early, Bundle {}]) is none
+  expect supply.flaw([early, early, early]) == :overdrawn("early")
+  expect supply.flaw([early, Bundle([("late", -1)])]) == :negative(1)
+}
+
+test "a good that the supply doesn't name can't be handed out" {
+  supply = Bundle([("early", 2)])
+  expect supply.flaw([Bundle([("night", 1)])]) == :overdrawn("night")
+  expect supply.flaw([Bundle([("night", 0)])]) is none
+}
