@@ -4,6 +4,9 @@ pub module
 
 import ./src/bundle
 import ./src/goods
+import ./src/outcome
 
 pub type Bundle = bundle.Bundle
 pub type Flaw = goods.Flaw
+pub type Claimant<R> = outcome.Claimant<R>
+pub type Situation<G, R> = outcome.Situation<G, R>

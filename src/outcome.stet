@@ -1,0 +1,69 @@
+// Runs the rule. Only this module can make an Outcome, so no property is ever judged on shares that
+// haven't been checked against the supply.
+
+import ./goods { Flaw, Goods }
+
+// The request holds all that the rule knows about a claimant, and the name tells them apart.
+pub data Claimant<R> { name: Text, request: R }
+
+pub data Situation<G, R> { supply: G, claimants: List<Claimant<R>> }
+
+// Makes a situation from a supply and pairs of a name and a request.
+pub fn Situation.new<G, R: Copy>(take supply: G, requests: [(Str, R)]) -> Situation<G, R> {
+  Situation { supply, claimants: requests.map(((name, request)) => Claimant { name, request }) }
+}
+
+// Returns one share for each claimant, in their order, or fails to refuse the situation.
+pub type Rule<G, R, E> = pure fn(Situation<G, R>) -> List<G> fails E
+
+// A situation, and shares that could really be handed out in it.
+pub type Outcome<G: Goods, R> {
+  pub readonly situation: Situation<G, R>,
+  pub readonly shares: List<G>,
+}
+  claim @shares.size == @situation.claimants.size and @situation.supply.covers(@shares)
+
+// A situation, and shares that couldn't be handed out in it.
+pub data Impossible<G, R> { situation: Situation<G, R>, shares: List<G>, flaw: Flaw }
+
+// Counts the allocations that were checked, and keeps the first impossible one.
+pub type Audit<G: Goods, R: Owned> {
+  pub readonly checked: Int = 0,
+  pub readonly impossible: Impossible<G, R>? = none,
+}
+
+pub fn Audit.new() -> Audit<G, R> { Audit {} }
+
+// Returns none if the shares are impossible.
+pub fn Audit.check(
+  edit self,
+  take situation: Situation<G, R>,
+  take shares: List<G>,
+) -> Outcome<G, R>? {
+  spec is_possible = (old shares).size == (old situation).claimants.size
+    and (old situation).supply.covers(old shares)
+
+  claim (result is not none) == is_possible
+  claim (@impossible is none) == (is_possible and old @impossible is none)
+  claim @checked == old @checked + 1
+
+  @checked += 1
+  flaw = find_flaw(situation, shares) else return Outcome { situation, shares }
+  if @impossible is none { @impossible = Impossible { situation, shares, flaw } }
+  none
+}
+
+// Returns none if the rule refuses the situation, or its shares are impossible.
+pub fn Audit.run<G: Goods, R: Owned, E>(
+  edit self,
+  take situation: Situation<G, R>,
+  rule: Rule<G, R, E>,
+) -> Outcome<G, R>? {
+  shares = rule(situation) catch _ { return none }
+  @check(situation, shares)
+}
+
+fn find_flaw<G: Goods, R>(situation: Situation<G, R>, shares: [G]) -> Flaw? {
+  if shares.size != situation.claimants.size { return :wrong_count }
+  situation.supply.flaw(shares)
+}
