@@ -14,6 +14,33 @@ pub fn Bundle.amount(self, good: Str) -> Int { @amounts.get(good) else 0 }
 
 pub fn Bundle.add(edit self, good: Str, amount: Int) { @amounts.get_or_insert(good, 0) += amount }
 
+// The goods that the bundle has some of.
+pub fn Bundle.goods(self) -> List<Text> { @amounts.keys().filter(good => @amount(good) > 0) }
+
+internal fn Bundle.with_amount(take self, good: Str, amount: Int) -> Bundle {
+  @amounts[good] = amount
+  self
+}
+
+internal fn Bundle.minus(take self, other: Bundle) -> Bundle {
+  for good, amount in other.amounts { @add(good, -amount) }
+  self
+}
+
+// Rounds up, so that no good disappears.
+internal fn Bundle.halved(self) -> Bundle {
+  var half = Bundle {}
+  for good, amount in @amounts { half.add(good, amount - amount / 2) }
+  half
+}
+
+// Returns none if an amount would be too large for an Int.
+internal fn Bundle.times(self, factor: Int) -> Bundle? {
+  var product = Bundle {}
+  for good, amount in @amounts { product.add(good, try amount.checked_mul(factor)) }
+  product
+}
+
 Bundle is Shown {
   fn text(self) -> Text {
     parts =

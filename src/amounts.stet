@@ -1,0 +1,39 @@
+// The numbers that are tried in place of one amount. Those too large for an Int are left out.
+
+pub type Amount = Int where it >= 0
+
+// Every amount this close to the truth is tried as a lie.
+const small_lie = 4
+
+// Every part up to this size is tried when an amount is cut in two.
+const small_part = 8
+
+// Returns false amounts, with the nearest to the truth first.
+pub fn misstated(truth: Amount, rivals: [Int]) -> List<Int> {
+  var lies = Set.of([0, 1, truth / 2])
+  for step in 1..=small_lie {
+    lies.add(truth - step)
+    if truth.checked_add(step) is some(more) { lies.add(more) }
+  }
+
+  lies.extend([2, 3, 10].filter_map(factor => truth.checked_mul(factor)))
+
+  // A rule that ranks requests only notices a lie that ties with a rival or passes one.
+  next_below = rivals.filter(rival => rival < truth).max()
+  next_above = rivals.filter(rival => rival > truth).min()
+  for landmark in [rivals.min(), next_below, next_above, rivals.max()] {
+    rival = landmark else continue
+    lies.extend([-1, 0, 1].filter_map(step => rival.checked_add(step)))
+  }
+
+  lies.keys().filter(lie => lie >= 0 and lie != truth).sorted_by(lie => ((lie - truth).abs(), lie))
+}
+
+// Returns sizes for the first of two parts, neither of them empty, with the most even cut first.
+pub fn cuts(whole: Amount) -> List<Int> {
+  var parts: List<Int> = [whole / 2, whole / 3, whole / 4]
+  for part in reverse 1..=small_part { parts.push(part) }
+  Set.of(parts.flat_map(part => [whole - part, part].list()))
+    .keys()
+    .filter(part => 0 < part < whole)
+}

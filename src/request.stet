@@ -1,0 +1,72 @@
+// What a claimant tells the rule, and how that can be varied.
+
+import ./amounts
+import ./bundle { Bundle }
+
+// A type of your own can be a request too. Its members then decide what a claimant is able to lie
+// about, and what becomes of a fact such as seniority when a claimant splits.
+pub trait Request: Owned + Copy + Shown {
+  // What the claimant could say instead, given what the others have said.
+  misstatements(self, rivals: [Self]) -> List<Self> uses nothing
+
+  // Pairs of requests that together ask for just what this one does.
+  splits(self) -> List<(Self, Self)> uses nothing
+
+  // A sample is rejected if one of its requests isn't valid.
+  is_valid(self) -> Bool uses nothing { true }
+}
+
+Int is Request {
+  fn misstatements(self, rivals: [Int]) -> List<Int> { amounts.misstated(self, rivals) }
+  fn splits(self) -> List<(Int, Int)> { amounts.cuts(self).map(part => (part, self - part)) }
+  fn is_valid(self) -> Bool { self >= 0 }
+}
+
+Bundle is Request {
+  fn misstatements(self, rivals: [Bundle]) -> List<Bundle> {
+    // It can pay to ask for a good that only others want.
+    var goods = Set.of(@amounts.keys())
+    for rival in rivals { goods.extend(rival.amounts.keys()) }
+
+    var lies = List<Bundle>()
+    for good in goods {
+      for lie in amounts.misstated(@amount(good), rivals.map(rival => rival.amount(good))) {
+        lies.push(@with_amount(good, lie))
+      }
+    }
+
+    lies.append(shifts_of_emphasis(self, goods.keys()))
+    if @goods().size > 1 { lies.append([2, 10].filter_map(factor => @times(factor))) }
+    lies
+  }
+
+  fn splits(self) -> List<(Bundle, Bundle)> {
+    var firsts: List<Bundle> = [@halved()]
+    for good in @goods() {
+      firsts.push_unique(@with_amount(good, 0))
+      for part in amounts.cuts(@amount(good)) { firsts.push_unique(@with_amount(good, part)) }
+    }
+
+    firsts.retain(first => first != self and not first.goods().is_empty())
+    firsts.map(first => (first, @minus(first)))
+  }
+
+  fn is_valid(self) -> Bool { @amounts.all((_, amount) => amount >= 0) }
+}
+
+// Moves one unit, half or all of what's asked of one good to another. These lies keep the total, so
+// they get past a rule that gives everyone the same number of points to bid.
+fn shifts_of_emphasis(truth: Bundle, goods: [Text]) -> List<Bundle> {
+  var lies = List<Bundle>()
+  for source in truth.goods() {
+    asked = truth.amount(source)
+    for target in goods.filter(good => good != source) {
+      for moved in Set.of([1, asked - asked / 2, asked]) {
+        raised = truth.amount(target).checked_add(moved) else continue
+        lies.push(truth.with_amount(source, asked - moved).with_amount(target, raised))
+      }
+    }
+  }
+
+  lies
+}
