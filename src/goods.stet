@@ -18,6 +18,8 @@ pub trait Goods: Owned + Copy + Shown {
 
   flaw(self, shares: [Self]) -> Flaw? uses nothing
     claim (result is none) == @covers(shares)
+
+  plus(self, other: Self) -> Self uses nothing
 }
 
 Int is Goods {
@@ -29,6 +31,8 @@ Int is Goods {
     if shares.find_where(share => share < 0) is some(at) { return :negative(at) }
     if exceeds(shares, self) { :overdrawn("") } else { none }
   }
+
+  fn plus(self, other: Int) -> Int { self + other }
 }
 
 Bundle is Goods {
@@ -61,6 +65,12 @@ Bundle is Goods {
     }
 
     none
+  }
+
+  fn plus(self, other: Bundle) -> Bundle {
+    var sum = self
+    for good, amount in other.amounts { sum.add(good, amount) }
+    sum
   }
 }
 

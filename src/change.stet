@@ -1,0 +1,63 @@
+// The experiments that are made on a situation.
+
+import ./goods { Goods }
+import ./outcome { Claimant, Situation }
+
+// Each Size is a claimant's position before the change, unless it says otherwise.
+pub type Change<G, R> =
+  // Nothing changes, but the first claimant imagines having the second one's share.
+  | compare(Size, Size)
+  // The list holds each claimant's new position.
+  | reorder(List<Size>)
+  // The supply grows to this.
+  | enlarge(G)
+  // A claimant leaves, and the supply stays as it was.
+  | leave(Size)
+  // A claimant makes the first request, and a twin who is listed next makes the second.
+  | split(Size, R, R)
+  // A claimant makes this request in place of the true one.
+  | lie(Size, R)
+
+internal fn Change.applied_to<G: Copy, R: Copy>(
+  self,
+  situation: Situation<G, R>,
+) -> Situation<G, R> {
+  var changed = situation
+  match self {
+    :compare(_, _) => {}
+    :reorder(positions) => for at, claimant in situation.claimants {
+      changed.claimants[positions[at]] = claimant
+    }
+    :enlarge(supply) => changed.supply = supply
+    :leave(leaver) => _ = changed.claimants.remove(leaver)
+    :split(splitter, first, second) => {
+      twin = Claimant { name: twin_name(situation.claimants, splitter), request: second }
+      changed.claimants[splitter].request = first
+      changed.claimants.insert(splitter + 1, twin)
+    }
+    :lie(liar, request) => changed.claimants[liar].request = request
+  }
+
+  changed
+}
+
+// Given the shares after the change, returns what goes to the claimant who was at this position
+// before it. Returns none if they left.
+internal fn Change.share_after<G: Goods, R>(self, at: Size, shares: [G]) -> G? {
+  match self {
+    :compare(envious, envied) => shares[if at == envious { envied } else { at }]
+    :reorder(positions) => shares[positions[at]]
+    :leave(leaver) if at == leaver => none
+    :leave(leaver) => shares[if at > leaver { at - 1 } else { at }]
+    :split(splitter, _, _) if at == splitter => shares[at].plus(shares[at + 1])
+    :split(splitter, _, _) => shares[if at > splitter { at + 1 } else { at }]
+    :enlarge(_) | :lie(_, _) => shares[at]
+  }
+}
+
+// A rule may key its work by name, so a twin needs one that nobody has.
+fn twin_name<R>(claimants: [Claimant<R>], at: Size) -> Text {
+  var name = "{claimants[at].name}'s twin"
+  while claimants.any(claimant => claimant.name == name) { name += "'s twin" }
+  name
+}
