@@ -3,12 +3,122 @@
 pub module
 
 import ./src/bundle
-import ./src/goods
-import ./src/outcome
+import ./src/change
+import ./src/example { Valuation }
+import ./src/goods { Goods }
+import ./src/outcome { Audit, Rule }
 import ./src/request
+import ./src/scorecard
+import ./src/search { Search }
+import ./src/amounts
 
-pub type Bundle = bundle.Bundle
-pub type Flaw = goods.Flaw
-pub type Claimant<R> = outcome.Claimant<R>
+pub type TrialCount = scorecard.TrialCount
+
+pub type Amount = amounts.Amount
+
+// What a rule's author supplies.
 pub type Situation<G, R> = outcome.Situation<G, R>
+pub type Claimant<R> = outcome.Claimant<R>
+pub type Bundle = bundle.Bundle
 pub trait Request = request.Request
+pub type Property = scorecard.Property
+pub type Allowances = example.Allowances
+
+// What they get back.
+pub type Scorecard<G: Goods, R> = scorecard.Scorecard<G, R>
+pub type Finding<G: Goods, R> = scorecard.Finding<G, R>
+pub type Verdict<G: Goods, R> = scorecard.Verdict<G, R>
+pub type Example<G: Goods, R> = example.Example<G, R>
+pub type Change<G, R> = change.Change<G, R>
+pub type Outcome<G: Goods, R> = outcome.Outcome<G, R>
+pub type Effect<G> = example.Effect<G>
+pub type Holding<G> = example.Holding<G>
+pub type Impossible<G, R> = outcome.Impossible<G, R>
+pub type Flaw = goods.Flaw
+
+pub data Options {
+  properties: List<Property> = Property.all.list(),
+  allowances: Allowances = Allowances {},
+}
+
+// Each Size is a sample's position, and each Text is a claimant's name.
+pub type BadSamples =
+  | empty
+  | no_claimants(Size)
+  | negative_supply(Size)
+  | repeated_name(Size, Text)
+  | invalid_request(Size, Text)
+
+BadSamples is Shown {
+  fn text(self) -> Text {
+    match self {
+      :empty => "there are no samples"
+      :no_claimants(at) => "samples[{at}] has no claimants"
+      :negative_supply(at) => "samples[{at}] has a negative supply"
+      :repeated_name(at, name) => "samples[{at}] has two claimants named {name}"
+      :invalid_request(at, name) => "samples[{at}] has an invalid request from {name}"
+    }
+  }
+}
+
+// Tries the rule on variations of the samples, whose requests are taken to be true.
+//
+// The rule returns one share for each claimant, in their order. It may fail to refuse a variation,
+// and that trial is skipped. If it fails on a sample, so does the probe. `value` says how much a
+// claimant values a share, and is never given a false request.
+pub fn probe<G: Goods, R: Request, E>(
+  rule: Rule<G, R, E>,
+  samples: [Situation<G, R>],
+  value: Valuation<G, R>,
+  options: Options = Options {},
+) -> Scorecard<G, R> fails BadSamples | E {
+  check_samples(samples)
+
+  var audit = Audit<G, R>.new(), starts = List<Outcome<G, R>>()
+  for sample in samples {
+    if audit.check(sample, rule(sample)) is some(start) { starts.push(start) }
+  }
+
+  var findings = List<Finding<G, R>>()
+  for property in options.properties {
+    findings.push(assess(property, edit audit, starts, rule, value, options))
+  }
+
+  Scorecard { allocations: audit.checked, impossible: audit.impossible, findings }
+}
+
+fn assess<G: Goods, R: Request, E>(
+  property: Property,
+  edit audit: Audit<G, R>,
+  starts: [Outcome<G, R>],
+  rule: Rule<G, R, E>,
+  value: Valuation<G, R>,
+  options: Options,
+) -> Finding<G, R> {
+  var trials = Search(property, options.allowances)
+  for start in starts {
+    found = trials.find(edit audit, start, rule, value) else continue
+    return Finding { property, verdict: :broken(found), skipped: trials.skipped }
+  }
+
+  verdict: Verdict<G, R> = if trials.judged > 0 { :survived(trials.judged) } else { :untested }
+  Finding { property, verdict, skipped: trials.skipped }
+}
+
+fn check_samples<G: Goods, R: Request>(samples: [Situation<G, R>]) fails BadSamples {
+  if samples.is_empty() { fail :empty }
+  for at, sample in samples {
+    // With nobody to gain or lose, trials would be counted that couldn't have found anything.
+    if sample.claimants.is_empty() { fail :no_claimants(at) }
+
+    // Only a negative supply is overdrawn when nothing is handed out.
+    if Goods.flaw(sample.supply, []) is not none { fail :negative_supply(at) }
+
+    var names = Set<Text>()
+    for claimant in sample.claimants {
+      if names.has(claimant.name) { fail :repeated_name(at, claimant.name) }
+      if not claimant.request.is_valid() { fail :invalid_request(at, claimant.name) }
+      names.add(claimant.name)
+    }
+  }
+}

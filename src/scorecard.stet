@@ -1,0 +1,47 @@
+// What a probe finds.
+
+import ./example { Example }
+import ./goods { Goods }
+import ./outcome { Impossible }
+
+pub table Property       | title: Str {
+  no_envy                | "No envy"
+  no_gain_from_lying     | "No gain from lying"
+  no_gain_from_splitting | "No gain from splitting"
+  no_loss_from_departure | "No loss from a departure"
+}
+
+pub type TrialCount = Int where it >= 1
+
+pub type Verdict<G: Goods, R> =
+  // This many trials were judged, and none of them broke the property.
+  | survived(TrialCount)
+  | broken(Example<G, R>)
+  // No trial could be judged.
+  | untested
+
+pub data Finding<G: Goods, R> {
+  property: Property,
+  verdict: Verdict<G, R>,
+  // Trials that weren't judged, because the rule refused them or its shares were impossible.
+  skipped: Int,
+}
+
+pub data Scorecard<G: Goods, R> {
+  // How many allocations were checked against their supply.
+  allocations: Int,
+  // One that failed the check, if any did.
+  impossible: Impossible<G, R>?,
+  // There's one for each chosen property, in the order that they were chosen.
+  findings: List<Finding<G, R>>,
+}
+
+// Whether every allocation was possible, and every chosen property was tried and survived.
+pub fn Scorecard.passed(self) -> Bool {
+  @impossible is none and @findings.all(finding => finding.verdict is :survived(_))
+}
+
+// A property that wasn't chosen is untested.
+pub fn Scorecard.verdict<G: Goods, R: Copy>(self, property: Property) -> Verdict<G, R> {
+  @findings.first_where(finding => finding.property == property)?.verdict else :untested
+}

@@ -1,0 +1,100 @@
+import paradoxes { BadSamples, Options, Situation, probe }
+import ./rules {
+  Budget, Refused, as_requested, budget, equal_parts, first_come, first_example, largest_remainders,
+  more_is_better, only, up_to_request,
+}
+
+test "the last in line envies the first" {
+  example = first_example(probe(first_come, [budget(10, [8, 8])], up_to_request, only(:no_envy)))
+  expect example.change == :compare(1, 0)
+}
+
+test "nobody envies a larger share that they have no use for" {
+  card = probe(first_come, [budget(20, [8, 2, 5])], up_to_request, only(:no_envy))
+  expect card.verdict(:no_envy) is :survived(6) and card.passed()
+  expect card.verdict(:no_gain_from_lying) is :untested
+}
+
+test "sharing in proportion rewards an inflated request" {
+  example = first_example(
+    probe(largest_remainders, [budget(10, [8, 8])], up_to_request, only(:no_gain_from_lying))
+  )
+  expect example.change is :lie(liar, lie)
+    and lie > example.before.situation.claimants[liar].request
+}
+
+test "a lie that only brings in more than is needed isn't a gain" {
+  card = probe(first_come, [budget(100, [8, 8])], up_to_request, only(:no_gain_from_lying))
+
+  // Each tries 0, 1, 4 to 7, 9 to 12, 16, 24 and 80.
+  expect card.verdict(:no_gain_from_lying) is :survived(26) and card.allocations == 27
+}
+
+test "equal parts reward splitting" {
+  card = probe(equal_parts, [budget(12, [9, 9])], up_to_request, only(:no_gain_from_splitting))
+  expect first_example(card).change is :split(_, _, _) and not card.passed()
+}
+
+test "under largest remainders, a departure can cost someone a seat" {
+  example = first_example(
+    probe(
+      largest_remainders,
+      [budget(2, [10, 3, 2, 1])],
+      more_is_better,
+      only(:no_loss_from_departure),
+    )
+  )
+  effect = example.effects[example.subject]
+  expect effect.after is some(after) and after.share < effect.before.share
+}
+
+test "trials are counted over all the samples" {
+  card = probe(equal_parts, [budget(9, [1, 2]), budget(9, [1, 2, 3])], more_is_better)
+  expect card.verdict(:no_envy) is :survived(8)
+  expect card.verdict(:no_loss_from_departure) is :survived(5)
+}
+
+test "a property with no trials hasn't survived" {
+  card = probe(
+    equal_parts,
+    [budget(9, [1])],
+    more_is_better,
+    only(each(:no_envy, :no_loss_from_departure, :no_gain_from_splitting)),
+  )
+  expect card.findings[0].verdict is :untested and not card.passed()
+}
+
+test "an overdrawn sample fails the scorecard, and is no evidence about a property" {
+  card = probe(as_requested, [budget(5, [1, 9])], more_is_better)
+  expect card.impossible?.flaw == :overdrawn("")
+  expect card.findings.all(finding => finding.verdict is :untested)
+  expect not probe(as_requested, [budget(5, [1, 9])], more_is_better, Options { properties: [] })
+    .passed()
+}
+
+test "a lie that overdraws the supply is reported as that, and not as a gain" {
+  card = probe(as_requested, [budget(16, [8, 8])], more_is_better, only(:no_gain_from_lying))
+  expect card.impossible?.flaw == :overdrawn("") and not card.passed()
+  expect card.findings[0].verdict is :survived(12) and card.findings[0].skipped == 14
+}
+
+fn needs_three(situation: Budget) -> List<Int> {
+  if situation.claimants.size < 3 { fail Refused {} }
+  equal_parts(situation)
+}
+
+test "a variation that the rule refuses is skipped, but a sample that it refuses is a failure" {
+  card = probe(needs_three, [budget(9, [1, 2, 3])], more_is_better, only(:no_loss_from_departure))
+  expect card.findings[0].verdict is :untested and card.findings[0].skipped == 3
+  expect probe(needs_three, [budget(9, [1, 2])], more_is_better) fails Refused {}
+}
+
+test "bad samples are rejected" {
+  good = budget(9, [1, 2])
+  twice = Situation(9, [("Ann", 1), ("Ann", 2)])
+  expect probe(equal_parts, List<Budget>(), more_is_better) fails BadSamples.empty
+  expect probe(equal_parts, [good, budget(9, [])], more_is_better) fails :no_claimants(1)
+  expect probe(equal_parts, [budget(-1, [1])], more_is_better) fails :negative_supply(0)
+  expect probe(equal_parts, [budget(9, [1, -1])], more_is_better) fails :invalid_request(0, "Bo")
+  expect probe(equal_parts, [twice], more_is_better) fails :repeated_name(0, "Ann")
+}

@@ -1,0 +1,58 @@
+// Well-known rules and valuations for the other tests to probe.
+
+import paradoxes { Claimant, Example, Options, Property, Scorecard, Situation }
+
+pub type Budget = Situation<Int, Int>
+
+pub data Refused {}
+
+pub fn budget(supply: Int, requests: [Int]) -> Budget {
+  names = ["Ann", "Bo", "Cy", "Di", "Ed", "Flo", "Gus", "Hal"]
+  claimants =
+    List.filled_by(requests.size, at => Claimant { name: names[at], request: requests[at] })
+  Situation { supply, claimants }
+}
+
+pub fn only(property: Property) -> Options { Options { properties: [property] } }
+
+pub fn first_example(card: Scorecard<Int, Int>) -> Example<Int, Int> {
+  :broken(example) = card.findings[0].verdict else panic("the property wasn't broken")
+  example
+}
+
+pub fn more_is_better(_claimant: Claimant<Int>, share: Int) -> Int { share }
+pub fn up_to_request(claimant: Claimant<Int>, share: Int) -> Int { min(share, claimant.request) }
+
+// Ignores the requests, and keeps the remainder.
+pub fn equal_parts(situation: Budget) -> List<Int> {
+  situation.claimants.map(_ => situation.supply / situation.claimants.size)
+}
+
+pub fn as_requested(situation: Budget) -> List<Int> {
+  situation.claimants.map(claimant => claimant.request)
+}
+
+pub fn first_come(situation: Budget) -> List<Int> {
+  var left = situation.supply, shares = List<Int>()
+  for claimant in situation.claimants {
+    share = min(left, claimant.request)
+    shares.push(share)
+    left -= share
+  }
+
+  shares
+}
+
+// Hamilton's method. Ties go to whoever is listed first.
+pub fn largest_remainders(situation: Budget) -> List<Int> {
+  requests = as_requested(situation)
+  total = requests.sum()
+  if total == 0 { fail Refused {} }
+
+  var shares = requests.map(request => request * situation.supply / total)
+  queue = List
+    .filled_by(requests.size, at => at)
+    .sorted_by(at => -(requests[at] * situation.supply % total))
+  for at in queue.first_items(situation.supply - shares.sum()) { shares[at] += 1 }
+  shares
+}
