@@ -8,6 +8,10 @@ const small_lie = 4
 // Every part up to this size is tried when an amount is cut in two.
 const small_part = 8
 
+// A supply grows one unit at a time for this long. Rounding only goes wrong at a few supplies, and
+// a larger step would jump over them.
+const small_growth = 50
+
 // Returns false amounts, with the nearest to the truth first.
 pub fn misstated(truth: Amount, rivals: [Int]) -> List<Int> {
   var lies = Set.of([0, 1, truth / 2])
@@ -36,4 +40,11 @@ pub fn cuts(whole: Amount) -> List<Int> {
   Set.of(parts.flat_map(part => [whole - part, part].list()))
     .keys()
     .filter(part => 0 < part < whole)
+}
+
+// Returns larger supplies, in rising order.
+pub fn growth(supply: Amount) -> List<Int> {
+  var steps = Set.of([supply / 100, supply / 10, supply / 4, supply / 2, supply])
+  for step in 1..=small_growth { steps.add(step) }
+  steps.keys().filter(step => step > 0).sorted().filter_map(step => supply.checked_add(step))
 }

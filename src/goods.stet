@@ -1,5 +1,6 @@
 // What can be divided, and the check that shares of it really exist.
 
+import ./amounts
 import ./bundle { Bundle }
 
 // Why an allocation is impossible. A good's name is empty if the supply is a plain Int.
@@ -20,6 +21,9 @@ pub trait Goods: Owned + Copy + Shown {
     claim (result is none) == @covers(shares)
 
   plus(self, other: Self) -> Self uses nothing
+
+  // Ways for this supply to grow. In each list, every supply is larger than the one before.
+  growth_paths(self) -> List<List<Self>> uses nothing
 }
 
 Int is Goods {
@@ -33,6 +37,7 @@ Int is Goods {
   }
 
   fn plus(self, other: Int) -> Int { self + other }
+  fn growth_paths(self) -> List<List<Int>> { [amounts.growth(self)] }
 }
 
 Bundle is Goods {
@@ -71,6 +76,15 @@ Bundle is Goods {
     var sum = self
     for good, amount in other.amounts { sum.add(good, amount) }
     sum
+  }
+
+  // Each good grows on its own, and then they all grow together.
+  fn growth_paths(self) -> List<List<Bundle>> {
+    var paths = @amounts.map(
+      (good, supply) => amounts.growth(supply).map(larger => @with_amount(good, larger))
+    )
+    if @goods().size > 1 { paths.push([2, 3].filter_map(factor => @times(factor))) }
+    paths
   }
 }
 

@@ -22,3 +22,14 @@ test "a good that the supply doesn't name can't be handed out" {
   expect supply.flaw([Bundle([("night", 1)])]) == :overdrawn("night")
   expect supply.flaw([Bundle([("night", 0)])]) is none
 }
+
+test "a supply only ever grows" (supply: amounts.Amount) {
+  path = [Int(supply)].list() + amounts.growth(supply)
+  expect path.is_sorted() and Set.of(path).size == path.size
+}
+
+test "each good of a bundle grows alone, even from nothing, and then all do" {
+  paths = Bundle([("early", 2), ("late", 1), ("night", 0)]).growth_paths()
+  expect paths.map(path => "{path[0]}")
+    == ["3 early + 1 late", "2 early + 2 late", "2 early + 1 late + 1 night", "4 early + 2 late"]
+}

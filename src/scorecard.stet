@@ -9,6 +9,7 @@ pub table Property       | title: Str {
   no_gain_from_lying     | "No gain from lying"
   no_gain_from_splitting | "No gain from splitting"
   no_loss_from_departure | "No loss from a departure"
+  no_loss_from_more      | "No loss from more supply"
 }
 
 pub type TrialCount = Int where it >= 1

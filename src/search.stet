@@ -3,7 +3,7 @@
 import ./change { Change }
 import ./example { Allowances, Example, Valuation, judge }
 import ./goods { Goods }
-import ./outcome { Audit, Outcome, Rule }
+import ./outcome { Audit, Claimant, Outcome, Rule }
 import ./request { Request }
 import ./scorecard { Property }
 
@@ -27,17 +27,72 @@ pub fn Search.find<G: Goods, R: Request, E>(
   rule: Rule<G, R, E>,
   value: Valuation<G, R>,
 ) -> Example<G, R>? {
-  for at in 0..start.shares.size {
-    for change in moves_of(at, @property, start) {
-      found = if change is :compare(_, _) {
-        @judged += 1
-        judge(change, start, start, value, @allowances)
-      } else {
-        after = @run_trial(edit audit, change, start, rule) else continue
-        judge(change, start, after, value, @allowances)
-      }
+  claimants = start.situation.claimants
+  match @property {
+    :no_envy => @compare_shares(start, value)
+    :no_gain_from_lying => @try_moves(edit audit, start, rule, value, at => lies(at, claimants))
+    :no_gain_from_splitting =>
+      @try_moves(edit audit, start, rule, value, at => splits(at, claimants))
+    :no_loss_from_departure =>
+      @try_moves(edit audit, start, rule, value, at => departures(at, claimants))
+    :no_loss_from_more => @grow_supply(edit audit, start, rule, value)
+  }
+}
 
+// Each look that one claimant takes at another's share is a trial.
+fn Search.compare_shares<G: Goods, R: Request>(
+  edit self,
+  start: Outcome<G, R>,
+  value: Valuation<G, R>,
+) -> Example<G, R>? {
+  for at in 0..start.shares.size {
+    for other in 0..start.shares.size {
+      if other == at { continue }
+      @judged += 1
+      found = judge(:compare(at, other), start, start, value, @allowances)
       if found is not none { return found }
+    }
+  }
+
+  none
+}
+
+// Lets each claimant in turn make each of their moves, while the others stay as they are.
+fn Search.try_moves<G: Goods, R: Request, E>(
+  edit self,
+  edit audit: Audit<G, R>,
+  start: Outcome<G, R>,
+  rule: Rule<G, R, E>,
+  value: Valuation<G, R>,
+  moves_of: fn(Size) -> List<Change<G, R>>,
+) -> Example<G, R>? {
+  for at in 0..start.shares.size {
+    for change in moves_of(at) {
+      after = @run_trial(edit audit, change, start, rule) else continue
+      found = judge(change, start, after, value, @allowances)
+      if found is not none { return found }
+    }
+  }
+
+  none
+}
+
+// Compares each supply with the one before it, since a claimant can lose what an earlier step gave
+// them without ever falling below where they started.
+fn Search.grow_supply<G: Goods, R: Request, E>(
+  edit self,
+  edit audit: Audit<G, R>,
+  start: Outcome<G, R>,
+  rule: Rule<G, R, E>,
+  value: Valuation<G, R>,
+) -> Example<G, R>? {
+  for path in start.situation.supply.growth_paths() {
+    var before = start
+    for supply in path {
+      after = @run_trial(edit audit, :enlarge(supply), before, rule) else continue
+      found = judge(:enlarge(supply), before, after, value, @allowances)
+      if found is not none { return found }
+      before = after
     }
   }
 
@@ -57,22 +112,17 @@ fn Search.run_trial<G: Goods, R: Request, E>(
   after
 }
 
-// What one claimant could do that might break the property.
-fn moves_of<G: Goods, R: Request>(
-  at: Size,
-  property: Property,
-  start: Outcome<G, R>,
-) -> List<Change<G, R>> {
-  claimants = start.situation.claimants
-  request = claimants[at].request
-  others = List.filled_by(claimants.size, other => other).filter(other => other != at)
-  match property {
-    :no_envy => others.map(other => :compare(at, other))
-    :no_gain_from_lying => {
-      rivals = others.map(other => claimants[other].request)
-      request.misstatements(rivals).map(lie => :lie(at, lie))
-    }
-    :no_gain_from_splitting => request.splits().map(((first, second)) => :split(at, first, second))
-    :no_loss_from_departure => if others.is_empty() { [] } else { [:leave(at)] }
-  }
+fn lies<G, R: Request>(at: Size, claimants: [Claimant<R>]) -> List<Change<G, R>> {
+  var rivals = claimants.map(claimant => claimant.request)
+  truth = rivals.remove(at)
+  truth.misstatements(rivals).map(lie => :lie(at, lie))
+}
+
+fn splits<G, R: Request>(at: Size, claimants: [Claimant<R>]) -> List<Change<G, R>> {
+  claimants[at].request.splits().map(((first, second)) => :split(at, first, second))
+}
+
+// The last claimant never leaves, so a rule isn't asked to divide among nobody.
+fn departures<G, R>(at: Size, claimants: [Claimant<R>]) -> List<Change<G, R>> {
+  if claimants.size > 1 { [:leave(at)] } else { [] }
 }

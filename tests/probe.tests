@@ -48,6 +48,20 @@ test "under largest remainders, a departure can cost someone a seat" {
   expect effect.after is some(after) and after.share < effect.before.share
 }
 
+test "largest remainders has the Alabama paradox" {
+  card =
+    probe(largest_remainders, [budget(10, [6, 6, 2])], more_is_better, only(:no_loss_from_more))
+  example = first_example(card)
+  expect example.change == :enlarge(11) and example.subject == 2
+  expect example.before.shares == [4, 4, 2] and example.after.shares == [5, 5, 1]
+}
+
+test "a loss is found between two larger supplies, though neither is worse than the sample" {
+  card = probe(largest_remainders, [budget(7, [6, 6, 2])], more_is_better, only(:no_loss_from_more))
+  example = first_example(card)
+  expect example.before.situation.supply == 10 and example.change == :enlarge(11)
+}
+
 test "trials are counted over all the samples" {
   card = probe(equal_parts, [budget(9, [1, 2]), budget(9, [1, 2, 3])], more_is_better)
   expect card.verdict(:no_envy) is :survived(8)
