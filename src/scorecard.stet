@@ -6,6 +6,7 @@ import ./outcome { Impossible }
 
 pub table Property       | title: Str {
   no_envy                | "No envy"
+  no_favoritism          | "No favoritism by position"
   no_gain_from_lying     | "No gain from lying"
   no_gain_from_splitting | "No gain from splitting"
   no_loss_from_departure | "No loss from a departure"

@@ -1,8 +1,9 @@
 // Runs the trials of one property.
 
 import ./change { Change }
-import ./example { Allowances, Example, Valuation, judge }
+import ./example { Allowances, Example, Valuation, exceeds_by, judge }
 import ./goods { Goods }
+import ./orders
 import ./outcome { Audit, Claimant, Outcome, Rule }
 import ./request { Request }
 import ./scorecard { Property }
@@ -30,6 +31,7 @@ pub fn Search.find<G: Goods, R: Request, E>(
   claimants = start.situation.claimants
   match @property {
     :no_envy => @compare_shares(start, value)
+    :no_favoritism => @try_orders(edit audit, start, rule, value)
     :no_gain_from_lying => @try_moves(edit audit, start, rule, value, at => lies(at, claimants))
     :no_gain_from_splitting =>
       @try_moves(edit audit, start, rule, value, at => splits(at, claimants))
@@ -51,6 +53,46 @@ fn Search.compare_shares<G: Goods, R: Request>(
       @judged += 1
       found = judge(:compare(at, other), start, start, value, @allowances)
       if found is not none { return found }
+    }
+  }
+
+  none
+}
+
+// What a claimant's share is worth in the order that has this number.
+data Standing { order: Size, value: Int }
+
+// Compares each claimant's worst order with their best. Two orders can both be within the allowance
+// of the sample's, and still be too far from each other.
+fn Search.try_orders<G: Goods, R: Request, E>(
+  edit self,
+  edit audit: Audit<G, R>,
+  start: Outcome<G, R>,
+  rule: Rule<G, R, E>,
+  value: Valuation<G, R>,
+) -> Example<G, R>? {
+  claimants = start.situation.claimants
+  var worst = List.filled_by(claimants.size, at => Standing {
+    order: 0,
+    value: value(claimants[at], start.shares[at]),
+  })
+
+  var best = copy worst
+  for order in 1..orders.count(claimants.size) {
+    positions = orders.positions(claimants.size, order)
+    outcome = @run_trial(edit audit, :reorder(positions), start, rule) else continue
+    for at, claimant in claimants {
+      standing = Standing { order, value: value(claimant, outcome.shares[positions[at]]) }
+      if standing.value < worst[at].value { worst[at] = standing }
+      if standing.value > best[at].value { best[at] = standing }
+      if exceeds_by(best[at].value, worst[at].value, @allowances.tie_breaking) {
+        to_best: Change<G, R> = :reorder(orders.positions(claimants.size, best[at].order))
+        to_worst: Change<G, R> =
+          :reorder(orders.between(claimants.size, best[at].order, worst[at].order))
+        before = run_again(edit audit, to_best, start, rule)
+        after = run_again(edit audit, to_worst, before, rule)
+        return judge(to_worst, before, after, value, @allowances)
+      }
     }
   }
 
@@ -110,6 +152,17 @@ fn Search.run_trial<G: Goods, R: Request, E>(
   after = audit.run(change.applied_to(before.situation), rule)
   if after is none { @skipped += 1 } else { @judged += 1 }
   after
+}
+
+// Repeats a trial that was judged, since keeping every outcome would take too much memory.
+fn run_again<G: Goods, R: Request, E>(
+  edit audit: Audit<G, R>,
+  change: Change<G, R>,
+  before: Outcome<G, R>,
+  rule: Rule<G, R, E>,
+) -> Outcome<G, R> {
+  audit.run(change.applied_to(before.situation), rule)
+    else panic("a pure rule gives the same shares every time")
 }
 
 fn lies<G, R: Request>(at: Size, claimants: [Claimant<R>]) -> List<Change<G, R>> {
