@@ -10,6 +10,7 @@ import ./src/outcome { Audit, Rule }
 import ./src/request
 import ./src/scorecard
 import ./src/search { Search }
+import ./src/shrink { shrink_example, shrink_impossible }
 import ./src/amounts
 
 pub type TrialCount = scorecard.TrialCount
@@ -39,6 +40,8 @@ pub type Flaw = goods.Flaw
 pub data Options {
   properties: List<Property> = Property.all.list(),
   allowances: Allowances = Allowances {},
+  // About how many trials may go into making each example small. With 0, it's left as it was found.
+  shrink_effort: Size = 100_000,
 }
 
 // Each Size is a sample's position, and each Text is a claimant's name.
@@ -84,7 +87,8 @@ pub fn probe<G: Goods, R: Request, E>(
     findings.push(assess(property, edit audit, starts, rule, value, options))
   }
 
-  Scorecard { allocations: audit.checked, impossible: audit.impossible, findings }
+  impossible = audit.impossible.map(found => shrink_impossible(found, rule, options.shrink_effort))
+  Scorecard { allocations: audit.checked, impossible, findings }
 }
 
 fn assess<G: Goods, R: Request, E>(
@@ -98,7 +102,17 @@ fn assess<G: Goods, R: Request, E>(
   var trials = Search(property, options.allowances)
   for start in starts {
     found = trials.find(edit audit, start, rule, value) else continue
-    return Finding { property, verdict: :broken(found), skipped: trials.skipped }
+    retrials = Search(property, options.allowances)
+    small = shrink_example(
+      found,
+      start.situation,
+      retrials,
+      edit audit,
+      rule,
+      value,
+      options.shrink_effort,
+    )
+    return Finding { property, verdict: :broken(small), skipped: trials.skipped }
   }
 
   verdict: Verdict<G, R> = if trials.judged > 0 { :survived(trials.judged) } else { :untested }

@@ -48,3 +48,16 @@ pub fn growth(supply: Amount) -> List<Int> {
   for step in 1..=small_growth { steps.add(step) }
   steps.keys().filter(step => step > 0).sorted().filter_map(step => supply.checked_add(step))
 }
+
+// Returns smaller amounts, starting with half. They never reach 0, since an example in which
+// someone asks for nothing explains little.
+pub fn smaller(amount: Amount) -> List<Int> {
+  var candidates = Set.of([amount - amount / 2, 1, 2, 3]), step = amount / 4
+  while step > 1 {
+    candidates.add(amount - step)
+    step /= 2
+  }
+
+  candidates.extend([amount - 2, amount - 1])
+  candidates.keys().filter(candidate => 0 < candidate < amount)
+}

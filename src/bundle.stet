@@ -1,5 +1,7 @@
 // Whole amounts of several named goods, for a supply, a share or a request.
 
+import ./amounts { smaller }
+
 pub data Bundle { amounts: Map<Text, Int> = Map() }
 
 // Makes a bundle from pairs such as ("early", 2). A good that's named twice gets the sum.
@@ -39,6 +41,19 @@ internal fn Bundle.times(self, factor: Int) -> Bundle? {
   var product = Bundle {}
   for good, amount in @amounts { product.add(good, try amount.checked_mul(factor)) }
   product
+}
+
+// Returns smaller bundles, starting with half. None of them is empty.
+internal fn Bundle.reductions(self) -> List<Bundle> {
+  goods = @goods()
+  var reduced = List<Bundle>()
+  if @halved() != self { reduced.push(@halved()) }
+  for good in goods {
+    if goods.size > 1 { reduced.push(@with_amount(good, 0)) }
+    for amount in smaller(@amount(good)) { reduced.push_unique(@with_amount(good, amount)) }
+  }
+
+  reduced
 }
 
 Bundle is Shown {

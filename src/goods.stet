@@ -24,6 +24,9 @@ pub trait Goods: Owned + Copy + Shown {
 
   // Ways for this supply to grow. In each list, every supply is larger than the one before.
   growth_paths(self) -> List<List<Self>> uses nothing
+
+  // Smaller supplies, starting with half.
+  smaller(self) -> List<Self> uses nothing
 }
 
 Int is Goods {
@@ -38,6 +41,7 @@ Int is Goods {
 
   fn plus(self, other: Int) -> Int { self + other }
   fn growth_paths(self) -> List<List<Int>> { [amounts.growth(self)] }
+  fn smaller(self) -> List<Int> { amounts.smaller(self) }
 }
 
 Bundle is Goods {
@@ -86,6 +90,8 @@ Bundle is Goods {
     if @goods().size > 1 { paths.push([2, 3].filter_map(factor => @times(factor))) }
     paths
   }
+
+  fn smaller(self) -> List<Bundle> { @reductions() }
 }
 
 // Returns a good that the share has some of, though the supply doesn't name it.

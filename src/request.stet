@@ -12,6 +12,9 @@ pub trait Request: Owned + Copy + Shown {
   // Pairs of requests that together ask for just what this one does.
   splits(self) -> List<(Self, Self)> uses nothing
 
+  // Simpler requests, for shrinking an example. It helps if the first is about half of this one.
+  simpler(self) -> List<Self> uses nothing { [] }
+
   // A sample is rejected if one of its requests isn't valid.
   is_valid(self) -> Bool uses nothing { true }
 }
@@ -19,6 +22,7 @@ pub trait Request: Owned + Copy + Shown {
 Int is Request {
   fn misstatements(self, rivals: [Int]) -> List<Int> { amounts.misstated(self, rivals) }
   fn splits(self) -> List<(Int, Int)> { amounts.cuts(self).map(part => (part, self - part)) }
+  fn simpler(self) -> List<Int> { amounts.smaller(self) }
   fn is_valid(self) -> Bool { self >= 0 }
 }
 
@@ -51,6 +55,7 @@ Bundle is Request {
     firsts.map(first => (first, @minus(first)))
   }
 
+  fn simpler(self) -> List<Bundle> { @reductions() }
   fn is_valid(self) -> Bool { @amounts.all((_, amount) => amount >= 0) }
 }
 

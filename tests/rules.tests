@@ -13,7 +13,8 @@ pub fn budget(supply: Int, requests: [Int]) -> Budget {
   Situation { supply, claimants }
 }
 
-pub fn only(property: Property) -> Options { Options { properties: [property] } }
+// Examples are left as they were found, so that a test can compare them with its sample.
+pub fn only(property: Property) -> Options { Options { properties: [property], shrink_effort: 0 } }
 
 pub fn first_example(card: Scorecard<Int, Int>) -> Example<Int, Int> {
   :broken(example) = card.findings[0].verdict else panic("the property wasn't broken")

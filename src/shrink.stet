@@ -1,0 +1,65 @@
+// Makes what a probe found small enough to follow by hand.
+
+import ./example { Example, Valuation }
+import ./goods { Flaw, Goods }
+import ./outcome { Audit, Impossible, Rule, Situation }
+import ./request { Request }
+import ./search { Search }
+import ./shrinker { Shrinker }
+
+// Searches smaller and smaller versions of the sample that the example came from. Each gets a whole
+// search, since the very same lie or supply seldom works once the numbers have changed.
+pub fn shrink_example<G: Goods, R: Request, E>(
+  take example: Example<G, R>,
+  sample: Situation<G, R>,
+  take search: Search,
+  edit audit: Audit<G, R>,
+  rule: Rule<G, R, E>,
+  value: Valuation<G, R>,
+  effort: Size,
+) -> Example<G, R> {
+  var shrinker = Shrinker.new(sample, involved_in(example)), proposed = 0
+  while proposed + search.judged + search.skipped < effort and shrinker.propose() is some(smaller) {
+    proposed += 1
+    start = audit.run(smaller, rule) else continue
+    example = search.find(edit audit, start, rule, value) else continue
+    shrinker.accept(start.situation, involved_in(example))
+  }
+
+  example
+}
+
+pub fn shrink_impossible<G: Goods, R: Request, E>(
+  take impossible: Impossible<G, R>,
+  rule: Rule<G, R, E>,
+  effort: Size,
+) -> Impossible<G, R> {
+  var shrinker = Shrinker.new(impossible.situation, [])
+  for _ in 0..effort {
+    smaller = shrinker.propose() else break
+    var audit = Audit<G, R>.new()
+    _ = audit.run(smaller, rule)
+    if audit.impossible is some(found) and is_same_kind(found.flaw, impossible.flaw) {
+      shrinker.accept(found.situation, [])
+      impossible = found
+    }
+  }
+
+  impossible
+}
+
+fn involved_in<G: Goods, R>(example: Example<G, R>) -> List<Text> {
+  var names: List<Text> = [example.effects[example.subject].name]
+  if example.change is :compare(_, other) | :leave(other) {
+    names.push(example.effects[other].name)
+  }
+
+  names
+}
+
+table is_same_kind(first: Flaw, second: Flaw) -> Bool {
+  :wrong_count  | :wrong_count  => true
+  :negative(_)  | :negative(_)  => true
+  :overdrawn(_) | :overdrawn(_) => true
+  _             | _             => false
+}
