@@ -4,6 +4,7 @@ import ./amounts { Amount }
 import ./change { Change }
 import ./goods { Goods }
 import ./outcome { Claimant, Outcome }
+import ./report
 import ./request { Request }
 
 // Says how much a claimant values a share. More is better, and a value may be negative.
@@ -26,6 +27,10 @@ pub type Example<G: Goods, R> {
   pub readonly effects: List<Effect<G>>,
   // The position of the effect that breaks the property.
   pub readonly subject: Size,
+}
+
+Example<G: Goods, R: Request> is Shown {
+  fn text(self) -> Text { report.example_text(self) }
 }
 
 // Returns an example if someone gains or loses by the change in a way that they shouldn't.

@@ -3,6 +3,8 @@
 import ./example { Example }
 import ./goods { Goods }
 import ./outcome { Impossible }
+import ./report
+import ./request { Request }
 
 pub table Property       | title: Str {
   no_envy                | "No envy"
@@ -36,6 +38,10 @@ pub data Scorecard<G: Goods, R> {
   impossible: Impossible<G, R>?,
   // There's one for each chosen property, in the order that they were chosen.
   findings: List<Finding<G, R>>,
+}
+
+Scorecard<G: Goods, R: Request> is Shown {
+  fn text(self) -> Text { report.scorecard_text(self) }
 }
 
 // Whether every allocation was possible, and every chosen property was tried and survived.

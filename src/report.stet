@@ -1,0 +1,118 @@
+// Puts a scorecard and its examples into words.
+
+import unicode
+import ./example { Example }
+import ./goods { Goods }
+import ./outcome { Impossible }
+import ./request { Request }
+import ./scorecard { Finding, Scorecard }
+
+const supply_title = "No more handed out than exists"
+
+pub fn scorecard_text<G: Goods, R: Request>(card: Scorecard<G, R>) -> Text {
+  var rows = List<List<Text>>(), examples = List<Text>()
+  if card.impossible is some(impossible) {
+    rows.push([supply_title, "BROKEN"])
+    examples.push("{supply_title}: {impossible_text(impossible)}")
+  } else {
+    rows.push([supply_title, "survived {card.allocations.with_noun("allocation")}"])
+  }
+
+  for finding in card.findings {
+    rows.push([finding.property.title, verdict_text(finding)])
+    if finding.verdict is :broken(example) {
+      examples.push("{finding.property.title}: {example_text(example)}")
+    }
+  }
+
+  examples.insert(0, unicode.format_table(rows, []).trim_end())
+  examples.join("\n\n")
+}
+
+fn verdict_text<G: Goods, R>(finding: Finding<G, R>) -> Text {
+  verdict: Text = match finding.verdict {
+    :survived(trials) => "survived {trials.with_noun("trial")}"
+    :broken(_) => "BROKEN"
+    :untested => "UNTESTED"
+  }
+
+  if finding.skipped == 0 { verdict } else { "{verdict} ({finding.skipped.with_commas()} skipped)" }
+}
+
+fn impossible_text<G: Goods, R: Request>(impossible: Impossible<G, R>) -> Text {
+  Impossible { situation, shares, flaw } = impossible
+  claimants = situation.claimants
+  headline: Text = match flaw {
+    :wrong_count => "The rule returns {shares.size.with_noun("share")} for {claimants.size.with_noun("claimant")}."
+    :negative(at) => "{claimants[at].name} gets a negative share."
+    :overdrawn(good) if good.is_empty() => "The shares add up to more than the supply."
+    :overdrawn(good) => "The shares of {good} add up to more than its supply."
+  }
+
+  var rows: List<List<Text>> = [["Claimant", "Request", "Share"]]
+  for at in 0..max(claimants.size, shares.size) {
+    share = shares.get(at).map(found => "{found}") else "(missing)"
+    rows.push(
+      if claimants.get(at) is some(claimant) {
+        [claimant.name, "{claimant.request}", share]
+      } else {
+        ["(nobody)", "", share]
+      }
+    )
+  }
+
+  section(headline, "{situation.supply}", rows)
+}
+
+pub fn example_text<G: Goods, R: Request>(example: Example<G, R>) -> Text {
+  var rows: List<List<Text>> = [["Claimant", "Request", "Share", "True value"]]
+  for at in 0..example.effects.size { rows.push(effect_row(example, at)) }
+  supply = transition("{example.before.situation.supply}", "{example.after.situation.supply}")
+  section(headline_of(example), supply, rows)
+}
+
+fn headline_of<G: Goods, R: Request>(example: Example<G, R>) -> Text {
+  name = example.effects[example.subject].name
+  match example.change {
+    :compare(_, envied) => "{name} would rather have {example.effects[envied].name}'s share."
+    :reorder(_) => {
+      order = example.after.situation.claimants.map(claimant => claimant.name).join(", ")
+      "{name}'s share changes when the list becomes {order}."
+    }
+    :enlarge(_) => "{name} loses when there is more to share."
+    :leave(leaver) => "{name} loses when {example.effects[leaver].name} leaves."
+    :split(_, _, _) => "{name} gains by posing as two claimants."
+    :lie(_, request) => "{name} gains by asking for {request}."
+  }
+}
+
+fn effect_row<G: Goods, R: Request>(example: Example<G, R>, at: Size) -> List<Text> {
+  effect = example.effects[at]
+  before = effect.before
+  truth = "{example.before.situation.claimants[at].request}"
+  after =
+    effect.after else return [effect.name, truth, "{before.share}", "{before.value}", "leaves"]
+  request = match example.change {
+    :lie(liar, lie) if liar == at => transition(truth, "{lie}")
+    :split(splitter, first, second) if splitter == at => transition(truth, "{first} and {second}")
+    else => truth
+  }
+
+  share = transition("{before.share}", "{after.share}")
+  value = transition("{before.value}", "{after.value}")
+  [effect.name, request, share, value, gain_text(i128(after.value) - before.value)]
+}
+
+fn gain_text(gain: i128) -> Text {
+  if gain > 0 { "gains {gain}" } else if gain < 0 { "loses {-gain}" } else { "" }
+}
+
+fn transition(before: Str, after: Str) -> Text {
+  if before == after { before } else { "{before} -> {after}" }
+}
+
+fn section(headline: Str, supply: Str, rows: [List<Text>]) -> Text {
+  var text = "{headline}\n  Supply: {supply}"
+  for line in unicode.format_table(rows, []).lines() { text += "\n  {line.trim_end()}" }
+  text
+}

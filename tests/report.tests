@@ -1,0 +1,101 @@
+import paradoxes { Options, probe }
+import ./rules {
+  as_requested, budget, equal_parts, first_come, first_example, largest_remainders, more_is_better,
+  only, up_to_request,
+}
+
+test "a scorecard lists the verdicts, and then the examples" {
+  options = Options { properties: [:no_favoritism, :no_loss_from_more], shrink_effort: 0 }
+  expect "{probe(largest_remainders, [budget(10, [6, 6, 2])], more_is_better, options)}" == """
+    No more handed out than exists  survived 7 allocations
+    No favoritism by position       survived 5 trials
+    No loss from more supply        BROKEN
+
+    No loss from more supply: Cy loses when there is more to share.
+      Supply: 10 -> 11
+      Claimant  Request  Share   True value
+      Ann       6        4 -> 5  4 -> 5      gains 1
+      Bo        6        4 -> 5  4 -> 5      gains 1
+      Cy        2        2 -> 1  2 -> 1      loses 1
+    """
+}
+
+test "an overdraft and the trials that it cost are both shown" {
+  expect "{probe(as_requested, [budget(16, [8, 8])], more_is_better, only(:no_gain_from_lying))}"
+    == """
+      No more handed out than exists  BROKEN
+      No gain from lying              survived 12 trials (14 skipped)
+
+      No more handed out than exists: The shares add up to more than the supply.
+        Supply: 16
+        Claimant  Request  Share
+        Ann       9        9
+        Bo        8        8
+      """
+}
+
+test "shares that don't match the claimants can still be shown" {
+  (shares, expected) = each<(List<Int>, Str)>(
+    ([1], "1 share for 2 claimants."),
+    ([1], "Bo        2        (missing)"),
+    ([1, 1, 7], "(nobody)           7"),
+    ([11, -2], "Bo gets a negative share."),
+  )
+
+  text = "{probe(_ => shares, [budget(9, [1, 2])], more_is_better, only(:no_envy))}"
+  expect text.contains(expected) and text.contains("UNTESTED")
+}
+
+test "a lie is shown beside the truth, and valued by it" {
+  card = probe(
+    as_requested,
+    [budget(20, [8, 3])],
+    (claimant, share) => share * claimant.request,
+    only(:no_gain_from_lying),
+  )
+  expect "{first_example(card)}" == """
+    Ann gains by asking for 9.
+      Supply: 20
+      Claimant  Request  Share   True value
+      Ann       8 -> 9   8 -> 9  64 -> 72    gains 8
+      Bo        3        3       9
+    """
+}
+
+test "a split shows what the twins get together" {
+  card = probe(equal_parts, [budget(12, [7, 9])], up_to_request, only(:no_gain_from_splitting))
+  expect "{first_example(card)}" == """
+    Ann gains by posing as two claimants.
+      Supply: 12
+      Claimant  Request       Share   True value
+      Ann       7 -> 4 and 3  6 -> 8  6 -> 7      gains 1
+      Bo        9             6 -> 4  6 -> 4      loses 2
+    """
+}
+
+test "a departure shows who left" {
+  card = probe(
+    largest_remainders,
+    [budget(2, [10, 3, 2, 1])],
+    more_is_better,
+    only(:no_loss_from_departure),
+  )
+  expect "{first_example(card)}" == """
+    Bo loses when Cy leaves.
+      Supply: 2
+      Claimant  Request  Share   True value
+      Ann       10       1 -> 2  1 -> 2      gains 1
+      Bo        3        1 -> 0  1 -> 0      loses 1
+      Cy        2        0       0           leaves
+      Di        1        0       0
+    """
+}
+
+test "envy names the other share, and favoritism the other order" {
+  envy = probe(first_come, [budget(10, [8, 8])], up_to_request, only(:no_envy))
+  expect "{first_example(envy)}".starts_with("Bo would rather have Ann's share.\n")
+  favoritism = probe(first_come, [budget(10, [8, 8])], up_to_request, only(:no_favoritism))
+  expect "{first_example(favoritism)}".starts_with(
+    "Ann's share changes when the list becomes Bo, Ann.\n"
+  )
+}
