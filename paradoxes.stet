@@ -7,6 +7,7 @@ import ./src/change
 import ./src/example { Valuation }
 import ./src/goods { Goods }
 import ./src/outcome { Audit, Rule }
+import ./src/ranking
 import ./src/request
 import ./src/scorecard
 import ./src/search { Search }
@@ -21,6 +22,7 @@ pub type Amount = amounts.Amount
 pub type Situation<G, R> = outcome.Situation<G, R>
 pub type Claimant<R> = outcome.Claimant<R>
 pub type Bundle = bundle.Bundle
+pub type Ranking = ranking.Ranking
 pub trait Request = request.Request
 pub type Property = scorecard.Property
 pub type Allowances = example.Allowances

@@ -1,0 +1,58 @@
+// A request that lists goods in order of preference, as a bid for shifts does.
+
+import ./orders
+import ./request { Request }
+
+// The favorite comes first. A good that isn't listed isn't wanted.
+pub data Ranking { goods: List<Text> }
+
+pub fn Ranking.new(goods: [Str]) -> Ranking { Ranking { goods: goods.map(good => copy good) } }
+
+Ranking is Shown {
+  fn text(self) -> Text { "[{@goods.join(", ")}]" }
+}
+
+// A ranking of up to this many goods is misstated in every order.
+const few_goods = 5
+
+pub Ranking is Request {
+  fn misstatements(self, rivals: [Ranking]) -> List<Ranking> {
+    var lies = Set<List<Text>>()
+
+    // Each good moves to each place, even one that only rivals want.
+    for good in Set.of(@goods + rivals.flat_map(rival => rival.goods)) {
+      rest = @goods.filter(other => other != good)
+      for place in 0..=rest.size { lies.add(rest[..place] + [good] + rest[place..]) }
+    }
+
+    for shorter in shortened(@goods) { lies.add(shorter) }
+    if @goods.size <= few_goods {
+      for order in 1..orders.count(@goods.size) {
+        lies.add(orders.positions(@goods.size, order).map(at => @goods[at]))
+      }
+    }
+
+    lies.filter_map(goods => if goods != @goods { Ranking { goods } } else { none })
+  }
+
+  // One twin takes the top of the list and the other takes the rest.
+  fn splits(self) -> List<(Ranking, Ranking)> {
+    var pairs = List<(Ranking, Ranking)>()
+    for cut in 1..@goods.size {
+      pairs.push((Ranking { goods: @goods[..cut] }, Ranking { goods: @goods[cut..] }))
+    }
+
+    pairs
+  }
+
+  fn simpler(self) -> List<Ranking> { shortened(@goods).map(goods => Ranking { goods }) }
+  fn is_valid(self) -> Bool { Set.of(@goods).size == @goods.size }
+}
+
+// Cuts the list short, or leaves one good out. It never leaves the list empty.
+fn shortened(goods: [Text]) -> List<List<Text>> {
+  var lists = List<List<Text>>()
+  for size in 1..goods.size { lists.push(goods[..size]) }
+  for at in 0..goods.size - 1 { lists.push(goods[..at] + goods[at + 1..]) }
+  lists
+}

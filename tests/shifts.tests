@@ -1,0 +1,89 @@
+// Rules that divide several goods.
+
+import paradoxes { Bundle, Claimant, Options, Ranking, Situation, probe }
+
+type Roster = Situation<Bundle, Ranking>
+
+fn roster() -> Roster {
+  Situation(Bundle([("early", 1), ("late", 1), ("night", 1)]), [
+    ("Ann", Ranking(["early", "late", "night"])),
+    ("Bo", Ranking(["early", "late", "night"])),
+    ("Cy", Ranking(["late", "early", "night"])),
+  ])
+}
+
+// Nobody can work more than one shift, so a share is worth its best.
+fn best_shift(claimant: Claimant<Ranking>, share: Bundle) -> Int {
+  rank = claimant.request.goods.find_where(shift => share.amount(shift) > 0) else return 0
+  claimant.request.goods.size - rank
+}
+
+// Serial dictatorship.
+fn pick_in_turn(situation: Roster) -> List<Bundle> {
+  var left = situation.supply, shares = situation.claimants.map(_ => Bundle {})
+  for at, claimant in situation.claimants {
+    shift = claimant.request.goods.first_where(wanted => left.amount(wanted) > 0) else continue
+    left.add(shift, -1)
+    shares[at].add(shift, 1)
+  }
+
+  shares
+}
+
+// The Boston mechanism.
+fn first_choices_first(situation: Roster) -> List<Bundle> {
+  var left = situation.supply, shares = situation.claimants.map(_ => Bundle {})
+  for round in 0..situation.supply.amounts.size {
+    for at, claimant in situation.claimants {
+      shift = claimant.request.goods.get(round) else continue
+      if shares[at].goods().is_empty() and left.amount(shift) > 0 {
+        left.add(shift, -1)
+        shares[at].add(shift, 1)
+      }
+    }
+  }
+
+  shares
+}
+
+test "picking in turn favors the front of the list, but is safe from lies and from growth" {
+  card = probe(pick_in_turn, [roster()], best_shift)
+  expect card.impossible is none
+  for finding in card.findings {
+    if finding.property is :no_envy | :no_favoritism {
+      expect finding.verdict is :broken(_)
+    } else {
+      expect finding.verdict is :survived(_)
+    }
+  }
+}
+
+test "serving first choices first rewards a false first choice" {
+  card = probe(first_choices_first, [roster()], best_shift)
+  :broken(example) = card.verdict(:no_gain_from_lying) else panic("it can be gamed")
+  expect "{example}" == """
+    Bo gains by asking for [night, late].
+      Supply: 1 night
+      Claimant  Request                         Share               True value
+      Bo        [late, night] -> [night, late]  nothing -> 1 night  0 -> 1      gains 1
+      Cy        [night]                         1 night -> nothing  1 -> 0      loses 1
+    """
+}
+
+// Assumes that there are as many cores as units of disk.
+fn confuses_goods(situation: Situation<Bundle, Bundle>) -> List<Bundle> {
+  part = situation.supply.amount("disk") / situation.claimants.size
+  situation.claimants.map(_ => Bundle([("cores", part), ("disk", part)]))
+}
+
+test "an overdraft that only shows when one good grows is found, and shrunk" {
+  wanted = Bundle([("cores", 40), ("disk", 30)])
+  sample = Situation(Bundle([("cores", 64), ("disk", 64)]), [("Web", wanted), ("Mail", wanted)])
+  card = probe(confuses_goods, [sample], (_, share) => share.amount("cores"), Options {
+    properties: [:no_loss_from_more],
+  })
+
+  found = card.impossible else panic("it's overdrawn")
+  expect found.flaw == :overdrawn("cores") and "{found.situation.supply}" == "2 disk"
+  expect "{card}".contains("The shares of cores add up to more than its supply.")
+}
