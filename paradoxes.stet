@@ -103,12 +103,12 @@ fn assess<G: Goods, R: Request, E>(
 ) -> Finding<G, R> {
   var trials = Search(property, options.allowances)
   for start in starts {
-    found = trials.find(edit audit, start, rule, value) else continue
-    retrials = Search(property, options.allowances)
+    found = trials.find(edit audit, start, rule, value, _ => true) else continue
+    var retrials = Search(property, options.allowances)
     small = shrink_example(
       found,
       start.situation,
-      retrials,
+      edit retrials,
       edit audit,
       rule,
       value,

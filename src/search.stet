@@ -20,23 +20,27 @@ pub fn Search.new(property: Property, allowances: Allowances) -> Search {
   Search { property, allowances }
 }
 
-// Tries changes to one situation, until one of them breaks the property.
+// Tries changes to one situation, until one of them breaks the property. Only those for whom
+// `may_act` is true will envy, lie, split or leave.
 pub fn Search.find<G: Goods, R: Request, E>(
   edit self,
   edit audit: Audit<G, R>,
   start: Outcome<G, R>,
   rule: Rule<G, R, E>,
   value: Valuation<G, R>,
+  may_act: fn(Claimant<R>) -> Bool,
 ) -> Example<G, R>? {
   claimants = start.situation.claimants
+  actors = List.filled_by(claimants.size, at => at).filter(at => may_act(claimants[at]))
   match @property {
-    :no_envy => @compare_shares(start, value)
+    :no_envy => @compare_shares(start, value, actors)
     :no_favoritism => @try_orders(edit audit, start, rule, value)
-    :no_gain_from_lying => @try_moves(edit audit, start, rule, value, at => lies(at, claimants))
+    :no_gain_from_lying =>
+      @try_moves(edit audit, start, rule, value, actors, at => lies(at, claimants))
     :no_gain_from_splitting =>
-      @try_moves(edit audit, start, rule, value, at => splits(at, claimants))
+      @try_moves(edit audit, start, rule, value, actors, at => splits(at, claimants))
     :no_loss_from_departure =>
-      @try_moves(edit audit, start, rule, value, at => departures(at, claimants))
+      @try_moves(edit audit, start, rule, value, actors, at => departures(at, claimants))
     :no_loss_from_more => @grow_supply(edit audit, start, rule, value)
   }
 }
@@ -46,8 +50,9 @@ fn Search.compare_shares<G: Goods, R: Request>(
   edit self,
   start: Outcome<G, R>,
   value: Valuation<G, R>,
+  actors: [Int],
 ) -> Example<G, R>? {
-  for at in 0..start.shares.size {
+  for at in actors {
     for other in 0..start.shares.size {
       if other == at { continue }
       @judged += 1
@@ -106,9 +111,10 @@ fn Search.try_moves<G: Goods, R: Request, E>(
   start: Outcome<G, R>,
   rule: Rule<G, R, E>,
   value: Valuation<G, R>,
+  actors: [Int],
   moves_of: fn(Size) -> List<Change<G, R>>,
 ) -> Example<G, R>? {
-  for at in 0..start.shares.size {
+  for at in actors {
     for change in moves_of(at) {
       after = @run_trial(edit audit, change, start, rule) else continue
       found = judge(change, start, after, value, @allowances)

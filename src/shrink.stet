@@ -7,12 +7,16 @@ import ./request { Request }
 import ./search { Search }
 import ./shrinker { Shrinker }
 
+// With more claimants than this, only those whom the example is about are tried again. Otherwise a
+// few searches that found nothing would use up all the effort.
+const crowd = 16
+
 // Searches smaller and smaller versions of the sample that the example came from. Each gets a whole
 // search, since the very same lie or supply seldom works once the numbers have changed.
 pub fn shrink_example<G: Goods, R: Request, E>(
   take example: Example<G, R>,
   sample: Situation<G, R>,
-  take search: Search,
+  edit search: Search,
   edit audit: Audit<G, R>,
   rule: Rule<G, R, E>,
   value: Valuation<G, R>,
@@ -22,7 +26,11 @@ pub fn shrink_example<G: Goods, R: Request, E>(
   while proposed + search.judged + search.skipped < effort and shrinker.propose() is some(smaller) {
     proposed += 1
     start = audit.run(smaller, rule) else continue
-    example = search.find(edit audit, start, rule, value) else continue
+    is_crowded = start.shares.size > crowd
+    involved = involved_in(example)
+    found =
+      search.find(edit audit, start, rule, value, who => not is_crowded or involved.has(who.name))
+    example = found else continue
     shrinker.accept(start.situation, involved_in(example))
   }
 

@@ -2,7 +2,7 @@
 // still show the fault, so nothing here can make an example false.
 
 import ./goods { Goods }
-import ./outcome { Situation }
+import ./outcome { Claimant, Situation }
 import ./request { Request }
 
 type Step<G, R> =
@@ -11,18 +11,20 @@ type Step<G, R> =
   | set_supply(G)
   // Removes the claimants from one position up to another, apart from those who are involved.
   | remove_bystanders(Size, Size)
+  // The same, and halves the supply, so that it stays scarce.
+  | thin_out(Size, Size)
   | remove(Size)
   | set_request(Size, R)
 
 // A stage starts over whenever one of its steps is accepted, and the stages go round until a whole
 // round has changed nothing.
-type Stage = scale | claimants | request(Size)
+type Stage = crowd | scale | claimants | request(Size)
 
 pub type Shrinker<G: Goods, R: Request> {
   smallest: Situation<G, R>,
   // The names of those whom the fault is about. It's least likely to survive their removal.
   involved: List<Text>,
-  stage: Stage = :scale,
+  stage: Stage = :crowd,
   // What's left of this stage, with the next step last.
   steps: List<Step<G, R>> = [],
   has_round_shrunk: Bool = false,
@@ -30,7 +32,7 @@ pub type Shrinker<G: Goods, R: Request> {
 
 pub fn Shrinker.new(take situation: Situation<G, R>, take involved: List<Text>) -> Shrinker<G, R> {
   var shrinker = Shrinker { smallest: situation, involved }
-  shrinker.begin(:scale)
+  shrinker.begin(:crowd)
   shrinker
 }
 
@@ -43,13 +45,14 @@ pub fn Shrinker.propose(edit self) -> Situation<G, R>? {
     }
 
     match @stage {
+      :crowd => @begin(:scale)
       :scale => @begin(:claimants)
       :claimants => @begin(:request(0))
       :request(at) if at + 1 < @smallest.claimants.size => @begin(:request(at + 1))
       :request(_) => {
         if not @has_round_shrunk { return none }
         @has_round_shrunk = false
-        @begin(:scale)
+        @begin(:crowd)
       }
     }
   }
@@ -66,12 +69,20 @@ fn Shrinker.begin(edit self, stage: Stage) {
   var steps = List<Step<G, R>>()
   claimants = @smallest.claimants
   match stage {
+    // This comes first, because every later step is cheaper with fewer claimants.
+    :crowd => {
+      middle = claimants.size / 2
+      for (from, to) in [(0, claimants.size), (0, middle), (middle, claimants.size)] {
+        steps.push(:remove_bystanders(from, to))
+        steps.push(:thin_out(from, to))
+      }
+    }
     :scale => {
       steps = [:halve_everything, :halve_requests]
       for supply in @smallest.supply.smaller() { steps.push(:set_supply(supply)) }
     }
     :claimants => {
-      var width = claimants.size
+      var width = claimants.size / 4
       while width > 1 {
         for from in 0..claimants.size by width {
           steps.push(:remove_bystanders(from, min(from + width, claimants.size)))
@@ -100,11 +111,10 @@ fn Shrinker.after(self, step: Step<G, R>) -> Situation<G, R>? {
     }
     :halve_requests => if not halve_requests(edit smaller) { return none }
     :set_supply(supply) => smaller.supply = supply
-    :remove_bystanders(from, to) => {
-      all = @smallest.claimants
-      spared = all[from..to].filter(claimant => @involved.has(claimant.name))
-      smaller.claimants = all[..from] + spared + all[to..]
-      if not (2 <= smaller.claimants.size < all.size) { return none }
+    :remove_bystanders(from, to) => smaller.claimants = try @without_bystanders(from, to)
+    :thin_out(from, to) => {
+      smaller.claimants = try @without_bystanders(from, to)
+      smaller.supply = try @smallest.supply.smaller().first()
     }
     :remove(at) => {
       if smaller.claimants.size <= 2 { return none }
@@ -114,6 +124,12 @@ fn Shrinker.after(self, step: Step<G, R>) -> Situation<G, R>? {
   }
 
   smaller
+}
+
+fn Shrinker.without_bystanders(self, from: Size, to: Size) -> List<Claimant<R>>? {
+  all = @smallest.claimants
+  kept = all[..from] + all[from..to].filter(claimant => @involved.has(claimant.name)) + all[to..]
+  if 2 <= kept.size < all.size { kept } else { none }
 }
 
 // Returns whether any request changed.

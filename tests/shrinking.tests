@@ -16,7 +16,7 @@ test "a paradox in a crowd shrinks to two claimants and a few units" {
   }
 
   small =
-    first_example(probe(largest_remainders, [crowd(60)], up_to_request, options)).before.situation
+    first_example(probe(largest_remainders, [crowd(400)], up_to_request, options)).before.situation
   expect small.claimants.size == 2 and small.supply <= 3
   expect small.claimants.all(claimant => claimant.request <= 5)
 }
@@ -45,6 +45,13 @@ test "an overdrawn allocation shrinks too" {
 test "shrinking doesn't trade an overdraft for another flaw" {
   card = probe(_ => [5, 5, 5], [budget(9, [5, 5, 5])], more_is_better)
   expect card.impossible?.flaw == :overdrawn("")
+}
+
+test "a negative share and a missing share shrink too" {
+  negative = probe(situation => situation.claimants.map(_ => -1), [crowd(9)], more_is_better)
+  expect negative.impossible?.shares == [-1, -1]
+  missing = probe(_ => [0], [crowd(9)], more_is_better).impossible else panic("shares are missing")
+  expect missing.flaw == :wrong_count and missing.situation.claimants.size == 2
 }
 
 type Restless = up | down
