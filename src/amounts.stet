@@ -44,8 +44,11 @@ pub fn cuts(whole: Amount) -> List<Int> {
 
 // Returns larger supplies, in rising order.
 pub fn growth(supply: Amount) -> List<Int> {
-  var steps = Set.of([supply / 100, supply / 10, supply / 4, supply / 2, supply])
+  var steps = Set<Int>()
   for step in 1..=small_growth { steps.add(step) }
+
+  // A few more units are nothing to a budget in cents, so it also doubles, a percent at a time.
+  for percent in 1..=100 { steps.add(supply.mul_div(percent, 100, :floor) else never) }
   steps.keys().filter(step => step > 0).sorted().filter_map(step => supply.checked_add(step))
 }
 

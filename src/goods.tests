@@ -28,6 +28,12 @@ test "a supply only ever grows" (supply: amounts.Amount) {
   expect path.is_sorted() and Set.of(path).size == path.size
 }
 
+test "a large supply grows by units, and then by percents until it has doubled" {
+  path = amounts.growth(1_000_000)
+  expect path.size == 150 and path[49] == 1_000_050 and path[50] == 1_010_000
+  expect path.last() == 2_000_000
+}
+
 test "each good of a bundle grows alone, even from nothing, and then all do" {
   paths = Bundle([("early", 2), ("late", 1), ("night", 0)]).growth_paths()
   expect paths.map(path => "{path[0]}")
