@@ -77,6 +77,16 @@ pub fn probe<G: Goods, R: Request, E>(
   value: Valuation<G, R>,
   options: Options = Options {},
 ) -> Scorecard<G, R> fails BadSamples | E {
+  // A property is only called broken for a gain or a loss that the caller's allowances don't
+  // excuse.
+  claim if succeeds {
+    every finding in result.findings {
+      if finding.verdict is :broken(found) {
+        scorecard.breaks(found, finding.property, options.allowances)
+      }
+    }
+  }
+
   check_samples(samples)
 
   var audit = Audit<G, R>.new(), starts = List<Outcome<G, R>>()
@@ -101,6 +111,11 @@ fn assess<G: Goods, R: Request, E>(
   value: Valuation<G, R>,
   options: Options,
 ) -> Finding<G, R> {
+  claim result.property == property
+  claim if result.verdict is :broken(found) {
+    scorecard.breaks(found, property, options.allowances)
+  }
+
   var trials = Search(property, options.allowances)
   for start in starts {
     found = trials.find(edit audit, start, rule, value, _ => true) else continue

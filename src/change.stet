@@ -41,6 +41,18 @@ internal fn Change.applied_to<G: Copy, R: Copy>(
   changed
 }
 
+// Whether the change could lead from one number of claimants to the other.
+internal fn Change.fits(self, before: Size, after: Size) -> Bool {
+  match self {
+    :compare(envious, envied) => envious < before and envied < before and after == before
+    :reorder(positions) => positions.size == before and after == before
+    :enlarge(_) => after == before
+    :leave(at) => at < before and after == before - 1
+    :split(at, _, _) => at < before and after == before + 1
+    :lie(at, _) => at < before and after == before
+  }
+}
+
 // Given the shares after the change, returns what goes to the claimant who was at this position
 // before it. Returns none if they left.
 internal fn Change.share_after<G: Goods, R>(self, at: Size, shares: [G]) -> G? {

@@ -33,6 +33,19 @@ Example<G: Goods, R: Request> is Shown {
   fn text(self) -> Text { report.example_text(self) }
 }
 
+// Whether the values that the example gives for its subject really amount to a paradox.
+pub spec fn Example.shows_harm(self, allowances: Allowances) -> Bool {
+  effect = @effects.get(@subject) else return false
+  holding = effect.after else return false
+  gain = holding.value - effect.before.value
+  match @change {
+    :compare(envious, _) => @subject == envious and gain > allowances.envy
+    :reorder(_) => gain.abs() > allowances.tie_breaking
+    :enlarge(_) | :leave(_) => gain < 0
+    :split(cheat, _, _) | :lie(cheat, _) => @subject == cheat and gain > 0
+  }
+}
+
 // Returns an example if someone gains or loses by the change in a way that they shouldn't.
 pub fn judge<G: Goods, R: Request>(
   change: Change<G, R>,
@@ -41,6 +54,68 @@ pub fn judge<G: Goods, R: Request>(
   value: Valuation<G, R>,
   allowances: Allowances,
 ) -> Example<G, R>? {
+  require change.fits(before.shares.size, after.shares.size)
+
+  spec claimants = before.situation.claimants
+
+  claim if result is some(found) {
+    identical(found.change, change)
+      and identical(found.before, before)
+      and identical(found.after, after)
+      and found.shows_harm(allowances)
+  }
+
+  // The values that are reported come from the requests before the change, which are the true ones.
+  claim if result is some(found) and found.effects.get(found.subject) is some(effect) {
+    effect.before.value == value(claimants[found.subject], before.shares[found.subject])
+      and effect.after is some(holding)
+      and holding.value == value(claimants[found.subject], holding.share)
+  }
+
+  // A lie is reported just if the liar truly prefers what it brings.
+  claim if change is :lie(liar, _) {
+    (result is not none)
+      == (value(claimants[liar], after.shares[liar]) > value(claimants[liar], before.shares[liar]))
+  }
+
+  // A new order is reported just if it makes a difference to someone that isn't allowed.
+  claim if change is :reorder(positions) {
+    (result is none) == every at, claimant in claimants {
+      (value(claimant, after.shares[positions[at]]) - value(claimant, before.shares[at])).abs()
+        <= allowances.tie_breaking
+    }
+  }
+
+  // A larger supply is reported just if someone is worse off.
+  claim if change is :enlarge(_) {
+    (result is none) == every at, claimant in claimants {
+      value(claimant, after.shares[at]) >= value(claimant, before.shares[at])
+    }
+  }
+
+  // So is a departure, if they stayed.
+  claim if change is :leave(leaver) {
+    (result is none) == every at, claimant in claimants {
+      at == leaver
+        or value(claimant, after.shares[if at < leaver { at } else { at - 1 }])
+          >= value(claimant, before.shares[at])
+    }
+  }
+
+  // A split is reported just if the whole claimant prefers what both twins get.
+  claim if change is :split(at, _, _) {
+    (result is not none)
+      == (value(claimants[at], after.shares[at].plus(after.shares[at + 1]))
+        > value(claimants[at], before.shares[at]))
+  }
+
+  // Envy is reported just if the other share is better by more than is allowed.
+  claim if change is :compare(at, envied) {
+    (result is not none)
+      == (value(claimants[at], after.shares[envied])
+        > value(claimants[at], before.shares[at]) + allowances.envy)
+  }
+
   (first, end) = positions_at_stake(change, before.shares.size)
   for at in first..end {
     if is_paradox(change, effect_on(at, change, before, after.shares, value), allowances) {

@@ -44,6 +44,10 @@ pub fn Audit.check(
     and (old situation).supply.covers(old shares)
 
   claim (result is not none) == is_possible
+  claim if result is some(outcome) {
+    identical(outcome.situation, old situation) and identical(outcome.shares, old shares)
+  }
+
   claim (@impossible is none) == (is_possible and old @impossible is none)
   claim @checked == old @checked + 1
 

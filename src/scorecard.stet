@@ -1,6 +1,6 @@
 // What a probe finds.
 
-import ./example { Example }
+import ./example { Allowances, Example }
 import ./goods { Goods }
 import ./outcome { Impossible }
 import ./report
@@ -52,4 +52,20 @@ pub fn Scorecard.passed(self) -> Bool {
 // A property that wasn't chosen is untested.
 pub fn Scorecard.verdict<G: Goods, R: Copy>(self, property: Property) -> Verdict<G, R> {
   @findings.first_where(finding => finding.property == property)?.verdict else :untested
+}
+
+// Whether the example is an experiment on this property, and shows that it doesn't hold.
+pub spec fn breaks<G: Goods, R>(
+  example: Example<G, R>,
+  property: Property,
+  allowances: Allowances,
+) -> Bool {
+  example.shows_harm(allowances) and match property {
+    :no_envy => example.change is :compare(_, _)
+    :no_favoritism => example.change is :reorder(_)
+    :no_gain_from_lying => example.change is :lie(_, _)
+    :no_gain_from_splitting => example.change is :split(_, _, _)
+    :no_loss_from_departure => example.change is :leave(_)
+    :no_loss_from_more => example.change is :enlarge(_)
+  }
 }

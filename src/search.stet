@@ -6,12 +6,12 @@ import ./goods { Goods }
 import ./orders
 import ./outcome { Audit, Claimant, Outcome, Rule }
 import ./request { Request }
-import ./scorecard { Property }
+import ./scorecard { Property, breaks }
 
 // Counts a property's trials, over all the situations that it's tried on.
 pub type Search {
-  property: Property,
-  allowances: Allowances,
+  pub readonly property: Property,
+  pub readonly allowances: Allowances,
   pub readonly judged: Int = 0,
   pub readonly skipped: Int = 0,
 }
@@ -30,6 +30,8 @@ pub fn Search.find<G: Goods, R: Request, E>(
   value: Valuation<G, R>,
   may_act: fn(Claimant<R>) -> Bool,
 ) -> Example<G, R>? {
+  claim if result is some(found) { breaks(found, @property, @allowances) }
+
   claimants = start.situation.claimants
   actors = List.filled_by(claimants.size, at => at).filter(at => may_act(claimants[at]))
   match @property {

@@ -4,6 +4,7 @@ import ./example { Example, Valuation }
 import ./goods { Flaw, Goods }
 import ./outcome { Audit, Impossible, Rule, Situation }
 import ./request { Request }
+import ./scorecard { breaks }
 import ./search { Search }
 import ./shrinker { Shrinker }
 
@@ -22,6 +23,10 @@ pub fn shrink_example<G: Goods, R: Request, E>(
   value: Valuation<G, R>,
   effort: Size,
 ) -> Example<G, R> {
+  claim if breaks(old example, search.property, search.allowances) {
+    breaks(result, search.property, search.allowances)
+  }
+
   var shrinker = Shrinker.new(sample, involved_in(example)), proposed = 0
   while proposed + search.judged + search.skipped < effort and shrinker.propose() is some(smaller) {
     proposed += 1
