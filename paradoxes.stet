@@ -2,6 +2,7 @@
 
 pub module
 
+import ./src/amounts
 import ./src/bundle
 import ./src/change
 import ./src/example { Valuation }
@@ -12,11 +13,6 @@ import ./src/request
 import ./src/scorecard
 import ./src/search { Search }
 import ./src/shrink { shrink_example, shrink_impossible }
-import ./src/amounts
-
-pub type TrialCount = scorecard.TrialCount
-
-pub type Amount = amounts.Amount
 
 // What a rule's author supplies.
 pub type Situation<G, R> = outcome.Situation<G, R>
@@ -26,11 +22,13 @@ pub type Ranking = ranking.Ranking
 pub trait Request = request.Request
 pub type Property = scorecard.Property
 pub type Allowances = example.Allowances
+pub type Amount = amounts.Amount
 
 // What they get back.
 pub type Scorecard<G: Goods, R> = scorecard.Scorecard<G, R>
 pub type Finding<G: Goods, R> = scorecard.Finding<G, R>
 pub type Verdict<G: Goods, R> = scorecard.Verdict<G, R>
+pub type TrialCount = scorecard.TrialCount
 pub type Example<G: Goods, R> = example.Example<G, R>
 pub type Change<G, R> = change.Change<G, R>
 pub type Outcome<G: Goods, R> = outcome.Outcome<G, R>
@@ -77,6 +75,11 @@ pub fn probe<G: Goods, R: Request, E>(
   value: Valuation<G, R>,
   options: Options = Options {},
 ) -> Scorecard<G, R> fails BadSamples | E {
+  // The scorecard has just the properties that were chosen.
+  claim if succeeds {
+    result.findings.map(finding => finding.property) == options.properties
+  }
+
   // A property is only called broken for a gain or a loss that the caller's allowances don't
   // excuse.
   claim if succeeds {

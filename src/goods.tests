@@ -39,3 +39,8 @@ test "each good of a bundle grows alone, even from nothing, and then all do" {
   expect paths.map(path => "{path[0]}")
     == ["3 early + 1 late", "2 early + 2 late", "2 early + 1 late + 1 night", "4 early + 2 late"]
 }
+
+test "two bundles are added good by good" {
+  sum = Bundle([("early", 2), ("late", 1)]).plus(Bundle([("late", 3), ("night", 1)]))
+  expect sum == Bundle([("early", 2), ("late", 4), ("night", 1)])
+}

@@ -112,3 +112,19 @@ test "bad samples are rejected" {
   expect probe(equal_parts, [budget(9, [1, -1])], more_is_better) fails :invalid_request(0, "Bo")
   expect probe(equal_parts, [twice], more_is_better) fails :repeated_name(0, "Ann")
 }
+
+expect "{BadSamples.repeated_name(2, "Ann")}" == "samples[2] has two claimants named Ann"
+
+test "the largest amounts and values don't overflow" {
+  most = Int.max_value()
+  samples = [budget(each(most, most - 1), [most, most])]
+  options = Options { shrink_effort: each(0, 500) }
+  card = probe(
+    first_come,
+    samples,
+    (_, share) => if share > 0 { most } else { Int.min_value() },
+    options,
+  )
+  expect card.impossible is none and card.verdict(:no_favoritism) is :broken(_)
+  expect "{card}".contains("loses 18446744073709551615")
+}
