@@ -15,3 +15,10 @@
 6. A paradox that a trial meets is never passed over.
 
 ## Other rules
+- A probe fails with `BadSamples` if there are no samples, or one has no claimants, a negative supply, a repeated name, a negative request or a ranking that lists a good twice.
+- Favoritism is the gap between a claimant's best and worst order, and not only the distance from the sample's order.
+- A trial that the rule refuses is counted as skipped, and doesn't fail the scorecard unless the property is left with no trials.
+- A sample whose own allocation is impossible gets no trials.
+- An impossible allocation fails the scorecard even if it was only met while an example was being shrunk.
+- A twin is listed right after the claimant who split. A ranking is split into its top and the rest.
+- The rule is never asked to divide among nobody. Shrinking stops removing claimants at two, and never empties a supply or a built-in request.

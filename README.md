@@ -1,3 +1,92 @@
 # paradoxes
 
-A Stet package that probes a rule for dividing goods, and reports where it's unfair. SPEC.md says what it's for.
+A Stet package that probes a rule for dividing quotas, shifts or a budget. You supply the rule, sample situations, and how much a claimant values a share. You get a scorecard, with a small before-and-after example of each way in which the rule is unfair.
+
+## Getting started
+Add this folder to your project with `stet add DIR fair/paradoxes`.
+
+```stet
+import fair/paradoxes { Claimant, Options, Situation, probe }
+
+// The rule returns a share for each claimant, in their order.
+fn in_proportion(pool: Situation<Int, Int>) -> List<Int> {
+  requests = pool.claimants.map(team => team.request)
+  total = requests.sum()
+  if total <= pool.supply { return requests }
+  requests.map(request => request * pool.supply / total)
+}
+
+// A team has no use for more than it really needs.
+fn servers_used(team: Claimant<Int>, share: Int) -> Int { min(share, team.request) }
+
+fn main() -> u8 {
+  samples = [Situation(100, [("Search", 90), ("Mail", 60), ("Wiki", 15)])]
+  options = Options { properties: [:no_favoritism, :no_gain_from_lying, :no_loss_from_more] }
+  card = probe(in_proportion, samples, servers_used, options)
+  Console.print("{card}")
+  if card.passed() { 0 } else { 1 }
+}
+```
+```text
+No more handed out than exists  survived 294 allocations
+No favoritism by position       survived 5 trials
+No gain from lying              BROKEN
+No loss from more supply        survived 100 trials
+
+No gain from lying: Search gains by asking for 2.
+  Supply: 2
+  Claimant  Request  Share   True value
+  Search    1 -> 2   0 -> 1  0 -> 1      gains 1
+  Mail      1        0       0
+  Wiki      1        0       0
+```
+demo/main.stet compares two rules on every property.
+
+## The properties
+Every allocation is first checked for a missing or extra share, a negative one, and more of a good than exists. Then each chosen property is tried on each sample, until a trial breaks it.
+
+| Property | It's broken if | Its trials, for whole numbers |
+|-|-|-|
+| `:no_envy` | someone prefers another's share | Each claimant looks at each other share. |
+| `:no_favoritism` | someone's value depends on the order of the list | Every order of up to 6 claimants. With more, every rotation, every swap of neighbors, the reversal and 500 shuffles. |
+| `:no_gain_from_lying` | a false request pays | Each claimant asks for up to 4 more or less; for 0, 1 or half; for 2, 3 or 10 times as much; and for about what the nearest, smallest and largest rivals do. |
+| `:no_gain_from_splitting` | posing as two claimants pays | Each request gives up 1 to 8 units, a quarter, a third or half to a twin, or keeps just that. |
+| `:no_loss_from_departure` | someone loses when another leaves | Each claimant leaves in turn, and the supply stays. |
+| `:no_loss_from_more` | someone loses when the supply grows | It grows by 1 to 50 units, and by 1% to 100%. Each step is compared with the one before. |
+
+A property that survives may still fail somewhere else, so give several samples, including some where the supply is scarce. The same inputs always give the same scorecard. The time grows with the square of a sample's size: a simple rule takes under a second for 1,000 claimants, and some seconds for 5,000.
+
+| Option | Default | Meaning |
+|-|-|-|
+| `properties` | all six | What to try. |
+| `allowances` | both 0 | The largest differences in a claimant's value that don't count as favoritism and as envy. If the odd unit has to go to someone, declare what it's worth, as in `Allowances { tie_breaking: 1, envy: 1 }`. |
+| `shrink_effort` | 100,000 | About how many trials may go into making each example small. With 0, it's shown as it was found. |
+
+## What you supply
+In a `Situation<G, R>`, G is the type of the supply and the shares, and R is the type of a request. Amounts and values are whole numbers, so count money in cents, and scale up a value that has fractions.
+
+| Type | As G | As R |
+|-|-|-|
+| `Int` | An amount of one good | How much is wanted |
+| `Bundle([("early", 2), ("late", 1)])`, with `amount(good)` and `add(good, n)` | Amounts of several goods | How much of each is wanted |
+| `Ranking(["late", "early"])`, with `goods` | | Goods in order of preference |
+| Your own type that `is Request` | | Anything else, such as a bid with a seniority that can't be lied about (examples/seniority.stet) |
+
+- **The rule has to be pure,** so give a lottery a fixed seed. It will meet smaller and larger numbers than the samples have, requests for 0, fewer claimants, and names such as "Ann's twin". It can `fail` to refuse one, and that trial is skipped. If it fails on a sample, `probe` passes the failure on. If it panics, so does `probe`.
+- **The requests in the samples are taken to be true.** Work a claimant's value out from their request, since shrinking changes requests too. If you look their needs up by name instead, set `shrink_effort` to 0.
+
+## What you get
+Print the scorecard, or read it:
+- `card.passed()` is true if every allocation was possible and every chosen property survived.
+- `card.verdict(property)` is `:survived(trials)`, `:broken(example)`, or `:untested` if no trial could be judged. `card.findings` also says how many trials were skipped.
+- An example has its `change`, the outcomes `before` and `after` it, and the `effects` on each claimant.
+- `card.impossible` is an allocation that failed the first check, if one did. `card.allocations` is how many were checked.
+
+## What's proved, and what's tested
+These are proved for any rule and valuation that return, with Int shares and requests, and with Bundle shares and Ranking requests. Other types run the same code.
+- A property is only ever judged on allocations that have one share for each claimant, none negative, and no more of any good than exists. The check accepts exactly those.
+- An example of favoritism always shows a difference greater than the declared tie-breaking allowance. Likewise, every other example shows the kind of gain or loss that its property forbids, however far it was shrunk.
+- Given the outcomes before and after a lie, it counts as a gain exactly when the liar's earlier request values the new share higher. Judging each other kind of change is proved to be exact too, apart from adding up the shares of twins.
+- The scorecard has just the properties that were chosen.
+
+The rest is only tested: making the variations and pairing their outcomes, that no paradox among them is missed, that an impossible allocation reaches the scorecard, counting trials, how small examples get, and printing. The tests probe well-known rules, and compare probes of erratic ones with plain definitions of the properties. That a survivor had at least one trial is a rule of its type.
