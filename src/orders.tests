@@ -22,3 +22,21 @@ test "the moves between two orders lead from one to the other" {
   moves = between(3, from, to)
   expect positions(3, from).map(at => moves[at]) == positions(3, to)
 }
+
+test "a longer list is rotated, reversed and has each pair of neighbors swapped" {
+  claimants = each(7, 8, 30)
+  tried = all_orders(claimants)
+  given = tried[0]
+  expect tried.has(given.reversed())
+  for at in 1..claimants {
+    expect tried.has(given[at..] + given[..at])
+    expect tried.has(given[..at - 1] + [given[at], given[at - 1]] + given[at + 1..])
+  }
+}
+
+// A shuffle can repeat an order by chance, which only happens when there are few orders to draw.
+test "the shuffles of a longer list are new orders" {
+  (claimants, distinct) = each((7, 503), (8, 513), (12, 524), (30, 560))
+  tried = all_orders(claimants)
+  expect tried.size == 2 * claimants + 500 and Set.of(tried).size == distinct
+}

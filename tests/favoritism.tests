@@ -1,6 +1,6 @@
 import paradoxes { Allowances, Amount, Options, probe }
 import ./rules {
-  Budget, budget, equal_parts, first_come, first_example, largest_remainders, more_is_better,
+  Budget, budget, equal_parts, first_come, first_example, largest_remainders, more_is_better, only,
 }
 
 fn allowing(tie_breaking: Amount) -> Options {
@@ -47,4 +47,21 @@ test "a longer list is tried in some of its orders" {
   expect probe(equal_parts, samples, more_is_better, allowing(0)).verdict(:no_favoritism)
     is :survived(515)
   expect not probe(first_come, samples, more_is_better, allowing(5)).passed()
+}
+
+// No rotation, swap of neighbors or reversal puts Di just ahead of Ann.
+fn rewards_following_di(situation: Budget) -> List<Int> {
+  names = situation.claimants.map(claimant => claimant.name)
+  List.filled_by(names.size, at => if at > 0 and names[at - 1..at + 1] == ["Di", "Ann"] {
+    1
+  } else {
+    0
+  })
+}
+
+test "favoritism that only a shuffle shows is found" {
+  samples = [budget(1, List.filled(each(7, 8), 1))]
+  example =
+    first_example(probe(rewards_following_di, samples, more_is_better, only(:no_favoritism)))
+  expect example.effects[example.subject].name == "Ann"
 }

@@ -113,7 +113,11 @@ test "bad samples are rejected" {
   expect probe(equal_parts, [twice], more_is_better) fails :repeated_name(0, "Ann")
 }
 
+expect "{BadSamples.empty}" == "there are no samples"
+expect "{BadSamples.no_claimants(1)}" == "samples[1] has no claimants"
+expect "{BadSamples.negative_supply(0)}" == "samples[0] has a negative supply"
 expect "{BadSamples.repeated_name(2, "Ann")}" == "samples[2] has two claimants named Ann"
+expect "{BadSamples.invalid_request(3, "Bo")}" == "samples[3] has an invalid request from Bo"
 
 test "the largest amounts and values don't overflow" {
   most = Int.max_value()

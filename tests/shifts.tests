@@ -87,3 +87,43 @@ test "an overdraft that only shows when one good grows is found, and shrunk" {
   expect found.flaw == :overdrawn("cores") and "{found.situation.supply}" == "2 disk"
   expect "{card}".contains("The shares of cores add up to more than its supply.")
 }
+
+test "a loss is found whichever good grows, and when they all do" {
+  supply = Bundle([("early", 2), ("late", 2), ("night", 2)])
+  harmful = each(
+    Bundle([("early", 3), ("late", 2), ("night", 2)]),
+    Bundle([("early", 2), ("late", 3), ("night", 2)]),
+    Bundle([("early", 2), ("late", 2), ("night", 52)]),
+    Bundle([("early", 4), ("late", 4), ("night", 4)]),
+    Bundle([("early", 6), ("late", 6), ("night", 6)]),
+  )
+
+  card = probe(
+    situation => if situation.supply == harmful { [Bundle {}] } else { [supply] },
+    [Situation(supply, [("Ann", Ranking(["early"]))])],
+    best_shift,
+    Options { properties: [:no_loss_from_more], shrink_effort: 0 },
+  )
+
+  expect card.verdict(:no_loss_from_more) is :broken(example)
+    and example.change == :enlarge(harmful)
+}
+
+test "a negative amount in a supply or a request is rejected, and so is a good that's ranked twice" {
+  good = Bundle([("cores", 4), ("disk", 0)])
+  bad = each(Bundle([("cores", -1), ("disk", 9)]), Bundle([("cores", 9), ("disk", -1)]))
+  expect probe(
+    confuses_goods,
+    [Situation(bad, [("Web", good)])],
+    (_, _) => 0,
+  ) fails :negative_supply(0)
+  expect probe(
+    confuses_goods,
+    [Situation(good, [("Web", good), ("Mail", bad)])],
+    (_, _) => 0,
+  ) fails :invalid_request(0, "Mail")
+
+  var twice = roster()
+  twice.claimants[2].request = Ranking(["late", "early", "late"])
+  expect probe(pick_in_turn, [roster(), twice], best_shift) fails :invalid_request(1, "Cy")
+}
