@@ -54,6 +54,8 @@ Every allocation is first checked for a missing or extra share, a negative one, 
 | `:no_loss_from_departure` | someone loses when another leaves | Each claimant leaves in turn, and the supply stays. |
 | `:no_loss_from_more` | someone loses when the supply grows | It grows by 1 to 50 units, and by 1% to 100%. Each step is compared with the one before. |
 
+A bundle is varied in the same ways, a good at a time. A lie may also move one unit, half or all of a good to another, or ask for 2 or 10 times everything. A split may also give the twin a whole good or half of everything, and a supply of several goods is also doubled and tripled. A lie about a ranking moves a good, adds one that a rival wants, drops one or cuts the list short, and a ranking of up to 5 goods is tried in every order.
+
 A property that survives may still fail somewhere else, so give several samples, including some where the supply is scarce. The same inputs always give the same scorecard. The time grows with the square of a sample's size: a simple rule takes under a second for 1,000 claimants, and some seconds for 5,000.
 
 | Option | Default | Meaning |
