@@ -1,53 +1,242 @@
 // Compares probes of erratic rules with plain definitions of the properties. The definitions find
-// claimants by name, and share no code with the package.
+// claimants by name, and share no code with the package. A witness sees every situation that the
+// rule is given, so the scorecard is held against what really happened.
 
-import paradoxes { Allowances, Claimant, Options, Property, probe }
-import random
-import ./rules { Budget, budget }
+import paradoxes {
+  Bundle, Claimant, Example, Impossible, Options, Property, Ranking, Request, Scorecard, Situation,
+  Verdict, probe,
+}
+import /src/goods { Goods }
+import ./erratic { Scene, World }
+import ./plain { Numbered, Numbers, bundle_size, growth_paths, permutations, range }
+import ./rules { Refused }
 
-type Small = Int where 0 <= it <= 12
-type Requests = List<Small> where 1 <= it.size <= 4
-type Slack = Int where 0 <= it <= 2
-
-data World { seed: u16, supply: Small, requests: Requests, ties: Slack, envy: Slack }
-
-fn World.sample(self) -> Budget { budget(@supply, @requests.map(request => Int(request))) }
-
-fn World.options(self) -> Options {
-  Options { allowances: Allowances { tie_breaking: @ties, envy: @envy }, shrink_effort: 300 }
+port Witness {
+  saw(scene: Scene) pure
 }
 
-// Usually hands out nothing, which is perfectly fair, but deals at random in a few situations. So a
-// probe that leaves out a trial is likely to miss the only paradox.
-fn World.rule(self, situation: Budget) -> List<Int> {
-  var key = Int(@seed) * 1_000 + situation.supply
-  for claimant in situation.claimants {
-    key = key *% 1_000_003 +% (claimant.request * 256 + claimant.name[0])
-  }
+type Onlooker {}
 
-  var rng = random.new(key), shares = situation.claimants.map(_ => 0)
-  if rng.below(1 + @seed % 16) == 0 {
-    for _ in 0..situation.supply { shares[rng.below(shares.size)] += 1 }
-  }
-
-  shares
+Onlooker is Witness {
+  fn saw(self, _scene: Scene) {}
 }
 
-// Both too little and too much are bad, so a false request would give different values.
-fn worth(claimant: Claimant<Int>, share: Int) -> Int { -(share - claimant.request).abs() }
+with Witness = Onlooker {}
 
-// Includes the share of a twin.
-fn World.share_of(self, name: Str, situation: Budget) -> Int {
-  var total = 0
-  for at, share in @rule(situation) {
-    if situation.claimants[at].name.starts_with(name) { total += share }
-  }
+fn one_good(seed: Int) -> World { World(seed, :amounts, 1) }
+fn bundles(seed: Int) -> World { World(seed, :amounts, bundle_size) }
+fn rankings(seed: Int) -> World { World(seed, :ranking, bundle_size) }
 
-  total
+test "a probe reports just what its trials met, and every example is real" (seed: u32) {
+  expect_agreement<Int, Int>(one_good(seed))
+  expect_agreement<Bundle, Bundle>(bundles(seed))
+  expect_agreement<Bundle, Ranking>(rankings(seed))
 }
 
-fn World.gain(self, who: Claimant<Int>, before: Budget, after: Budget) -> Int {
-  worth(who, @share_of(who.name, after)) - worth(who, @share_of(who.name, before))
+// A quick run tries only a few generated seeds, so these are always tried.
+test "the same holds in many worlds of one good" {
+  expect_agreement<Int, Int>(one_good(each(0..150)))
+}
+
+test "the same holds in many worlds of bundles" {
+  expect_agreement<Bundle, Bundle>(bundles(each(0..50)))
+}
+
+test "the same holds in many worlds of rankings" {
+  expect_agreement<Bundle, Ranking>(rankings(each(0..50)))
+}
+
+test "those worlds break each property, and let it survive with trials skipped" {
+  expect_variety<Int, Int>(range(0, 150).map(one_good))
+  expect_variety<Bundle, Bundle>(range(0, 50).map(bundles))
+  expect_variety<Bundle, Ranking>(range(0, 50).map(rankings))
+}
+
+fn expect_variety<G: Goods + Numbered, R: Request + Numbered>(worlds: [World]) {
+  expect worlds.any(world => world.samples.any(sample => sample.claimants.size > 6))
+  findings = worlds.flat_map(world => {
+    options = Options { allowances: world.allowances, shrink_effort: 0 }
+    probe_world<G, R>(world, options, _ => {}).findings
+  })
+
+  for property in Property.all {
+    its = findings.filter(finding => finding.property == property)
+    expect its.any(finding => finding.verdict is :broken(_))
+    expect its.any(
+      finding => finding.verdict is :survived(_) and (finding.skipped > 0 or property == :no_envy)
+    )
+  }
+}
+
+fn expect_agreement<G: Goods + Numbered, R: Request + Numbered>(world: World) {
+  var options = Options { allowances: world.allowances, shrink_effort: 0 }
+  (whole, _) = witnessed_probe<G, R>(world, options)
+  expect whole.findings.map(finding => finding.property) == Property.all
+
+  for at, property in Property.all {
+    options.properties = [property]
+    options.shrink_effort = 0
+    (card, asked) = witnessed_probe<G, R>(world, options)
+    expect asked[..world.samples.size] == world.samples
+    expect_trials(world, card, asked[world.samples.size..])
+
+    // Neither the other properties nor shrinking make a difference to the trials.
+    options.shrink_effort = 300
+    (shrunk, _) = witnessed_probe<G, R>(world, options)
+    for finding in [whole.findings[at], shrunk.findings[0]] {
+      expect finding.skipped == card.findings[0].skipped
+      expect trial_count(finding.verdict) == trial_count(card.findings[0].verdict)
+    }
+  }
+}
+
+fn trial_count<G: Goods, R>(verdict: Verdict<G, R>) -> Int? {
+  match verdict {
+    :survived(trials) => trials
+    :untested => 0
+    :broken(_) => none
+  }
+}
+
+fn probe_world<G: Goods + Numbered, R: Request + Numbered>(
+  world: World,
+  options: Options,
+  watch: pure fn(Scene),
+) -> Scorecard<G, R> {
+  probe(
+    situation => {
+      scene = scene_of(situation)
+      watch(scene)
+      shares = world.shares(scene) else fail Refused {}
+      shares.map(share => G.of_numbers(share))
+    },
+    world.samples.map(sample => situation_of<G, R>(sample)),
+    (who, share) => world.worth(plain_claimant(who), share.numbers()),
+    options,
+  )
+}
+
+// Checks what holds of every scorecard, and also returns the situations that the rule was given.
+fn witnessed_probe<G: Goods + Numbered, R: Request + Numbered>(
+  world: World,
+  options: Options,
+) -> (Scorecard<G, R>, List<Scene>) {
+  earlier = Witness.saw.calls.size
+  card = probe_world<G, R>(world, options, Witness.saw)
+  asked = Witness.saw.calls[earlier..].map(call => call.args.scene)
+  expect asked.all(scene => is_well_formed(world, scene))
+
+  answered = asked.filter(scene => world.shares(scene) is not none)
+  all_are_possible = answered.all(scene => world.outcome(scene) is not none)
+  expect (card.impossible is none) == all_are_possible
+  if card.impossible is some(impossible) { expect_real_flaw(world, impossible) }
+  if all_are_possible or options.shrink_effort == 0 { expect card.allocations == answered.size }
+  expect card.passed()
+    == (all_are_possible
+      and card.findings.all(finding => (trial_count(finding.verdict) else 0) > 0))
+
+  for finding in card.findings {
+    if finding.verdict is :broken(example) { expect_real(world, finding.property, example) }
+  }
+
+  (card, asked)
+}
+
+// Given all that the rule was asked after the samples, checks the verdict on one property.
+fn expect_trials<G: Goods, R>(world: World, card: Scorecard<G, R>, asked: [Scene]) {
+  finding = card.findings[0]
+  expect finding.skipped == asked.count(scene => world.outcome(scene) is none)
+  reported = trial_count(finding.verdict) else return
+
+  var made = 0, looks = 0
+  for sample in world.samples {
+    if world.outcome(sample) is none { continue }
+
+    size = sample.claimants.size
+    promised = promised_trials(world, finding.property, sample)
+    shuffles = if finding.property == :no_favoritism and size > 6 { 500 } else { 0 }
+    trials = asked[made..made + promised.size + shuffles]
+    made += trials.size
+    looks += size * (size - 1)
+    expect Set.of(trials).has_all(Set.of(promised))
+    expect shuffles == 0 or trials.all(trial => is_reordering(sample, trial))
+    expect not has_paradox(world, finding.property, sample, trials)
+  }
+
+  expect made == asked.size
+  expect reported == if finding.property == :no_envy { looks } else { made - finding.skipped }
+}
+
+// The situations that README.md promises to try, apart from shuffles.
+fn promised_trials(world: World, property: Property, sample: Scene) -> List<Scene> {
+  var trials = List<Scene>()
+  for who in sample.claimants {
+    others = without(who.name, sample)
+    match property {
+      :no_gain_from_lying => for lie in world.kind.lies(
+        who.request,
+        others.claimants.map(rival => rival.request),
+      ) {
+        trials.push(replacing(who, [Claimant { ..who, request: lie }], sample))
+      }
+      :no_gain_from_splitting => for (first, second) in world.kind.splits(who.request) {
+        trials.push(replacing(who, twins(who, first, second), sample))
+      }
+      :no_loss_from_departure => if not others.claimants.is_empty() { trials.push(others) }
+      :no_envy | :no_favoritism | :no_loss_from_more => {}
+    }
+  }
+
+  if property == :no_favoritism {
+    for claimants in promised_orders(sample.claimants) {
+      trials.push(Scene { ..sample, claimants })
+    }
+  } else if property == :no_loss_from_more {
+    for path in growth_paths(sample.supply) {
+      for supply in path { trials.push(Scene { ..sample, supply }) }
+    }
+  }
+
+  trials
+}
+
+fn promised_orders(given: [Claimant<Numbers>]) -> List<List<Claimant<Numbers>>> {
+  if given.size <= 6 { return permutations(given).filter(order => order != given) }
+
+  var orders: List<List<Claimant<Numbers>>> = [given.reversed()]
+  for at in 1..given.size {
+    orders.push(given[at..] + given[..at])
+    orders.push(given[..at - 1] + [given[at], given[at - 1]] + given[at + 1..])
+  }
+
+  orders
+}
+
+// Whether the trials of a sample that can be judged show a paradox.
+fn has_paradox(world: World, property: Property, sample: Scene, trials: [Scene]) -> Bool {
+  judged = trials.filter(trial => world.outcome(trial) is not none)
+  var pairs = List<(Scene, Scene)>()
+  match property {
+    :no_envy => pairs.push((sample, sample))
+    :no_gain_from_lying | :no_gain_from_splitting | :no_loss_from_departure =>
+      pairs = judged.map(trial => (sample, trial))
+    :no_favoritism => for who in sample.claimants {
+      orders = [sample].list() + judged
+      values = orders.map(order => world.worth(who, world.share_of(who.name, order)))
+      ranked = range(0, orders.size).sorted_by(at => values[at])
+      pairs.push((orders[ranked[0]], orders[ranked[ranked.size - 1]]))
+    }
+    :no_loss_from_more => for path in growth_paths(sample.supply) {
+      steps = [sample].list() + path
+        .map(supply => Scene { ..sample, supply })
+        .filter(step => world.outcome(step) is not none)
+      for at in 1..steps.size { pairs.push((steps[at - 1], steps[at])) }
+    }
+  }
+
+  pairs.any(
+    ((before, after)) => before.claimants.any(who => world.breaks(property, who, before, after))
+  )
 }
 
 // Whether going from one situation to the other breaks the property, for this claimant of the
@@ -55,141 +244,161 @@ fn World.gain(self, who: Claimant<Int>, before: Budget, after: Budget) -> Int {
 fn World.breaks(
   self,
   property: Property,
-  who: Claimant<Int>,
-  before: Budget,
-  after: Budget,
+  who: Claimant<Numbers>,
+  before: Scene,
+  after: Scene,
 ) -> Bool {
-  gain = @gain(who, before, after)
-  added = after.claimants.size - before.claimants.size
-  nobody_is_new = after.claimants.all(claimant => before.claimants.has(claimant))
-  others_are_as_before = without(who.name, before) == without(who.name, after)
-  same_supply = after.supply == before.supply
+  own = @worth(who, @share_of(who.name, before))
+  gain = @worth(who, @share_of(who.name, after)) - own
+  parts = after.claimants.filter(claimant => claimant.name.starts_with(who.name))
+  only_they_changed = after == replacing(who, parts, before)
   match property {
-    :no_envy => {
-      own = worth(who, @share_of(who.name, before))
-      before == after and @rule(before).any(share => worth(who, share) > own + @envy)
-    }
-    :no_favoritism => same_supply and added == 0 and nobody_is_new and gain.abs() > @ties
-    :no_gain_from_lying => added == 0 and others_are_as_before and gain > 0
-    :no_gain_from_splitting =>
-      added == 1 and others_are_as_before and asked(after) == asked(before) and gain > 0
-    :no_loss_from_departure =>
-      same_supply and added == -1 and nobody_is_new and after.claimants.has(who) and gain < 0
-    :no_loss_from_more =>
-      after.claimants == before.claimants and after.supply > before.supply and gain < 0
+    :no_envy => before == after
+      and @possible_shares(before).any(share => @worth(who, share) > own + @allowances.envy)
+    :no_favoritism => is_reordering(before, after) and gain.abs() > @allowances.tie_breaking
+    :no_gain_from_lying => only_they_changed and parts.size == 1 and gain > 0
+    :no_gain_from_splitting => only_they_changed
+      and parts is [first, second]
+      and @kind.splits(who.request).has((first.request, second.request))
+      and gain > 0
+    :no_loss_from_departure => parts.size == 1
+      and before.claimants.any(leaver => after == without(leaver.name, before))
+      and gain < 0
+    :no_loss_from_more => after.claimants == before.claimants
+      and after.supply != before.supply
+      and range(0, after.supply.size).all(good => after.supply[good] >= before.supply[good])
+      and gain < 0
   }
 }
 
-fn without(name: Str, situation: Budget) -> Budget {
-  Budget {
-    ..situation,
-    claimants: situation.claimants.filter(claimant => not claimant.name.starts_with(name)),
+fn expect_real<G: Goods + Numbered, R: Request + Numbered>(
+  world: World,
+  property: Property,
+  example: Example<G, R>,
+) {
+  (before, after) = (scene_of(example.before.situation), scene_of(example.after.situation))
+  expect world.outcome(before) == example.before.shares.map(share => share.numbers())
+  expect world.outcome(after) == example.after.shares.map(share => share.numbers())
+  expect world.breaks(property, before.claimants[example.subject], before, after)
+
+  // The change that the example names is the one that was made.
+  claimants = before.claimants
+  expect match example.change {
+    :compare(at, _) => at == example.subject
+    :reorder(positions) => positions.map(at => after.claimants[at]) == claimants
+    :enlarge(supply) => supply.numbers() == after.supply
+    :leave(at) => after == without(claimants[at].name, before)
+    :split(at, first, second) => after
+      == replacing(claimants[at], twins(claimants[at], first.numbers(), second.numbers()), before)
+    :lie(at, lie) => at == example.subject and after.claimants[at].request == lie.numbers()
+  }
+
+  expect example.effects.size == claimants.size
+  for at, who in claimants {
+    effect = example.effects[at]
+    expect effect.name == who.name
+    expect effect.before.share.numbers() == world.share_of(who.name, before)
+    expect effect.before.value == world.worth(who, effect.before.share.numbers())
+    expect (effect.after is none) == after.claimants.all(claimant => claimant.name != who.name)
+
+    holding = effect.after else continue
+    holder = if example.change is :compare(envious, envied) and at == envious { envied } else { at }
+    expect holding.share.numbers() == world.share_of(claimants[holder].name, after)
+    expect holding.value == world.worth(who, holding.share.numbers())
   }
 }
 
-fn asked(situation: Budget) -> Int { situation.claimants.sum(claimant => claimant.request) }
-
-// Pairs of situations that README.md promises will be compared.
-fn promised_pairs(property: Property, sample: Budget) -> List<(Budget, Budget)> {
-  var pairs = List<(Budget, Budget)>()
-  match property {
-    :no_envy => pairs.push((sample, sample))
-    :no_favoritism => {
-      orders = permutations(sample.claimants).map(claimants => Budget { ..sample, claimants })
-      for first in orders { pairs.append(orders.map(second => (first, second))) }
-    }
-    :no_gain_from_lying => for at, liar in sample.claimants {
-      for lie in max(0, liar.request - 4)..=liar.request + 4 {
-        var after = sample
-        after.claimants[at].request = lie
-        pairs.push((sample, after))
-      }
-    }
-    :no_gain_from_splitting => for at, whole in sample.claimants {
-      for part in 1..whole.request {
-        var after = sample
-        after.claimants[at].request -= part
-        after.claimants.insert(at + 1, Claimant { name: "{whole.name}'s twin", request: part })
-        pairs.push((sample, after))
-      }
-    }
-    :no_loss_from_departure => if sample.claimants.size > 1 {
-      pairs = sample.claimants.map(leaver => (sample, without(leaver.name, sample)))
-    }
-    :no_loss_from_more => for supply in sample.supply..sample.supply + 50 {
-      pairs.push((Budget { ..sample, supply }, Budget { ..sample, supply: supply + 1 }))
-    }
-  }
-
-  pairs
-}
-
-fn permutations(claimants: [Claimant<Int>]) -> List<List<Claimant<Int>>> {
-  var orders: List<List<Claimant<Int>>> = [[]]
-  for claimant in claimants {
-    orders = orders.flat_map(
-      order => List.filled_by(order.size + 1, at => order[..at] + [claimant] + order[at..])
-    )
-  }
-
-  orders
-}
-
-fn expect_agreement(world: World) {
-  card = probe(situation => world.rule(situation), [world.sample()], worth, world.options())
-  expect card.impossible is none and card.findings.map(finding => finding.property) == Property.all
-  for finding in card.findings {
-    if finding.verdict is :broken(example) {
-      (before, after) = (example.before.situation, example.after.situation)
-      expect example.before.shares == world.rule(before)
-        and example.after.shares == world.rule(after)
-      expect world.breaks(finding.property, before.claimants[example.subject], before, after)
-      for at, who in before.claimants {
-        effect = example.effects[at]
-        expect effect.name == who.name and effect.before.share == world.share_of(who.name, before)
-        expect effect.before.value == worth(who, effect.before.share)
-        expect (effect.after is none) == after.claimants.all(claimant => claimant.name != who.name)
-        holding = effect.after else continue
-        expect holding.value == worth(who, holding.share)
-        expect finding.property == :no_envy or holding.share == world.share_of(who.name, after)
-      }
-    } else {
-      for (before, after) in promised_pairs(finding.property, world.sample()) {
-        expect not before.claimants.any(who => world.breaks(finding.property, who, before, after))
-      }
+fn expect_real_flaw<G: Goods + Numbered, R: Request + Numbered>(
+  world: World,
+  impossible: Impossible<G, R>,
+) {
+  scene = scene_of(impossible.situation)
+  shares = impossible.shares.map(share => share.numbers())
+  expect world.shares(scene) == shares
+  expect match impossible.flaw {
+    :wrong_count => shares.size != scene.claimants.size
+    :negative(at) => shares[at].any(amount => amount < 0)
+    :overdrawn(name) => {
+      good = if scene.supply.size == 1 { 0 } else { Ranking([name]).numbers()[0] }
+      shares.sum(share => share[good]) > scene.supply[good]
     }
   }
 }
 
-test "every example is real, and a property that survives had no paradox nearby" (world: World) {
-  expect_agreement(world)
+// Returns none if the rule refuses, or its shares are impossible.
+fn World.outcome(self, scene: Scene) -> List<Numbers>? {
+  shares = try @shares(scene)
+  if shares.size != scene.claimants.size { return none }
+  for good, amount in scene.supply {
+    if shares.any(share => share[good] < 0) or shares.sum(share => share[good]) > amount {
+      return none
+    }
+  }
+
+  shares
 }
 
-// Generated worlds lean toward zeros, where little can happen.
-test "the same holds in busy worlds" {
-  for seed in 0..150 {
-    var rng = random.new(seed)
-    requests: List<Small> = List.filled_by(rng.between(2, 4), _ => rng.between(1, 6))
-    expect_agreement(World {
-      seed: u16(seed),
-      supply: rng.between(1, 12),
-      requests,
-      ties: rng.below(3),
-      envy: rng.below(3),
+fn World.possible_shares(self, scene: Scene) -> List<Numbers> {
+  @outcome(scene) else panic("only possible shares are evidence")
+}
+
+// Includes the share of a twin.
+fn World.share_of(self, name: Str, scene: Scene) -> Numbers {
+  var total = scene.supply.map(_ => 0)
+  for at, share in @possible_shares(scene) {
+    if not scene.claimants[at].name.starts_with(name) { continue }
+    for good, amount in share { total[good] += amount }
+  }
+
+  total
+}
+
+// Whether the situation would be accepted as a sample.
+fn is_well_formed(world: World, scene: Scene) -> Bool {
+  names = scene.claimants.map(claimant => claimant.name)
+  not names.is_empty()
+    and Set.of(names).size == names.size
+    and scene.supply.all(amount => amount >= 0)
+    and scene.claimants.all(claimant => match world.kind {
+      :amounts => claimant.request.all(amount => amount >= 0)
+      :ranking => Set.of(claimant.request).size == claimant.request.size
     })
-  }
 }
 
-test "an overdraft in any kind of trial fails the scorecard, and isn't judged" {
-  sample = budget(9, [3, 3, 3])
-  options = Options { properties: [each(Property.all.filter(property => property != :no_envy))] }
-  card = probe(
-    situation => situation.claimants.map(_ => if situation == sample { 3 } else { 1_000 }),
-    [sample],
-    worth,
-    options,
-  )
+fn is_reordering(before: Scene, after: Scene) -> Bool {
+  after.supply == before.supply
+    and after.claimants.size == before.claimants.size
+    and before.claimants.all(claimant => after.claimants.has(claimant))
+}
 
-  expect card.impossible?.flaw == :overdrawn("") and not card.passed()
-  expect card.findings[0].verdict is :untested and card.findings[0].skipped == card.allocations - 1
+fn replacing(who: Claimant<Numbers>, others: [Claimant<Numbers>], scene: Scene) -> Scene {
+  claimants = scene.claimants.flat_map(each => if each == who { copy others } else { [each] })
+  Scene { ..scene, claimants }
+}
+
+fn without(name: Str, scene: Scene) -> Scene {
+  Scene { ..scene, claimants: scene.claimants.filter(claimant => claimant.name != name) }
+}
+
+fn twins(who: Claimant<Numbers>, first: Numbers, second: Numbers) -> List<Claimant<Numbers>> {
+  [Claimant { ..who, request: first }, Claimant { name: "{who.name}'s twin", request: second }]
+}
+
+fn plain_claimant<R: Numbered>(who: Claimant<R>) -> Claimant<Numbers> {
+  Claimant { name: who.name, request: who.request.numbers() }
+}
+
+fn scene_of<G: Numbered, R: Numbered>(situation: Situation<G, R>) -> Scene {
+  claimants = situation.claimants.map(who => plain_claimant(who))
+  Scene { supply: situation.supply.numbers(), claimants }
+}
+
+fn situation_of<G: Numbered + Owned, R: Numbered + Owned>(scene: Scene) -> Situation<G, R> {
+  Situation {
+    supply: G.of_numbers(scene.supply),
+    claimants: scene.claimants.map(who => Claimant {
+      name: who.name,
+      request: R.of_numbers(who.request),
+    }),
+  }
 }

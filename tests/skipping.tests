@@ -1,6 +1,6 @@
 // A situation that can't be judged mustn't hide what comes after it, or go unreported.
 
-import paradoxes { Options, probe }
+import paradoxes { Options, Property, probe }
 import ./rules {
   Budget, Refused, budget, equal_parts, first_come, first_example, more_is_better, only,
 }
@@ -92,4 +92,18 @@ test "an impossible allocation is reported even if only shrinking meets it" {
   card = probe(overdraws_the_last_unit, samples, more_is_better, Options { properties: [:no_envy] })
   expect card.impossible?.situation.supply == 1 and card.impossible?.flaw == :overdrawn("")
   expect first_example(card).before.situation.supply == 3
+}
+
+test "an overdraft in any kind of trial fails the scorecard, and isn't judged" {
+  sample = budget(9, [3, 3, 3])
+  options = Options { properties: [each(Property.all.filter(property => property != :no_envy))] }
+  card = probe(
+    situation => situation.claimants.map(_ => if situation == sample { 3 } else { 1_000 }),
+    [sample],
+    (claimant, share) => -(share - claimant.request).abs(),
+    options,
+  )
+
+  expect card.impossible?.flaw == :overdrawn("") and not card.passed()
+  expect card.findings[0].verdict is :untested and card.findings[0].skipped == card.allocations - 1
 }
