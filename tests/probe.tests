@@ -111,6 +111,9 @@ test "bad samples are rejected" {
   expect probe(equal_parts, [budget(-1, [1])], more_is_better) fails :negative_supply(0)
   expect probe(equal_parts, [budget(9, [1, -1])], more_is_better) fails :invalid_request(0, "Bo")
   expect probe(equal_parts, [twice], more_is_better) fails :repeated_name(0, "Ann")
+
+  apart = Situation(9, [("Ann", 1), ("Bo", 1), ("Ann", 2)])
+  expect probe(equal_parts, [good, apart], more_is_better) fails :repeated_name(1, "Ann")
 }
 
 expect "{BadSamples.empty}" == "there are no samples"

@@ -1,7 +1,7 @@
 import paradoxes { Claimant, Options, Property, Request, Situation, probe }
 import ./rules {
-  Budget, as_requested, budget, first_come, first_example, largest_remainders, more_is_better,
-  up_to_request,
+  Budget, Refused, as_requested, budget, first_come, first_example, largest_remainders,
+  more_is_better, up_to_request,
 }
 
 fn crowd(size: Size) -> Budget {
@@ -68,4 +68,15 @@ test "shrinking ends even if a request's simpler forms go round in a circle" {
   sample = Situation(1, [("Ann", Restless.up), ("Bo", Restless.up)])
   options = Options { properties: [:no_envy], shrink_effort: 100 }
   expect probe(_ => [1, 0], [sample], (_, share) => share, options).verdict(:no_envy) is :broken(_)
+}
+
+test "shrinking goes on past a situation that the rule refuses" {
+  card = probe(
+    situation => if situation.supply == 50 { fail Refused {} } else { first_come(situation) },
+    [budget(100, [80, 80])],
+    more_is_better,
+    Options { properties: [:no_envy] },
+  )
+
+  expect first_example(card).before.situation == budget(1, [1, 1])
 }
