@@ -90,15 +90,28 @@ pub fn probe<G: Goods, R: Request, E>(
     }
   }
 
+  // The rule really gives an example's shares, and its values are by the true requests.
+  claim if succeeds {
+    every finding in result.findings {
+      if finding.verdict is :broken(found) { found.is_real(rule, value) }
+    }
+  }
+
   check_samples(samples)
 
   var audit = Audit<G, R>.new(), starts = List<Outcome<G, R>>()
   for sample in samples {
+    invariant every start in starts { start.comes_from(rule) }
+
     if audit.check(sample, rule(sample)) is some(start) { starts.push(start) }
   }
 
   var findings = List<Finding<G, R>>()
   for property in options.properties {
+    invariant every finding in findings {
+      if finding.verdict is :broken(found) { found.is_real(rule, value) }
+    }
+
     findings.push(assess(property, edit audit, starts, rule, value, options))
   }
 
@@ -117,6 +130,10 @@ fn assess<G: Goods, R: Request, E>(
   claim result.property == property
   claim if result.verdict is :broken(found) {
     scorecard.breaks(found, property, options.allowances)
+  }
+
+  claim if result.verdict is :broken(found) and every start in starts { start.comes_from(rule) } {
+    found.is_real(rule, value)
   }
 
   var trials = Search(property, options.allowances)

@@ -67,6 +67,26 @@ internal fn Change.share_after<G: Goods, R>(self, at: Size, shares: [G]) -> G? {
   }
 }
 
+// Whether, of the shares after the change, this one goes to whoever was at this position before it.
+internal spec fn Change.hands_over<G: Goods, R>(self, at: Int, shares: [G], share: G) -> Bool {
+  if self is :leave(leaver) and at == leaver { return false }
+
+  position = match self {
+    :compare(envious, envied) => if at == envious { envied } else { at }
+    :reorder(positions) => positions.get(at) else -1
+    :leave(leaver) => if at < leaver { at } else { at - 1 }
+    :split(splitter, _, _) => if at <= splitter { at } else { at + 1 }
+    :enlarge(_) | :lie(_, _) => at
+  }
+
+  own = shares.get(position) else return false
+  if self is :split(splitter, _, _) and at == splitter {
+    shares.get(at + 1) is some(twins) and if own.plus(twins) returns both { identical(share, both) }
+  } else {
+    identical(share, own)
+  }
+}
+
 // A rule may key its work by name, so a twin needs one that nobody has.
 fn twin_name<R>(claimants: [Claimant<R>], at: Size) -> Text {
   var name = "{claimants[at].name}'s twin"

@@ -3,7 +3,7 @@
 import ./amounts { Amount }
 import ./change { Change }
 import ./goods { Goods }
-import ./outcome { Claimant, Outcome }
+import ./outcome { Claimant, Outcome, Rule }
 import ./report
 import ./request { Request }
 
@@ -46,6 +46,31 @@ pub spec fn Example.shows_harm(self, allowances: Allowances) -> Bool {
   }
 }
 
+// Whether the rule gives the example's shares, and each effect is what the claimant gets by them,
+// valued by the request that they made before the change.
+pub spec fn Example.is_real<G: Goods, R, E>(
+  self,
+  rule: Rule<G, R, E>,
+  value: Valuation<G, R>,
+) -> Bool {
+  @before.comes_from(rule) and @after.comes_from(rule) and @is_valued_by(value)
+}
+
+pub spec fn Example.is_valued_by(self, value: Valuation<G, R>) -> Bool {
+  claimants = @before.situation.claimants
+  @effects.size == claimants.size and every at, effect in @effects {
+    effect.name == claimants[at].name
+      and identical(effect.before.share, @before.shares[at])
+      and effect.before.value == value(claimants[at], effect.before.share)
+      and if effect.after is some(holding) {
+        @change.hands_over(at, @after.shares, holding.share)
+          and holding.value == value(claimants[at], holding.share)
+      } else {
+        @change is :leave(leaver) and leaver == at
+      }
+  }
+}
+
 // Returns an example if someone gains or loses by the change in a way that they shouldn't.
 pub fn judge<G: Goods, R: Request>(
   change: Change<G, R>,
@@ -66,6 +91,7 @@ pub fn judge<G: Goods, R: Request>(
   }
 
   // The values that are reported come from the requests before the change, which are the true ones.
+  claim if result is some(found) { found.is_valued_by(value) }
   claim if result is some(found) and found.effects.get(found.subject) is some(effect) {
     effect.before.value == value(claimants[found.subject], before.shares[found.subject])
       and effect.after is some(holding)

@@ -23,6 +23,11 @@ pub type Outcome<G: Goods, R> {
 }
   claim @shares.size == @situation.claimants.size and @situation.supply.covers(@shares)
 
+// Whether these are the shares that the rule gives.
+pub spec fn Outcome.comes_from<G: Goods, R, E>(self, rule: Rule<G, R, E>) -> Bool {
+  rule(@situation) returns shares and identical(shares, @shares)
+}
+
 // A situation, and shares that couldn't be handed out in it.
 pub data Impossible<G, R> { situation: Situation<G, R>, shares: List<G>, flaw: Flaw }
 
@@ -63,6 +68,10 @@ pub fn Audit.run<G: Goods, R: Owned, E>(
   take situation: Situation<G, R>,
   rule: Rule<G, R, E>,
 ) -> Outcome<G, R>? {
+  claim if result is some(outcome) {
+    identical(outcome.situation, old situation) and outcome.comes_from(rule)
+  }
+
   shares = rule(situation) catch _ { return none }
   @check(situation, shares)
 }

@@ -31,6 +31,7 @@ pub fn Search.find<G: Goods, R: Request, E>(
   may_act: fn(Claimant<R>) -> Bool,
 ) -> Example<G, R>? {
   claim if result is some(found) { breaks(found, @property, @allowances) }
+  claim if result is some(found) and start.comes_from(rule) { found.is_real(rule, value) }
 
   claimants = start.situation.claimants
   actors = List.filled_by(claimants.size, at => at).filter(at => may_act(claimants[at]))
@@ -78,6 +79,8 @@ fn Search.try_orders<G: Goods, R: Request, E>(
   rule: Rule<G, R, E>,
   value: Valuation<G, R>,
 ) -> Example<G, R>? {
+  claim if result is some(found) and start.comes_from(rule) { found.is_real(rule, value) }
+
   claimants = start.situation.claimants
   var worst = List.filled_by(claimants.size, at => Standing {
     order: 0,
@@ -116,6 +119,8 @@ fn Search.try_moves<G: Goods, R: Request, E>(
   actors: [Int],
   moves_of: fn(Size) -> List<Change<G, R>>,
 ) -> Example<G, R>? {
+  claim if result is some(found) and start.comes_from(rule) { found.is_real(rule, value) }
+
   for at in actors {
     for change in moves_of(at) {
       after = @run_trial(edit audit, change, start, rule) else continue
@@ -136,9 +141,13 @@ fn Search.grow_supply<G: Goods, R: Request, E>(
   rule: Rule<G, R, E>,
   value: Valuation<G, R>,
 ) -> Example<G, R>? {
+  claim if result is some(found) and start.comes_from(rule) { found.is_real(rule, value) }
+
   for path in start.situation.supply.growth_paths() {
     var before = start
     for supply in path {
+      invariant if start.comes_from(rule) { before.comes_from(rule) }
+
       after = @run_trial(edit audit, :enlarge(supply), before, rule) else continue
       found = judge(:enlarge(supply), before, after, value, @allowances)
       if found is not none { return found }

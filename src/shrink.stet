@@ -27,6 +27,8 @@ pub fn shrink_example<G: Goods, R: Request, E>(
     breaks(result, search.property, search.allowances)
   }
 
+  claim if (old example).is_real(rule, value) { result.is_real(rule, value) }
+
   var shrinker = Shrinker.new(sample, involved_in(example)), proposed = 0
   while proposed + search.judged + search.skipped < effort and shrinker.propose() is some(smaller) {
     proposed += 1
