@@ -1,6 +1,7 @@
 // The experiments that are made on a situation.
 
 import ./goods { Goods }
+import ./orders { is_order }
 import ./outcome { Claimant, Situation }
 
 // Each Size is a claimant's position before the change, unless it says otherwise.
@@ -22,10 +23,23 @@ internal fn Change.applied_to<G: Copy, R: Copy>(
   self,
   situation: Situation<G, R>,
 ) -> Situation<G, R> {
+  claim if self is not :reorder(_)
+      or self is :reorder(positions) and is_order(positions, situation.claimants.size) {
+    @leads(situation, result)
+  }
+
   var changed = situation
   match self {
     :compare(_, _) => {}
     :reorder(positions) => for at, claimant in situation.claimants {
+      invariant changed.claimants.size == situation.claimants.size
+        and identical(changed.supply, situation.supply)
+      invariant if is_order(positions, situation.claimants.size) {
+        every done in 0..at {
+          identical(changed.claimants[positions[done]], situation.claimants[done])
+        }
+      }
+
       changed.claimants[positions[at]] = claimant
     }
     :enlarge(supply) => changed.supply = supply
@@ -39,6 +53,33 @@ internal fn Change.applied_to<G: Copy, R: Copy>(
   }
 
   changed
+}
+
+// Whether the second situation is the first with this change made, and no other.
+internal spec fn Change.leads(self, before: Situation<G, R>, after: Situation<G, R>) -> Bool {
+  (were, are) = (before.claimants, after.claimants)
+  supply = if self is :enlarge(larger) { larger } else { before.supply }
+  identical(after.supply, supply) and match self {
+    :compare(_, _) | :enlarge(_) => identical(are, were)
+    :reorder(positions) => are.size == were.size
+      and is_order(positions, were.size)
+      and every at, claimant in were { identical(are[positions[at]], claimant) }
+    :leave(at) => at < were.size and identical(are, were.without(at))
+    :split(at, first, second) => at < were.size
+      and are.size == were.size + 1
+      and identical(are[at + 1].request, second)
+      and (every claimant in were { claimant.name != are[at + 1].name })
+      and asks_instead(were, at, first, are.without(at + 1))
+    :lie(at, request) => at < were.size and asks_instead(were, at, request, are)
+  }
+}
+
+// Whether the two lists differ only in that the claimant at this position makes this request.
+spec fn asks_instead<R>(were: [Claimant<R>], at: Int, request: R, are: [Claimant<R>]) -> Bool {
+  are.size == were.size and every each, claimant in are {
+    claimant.name == were[each].name
+      and identical(claimant.request, if each == at { request } else { were[each].request })
+  }
 }
 
 // Whether the change could lead from one number of claimants to the other.

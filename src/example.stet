@@ -46,14 +46,17 @@ pub spec fn Example.shows_harm(self, allowances: Allowances) -> Bool {
   }
 }
 
-// Whether the rule gives the example's shares, and each effect is what the claimant gets by them,
-// valued by the request that they made before the change.
+// Whether the example's change was really made, the rule gives its shares, and each effect is what
+// the claimant gets by them, valued by the request that they made before the change.
 pub spec fn Example.is_real<G: Goods, R, E>(
   self,
   rule: Rule<G, R, E>,
   value: Valuation<G, R>,
 ) -> Bool {
-  @before.comes_from(rule) and @after.comes_from(rule) and @is_valued_by(value)
+  @change.leads(@before.situation, @after.situation)
+    and @before.comes_from(rule)
+    and @after.comes_from(rule)
+    and @is_valued_by(value)
 }
 
 pub spec fn Example.is_valued_by(self, value: Valuation<G, R>) -> Bool {

@@ -9,6 +9,13 @@ const few_claimants = 6
 // With more, every rotation, every swap of neighbors, the reversal and this many shuffles are.
 const shuffles = 500
 
+// Whether each of this many claimants has a position of their own.
+pub spec fn is_order(positions: [Size], claimants: Int) -> Bool {
+  positions.size == claimants
+    and (every position in positions { position < claimants })
+    and positions.all_distinct(position => position)
+}
+
 pub fn count(claimants: Size) -> Int {
   if claimants > few_claimants { return 2 * claimants + shuffles }
 
@@ -20,6 +27,7 @@ pub fn count(claimants: Size) -> Int {
 // Returns each claimant's position in the order that has this number.
 pub fn positions(claimants: Size, number: Size) -> List<Size> {
   require number < count(claimants)
+  claim is_order(result, claimants)
 
   var order: List<Size> = List.filled_by(claimants, at => at)
   if claimants <= few_claimants {
@@ -45,8 +53,18 @@ pub fn positions(claimants: Size, number: Size) -> List<Size> {
 
 // Returns the new position of each claimant of one order, when they change to another.
 pub fn between(claimants: Size, from: Size, to: Size) -> List<Size> {
+  claim is_order(result, claimants)
+
   var moves = List.filled(claimants, Size(0))
-  targets = positions(claimants, to)
-  for at, source in positions(claimants, from) { moves[source] = targets[at] }
+  (sources, targets) = (positions(claimants, from), positions(claimants, to))
+  for at, source in sources {
+    invariant moves.size == claimants
+    invariant every done in 0..at { moves[sources[done]] == targets[done] }
+
+    moves[source] = targets[at]
+  }
+
+  // Every position is some claimant's source, so every move has been written.
+  proof pigeonhole_in_range(sources, source => source, 0, claimants)
   moves
 }
