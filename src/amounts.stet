@@ -44,12 +44,21 @@ pub fn cuts(whole: Amount) -> List<Int> {
 
 // Returns larger supplies, in rising order.
 pub fn growth(supply: Amount) -> List<Int> {
+  claim every at, larger in result {
+    larger > supply and every earlier in 0..at { result[earlier] < larger }
+  }
+
   var steps = Set<Int>()
   for step in 1..=small_growth { steps.add(step) }
 
   // A few more units are nothing to a budget in cents, so it also doubles, a percent at a time.
   for percent in 1..=100 { steps.add(supply.mul_div(percent, 100, :floor) else never) }
-  steps.keys().filter(step => step > 0).sorted().filter_map(step => supply.checked_add(step))
+  fitting = steps.keys().filter(step => 0 < step <= Int.max_value() - supply)
+  spec unsorted = fitting
+  prove unsorted.all_distinct(step => step)
+  rising = fitting.sorted()
+  proof permutation_distinct(rising, unsorted, step => step)
+  rising.map(step => supply + step)
 }
 
 // Returns smaller amounts, starting with half. They never reach 0, since an example in which

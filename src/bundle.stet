@@ -38,6 +38,10 @@ internal fn Bundle.halved(self) -> Bundle {
 
 // Returns none if an amount would be too large for an Int.
 internal fn Bundle.times(self, factor: Int) -> Bundle? {
+  claim if result is some(product) {
+    every good: Text { product.amount(good) == @amount(good) * factor }
+  }
+
   var product = Bundle {}
   for good, amount in @amounts { product.add(good, try amount.checked_mul(factor)) }
   product

@@ -3,6 +3,7 @@
 import ./goods { Goods }
 import ./orders { is_order }
 import ./outcome { Claimant, Situation }
+import ./request { Request }
 
 // Each Size is a claimant's position before the change, unless it says otherwise.
 pub type Change<G, R> =
@@ -71,6 +72,18 @@ internal spec fn Change.leads(self, before: Situation<G, R>, after: Situation<G,
       and (every claimant in were { claimant.name != are[at + 1].name })
       and asks_instead(were, at, first, are.without(at + 1))
     :lie(at, request) => at < were.size and asks_instead(were, at, request, are)
+  }
+}
+
+// Whether a larger supply really is larger, and a split is one that the request itself offers.
+internal spec fn Change.is_honest<G: Goods, R: Request>(self, before: Situation<G, R>) -> Bool {
+  match self {
+    :enlarge(supply) => before.supply.is_less_than(supply)
+    :split(at, first, second) => at < before.claimants.size
+      and if before.claimants[at].request.splits() returns offered {
+        any pair in offered { identical(pair, (first, second)) }
+      }
+    :compare(_, _) | :reorder(_) | :leave(_) | :lie(_, _) => true
   }
 }
 

@@ -48,12 +48,13 @@ pub spec fn Example.shows_harm(self, allowances: Allowances) -> Bool {
 
 // Whether the example's change was really made, the rule gives its shares, and each effect is what
 // the claimant gets by them, valued by the request that they made before the change.
-pub spec fn Example.is_real<G: Goods, R, E>(
+pub spec fn Example.is_real<G: Goods, R: Request, E>(
   self,
   rule: Rule<G, R, E>,
   value: Valuation<G, R>,
 ) -> Bool {
   @change.leads(@before.situation, @after.situation)
+    and @change.is_honest(@before.situation)
     and @before.comes_from(rule)
     and @after.comes_from(rule)
     and @is_valued_by(value)

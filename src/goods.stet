@@ -22,11 +22,21 @@ pub trait Goods: Owned + Copy + Shown {
 
   plus(self, other: Self) -> Self uses nothing
 
-  // Ways for this supply to grow. In each list, every supply is larger than the one before.
+  // Whether the other has more of some good, and less of none.
+  spec is_less_than(self, other: Self) -> Bool
+
+  // Ways for this supply to grow. In each list, every supply is larger than those before it.
   growth_paths(self) -> List<List<Self>> uses nothing
+    claim every path in result { rises(self, path) }
 
   // Smaller supplies, starting with half.
   smaller(self) -> List<Self> uses nothing
+}
+
+pub spec fn rises<G: Goods>(start: G, path: [G]) -> Bool {
+  every at, supply in path {
+    start.is_less_than(supply) and every earlier in 0..at { path[earlier].is_less_than(supply) }
+  }
 }
 
 Int is Goods {
@@ -40,6 +50,7 @@ Int is Goods {
   }
 
   fn plus(self, other: Int) -> Int { self + other }
+  spec fn is_less_than(self, other: Int) -> Bool { self < other }
   fn growth_paths(self) -> List<List<Int>> { [amounts.growth(self)] }
   fn smaller(self) -> List<Int> { amounts.smaller(self) }
 }
@@ -82,16 +93,50 @@ Bundle is Goods {
     sum
   }
 
+  spec fn is_less_than(self, other: Bundle) -> Bool {
+    (every good: Text { @amount(good) <= other.amount(good) })
+      and any good: Text { @amount(good) < other.amount(good) }
+  }
+
   // Each good grows on its own, and then they all grow together.
   fn growth_paths(self) -> List<List<Bundle>> {
-    var paths = @amounts.map(
-      (good, supply) => amounts.growth(supply).map(larger => @with_amount(good, larger))
-    )
-    if @goods().size > 1 { paths.push([2, 3].filter_map(factor => @times(factor))) }
+    var paths = List<List<Bundle>>()
+    for good, _ in @amounts {
+      invariant every path in paths { rises(self, path) }
+      invariant every done: Text { _rest.has(done) or @amount(done) >= 0 }
+
+      paths.push(grown_alone(self, good))
+    }
+
+    if @goods().size > 1 { paths.push(grown_together(self)) }
     paths
   }
 
   fn smaller(self) -> List<Bundle> { @reductions() }
+}
+
+fn grown_alone(supply: Bundle, good: Str) -> List<Bundle> {
+  claim supply.amount(good) >= 0 and rises(supply, result)
+
+  larger = amounts.growth(supply.amount(good))
+  path = larger.map(amount => supply.with_amount(good, amount))
+  prove every at, grown in path {
+    grown.amount(good) == larger[at]
+      and every other: Text { other == good or grown.amount(other) == supply.amount(other) }
+  }
+
+  path
+}
+
+fn grown_together(supply: Bundle) -> List<Bundle> {
+  claim if (every good: Text { supply.amount(good) >= 0 })
+      and any good: Text { supply.amount(good) > 0 } {
+    rises(supply, result)
+  }
+
+  doubled = supply.times(2) else return []
+  tripled = supply.times(3) else return [doubled]
+  [doubled, tripled]
 }
 
 // Returns a good that the share has some of, though the supply doesn't name it.

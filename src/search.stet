@@ -38,12 +38,9 @@ pub fn Search.find<G: Goods, R: Request, E>(
   match @property {
     :no_envy => @compare_shares(start, value, actors)
     :no_favoritism => @try_orders(edit audit, start, rule, value)
-    :no_gain_from_lying =>
-      @try_moves(edit audit, start, rule, value, actors, at => lies(at, claimants))
-    :no_gain_from_splitting =>
-      @try_moves(edit audit, start, rule, value, actors, at => splits(at, claimants))
-    :no_loss_from_departure =>
-      @try_moves(edit audit, start, rule, value, actors, at => departures(at, claimants))
+    :no_gain_from_lying => @try_moves(edit audit, start, rule, value, actors, lies)
+    :no_gain_from_splitting => @try_moves(edit audit, start, rule, value, actors, splits)
+    :no_loss_from_departure => @try_moves(edit audit, start, rule, value, actors, departures)
     :no_loss_from_more => @grow_supply(edit audit, start, rule, value)
   }
 }
@@ -117,12 +114,12 @@ fn Search.try_moves<G: Goods, R: Request, E>(
   rule: Rule<G, R, E>,
   value: Valuation<G, R>,
   actors: [Int],
-  moves_of: fn(Size) -> List<Change<G, R>>,
+  moves_of: fn(Size, [Claimant<R>]) -> List<Change<G, R>>,
 ) -> Example<G, R>? {
   claim if result is some(found) and start.comes_from(rule) { found.is_real(rule, value) }
 
   for at in actors {
-    for change in moves_of(at) {
+    for change in moves_of(at, start.situation.claimants) {
       after = @run_trial(edit audit, change, start, rule) else continue
       found = judge(change, start, after, value, @allowances)
       if found is not none { return found }
@@ -145,7 +142,8 @@ fn Search.grow_supply<G: Goods, R: Request, E>(
 
   for path in start.situation.supply.growth_paths() {
     var before = start
-    for supply in path {
+    for at, supply in path {
+      invariant every later in at..path.size { before.situation.supply.is_less_than(path[later]) }
       invariant if start.comes_from(rule) { before.comes_from(rule) }
 
       after = @run_trial(edit audit, :enlarge(supply), before, rule) else continue
