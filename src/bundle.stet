@@ -25,6 +25,10 @@ internal fn Bundle.with_amount(take self, good: Str, amount: Int) -> Bundle {
 }
 
 internal fn Bundle.minus(take self, other: Bundle) -> Bundle {
+  claim every good: Text {
+    result.amount(good) == (old self).amount(good) - other.amount(good)
+  }
+
   for good, amount in other.amounts { @add(good, -amount) }
   self
 }

@@ -49,7 +49,12 @@ Int is Goods {
     if exceeds(shares, self) { :overdrawn("") } else { none }
   }
 
-  fn plus(self, other: Int) -> Int { self + other }
+  fn plus(self, other: Int) -> Int {
+    claim result == self + other
+
+    self + other
+  }
+
   spec fn is_less_than(self, other: Int) -> Bool { self < other }
   fn growth_paths(self) -> List<List<Int>> { [amounts.growth(self)] }
   fn smaller(self) -> List<Int> { amounts.smaller(self) }
@@ -88,6 +93,8 @@ Bundle is Goods {
   }
 
   fn plus(self, other: Bundle) -> Bundle {
+    claim every good: Text { result.amount(good) == @amount(good) + other.amount(good) }
+
     var sum = self
     for good, amount in other.amounts { sum.add(good, amount) }
     sum

@@ -37,6 +37,8 @@ pub Ranking is Request {
 
   // One twin takes the top of the list and the other takes the rest.
   fn splits(self) -> List<(Ranking, Ranking)> {
+    claim every (first, second) in result { first.goods + second.goods == @goods }
+
     var pairs = List<(Ranking, Ranking)>()
     for cut in 1..@goods.size {
       pairs.push((Ranking { goods: @goods[..cut] }, Ranking { goods: @goods[cut..] }))

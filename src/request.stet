@@ -21,7 +21,13 @@ pub trait Request: Owned + Copy + Shown {
 
 Int is Request {
   fn misstatements(self, rivals: [Int]) -> List<Int> { amounts.misstated(self, rivals) }
-  fn splits(self) -> List<(Int, Int)> { amounts.cuts(self).map(part => (part, self - part)) }
+
+  fn splits(self) -> List<(Int, Int)> {
+    claim every (first, second) in result { first > 0 and second > 0 and first + second == self }
+
+    amounts.cuts(self).map(part => (part, self - part))
+  }
+
   fn simpler(self) -> List<Int> { amounts.smaller(self) }
   fn is_valid(self) -> Bool { self >= 0 }
 }
@@ -45,6 +51,10 @@ Bundle is Request {
   }
 
   fn splits(self) -> List<(Bundle, Bundle)> {
+    claim every (first, second) in result {
+      every good: Text { first.amount(good) + second.amount(good) == @amount(good) }
+    }
+
     var firsts: List<Bundle> = [@halved()]
     for good in @goods() {
       firsts.push_unique(@with_amount(good, 0))
