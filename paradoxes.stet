@@ -97,10 +97,25 @@ pub fn probe<G: Goods, R: Request, E>(
     }
   }
 
+  // An allocation that fails the check is reported, wherever it was met, and no other is.
+  claim if succeeds {
+    if result.impossible is some(found) {
+      found.is_real(rule)
+    } else {
+      Audit<G, R>.check never returned none
+    }
+  }
+
   check_samples(samples)
 
   var audit = Audit<G, R>.new(), starts = List<Outcome<G, R>>()
   for sample in samples {
+    invariant if audit.impossible is some(found) {
+      found.is_real(rule)
+    } else {
+      Audit<G, R>.check never returned none
+    }
+
     invariant every start in starts { start.comes_from(rule) }
 
     if audit.check(sample, rule(sample)) is some(start) { starts.push(start) }
@@ -108,6 +123,12 @@ pub fn probe<G: Goods, R: Request, E>(
 
   var findings = List<Finding<G, R>>()
   for property in options.properties {
+    invariant if audit.impossible is some(found) {
+      found.is_real(rule)
+    } else {
+      Audit<G, R>.check never returned none
+    }
+
     invariant every finding in findings {
       if finding.verdict is :broken(found) { found.is_real(rule, value) }
     }
@@ -136,8 +157,12 @@ fn assess<G: Goods, R: Request, E>(
     found.is_real(rule, value)
   }
 
+  claim audit.follows(old audit, rule, Audit<G, R>.check returned none)
+
   var trials = Search(property, options.allowances)
   for start in starts {
+    invariant audit.follows(old audit, rule, Audit<G, R>.check returned none)
+
     found = trials.find(edit audit, start, rule, value, _ => true) else continue
     var retrials = Search(property, options.allowances)
     small = shrink_example(

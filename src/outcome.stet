@@ -31,6 +31,17 @@ pub spec fn Outcome.comes_from<G: Goods, R, E>(self, rule: Rule<G, R, E>) -> Boo
 // A situation, and shares that couldn't be handed out in it.
 pub data Impossible<G, R> { situation: Situation<G, R>, shares: List<G>, flaw: Flaw }
 
+// Whether the rule gives these shares, and they really are impossible.
+pub spec fn Impossible.is_real<G: Goods, R, E>(self, rule: Rule<G, R, E>) -> Bool {
+  rule(@situation) returns shares
+    and identical(shares, @shares)
+    and not is_possible(@situation, @shares)
+}
+
+pub spec fn is_possible<G: Goods, R>(situation: Situation<G, R>, shares: [G]) -> Bool {
+  shares.size == situation.claimants.size and situation.supply.covers(shares)
+}
+
 // Counts the allocations that were checked, and keeps the first impossible one.
 pub type Audit<G: Goods, R: Owned> {
   pub readonly checked: Int = 0,
@@ -39,21 +50,32 @@ pub type Audit<G: Goods, R: Owned> {
 
 pub fn Audit.new() -> Audit<G, R> { Audit {} }
 
+// Whether the audit still holds the impossible allocation that it held earlier. If it held none, it
+// has to hold a real one if a check has failed since, even one that another audit made.
+pub spec fn Audit.follows<G: Goods, R: Owned, E>(
+  self,
+  earlier: Audit<G, R>,
+  rule: Rule<G, R, E>,
+  has_a_check_failed: Bool,
+) -> Bool {
+  if earlier.impossible is not none { return identical(@impossible, earlier.impossible) }
+  if @impossible is some(found) { found.is_real(rule) } else { not has_a_check_failed }
+}
+
 // Returns none if the shares are impossible.
 pub fn Audit.check(
   edit self,
   take situation: Situation<G, R>,
   take shares: List<G>,
 ) -> Outcome<G, R>? {
-  spec is_possible = (old shares).size == (old situation).claimants.size
-    and (old situation).supply.covers(old shares)
+  spec passes = is_possible(old situation, old shares)
 
-  claim (result is not none) == is_possible
+  claim (result is not none) == passes
   claim if result is some(outcome) {
     identical(outcome.situation, old situation) and identical(outcome.shares, old shares)
   }
 
-  claim (@impossible is none) == (is_possible and old @impossible is none)
+  claim (@impossible is none) == (passes and old @impossible is none)
   claim @checked == old @checked + 1
 
   @checked += 1

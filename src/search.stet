@@ -32,6 +32,7 @@ pub fn Search.find<G: Goods, R: Request, E>(
 ) -> Example<G, R>? {
   claim if result is some(found) { breaks(found, @property, @allowances) }
   claim if result is some(found) and start.comes_from(rule) { found.is_real(rule, value) }
+  claim audit.follows(old audit, rule, Audit<G, R>.check returned none)
 
   claimants = start.situation.claimants
   actors = List.filled_by(claimants.size, at => at).filter(at => may_act(claimants[at]))
@@ -77,6 +78,7 @@ fn Search.try_orders<G: Goods, R: Request, E>(
   value: Valuation<G, R>,
 ) -> Example<G, R>? {
   claim if result is some(found) and start.comes_from(rule) { found.is_real(rule, value) }
+  claim audit.follows(old audit, rule, Audit<G, R>.check returned none)
 
   claimants = start.situation.claimants
   var worst = List.filled_by(claimants.size, at => Standing {
@@ -86,6 +88,8 @@ fn Search.try_orders<G: Goods, R: Request, E>(
 
   var best = copy worst
   for order in 1..orders.count(claimants.size) {
+    invariant audit.follows(old audit, rule, Audit<G, R>.check returned none)
+
     positions = orders.positions(claimants.size, order)
     outcome = @run_trial(edit audit, :reorder(positions), start, rule) else continue
     for at, claimant in claimants {
@@ -117,9 +121,14 @@ fn Search.try_moves<G: Goods, R: Request, E>(
   moves_of: fn(Size, [Claimant<R>]) -> List<Change<G, R>>,
 ) -> Example<G, R>? {
   claim if result is some(found) and start.comes_from(rule) { found.is_real(rule, value) }
+  claim audit.follows(old audit, rule, Audit<G, R>.check returned none)
 
   for at in actors {
+    invariant audit.follows(old audit, rule, Audit<G, R>.check returned none)
+
     for change in moves_of(at, start.situation.claimants) {
+      invariant audit.follows(old audit, rule, Audit<G, R>.check returned none)
+
       after = @run_trial(edit audit, change, start, rule) else continue
       found = judge(change, start, after, value, @allowances)
       if found is not none { return found }
@@ -139,10 +148,14 @@ fn Search.grow_supply<G: Goods, R: Request, E>(
   value: Valuation<G, R>,
 ) -> Example<G, R>? {
   claim if result is some(found) and start.comes_from(rule) { found.is_real(rule, value) }
+  claim audit.follows(old audit, rule, Audit<G, R>.check returned none)
 
   for path in start.situation.supply.growth_paths() {
+    invariant audit.follows(old audit, rule, Audit<G, R>.check returned none)
+
     var before = start
     for at, supply in path {
+      invariant audit.follows(old audit, rule, Audit<G, R>.check returned none)
       invariant every later in at..path.size { before.situation.supply.is_less_than(path[later]) }
       invariant if start.comes_from(rule) { before.comes_from(rule) }
 

@@ -28,9 +28,12 @@ pub fn shrink_example<G: Goods, R: Request, E>(
   }
 
   claim if (old example).is_real(rule, value) { result.is_real(rule, value) }
+  claim audit.follows(old audit, rule, Audit<G, R>.check returned none)
 
   var shrinker = Shrinker.new(sample, involved_in(example)), proposed = 0
   while proposed + search.judged + search.skipped < effort and shrinker.propose() is some(smaller) {
+    invariant audit.follows(old audit, rule, Audit<G, R>.check returned none)
+
     proposed += 1
     start = audit.run(smaller, rule) else continue
     is_crowded = start.shares.size > crowd
@@ -49,6 +52,8 @@ pub fn shrink_impossible<G: Goods, R: Request, E>(
   rule: Rule<G, R, E>,
   effort: Size,
 ) -> Impossible<G, R> {
+  claim if (old impossible).is_real(rule) { result.is_real(rule) }
+
   var shrinker = Shrinker.new(impossible.situation, [])
   for _ in 0..effort {
     smaller = shrinker.propose() else break
