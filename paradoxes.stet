@@ -13,6 +13,7 @@ import ./src/request
 import ./src/scorecard
 import ./src/search { Search }
 import ./src/shrink { shrink_example, shrink_impossible }
+import ./src/survival { survives }
 
 // What a rule's author supplies.
 pub type Situation<G, R> = outcome.Situation<G, R>
@@ -106,10 +107,29 @@ pub fn probe<G: Goods, R: Request, E>(
     }
   }
 
+  // Unless a property is called broken, none of its trials shows a paradox, on any sample whose own
+  // allocation is possible.
+  claim if succeeds {
+    every finding in result.findings {
+      finding.verdict is :broken(_) or every start: Outcome<G, R> {
+        if start.comes_from(rule) and any sample in samples { identical(sample, start.situation) } {
+          survives(finding.property, start, rule, value, options.allowances)
+        }
+      }
+    }
+  }
+
   check_samples(samples)
 
   var audit = Audit<G, R>.new(), starts = List<Outcome<G, R>>()
-  for sample in samples {
+  for at, sample in samples {
+    invariant every start: Outcome<G, R> {
+      if start.comes_from(rule)
+          and any done in 0..at { identical(samples[done], start.situation) } {
+        any kept in starts { identical(kept, start) }
+      }
+    }
+
     invariant if audit.impossible is some(found) {
       found.is_real(rule)
     } else {
@@ -123,6 +143,12 @@ pub fn probe<G: Goods, R: Request, E>(
 
   var findings = List<Finding<G, R>>()
   for property in options.properties {
+    invariant every finding in findings {
+      finding.verdict is :broken(_) or every start in starts {
+        survives(finding.property, start, rule, value, options.allowances)
+      }
+    }
+
     invariant if audit.impossible is some(found) {
       found.is_real(rule)
     } else {
@@ -149,6 +175,10 @@ fn assess<G: Goods, R: Request, E>(
   options: Options,
 ) -> Finding<G, R> {
   claim result.property == property
+  claim if result.verdict is not :broken(_) {
+    every start in starts { survives(property, start, rule, value, options.allowances) }
+  }
+
   claim if result.verdict is :broken(found) {
     scorecard.breaks(found, property, options.allowances)
   }
@@ -160,7 +190,12 @@ fn assess<G: Goods, R: Request, E>(
   claim audit.follows(old audit, rule, Audit<G, R>.check returned none)
 
   var trials = Search(property, options.allowances)
-  for start in starts {
+  for done, start in starts {
+    invariant trials.property == property and trials.allowances == options.allowances
+    invariant every earlier in starts[..done] {
+      survives(property, earlier, rule, value, options.allowances)
+    }
+
     invariant audit.follows(old audit, rule, Audit<G, R>.check returned none)
 
     found = trials.find(edit audit, start, rule, value, _ => true) else continue

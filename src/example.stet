@@ -37,12 +37,45 @@ Example<G: Goods, R: Request> is Shown {
 pub spec fn Example.shows_harm(self, allowances: Allowances) -> Bool {
   effect = @effects.get(@subject) else return false
   holding = effect.after else return false
-  gain = holding.value - effect.before.value
-  match @change {
-    :compare(envious, _) => @subject == envious and gain > allowances.envy
+  is_forbidden(@change, @subject, holding.value - effect.before.value, allowances)
+}
+
+// Whether the change mustn't bring this gain to the claimant at this position. A loss is negative.
+spec fn is_forbidden<G, R>(
+  change: Change<G, R>,
+  at: Int,
+  gain: Int,
+  allowances: Allowances,
+) -> Bool {
+  match change {
+    :compare(envious, _) => at == envious and gain > allowances.envy
     :reorder(_) => gain.abs() > allowances.tie_breaking
     :enlarge(_) | :leave(_) => gain < 0
-    :split(cheat, _, _) | :lie(cheat, _) => @subject == cheat and gain > 0
+    :split(cheat, _, _) | :lie(cheat, _) => at == cheat and gain > 0
+  }
+}
+
+// Whether, with these shares after the change, nobody gains or loses in a way that they shouldn't.
+pub spec fn is_harmless<G: Goods, R>(
+  change: Change<G, R>,
+  before: Outcome<G, R>,
+  shares: [G],
+  value: Valuation<G, R>,
+  allowances: Allowances,
+) -> Bool {
+  opaque
+
+  every at, claimant in before.situation.claimants {
+    every share: G {
+      if change.hands_over(at, shares, share) {
+        not is_forbidden(
+          change,
+          at,
+          value(claimant, share) - value(claimant, before.shares[at]),
+          allowances,
+        )
+      }
+    }
   }
 }
 
@@ -101,6 +134,8 @@ pub fn judge<G: Goods, R: Request>(
       and effect.after is some(holding)
       and holding.value == value(claimants[found.subject], holding.share)
   }
+
+  claim if result is none { is_harmless(change, before, after.shares, value, allowances) }
 
   // A lie is reported just if the liar truly prefers what it brings.
   claim if change is :lie(liar, _) {

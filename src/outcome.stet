@@ -90,6 +90,8 @@ pub fn Audit.run<G: Goods, R: Owned, E>(
   take situation: Situation<G, R>,
   rule: Rule<G, R, E>,
 ) -> Outcome<G, R>? {
+  claim (result is not none)
+    == (rule(old situation) returns shares and is_possible(old situation, shares))
   claim if result is some(outcome) {
     identical(outcome.situation, old situation) and outcome.comes_from(rule)
   }

@@ -7,6 +7,10 @@ import ./orders
 import ./outcome { Audit, Claimant, Outcome, Rule }
 import ./request { Request }
 import ./scorecard { Property, breaks }
+import ./survival {
+  envies_nobody, favors_nobody, grows_harmlessly, is_harmless_or_skipped, judged_shares,
+  moves_are_harmless, nobody_loses, survives, tops_earlier_steps, value_in_order,
+}
 
 // Counts a property's trials, over all the situations that it's tried on.
 pub type Search {
@@ -30,12 +34,20 @@ pub fn Search.find<G: Goods, R: Request, E>(
   value: Valuation<G, R>,
   may_act: fn(Claimant<R>) -> Bool,
 ) -> Example<G, R>? {
+  claim if result is none and start.situation.claimants.all(may_act) {
+    survives(@property, start, rule, value, @allowances)
+  }
+
   claim if result is some(found) { breaks(found, @property, @allowances) }
   claim if result is some(found) and start.comes_from(rule) { found.is_real(rule, value) }
   claim audit.follows(old audit, rule, Audit<G, R>.check returned none)
 
   claimants = start.situation.claimants
   actors = List.filled_by(claimants.size, at => at).filter(at => may_act(claimants[at]))
+  prove if claimants.all(may_act) {
+    every at in 0..claimants.size { actors.has(at) }
+  }
+
   match @property {
     :no_envy => @compare_shares(start, value, actors)
     :no_favoritism => @try_orders(edit audit, start, rule, value)
@@ -53,6 +65,10 @@ fn Search.compare_shares<G: Goods, R: Request>(
   value: Valuation<G, R>,
   actors: [Int],
 ) -> Example<G, R>? {
+  claim if result is none {
+    every at in actors { envies_nobody(at, start, value, @allowances) }
+  }
+
   for at in actors {
     for other in 0..start.shares.size {
       if other == at { continue }
@@ -68,6 +84,12 @@ fn Search.compare_shares<G: Goods, R: Request>(
 // What a claimant's share is worth in the order that has this number.
 data Standing { order: Size, value: Int }
 
+spec fn are_close(worst: [Standing], best: [Standing], count: Int, allowances: Allowances) -> Bool {
+  worst.size == count
+    and best.size == count
+    and every at in 0..count { best[at].value - worst[at].value <= allowances.tie_breaking }
+}
+
 // Compares each claimant's worst order with their best. Two orders can both be within the allowance
 // of the sample's, and still be too far from each other.
 fn Search.try_orders<G: Goods, R: Request, E>(
@@ -79,6 +101,7 @@ fn Search.try_orders<G: Goods, R: Request, E>(
 ) -> Example<G, R>? {
   claim if result is some(found) and start.comes_from(rule) { found.is_real(rule, value) }
   claim audit.follows(old audit, rule, Audit<G, R>.check returned none)
+  claim if result is none { favors_nobody(start, rule, value, @allowances) }
 
   claimants = start.situation.claimants
   var worst = List.filled_by(claimants.size, at => Standing {
@@ -89,10 +112,32 @@ fn Search.try_orders<G: Goods, R: Request, E>(
   var best = copy worst
   for order in 1..orders.count(claimants.size) {
     invariant audit.follows(old audit, rule, Audit<G, R>.check returned none)
+    invariant are_close(worst, best, claimants.size, @allowances)
+    invariant every at in 0..claimants.size {
+      every done in 0..order {
+        if value_in_order(at, done, start, rule, value) is some(seen) {
+          worst[at].value <= seen <= best[at].value
+        }
+      }
+    }
 
     positions = orders.positions(claimants.size, order)
     outcome = @run_trial(edit audit, :reorder(positions), start, rule) else continue
+    prove every at, claimant in claimants {
+      value_in_order(at, order, start, rule, value)
+        == value(claimant, outcome.shares[positions[at]])
+    }
+
     for at, claimant in claimants {
+      invariant are_close(worst, best, claimants.size, @allowances)
+      invariant every each in 0..claimants.size {
+        every done in 0..if each < at { order + 1 } else { order } {
+          if value_in_order(each, done, start, rule, value) is some(seen) {
+            worst[each].value <= seen <= best[each].value
+          }
+        }
+      }
+
       standing = Standing { order, value: value(claimant, outcome.shares[positions[at]]) }
       if standing.value < worst[at].value { worst[at] = standing }
       if standing.value > best[at].value { best[at] = standing }
@@ -102,7 +147,9 @@ fn Search.try_orders<G: Goods, R: Request, E>(
           :reorder(orders.between(claimants.size, best[at].order, worst[at].order))
         before = run_again(edit audit, to_best, start, rule)
         after = run_again(edit audit, to_worst, before, rule)
-        return judge(to_worst, before, after, value, @allowances)
+        found = judge(to_worst, before, after, value, @allowances)
+          else panic("the two orders were too far apart when they were first tried")
+        return found
       }
     }
   }
@@ -122,12 +169,24 @@ fn Search.try_moves<G: Goods, R: Request, E>(
 ) -> Example<G, R>? {
   claim if result is some(found) and start.comes_from(rule) { found.is_real(rule, value) }
   claim audit.follows(old audit, rule, Audit<G, R>.check returned none)
+  claim if result is none {
+    every at in actors {
+      moves_are_harmless(at, moves_of, start, rule, value, @allowances)
+    }
+  }
 
-  for at in actors {
+  for done, at in actors {
     invariant audit.follows(old audit, rule, Audit<G, R>.check returned none)
+    invariant every earlier in actors[..done] {
+      moves_are_harmless(earlier, moves_of, start, rule, value, @allowances)
+    }
 
-    for change in moves_of(at, start.situation.claimants) {
+    moves = moves_of(at, start.situation.claimants)
+    for tried, change in moves {
       invariant audit.follows(old audit, rule, Audit<G, R>.check returned none)
+      invariant every earlier in moves[..tried] {
+        is_harmless_or_skipped(earlier, start, rule, value, @allowances)
+      }
 
       after = @run_trial(edit audit, change, start, rule) else continue
       found = judge(change, start, after, value, @allowances)
@@ -149,8 +208,18 @@ fn Search.grow_supply<G: Goods, R: Request, E>(
 ) -> Example<G, R>? {
   claim if result is some(found) and start.comes_from(rule) { found.is_real(rule, value) }
   claim audit.follows(old audit, rule, Audit<G, R>.check returned none)
+  claim if result is none {
+    if start.situation.supply.growth_paths() returns paths {
+      every path in paths { grows_harmlessly(path, path.size, start, rule, value) }
+    }
+  }
 
-  for path in start.situation.supply.growth_paths() {
+  paths = start.situation.supply.growth_paths()
+  for done, path in paths {
+    invariant every earlier in paths[..done] {
+      grows_harmlessly(earlier, earlier.size, start, rule, value)
+    }
+
     invariant audit.follows(old audit, rule, Audit<G, R>.check returned none)
 
     var before = start
@@ -158,10 +227,15 @@ fn Search.grow_supply<G: Goods, R: Request, E>(
       invariant audit.follows(old audit, rule, Audit<G, R>.check returned none)
       invariant every later in at..path.size { before.situation.supply.is_less_than(path[later]) }
       invariant if start.comes_from(rule) { before.comes_from(rule) }
+      invariant identical(before.situation.claimants, start.situation.claimants)
+      invariant grows_harmlessly(path, at, start, rule, value)
+      invariant tops_earlier_steps(before.shares, path, at, start, rule, value)
 
-      after = @run_trial(edit audit, :enlarge(supply), before, rule) else continue
+      after = @run_trial(edit audit, :enlarge(supply), start, rule) else continue
       found = judge(:enlarge(supply), before, after, value, @allowances)
       if found is not none { return found }
+      prove nobody_loses(start.situation.claimants, before.shares, after.shares, value)
+      prove tops_earlier_steps(after.shares, path, at, start, rule, value)
       before = after
     }
   }
@@ -177,6 +251,13 @@ fn Search.run_trial<G: Goods, R: Request, E>(
   before: Outcome<G, R>,
   rule: Rule<G, R, E>,
 ) -> Outcome<G, R>? {
+  claim if result is some(outcome) {
+    judged_shares(change, before.situation, rule) is some(shares)
+      and identical(shares, outcome.shares)
+  } else {
+    judged_shares(change, before.situation, rule) is none
+  }
+
   after = audit.run(change.applied_to(before.situation), rule)
   if after is none { @skipped += 1 } else { @judged += 1 }
   after
@@ -193,17 +274,17 @@ fn run_again<G: Goods, R: Request, E>(
     else panic("a pure rule gives the same shares every time")
 }
 
-fn lies<G, R: Request>(at: Size, claimants: [Claimant<R>]) -> List<Change<G, R>> {
+pub fn lies<G, R: Request>(at: Size, claimants: [Claimant<R>]) -> List<Change<G, R>> {
   var rivals = claimants.map(claimant => claimant.request)
   truth = rivals.remove(at)
   truth.misstatements(rivals).map(lie => :lie(at, lie))
 }
 
-fn splits<G, R: Request>(at: Size, claimants: [Claimant<R>]) -> List<Change<G, R>> {
+pub fn splits<G, R: Request>(at: Size, claimants: [Claimant<R>]) -> List<Change<G, R>> {
   claimants[at].request.splits().map(((first, second)) => :split(at, first, second))
 }
 
 // The last claimant never leaves, so a rule isn't asked to divide among nobody.
-fn departures<G, R>(at: Size, claimants: [Claimant<R>]) -> List<Change<G, R>> {
+pub fn departures<G, R>(at: Size, claimants: [Claimant<R>]) -> List<Change<G, R>> {
   if claimants.size > 1 { [:leave(at)] } else { [] }
 }
