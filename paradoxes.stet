@@ -76,6 +76,9 @@ pub fn probe<G: Goods, R: Request, E>(
   value: Valuation<G, R>,
   options: Options = Options {},
 ) -> Scorecard<G, R> fails BadSamples | E {
+  // It only fails if the samples are bad, or the rule refuses one.
+  claim succeeds == (are_good(samples) and every sample in samples { rule(sample) succeeds })
+
   // The scorecard has just the properties that were chosen.
   claim if succeeds {
     result.findings.map(finding => finding.property) == options.properties
@@ -217,6 +220,8 @@ fn assess<G: Goods, R: Request, E>(
 }
 
 fn check_samples<G: Goods, R: Request>(samples: [Situation<G, R>]) fails BadSamples {
+  claim succeeds == are_good(samples)
+
   if samples.is_empty() { fail :empty }
   for at, sample in samples {
     // With nobody to gain or lose, trials would be counted that couldn't have found anything.
@@ -226,10 +231,30 @@ fn check_samples<G: Goods, R: Request>(samples: [Situation<G, R>]) fails BadSamp
     if Goods.flaw(sample.supply, []) is not none { fail :negative_supply(at) }
 
     var names = Set<Text>()
-    for claimant in sample.claimants {
+    for done, claimant in sample.claimants {
+      invariant every name: Text {
+        names.has(name) == any earlier in 0..done { sample.claimants[earlier].name == name }
+      }
+
+      invariant every earlier in 0..done { is_good_claimant(sample.claimants, earlier) }
+
       if names.has(claimant.name) { fail :repeated_name(at, claimant.name) }
       if not claimant.request.is_valid() { fail :invalid_request(at, claimant.name) }
       names.add(claimant.name)
     }
   }
+}
+
+spec fn are_good<G: Goods, R: Request>(samples: [Situation<G, R>]) -> Bool {
+  samples.size > 0 and every sample in samples {
+    sample.claimants.size > 0
+      and sample.supply.covers([])
+      and every at in 0..sample.claimants.size { is_good_claimant(sample.claimants, at) }
+  }
+}
+
+spec fn is_good_claimant<R: Request>(claimants: [Claimant<R>], at: Int) -> Bool {
+  claimant = claimants.get(at) else return false
+  claimant.request.is_valid()
+    and every earlier in 0..at { claimants[earlier].name != claimant.name }
 }

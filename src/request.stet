@@ -66,7 +66,11 @@ Bundle is Request {
   }
 
   fn simpler(self) -> List<Bundle> { @reductions() }
-  fn is_valid(self) -> Bool { @amounts.all((_, amount) => amount >= 0) }
+  fn is_valid(self) -> Bool {
+    claim result == every good: Text { @amount(good) >= 0 }
+
+    @amounts.all((_, amount) => amount >= 0)
+  }
 }
 
 // Moves one unit, half or all of what's asked of one good to another. These lies keep the total, so
