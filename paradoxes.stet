@@ -193,14 +193,7 @@ fn assess<G: Goods, R: Request, E>(
   claim audit.follows(old audit, rule, Audit<G, R>.check returned none)
 
   var trials = Search(property, options.allowances)
-  for done, start in starts {
-    invariant trials.property == property and trials.allowances == options.allowances
-    invariant every earlier in starts[..done] {
-      survives(property, earlier, rule, value, options.allowances)
-    }
-
-    invariant audit.follows(old audit, rule, Audit<G, R>.check returned none)
-
+  for start in starts {
     found = trials.find(edit audit, start, rule, value, _ => true) else continue
     var retrials = Search(property, options.allowances)
     small = shrink_example(

@@ -33,14 +33,6 @@ internal fn Change.applied_to<G: Copy, R: Copy>(
   match self {
     :compare(_, _) => {}
     :reorder(positions) => for at, claimant in situation.claimants {
-      invariant changed.claimants.size == situation.claimants.size
-        and identical(changed.supply, situation.supply)
-      invariant if is_order(positions, situation.claimants.size) {
-        every done in 0..at {
-          identical(changed.claimants[positions[done]], situation.claimants[done])
-        }
-      }
-
       changed.claimants[positions[at]] = claimant
     }
     :enlarge(supply) => changed.supply = supply
@@ -99,7 +91,8 @@ spec fn asks_instead<R>(were: [Claimant<R>], at: Int, request: R, are: [Claimant
 internal fn Change.fits(self, before: Size, after: Size) -> Bool {
   match self {
     :compare(envious, envied) => envious < before and envied < before and after == before
-    :reorder(positions) => positions.size == before and after == before
+    :reorder(positions) =>
+      positions.size == before and after == before and positions.all(at => at < after)
     :enlarge(_) => after == before
     :leave(at) => at < before and after == before - 1
     :split(at, _, _) => at < before and after == before + 1

@@ -58,7 +58,6 @@ pub fn between(claimants: Size, from: Size, to: Size) -> List<Size> {
   var moves = List.filled(claimants, Size(0))
   (sources, targets) = (positions(claimants, from), positions(claimants, to))
   for at, source in sources {
-    invariant moves.size == claimants
     invariant every done in 0..at { moves[sources[done]] == targets[done] }
 
     moves[source] = targets[at]

@@ -32,8 +32,6 @@ pub fn shrink_example<G: Goods, R: Request, E>(
 
   var shrinker = Shrinker.new(sample, involved_in(example)), proposed = 0
   while proposed + search.judged + search.skipped < effort and shrinker.propose() is some(smaller) {
-    invariant audit.follows(old audit, rule, Audit<G, R>.check returned none)
-
     proposed += 1
     start = audit.run(smaller, rule) else continue
     is_crowded = start.shares.size > crowd
