@@ -94,7 +94,8 @@ pub fn probe<G: Goods, R: Request, E>(
     }
   }
 
-  // The rule really gives an example's shares, and its values are by the true requests.
+  // An example's change was really made, the rule gives its shares, and they're valued by the
+  // requests from before the change.
   claim if succeeds {
     every finding in result.findings {
       if finding.verdict is :broken(found) { found.is_real(rule, value) }
@@ -125,6 +126,7 @@ pub fn probe<G: Goods, R: Request, E>(
   check_samples(samples)
 
   var audit = Audit<G, R>.new(), starts = List<Outcome<G, R>>()
+  spec fresh = audit
   for at, sample in samples {
     invariant every start: Outcome<G, R> {
       if start.comes_from(rule)
@@ -133,12 +135,7 @@ pub fn probe<G: Goods, R: Request, E>(
       }
     }
 
-    invariant if audit.impossible is some(found) {
-      found.is_real(rule)
-    } else {
-      Audit<G, R>.check never returned none
-    }
-
+    invariant audit.follows(fresh, rule, Audit<G, R>.check returned none)
     invariant every start in starts { start.comes_from(rule) }
 
     if audit.check(sample, rule(sample)) is some(start) { starts.push(start) }
@@ -152,12 +149,7 @@ pub fn probe<G: Goods, R: Request, E>(
       }
     }
 
-    invariant if audit.impossible is some(found) {
-      found.is_real(rule)
-    } else {
-      Audit<G, R>.check never returned none
-    }
-
+    invariant audit.follows(fresh, rule, Audit<G, R>.check returned none)
     invariant every finding in findings {
       if finding.verdict is :broken(found) { found.is_real(rule, value) }
     }
