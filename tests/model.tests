@@ -28,6 +28,7 @@ fn bundles(seed: Int) -> World { World(seed, :amounts, bundle_size) }
 fn rankings(seed: Int) -> World { World(seed, :ranking, bundle_size) }
 
 test "a probe reports just what its trials met, and every example is real" (seed: u32) {
+  set_time_limit(120s)
   expect_agreement<Int, Int>(one_good(seed))
   expect_agreement<Bundle, Bundle>(bundles(seed))
   expect_agreement<Bundle, Ranking>(rankings(seed))
@@ -136,7 +137,13 @@ fn witnessed_probe<G: Goods + Numbered, R: Request + Numbered>(
       and card.findings.all(finding => (trial_count(finding.verdict) else 0) > 0))
 
   for finding in card.findings {
-    if finding.verdict is :broken(example) { expect_real(world, finding.property, example) }
+    :broken(example) = finding.verdict else continue
+    expect_real(world, finding.property, example)
+
+    // The requests that an example takes to be true are a sample's, unless they've been shrunk.
+    claimants = scene_of(example.before.situation).claimants
+    expect options.shrink_effort > 0
+      or world.samples.any(sample => claimants.all(who => sample.claimants.has(who)))
   }
 
   (card, asked)
