@@ -85,10 +85,25 @@ Print the scorecard, or read it:
 - `card.impossible` is an allocation that failed the first check, if one did. `card.allocations` is how many were checked.
 
 ## What's proved, and what's tested
-These are proved for any rule and valuation that return, with Int shares and requests, and with Bundle shares and Ranking requests. Other types run the same code.
-- A property is only ever judged on allocations that have one share for each claimant, none negative, and no more of any good than exists. The check accepts exactly those.
-- An example of favoritism always shows a difference greater than the declared tie-breaking allowance. Likewise, every other example shows the kind of gain or loss that its property forbids, however far it was shrunk.
-- Given the outcomes before and after a lie, it counts as a gain exactly when the liar's earlier request values the new share higher. Judging each other kind of change is proved to be exact too, apart from adding up the shares of twins.
-- The scorecard has just the properties that were chosen.
+These are **proved** of `probe`, for any rule and valuation that return, with Int shares and requests, and with Bundle shares and Ranking requests. Other types run the same code.
+- **It gives a scorecard** unless the samples are bad or the rule refuses one. The scorecard has just the properties that were chosen.
+- **Only possible allocations are judged.** They have one share for each claimant, none negative, and no more of any good than exists. The check accepts exactly those.
+- **A failed check is reported.** If any allocation fails the check, even while an example is being shrunk, `card.impossible` holds shares that the rule really gives and that really are impossible. Otherwise it's none.
+- **Every example is real,** however far it was shrunk. Its second situation is its first with the stated change and no other, and the rule gives the shares of both. A new order lists everyone once, a larger supply is larger, and a split is one that the request offers. The parts of a built-in request add up to it.
+- **An example's values are your function's,** for each claimant's own shares and the request that they made before the change. So a lie is never valued by the lie.
+- **Every example shows what its property forbids.** For favoritism and envy, that's a difference greater than the declared allowance.
+- **No paradox among the trials is passed over.** If a property isn't called broken, none of its trials that can be judged shows a paradox, on any sample whose own allocation is possible. That includes any two of the orders, and any two supplies in one series of larger ones.
 
-The rest is only tested: making the variations and pairing their outcomes, that no paradox among them is missed, that an impossible allocation reaches the scorecard, counting trials, how small examples get, and printing. The tests probe well-known rules, and compare probes of erratic ones with plain definitions of the properties. That a survivor had at least one trial is a rule of its type.
+These are **checked as it runs:**
+- When two orders are too far apart, they're run again to make the example. If that showed no favoritism, `probe` would panic. A pure rule can't cause that.
+- A survivor had at least one trial, which is a rule of its type.
+
+The rest is **only tested:**
+- That the trials are the ones listed above. The proofs hold for whichever lies, splits, departures, orders and supplies are tried, even if there were none.
+- That every answer of the rule goes through the check, and which `flaw` an impossible allocation is given.
+- The numbers of trials, skipped trials and allocations, and `passed` and `verdict`.
+- That an example comes from one of your samples, how small it gets, and printing.
+- Which `BadSamples` is given, and that a ranking mustn't list a good twice.
+- That a probe ends and doesn't panic.
+
+The tests probe well-known rules, and compare lies and splits with plain definitions. tests/model.tests probes erratic rules that also refuse, overdraw and return too many, too few or negative shares. It uses numbers, bundles and rankings, with up to 3 samples of up to 8 claimants, and holds each scorecard against every call that the rule really got.
