@@ -53,6 +53,31 @@ test "those worlds break each property, and let it survive with trials skipped" 
   expect_variety<Bundle, Ranking>(range(0, 50).map(rankings))
 }
 
+test "if needs are looked up by name, whoever envies or lies starts from the truth" (seed: u32) {
+  expect_true_start<Int, Int>(one_good(seed))
+  expect_true_start<Bundle, Bundle>(bundles(seed))
+  expect_true_start<Bundle, Ranking>(rankings(seed))
+}
+
+fn expect_true_start<G: Goods + Numbered, R: Request + Numbered>(world: World) {
+  truths = Map.of(world.samples[0].claimants, who => (who.name, who))
+  card = probe(
+    situation => {
+      shares = world.shares(scene_of(situation)) else fail Refused {}
+      shares.map(share => G.of_numbers(share))
+    },
+    [situation_of<G, R>(world.samples[0])],
+    (who, share) => world.worth(truths.get(who.name) else panic("a stranger"), share.numbers()),
+    Options { properties: [:no_envy, :no_gain_from_lying], shrink_effort: 300 },
+  )
+
+  for finding in card.findings {
+    :broken(example) = finding.verdict else continue
+    who = plain_claimant(example.before.situation.claimants[example.subject])
+    expect truths.get(who.name) == who
+  }
+}
+
 fn expect_variety<G: Goods + Numbered, R: Request + Numbered>(worlds: [World]) {
   expect worlds.any(world => world.samples.any(sample => sample.claimants.size > 6))
   findings = worlds.flat_map(world => {
