@@ -2,7 +2,7 @@
 
 import ./example { Example, Valuation }
 import ./goods { Flaw, Goods }
-import ./outcome { Audit, Impossible, Rule, Situation }
+import ./outcome { Audit, Claimant, Impossible, Rule, Situation }
 import ./request { Request }
 import ./scorecard { breaks }
 import ./search { Search }
@@ -30,14 +30,17 @@ pub fn shrink_example<G: Goods, R: Request, E>(
   claim if (old example).is_real(rule, value) { result.is_real(rule, value) }
   claim audit.follows(old audit, rule, Audit<G, R>.check returned none)
 
-  var shrinker = Shrinker.new(sample, involved_in(example)), proposed = 0
+  pinned = must_keep_request(example, value)
+  var shrinker = Shrinker.new(sample, involved_in(example), pinned), proposed = 0
   while proposed + search.judged + search.skipped < effort and shrinker.propose() is some(smaller) {
     proposed += 1
     start = audit.run(smaller, rule) else continue
     is_crowded = start.shares.size > crowd
     involved = involved_in(example)
-    found =
-      search.find(edit audit, start, rule, value, who => not is_crowded or involved.has(who.name))
+    found = search.find(edit audit, start, rule, value, who => {
+      if pinned is some(name) { who.name == name } else { not is_crowded or involved.has(who.name) }
+    })
+
     example = found else continue
     shrinker.accept(start.situation, involved_in(example))
   }
@@ -64,6 +67,25 @@ pub fn shrink_impossible<G: Goods, R: Request, E>(
   }
 
   impossible
+}
+
+// Someone who is made to ask for less than they need will envy others and gain by asking for more,
+// however fair the rule is. So this returns their name, unless a simpler request is seen to change
+// their values too. It doesn't if the valuation looks their needs up by name.
+fn must_keep_request<G: Goods, R: Request>(
+  example: Example<G, R>,
+  value: Valuation<G, R>,
+) -> Text? {
+  if example.change is not :compare(_, _) | :lie(_, _) { return none }
+
+  subject = example.before.situation.claimants[example.subject]
+  effect = example.effects[example.subject]
+  holdings = [effect.before, effect.after else panic("nobody has left")]
+  do_values_follow = subject.request.simpler().any(request => {
+    holdings.any(holding => value(Claimant { ..subject, request }, holding.share) != holding.value)
+  })
+
+  if do_values_follow { none } else { subject.name }
 }
 
 fn involved_in<G: Goods, R>(example: Example<G, R>) -> List<Text> {

@@ -24,14 +24,20 @@ pub type Shrinker<G: Goods, R: Request> {
   smallest: Situation<G, R>,
   // The names of those whom the fault is about. It's least likely to survive their removal.
   involved: List<Text>,
+  // The name of a claimant whose request has to stay as it is.
+  pinned: Text?,
   stage: Stage = :crowd,
   // What's left of this stage, with the next step last.
   steps: List<Step<G, R>> = [],
   has_round_shrunk: Bool = false,
 }
 
-pub fn Shrinker.new(take situation: Situation<G, R>, take involved: List<Text>) -> Shrinker<G, R> {
-  var shrinker = Shrinker { smallest: situation, involved }
+pub fn Shrinker.new(
+  take situation: Situation<G, R>,
+  take involved: List<Text>,
+  take pinned: Text? = none,
+) -> Shrinker<G, R> {
+  var shrinker = Shrinker { smallest: situation, involved, pinned }
   shrinker.begin(:crowd)
   shrinker
 }
@@ -94,7 +100,7 @@ fn Shrinker.begin(edit self, stage: Stage) {
       for at in 0..claimants.size { steps.push(:remove(at)) }
     }
     :request(at) =>
-      steps = claimants[at].request.simpler().map(request => :set_request(at, request))
+      steps = @simpler_requests(claimants[at]).map(request => :set_request(at, request))
   }
 
   @stage = stage
@@ -107,9 +113,9 @@ fn Shrinker.after(self, step: Step<G, R>) -> Situation<G, R>? {
   match step {
     :halve_everything => {
       smaller.supply = try @smallest.supply.smaller().first()
-      if not halve_requests(edit smaller) { return none }
+      if not @halve_requests(edit smaller) { return none }
     }
-    :halve_requests => if not halve_requests(edit smaller) { return none }
+    :halve_requests => if not @halve_requests(edit smaller) { return none }
     :set_supply(supply) => smaller.supply = supply
     :remove_bystanders(from, to) => smaller.claimants = try @without_bystanders(from, to)
     :thin_out(from, to) => {
@@ -133,13 +139,17 @@ fn Shrinker.without_bystanders(self, from: Size, to: Size) -> List<Claimant<R>>?
 }
 
 // Returns whether any request changed.
-fn halve_requests<G, R: Request>(edit situation: Situation<G, R>) -> Bool {
+fn Shrinker.halve_requests(self, edit situation: Situation<G, R>) -> Bool {
   var has_changed = false
   for edit claimant in situation.claimants {
-    simpler = claimant.request.simpler()
+    simpler = @simpler_requests(claimant)
     claimant.request = simpler.first() else continue
     has_changed = true
   }
 
   has_changed
+}
+
+fn Shrinker.simpler_requests(self, claimant: Claimant<R>) -> List<R> {
+  if @pinned == claimant.name { [] } else { claimant.request.simpler() }
 }

@@ -74,7 +74,7 @@ test "shrinking goes on past a situation that the rule refuses" {
   card = probe(
     situation => if situation.supply == 50 { fail Refused {} } else { first_come(situation) },
     [budget(100, [80, 80])],
-    more_is_better,
+    up_to_request,
     Options { properties: [:no_envy] },
   )
 

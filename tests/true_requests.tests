@@ -2,7 +2,7 @@
 // another request as the truth.
 
 import paradoxes { Claimant, Options, probe }
-import ./rules { Budget, budget, first_example }
+import ./rules { Budget, budget, first_come, first_example, more_is_better }
 
 // Grants each request, up to an equal part. Its one fault is that it cuts 40 to 45 down to 30.
 fn with_a_dip(situation: Budget) -> List<Int> {
@@ -22,4 +22,10 @@ test "someone who envies or lies isn't made to ask for less than they need" {
   // The rest of the example is still made small.
   expect example.before.situation.supply == 62
   expect example.before.situation.claimants[1].request <= 31
+}
+
+test "nor is someone whose needs could be anything, since more is always better" {
+  options = Options { properties: [:no_envy] }
+  example = first_example(probe(first_come, [budget(100, [80, 80])], more_is_better, options))
+  expect example.before.situation == budget(1, [1, 80])
 }
