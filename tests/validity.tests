@@ -1,0 +1,44 @@
+// A request of the user's own, which is varied as a plain Int is, but has limits that an Int
+// hasn't.
+
+import paradoxes { Claimant, Options, Request, Situation, probe }
+import ./rules { only }
+
+data Bid { hours: Int, least: Int = 4, most: Int = 40 }
+
+Bid is Request {
+  fn misstatements(self, rivals: [Bid]) -> List<Bid> {
+    @hours.misstatements(rivals.map(rival => rival.hours)).map(hours => Bid { ..self, hours })
+  }
+
+  fn splits(self) -> List<(Bid, Bid)> {
+    @hours.splits()
+      .map(((kept, moved)) => (Bid { ..self, hours: kept }, Bid { ..self, hours: moved }))
+  }
+
+  fn simpler(self) -> List<Bid> { @hours.simpler().map(hours => Bid { ..self, hours }) }
+  fn is_valid(self) -> Bool { @least <= @hours <= @most }
+}
+
+type Week = Situation<Int, Bid>
+
+fn week_of(supply: Int, bid: Bid) -> Week { Situation(supply, [("Ann", bid), ("Bo", bid)]) }
+
+fn in_proportion(week: Week) -> List<Int> {
+  total = week.claimants.sum(worker => worker.request.hours)
+  week.claimants.map(worker => worker.request.hours * week.supply / max(total, week.supply))
+}
+
+fn hours_used(worker: Claimant<Bid>, hours: Int) -> Int { min(hours, worker.request.hours) }
+
+test "nobody can gain by asking for more, if they all ask for the most that's valid" {
+  samples = [week_of(30, Bid { hours: 40 })]
+  expect probe(in_proportion, samples, hours_used, only(:no_gain_from_lying)).passed()
+}
+
+test "a shrunk example could be a sample" {
+  options = Options { properties: [:no_gain_from_lying] }
+  card = probe(in_proportion, [week_of(30, Bid { hours: 20 })], hours_used, options)
+  :broken(example) = card.verdict(:no_gain_from_lying) else panic("it can be gamed")
+  expect example.before.situation.claimants.map(worker => worker.request.hours) == [4, 4]
+}
