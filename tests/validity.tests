@@ -24,9 +24,12 @@ type Week = Situation<Int, Bid>
 
 fn week_of(supply: Int, bid: Bid) -> Week { Situation(supply, [("Ann", bid), ("Bo", bid)]) }
 
+fn as_requested(week: Week) -> List<Int> { week.claimants.map(worker => worker.request.hours) }
+
 fn in_proportion(week: Week) -> List<Int> {
-  total = week.claimants.sum(worker => worker.request.hours)
-  week.claimants.map(worker => worker.request.hours * week.supply / max(total, week.supply))
+  requests = as_requested(week)
+  total = requests.sum()
+  if total <= week.supply { requests } else { requests.map(hours => hours * week.supply / total) }
 }
 
 fn hours_used(worker: Claimant<Bid>, hours: Int) -> Int { min(hours, worker.request.hours) }
@@ -41,4 +44,32 @@ test "a shrunk example could be a sample" {
   card = probe(in_proportion, [week_of(30, Bid { hours: 20 })], hours_used, options)
   :broken(example) = card.verdict(:no_gain_from_lying) else panic("it can be gamed")
   expect example.before.situation.claimants.map(worker => worker.request.hours) == [4, 4]
+}
+
+type Hours = Int where 0 <= it <= 30
+
+test "the rule is given every valid lie and split, and no invalid request" (
+  supply: Hours,
+  least: Hours,
+  above: Hours,
+  below: Hours,
+) {
+  bid = Bid { least, hours: least + above, most: least + above + below }
+  samples = [week_of(supply, bid)]
+
+  // One of these has examples to shrink, and the other has an overdraft.
+  _ = probe(week => in_proportion(checked(week)), samples, hours_used)
+  _ = probe(week => as_requested(checked(week)), samples, hours_used)
+
+  lies = bid.misstatements([bid]).count(lie => lie.is_valid())
+  splits = bid.splits().count(((first, second)) => first.is_valid() and second.is_valid())
+  options = Options { properties: [:no_gain_from_lying, :no_gain_from_splitting] }
+  card = probe(week => checked(week).claimants.map(_ => 0), samples, hours_used, options)
+  expect card.allocations == 1 + 2 * (lies + splits)
+}
+
+fn checked(week: Week) -> Week {
+  require week.claimants.all(worker => worker.request.is_valid())
+
+  week
 }
