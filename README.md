@@ -75,6 +75,7 @@ In a `Situation<G, R>`, G is the type of the supply and the shares, and R is the
 | Your own type that `is Request` | | Anything else, such as a bid with a seniority that can't be lied about (examples/seniority.stet) |
 
 - **The rule has to be pure,** so give a lottery a fixed seed. It will meet smaller and larger numbers than the samples have, requests for 0, fewer claimants, and names such as "Ann's twin". It can `fail` to refuse one, and that trial is skipped. If it fails on a sample, `probe` passes the failure on. If it panics, so does `probe`.
+- **The rule is only given valid requests.** If your own type has limits, such as 40 hours a week, put them in its `is_valid`. If it varies a part as an `Int` or a `Bundle` does, that part mustn't be negative, so check it there too.
 - **The requests in the samples are taken to be true.** Shrinking changes requests too, so examples are smallest if you work a claimant's value out from their request. If you look their needs up by name, or otherwise ignore the request, whoever envies or lies keeps the one from the sample.
 
 ## What you get

@@ -22,6 +22,7 @@ Bid is Request {
   }
 
   fn simpler(self) -> List<Bid> { @hours.simpler().map(hours => Bid { ..self, hours }) }
+  fn is_valid(self) -> Bool { @hours.is_valid() }
 }
 
 // Grants each bid in full or not at all, starting with the most senior.

@@ -15,7 +15,8 @@ pub trait Request: Owned + Copy + Shown {
   // Simpler requests, for shrinking an example. It helps if the first is about half of this one.
   simpler(self) -> List<Self> uses nothing { [] }
 
-  // A sample is rejected if one of its requests isn't valid.
+  // The rule is never given an invalid request. A sample that has one is rejected, and any that the
+  // other members return are left out.
   is_valid(self) -> Bool uses nothing { true }
 }
 

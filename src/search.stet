@@ -277,11 +277,13 @@ fn run_again<G: Goods, R: Request, E>(
 pub fn lies<G, R: Request>(at: Size, claimants: [Claimant<R>]) -> List<Change<G, R>> {
   var rivals = claimants.map(claimant => claimant.request)
   truth = rivals.remove(at)
-  truth.misstatements(rivals).map(lie => :lie(at, lie))
+  truth.misstatements(rivals).filter(lie => lie.is_valid()).map(lie => :lie(at, lie))
 }
 
 pub fn splits<G, R: Request>(at: Size, claimants: [Claimant<R>]) -> List<Change<G, R>> {
-  claimants[at].request.splits().map(((first, second)) => :split(at, first, second))
+  claimants[at].request.splits()
+    .filter(((first, second)) => first.is_valid() and second.is_valid())
+    .map(((first, second)) => :split(at, first, second))
 }
 
 // The last claimant never leaves, so a rule isn't asked to divide among nobody.

@@ -151,5 +151,6 @@ fn Shrinker.halve_requests(self, edit situation: Situation<G, R>) -> Bool {
 }
 
 fn Shrinker.simpler_requests(self, claimant: Claimant<R>) -> List<R> {
-  if @pinned == claimant.name { [] } else { claimant.request.simpler() }
+  if @pinned == claimant.name { return [] }
+  claimant.request.simpler().filter(request => request.is_valid())
 }
