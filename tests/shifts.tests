@@ -1,6 +1,7 @@
 // Rules that divide several goods.
 
 import paradoxes { Bundle, Claimant, Options, Ranking, Situation, probe }
+import ./rules { only }
 
 type Roster = Situation<Bundle, Ranking>
 
@@ -126,4 +127,43 @@ test "a negative amount in a supply or a request is rejected, and so is a good t
   var twice = roster()
   twice.claimants[2].request = Ranking(["late", "early", "late"])
   expect probe(pick_in_turn, [roster(), twice], best_shift) fails :invalid_request(1, "Cy")
+}
+
+// Whoever is willing to work nights picks first.
+fn volunteers_first(situation: Roster) -> List<Bundle> {
+  queue = situation.claimants.sorted_by(claimant => not claimant.request.goods.has("night"))
+  shares = pick_in_turn(Roster { ..situation, claimants: queue })
+  situation.claimants.map(claimant => shares[queue.find(claimant) else panic("everyone queues")])
+}
+
+test "a lie can ask for a good that nobody wants" {
+  days = Ranking(["early", "late"])
+  sample = Situation(roster().supply, [("Ann", days), ("Bo", days)])
+  card = probe(volunteers_first, [sample], best_shift, only(:no_gain_from_lying))
+  expect card.verdict(:no_gain_from_lying) is :broken(example)
+    and example.change == :lie(1, Ranking(["early", "night", "late"]))
+}
+
+// Runs the first job that can have all that it asks for.
+fn first_that_fits(situation: Situation<Bundle, Bundle>) -> List<Bundle> {
+  var shares = situation.claimants.map(_ => Bundle {})
+  winner = situation.claimants.find_where(job => {
+    job.request.amounts.all((good, amount) => amount <= situation.supply.amount(good))
+  })
+
+  if winner is some(at) { shares[at] = situation.claimants[at].request }
+  shares
+}
+
+test "a good that's wanted grows, whether or not the supply says that it has 0" {
+  supply = each(Bundle([("cores", 4), ("gpus", 0)]), Bundle([("cores", 4)]))
+  sample = Situation(supply, [
+    ("Video", Bundle([("cores", 4), ("gpus", 1)])),
+    ("Mail", Bundle([("cores", 4)])),
+  ])
+
+  card =
+    probe(first_that_fits, [sample], (_, share) => share.amount("cores"), only(:no_loss_from_more))
+  expect card.verdict(:no_loss_from_more) is :broken(example)
+    and example.change == :enlarge(Bundle([("cores", 4), ("gpus", 1)]))
 }
