@@ -66,7 +66,7 @@ fn expect_true_start<G: Goods + Numbered, R: Request + Numbered>(world: World) {
       shares = world.shares(scene_of(situation)) else fail Refused {}
       shares.map(share => G.of_numbers(share))
     },
-    [situation_of<G, R>(world.samples[0])],
+    [situation_of<G, R>(world, world.samples[0])],
     (who, share) => world.worth(truths.get(who.name) else panic("a stranger"), share.numbers()),
     Options { properties: [:no_envy, :no_gain_from_lying], shrink_effort: 300 },
   )
@@ -136,7 +136,7 @@ fn probe_world<G: Goods + Numbered, R: Request + Numbered>(
       shares = world.shares(scene) else fail Refused {}
       shares.map(share => G.of_numbers(share))
     },
-    world.samples.map(sample => situation_of<G, R>(sample)),
+    world.samples.map(sample => situation_of<G, R>(world, sample)),
     (who, share) => world.worth(plain_claimant(who), share.numbers()),
     options,
   )
@@ -205,11 +205,14 @@ fn promised_trials(world: World, property: Property, sample: Scene) -> List<Scen
   for who in sample.claimants {
     others = without(who.name, sample)
     match property {
-      :no_gain_from_lying => for lie in world.kind.lies(
-        who.request,
-        others.claimants.map(rival => rival.request),
-      ) {
-        trials.push(replacing(who, [Claimant { ..who, request: lie }], sample))
+      :no_gain_from_lying => {
+        var rivals = others.claimants.map(rival => rival.request)
+
+        // Any good of the supply may be added to a ranking, just as if a rival wanted it.
+        if world.kind == :ranking { rivals.push(range(0, sample.supply.size)) }
+        for lie in world.kind.lies(who.request, rivals) {
+          trials.push(replacing(who, [Claimant { ..who, request: lie }], sample))
+        }
       }
       :no_gain_from_splitting => for (first, second) in world.kind.splits(who.request) {
         trials.push(replacing(who, twins(who, first, second), sample))
@@ -425,12 +428,19 @@ fn scene_of<G: Numbered, R: Numbered>(situation: Situation<G, R>) -> Scene {
   Scene { supply: situation.supply.numbers(), claimants }
 }
 
-fn situation_of<G: Numbered + Owned, R: Numbered + Owned>(scene: Scene) -> Situation<G, R> {
+// In half of the worlds, a request only names what it wants, and the supply doesn't name a wanted
+// good that it has none of. That mustn't make a difference to the trials.
+fn situation_of<G: Numbered + Owned, R: Numbered + Owned>(
+  world: World,
+  scene: Scene,
+) -> Situation<G, R> {
+  optional = range(0, if world.seed % 2 == 1 { scene.supply.size } else { 0 })
+  wanted = optional.filter(good => scene.claimants.any(who => world.kind.wants(who.request, good)))
   Situation {
-    supply: G.of_numbers(scene.supply),
+    supply: G.of_numbers(scene.supply).without_zeros(wanted),
     claimants: scene.claimants.map(who => Claimant {
       name: who.name,
-      request: R.of_numbers(who.request),
+      request: R.of_numbers(who.request).without_zeros(optional),
     }),
   }
 }

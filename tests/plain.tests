@@ -11,9 +11,12 @@ const goods: List<Text> = ["early", "late", "night", "split", "on call", "remote
 
 pub const bundle_size = 3
 
-pub trait Numbered {
+pub trait Numbered: Copy {
   numbers(self) -> Numbers uses nothing
   of_numbers(numbers: Numbers) -> Self uses nothing
+
+  // Means the same, but doesn't name any of these goods that it has none of.
+  without_zeros(self, _among: Numbers) -> Self uses nothing { self }
 }
 
 pub Int is Numbered {
@@ -27,6 +30,12 @@ pub Bundle is Numbered {
   fn of_numbers(numbers: Numbers) -> Bundle {
     Bundle { amounts: Map.of(range(0, bundle_size), at => (goods[at], numbers[at])) }
   }
+
+  fn without_zeros(self, among: Numbers) -> Bundle {
+    var terse = self
+    terse.amounts.retain((good, amount) => amount != 0 or among.all(at => goods[at] != good))
+    terse
+  }
 }
 
 pub Ranking is Numbered {
@@ -39,6 +48,10 @@ pub Ranking is Numbered {
 
 // How the numbers of a request are read. An Int is the amount of just one good.
 pub type Kind = amounts | ranking
+
+pub fn Kind.wants(self, request: Numbers, good: Int) -> Bool {
+  if self == :ranking { request.has(good) } else { request[good] > 0 }
+}
 
 pub fn Kind.lies(self, truth: Numbers, rivals: [Numbers]) -> List<Numbers> {
   lies = match self {
