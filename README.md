@@ -54,7 +54,7 @@ Every allocation is first checked for a missing or extra share, a negative one, 
 | `:no_loss_from_departure` | someone loses when another leaves | Each claimant leaves in turn, and the supply stays. |
 | `:no_loss_from_more` | someone loses when the supply grows | It grows by 1 to 50 units, and by 1% to 100%. Each step is compared with the one before. |
 
-A bundle is varied in the same ways, a good at a time. A lie may also move one unit, half or all of a good to another, or ask for 2 or 10 times everything. A split may also give the twin a whole good or half of everything, and a supply of several goods is also doubled and tripled. A lie about a ranking moves a good, adds one that a rival wants, drops one or cuts the list short, and a ranking of up to 5 goods is tried in every order.
+A bundle is varied in the same ways, for each good that the supply or any request names. A lie may also move one unit, half or all of a good to another, or ask for 2 or 10 times everything. A split may also give the twin a whole good or half of everything, and a supply of several goods is also doubled and tripled. A lie about a ranking moves a good, adds one that the supply or a rival names, drops one or cuts the list short, and a ranking of up to 5 goods is tried in every order.
 
 A property that survives may still fail somewhere else, so give several samples, including some where the supply is scarce. The same inputs always give the same scorecard. The time grows with the square of a sample's size: a simple rule takes under a second for 1,000 claimants, and some seconds for 5,000.
 
@@ -76,6 +76,7 @@ In a `Situation<G, R>`, G is the type of the supply and the shares, and R is the
 
 - **The rule has to be pure,** so give a lottery a fixed seed. It will meet smaller and larger numbers than the samples have, requests for 0, fewer claimants, and names such as "Ann's twin". It can `fail` to refuse one, and that trial is skipped. If it fails on a sample, `probe` passes the failure on. If it panics, so does `probe`.
 - **The rule is only given valid requests.** If your own type has limits, such as 40 hours a week, put them in its `is_valid`. If it varies a part as an `Int` or a `Bundle` does, that part mustn't be negative, so check it there too.
+- **If your own request names goods,** give it `named_goods` and `also_asking_for`, which `Bundle` and `Ranking` have. Without them, a good that the supply doesn't name never grows, and nobody lies about one that's only in the supply.
 - **The requests in the samples are taken to be true.** Shrinking changes requests too, so examples are smallest if you work a claimant's value out from their request. If you look their needs up by name, or otherwise ignore the request, whoever envies or lies keeps the one from the sample.
 
 ## What you get

@@ -25,8 +25,12 @@ pub trait Goods: Owned + Copy + Shown {
   // Whether the other has more of some good, and less of none.
   spec is_less_than(self, other: Self) -> Bool
 
-  // Ways for this supply to grow. In each list, every supply is larger than those before it.
-  growth_paths(self) -> List<List<Self>> uses nothing
+  // The goods that this supply names. A plain Int names none.
+  names(self) -> List<Text> uses nothing
+
+  // Ways for this supply to grow, in its own goods and those that are wanted. In each list, every
+  // supply is larger than those before it.
+  growth_paths(self, wanted: Set<Text>) -> List<List<Self>> uses nothing
     claim every path in result { rises(self, path) }
 
   // Smaller supplies, starting with half.
@@ -56,7 +60,8 @@ Int is Goods {
   }
 
   spec fn is_less_than(self, other: Int) -> Bool { self < other }
-  fn growth_paths(self) -> List<List<Int>> { [amounts.growth(self)] }
+  fn names(self) -> List<Text> { [] }
+  fn growth_paths(self, _wanted: Set<Text>) -> List<List<Int>> { [amounts.growth(self)] }
   fn smaller(self) -> List<Int> { amounts.smaller(self) }
 }
 
@@ -105,14 +110,22 @@ Bundle is Goods {
       and any good: Text { @amount(good) < other.amount(good) }
   }
 
+  fn names(self) -> List<Text> { @amounts.keys() }
+
   // Each good grows on its own, and then they all grow together.
-  fn growth_paths(self) -> List<List<Bundle>> {
+  fn growth_paths(self, wanted: Set<Text>) -> List<List<Bundle>> {
     var paths = List<List<Bundle>>()
     for good, _ in @amounts {
       invariant every path in paths { rises(self, path) }
       invariant every done: Text { _rest.has(done) or @amount(done) >= 0 }
 
       paths.push(grown_alone(self, good))
+    }
+
+    for good in wanted {
+      invariant every path in paths { rises(self, path) }
+
+      if not @amounts.has(good) { paths.push(grown_alone(self, good)) }
     }
 
     if @goods().size > 1 { paths.push(grown_together(self)) }

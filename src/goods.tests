@@ -35,7 +35,7 @@ test "a large supply grows by units, and then by percents until it has doubled" 
 }
 
 test "each good of a bundle grows alone, even from nothing, and then all do" {
-  paths = Bundle([("early", 2), ("late", 1), ("night", 0)]).growth_paths()
+  paths = Bundle([("early", 2), ("late", 1), ("night", 0)]).growth_paths(Set())
   expect paths.map(path => "{path[0]}")
     == ["3 early + 1 late", "2 early + 2 late", "2 early + 1 late + 1 night", "4 early + 2 late"]
 }

@@ -2,6 +2,7 @@
 // haven't been checked against the supply.
 
 import ./goods { Flaw, Goods }
+import ./request { Request }
 
 // The request holds all that the rule knows about a claimant, and the name tells them apart.
 pub data Claimant<R> { name: Text, request: R }
@@ -11,6 +12,11 @@ pub data Situation<G, R> { supply: G, claimants: List<Claimant<R>> }
 // Makes a situation from a supply and pairs of a name and a request.
 pub fn Situation.new<G, R: Copy>(take supply: G, requests: [(Str, R)]) -> Situation<G, R> {
   Situation { supply, claimants: requests.map(((name, request)) => Claimant { name, request }) }
+}
+
+// The goods that anyone's request names.
+internal fn Situation.wanted_goods<G, R: Request>(self) -> Set<Text> {
+  Set.of(@claimants.flat_map(claimant => claimant.request.named_goods()))
 }
 
 // Returns one share for each claimant, in their order, or fails to refuse the situation.

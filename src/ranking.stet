@@ -21,8 +21,7 @@ pub Ranking is Request {
 
     // Each good moves to each place, even one that only rivals want.
     for good in Set.of(@goods + rivals.flat_map(rival => rival.goods)) {
-      rest = @goods.filter(other => other != good)
-      for place in 0..=rest.size { lies.add(rest[..place] + [good] + rest[place..]) }
+      lies.extend(placements(good, @goods))
     }
 
     for shorter in shortened(@goods) { lies.add(shorter) }
@@ -49,6 +48,17 @@ pub Ranking is Request {
 
   fn simpler(self) -> List<Ranking> { shortened(@goods).map(goods => Ranking { goods }) }
   fn is_valid(self) -> Bool { Set.of(@goods).size == @goods.size }
+  fn named_goods(self) -> List<Text> { @goods }
+
+  fn also_asking_for(self, good: Str) -> List<Ranking> {
+    placements(good, @goods).map(goods => Ranking { goods })
+  }
+}
+
+// Puts the good in each place, whether or not it's listed already.
+fn placements(good: Str, goods: [Text]) -> List<List<Text>> {
+  rest = goods.filter(other => other != good)
+  List.filled_by(rest.size + 1, place => rest[..place] + [copy good] + rest[place..])
 }
 
 // Cuts the list short, or leaves one good out. It never leaves the list empty.

@@ -18,6 +18,12 @@ pub trait Request: Owned + Copy + Shown {
   // The rule is never given an invalid request. A sample that has one is rejected, and any that the
   // other members return are left out.
   is_valid(self) -> Bool uses nothing { true }
+
+  // The goods that this request names. Each of them grows, even if the supply doesn't name it.
+  named_goods(self) -> List<Text> uses nothing { [] }
+
+  // Lies that also ask for this good, which is in the supply though no request names it.
+  also_asking_for(self, _good: Str) -> List<Self> uses nothing { [] }
 }
 
 Int is Request {
@@ -67,10 +73,17 @@ Bundle is Request {
   }
 
   fn simpler(self) -> List<Bundle> { @reductions() }
+
   fn is_valid(self) -> Bool {
     claim result == every good: Text { @amount(good) >= 0 }
 
     @amounts.all((_, amount) => amount >= 0)
+  }
+
+  fn named_goods(self) -> List<Text> { @amounts.keys() }
+
+  fn also_asking_for(self, good: Str) -> List<Bundle> {
+    amounts.misstated(@amount(good), []).map(lie => @with_amount(good, lie))
   }
 }
 

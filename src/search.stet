@@ -4,7 +4,7 @@ import ./change { Change }
 import ./example { Allowances, Example, Valuation, exceeds_by, judge }
 import ./goods { Goods }
 import ./orders
-import ./outcome { Audit, Claimant, Outcome, Rule }
+import ./outcome { Audit, Claimant, Outcome, Rule, Situation }
 import ./request { Request }
 import ./scorecard { Property, breaks }
 import ./survival {
@@ -165,7 +165,7 @@ fn Search.try_moves<G: Goods, R: Request, E>(
   rule: Rule<G, R, E>,
   value: Valuation<G, R>,
   actors: [Int],
-  moves_of: fn(Size, [Claimant<R>]) -> List<Change<G, R>>,
+  moves_of: fn(Size, Situation<G, R>) -> List<Change<G, R>>,
 ) -> Example<G, R>? {
   claim if result is some(found) and start.comes_from(rule) { found.is_real(rule, value) }
   claim audit.follows(old audit, rule, Audit<G, R>.check returned none)
@@ -181,7 +181,7 @@ fn Search.try_moves<G: Goods, R: Request, E>(
       moves_are_harmless(earlier, moves_of, start, rule, value, @allowances)
     }
 
-    moves = moves_of(at, start.situation.claimants)
+    moves = moves_of(at, start.situation)
     for tried, change in moves {
       invariant audit.follows(old audit, rule, Audit<G, R>.check returned none)
       invariant every earlier in moves[..tried] {
@@ -209,12 +209,12 @@ fn Search.grow_supply<G: Goods, R: Request, E>(
   claim if result is some(found) and start.comes_from(rule) { found.is_real(rule, value) }
   claim audit.follows(old audit, rule, Audit<G, R>.check returned none)
   claim if result is none {
-    if start.situation.supply.growth_paths() returns paths {
+    if start.situation.supply.growth_paths(start.situation.wanted_goods()) returns paths {
       every path in paths { grows_harmlessly(path, path.size, start, rule, value) }
     }
   }
 
-  paths = start.situation.supply.growth_paths()
+  paths = start.situation.supply.growth_paths(start.situation.wanted_goods())
   for done, path in paths {
     invariant every earlier in paths[..done] {
       grows_harmlessly(earlier, earlier.size, start, rule, value)
@@ -274,19 +274,27 @@ fn run_again<G: Goods, R: Request, E>(
     else panic("a pure rule gives the same shares every time")
 }
 
-pub fn lies<G, R: Request>(at: Size, claimants: [Claimant<R>]) -> List<Change<G, R>> {
-  var rivals = claimants.map(claimant => claimant.request)
+pub fn lies<G: Goods, R: Request>(at: Size, situation: Situation<G, R>) -> List<Change<G, R>> {
+  var rivals = situation.claimants.map(claimant => claimant.request)
   truth = rivals.remove(at)
-  truth.misstatements(rivals).filter(lie => lie.is_valid()).map(lie => :lie(at, lie))
+  var requests = truth.misstatements(rivals)
+
+  // It can even pay to ask for a good that nobody wants.
+  wanted = situation.wanted_goods()
+  for good in situation.supply.names() {
+    if not wanted.has(good) { requests.append(truth.also_asking_for(good)) }
+  }
+
+  requests.filter_map(lie => if lie.is_valid() { :lie(at, lie) } else { none })
 }
 
-pub fn splits<G, R: Request>(at: Size, claimants: [Claimant<R>]) -> List<Change<G, R>> {
-  claimants[at].request.splits()
+pub fn splits<G, R: Request>(at: Size, situation: Situation<G, R>) -> List<Change<G, R>> {
+  situation.claimants[at].request.splits()
     .filter(((first, second)) => first.is_valid() and second.is_valid())
     .map(((first, second)) => :split(at, first, second))
 }
 
 // The last claimant never leaves, so a rule isn't asked to divide among nobody.
-pub fn departures<G, R>(at: Size, claimants: [Claimant<R>]) -> List<Change<G, R>> {
-  if claimants.size > 1 { [:leave(at)] } else { [] }
+pub fn departures<G, R>(at: Size, situation: Situation<G, R>) -> List<Change<G, R>> {
+  if situation.claimants.size > 1 { [:leave(at)] } else { [] }
 }

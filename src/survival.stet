@@ -32,7 +32,9 @@ pub spec fn survives<G: Goods, R: Request, E>(
       moves_are_harmless(at, departures, start, rule, value, allowances)
     }
     :no_favoritism => favors_nobody(start, rule, value, allowances)
-    :no_loss_from_more => if start.situation.supply.growth_paths() returns paths {
+    :no_loss_from_more => if start.situation.supply.growth_paths(
+      start.situation.wanted_goods()
+    ) returns paths {
       every path in paths { grows_harmlessly(path, path.size, start, rule, value) }
     }
   }
@@ -54,7 +56,7 @@ pub spec fn envies_nobody<G: Goods, R>(
 
 pub spec fn moves_are_harmless<G: Goods, R: Request, E>(
   at: Int,
-  moves_of: fn(Size, [Claimant<R>]) -> List<Change<G, R>>,
+  moves_of: fn(Size, Situation<G, R>) -> List<Change<G, R>>,
   start: Outcome<G, R>,
   rule: Rule<G, R, E>,
   value: Valuation<G, R>,
@@ -63,7 +65,7 @@ pub spec fn moves_are_harmless<G: Goods, R: Request, E>(
   opaque
 
   if not 0 <= at < start.shares.size { return true }
-  if moves_of(at, start.situation.claimants) returns moves {
+  if moves_of(at, start.situation) returns moves {
     every change in moves {
       is_harmless_or_skipped(change, start, rule, value, allowances)
     }
