@@ -35,7 +35,7 @@ test "a longer list is rotated, reversed and has each pair of neighbors swapped"
 }
 
 test "the shuffles of a longer list are new orders" {
-  (claimants, distinct) = each((7, 514), (8, 516), (12, 524), (30, 560))
+  claimants = each(7..=30)
   tried = all_orders(claimants)
-  expect tried.size == 2 * claimants + 500 and Set.of(tried).size == distinct
+  expect tried.size == 2 * claimants + 500 and Set.of(tried).size == tried.size
 }

@@ -190,6 +190,7 @@ fn expect_trials<G: Goods, R>(world: World, card: Scorecard<G, R>, asked: [Scene
     trials = asked[made..made + promised.size + shuffles]
     made += trials.size
     looks += size * (size - 1)
+    expect Set.of(trials).size == trials.size and not trials.has(sample)
     expect Set.of(trials).has_all(Set.of(promised))
     expect shuffles == 0 or trials.all(trial => is_reordering(sample, trial))
     expect not has_paradox(world, finding.property, sample, trials)
