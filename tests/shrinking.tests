@@ -80,3 +80,11 @@ test "shrinking goes on past a situation that the rule refuses" {
 
   expect first_example(card).before.situation == budget(1, [1, 1])
 }
+
+test "the allocations that go into shrinking an overdraft are counted" {
+  options = Options { properties: [] }
+
+  // The sample is checked, and so is the only smaller situation, in which both ask for 1.
+  card = probe(as_requested, [budget(1, [2, 2])], more_is_better, options)
+  expect card.impossible?.shares == [1, 1] and card.allocations == 2
+}
