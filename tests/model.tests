@@ -156,7 +156,7 @@ fn witnessed_probe<G: Goods + Numbered, R: Request + Numbered>(
   all_are_possible = answered.all(scene => world.outcome(scene) is not none)
   expect (card.impossible is none) == all_are_possible
   if card.impossible is some(impossible) { expect_real_flaw(world, impossible) }
-  if all_are_possible or options.shrink_effort == 0 { expect card.allocations == answered.size }
+  expect card.allocations == answered.size
   expect card.passed()
     == (all_are_possible
       and card.findings.all(finding => (trial_count(finding.verdict) else 0) > 0))
