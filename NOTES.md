@@ -22,4 +22,4 @@
 - An impossible allocation fails the scorecard even if it was only met while an example was being shrunk.
 - A twin is listed right after the claimant who split. A ranking is split into its top and the rest.
 - The rule is never asked to divide among nobody. Shrinking stops removing claimants at two, and never empties a supply or a built-in request.
-- `card.allocations` includes those that were checked while making and shrinking examples, but not while shrinking an impossible one.
+- `card.allocations` includes those that were checked while making and shrinking examples, and while shrinking an impossible one.

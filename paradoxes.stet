@@ -157,7 +157,8 @@ pub fn probe<G: Goods, R: Request, E>(
     findings.push(assess(property, edit audit, starts, rule, value, options))
   }
 
-  impossible = audit.impossible.map(found => shrink_impossible(found, rule, options.shrink_effort))
+  first = copy audit.impossible
+  impossible = first.map(found => shrink_impossible(found, edit audit, rule, options.shrink_effort))
   Scorecard { allocations: audit.checked, impossible, findings }
 }
 

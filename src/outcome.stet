@@ -106,6 +106,18 @@ pub fn Audit.run<G: Goods, R: Owned, E>(
   @check(situation, shares)
 }
 
+// Returns the rule's allocation if it's impossible. It's counted, and the caller keeps it.
+pub fn Audit.seek_impossible<G: Goods, R: Owned, E>(
+  edit self,
+  take situation: Situation<G, R>,
+  rule: Rule<G, R, E>,
+) -> Impossible<G, R>? {
+  var fresh = Audit<G, R>.new()
+  _ = fresh.run(situation, rule)
+  @checked += fresh.checked
+  take fresh.impossible
+}
+
 fn find_flaw<G: Goods, R>(situation: Situation<G, R>, shares: [G]) -> Flaw? {
   if shares.size != situation.claimants.size { return :wrong_count }
   situation.supply.flaw(shares)

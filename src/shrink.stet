@@ -50,6 +50,7 @@ pub fn shrink_example<G: Goods, R: Request, E>(
 
 pub fn shrink_impossible<G: Goods, R: Request, E>(
   take impossible: Impossible<G, R>,
+  edit audit: Audit<G, R>,
   rule: Rule<G, R, E>,
   effort: Size,
 ) -> Impossible<G, R> {
@@ -58,9 +59,8 @@ pub fn shrink_impossible<G: Goods, R: Request, E>(
   var shrinker = Shrinker.new(impossible.situation, [])
   for _ in 0..effort {
     smaller = shrinker.propose() else break
-    var audit = Audit<G, R>.new()
-    _ = audit.run(smaller, rule)
-    if audit.impossible is some(found) and is_same_kind(found.flaw, impossible.flaw) {
+    found = audit.seek_impossible(smaller, rule) else continue
+    if is_same_kind(found.flaw, impossible.flaw) {
       shrinker.accept(found.situation, [])
       impossible = found
     }

@@ -96,7 +96,15 @@ test "an impossible allocation is reported even if only shrinking meets it" {
 
 test "an overdraft in any kind of trial fails the scorecard, and isn't judged" {
   sample = budget(9, [3, 3, 3])
-  options = Options { properties: [each(Property.all.filter(property => property != :no_envy))] }
+  (property, trials) = each(
+    (Property.no_favoritism, 5),
+    (:no_gain_from_lying, 27),
+    (:no_gain_from_splitting, 6),
+    (:no_loss_from_departure, 3),
+    (:no_loss_from_more, 50),
+  )
+
+  options = Options { properties: [property] }
   card = probe(
     situation => situation.claimants.map(_ => if situation == sample { 3 } else { 1_000 }),
     [sample],
@@ -105,5 +113,5 @@ test "an overdraft in any kind of trial fails the scorecard, and isn't judged" {
   )
 
   expect card.impossible?.flaw == :overdrawn("") and not card.passed()
-  expect card.findings[0].verdict is :untested and card.findings[0].skipped == card.allocations - 1
+  expect card.findings[0].verdict is :untested and card.findings[0].skipped == trials
 }
