@@ -1,4 +1,4 @@
-import paradoxes { Options, probe }
+import paradoxes { Bundle, Options, Situation, probe }
 import ./rules {
   as_requested, budget, equal_parts, first_come, first_example, largest_remainders, more_is_better,
   only, up_to_request,
@@ -98,4 +98,15 @@ test "envy names the other share, and favoritism the other order" {
   expect "{first_example(favoritism)}".starts_with(
     "Ann's share changes when the list becomes Bo, Ann.\n"
   )
+}
+
+test "a name or a good can't add a line to the report, or send a terminal a command" {
+  odd = "x\n\u{1b}[2J"
+  supply = Bundle([(odd, 1)])
+  sample = Situation(supply, [("Ann", supply), (odd, supply)])
+  card = probe(_ => [supply, Bundle {}], [sample], (_, share) => share.amount(odd), only(:no_envy))
+  lines = "{card}".lines().map(line => copy line)
+  expect lines[3] == "No envy: x��[2J would rather have Ann's share."
+  expect lines[4] == "  Supply: 1 x��[2J"
+  expect lines.size == 8 and not lines.any(line => line.contains("\u{1b}"))
 }
