@@ -23,3 +23,4 @@
 - A twin is listed right after the claimant who split. A ranking is split into its top and the rest.
 - The rule is never asked to divide among nobody. Shrinking stops removing claimants at two, and never empties a supply or a built-in request.
 - `card.allocations` includes those that were checked while making and shrinking examples, and while shrinking an impossible one.
+- A control character in a name or a good is printed as U+FFFD in a scorecard.

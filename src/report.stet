@@ -112,7 +112,9 @@ fn transition(before: Str, after: Str) -> Text {
 }
 
 fn section(headline: Str, supply: Str, rows: [List<Text>]) -> Text {
-  var text = "{headline}\n  Supply: {supply}"
+  // These go through a table too, which makes any control characters in a name harmless.
+  heading: List<List<Text>> = [[headline], ["  Supply: {supply}"]]
+  var text = copy unicode.format_table(heading, []).trim_end()
   for line in unicode.format_table(rows, []).lines() { text += "\n  {line.trim_end()}" }
   text
 }
