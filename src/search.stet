@@ -270,6 +270,8 @@ fn run_again<G: Goods, R: Request, E>(
   before: Outcome<G, R>,
   rule: Rule<G, R, E>,
 ) -> Outcome<G, R> {
+  claim identical(audit.impossible, old audit.impossible)
+
   audit.run(change.applied_to(before.situation), rule)
     else panic("a pure rule gives the same shares every time")
 }
