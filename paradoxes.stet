@@ -102,6 +102,18 @@ pub fn probe<G: Goods, R: Request, E>(
     }
   }
 
+  // A property is only called broken for a paradox that starts from a sample, whose requests are
+  // the true ones. A situation that the probe made up is never enough.
+  claim if succeeds {
+    every finding in result.findings {
+      if finding.verdict is :broken(_) {
+        any sample in samples {
+          is_broken_on(sample, finding.property, rule, value, options.allowances)
+        }
+      }
+    }
+  }
+
   // An allocation that fails the check is reported, wherever it was met, and no other is.
   claim if succeeds {
     if result.impossible is some(found) {
@@ -137,6 +149,9 @@ pub fn probe<G: Goods, R: Request, E>(
 
     invariant audit.follows(fresh, rule, Audit<G, R>.check returned none)
     invariant every start in starts { start.comes_from(rule) }
+    invariant every start in starts {
+      any sample_at in 0..at { identical(samples[sample_at], start.situation) }
+    }
 
     if audit.check(sample, rule(sample)) is some(start) { starts.push(start) }
   }
@@ -152,6 +167,14 @@ pub fn probe<G: Goods, R: Request, E>(
     invariant audit.follows(fresh, rule, Audit<G, R>.check returned none)
     invariant every finding in findings {
       if finding.verdict is :broken(found) { found.is_real(rule, value) }
+    }
+
+    invariant every finding in findings {
+      if finding.verdict is :broken(_) {
+        any start in starts {
+          is_broken_on(start.situation, finding.property, rule, value, options.allowances)
+        }
+      }
     }
 
     findings.push(assess(property, edit audit, starts, rule, value, options))
@@ -183,6 +206,12 @@ fn assess<G: Goods, R: Request, E>(
     found.is_real(rule, value)
   }
 
+  claim if result.verdict is :broken(_) and every start in starts { start.comes_from(rule) } {
+    any start in starts {
+      is_broken_on(start.situation, property, rule, value, options.allowances)
+    }
+  }
+
   claim audit.follows(old audit, rule, Audit<G, R>.check returned none)
 
   var trials = Search(property, options.allowances)
@@ -203,6 +232,20 @@ fn assess<G: Goods, R: Request, E>(
 
   verdict: Verdict<G, R> = if trials.judged > 0 { :survived(trials.judged) } else { :untested }
   Finding { property, verdict, skipped: trials.skipped }
+}
+
+spec fn is_broken_on<G: Goods, R: Request, E>(
+  sample: Situation<G, R>,
+  property: Property,
+  rule: Rule<G, R, E>,
+  value: Valuation<G, R>,
+  allowances: Allowances,
+) -> Bool {
+  any found: Example<G, R> {
+    found.starts_from(sample)
+      and found.is_real(rule, value)
+      and scorecard.breaks(found, property, allowances)
+  }
 }
 
 fn check_samples<G: Goods, R: Request>(samples: [Situation<G, R>]) fails BadSamples {

@@ -3,7 +3,7 @@
 import ./amounts { Amount }
 import ./change { Change }
 import ./goods { Goods }
-import ./outcome { Claimant, Outcome, Rule }
+import ./outcome { Claimant, Outcome, Rule, Situation }
 import ./report
 import ./request { Request }
 
@@ -91,6 +91,18 @@ pub spec fn Example.is_real<G: Goods, R: Request, E>(
     and @before.comes_from(rule)
     and @after.comes_from(rule)
     and @is_valued_by(value)
+}
+
+// Whether the example starts from the sample, apart from the order or the supply that it's about.
+pub spec fn Example.starts_from(self, sample: Situation<G, R>) -> Bool {
+  start = @before.situation
+  match @change {
+    :reorder(_) => any positions: List<Size> {
+      Change<G, R>.reorder(positions).leads(sample, start)
+    }
+    :enlarge(_) => identical(start.claimants, sample.claimants)
+    :compare(_, _) | :leave(_) | :split(_, _, _) | :lie(_, _) => identical(start, sample)
+  }
 }
 
 pub spec fn Example.is_valued_by(self, value: Valuation<G, R>) -> Bool {

@@ -40,6 +40,7 @@ pub fn Search.find<G: Goods, R: Request, E>(
 
   claim if result is some(found) { breaks(found, @property, @allowances) }
   claim if result is some(found) and start.comes_from(rule) { found.is_real(rule, value) }
+  claim if result is some(found) { found.starts_from(start.situation) }
   claim audit.follows(old audit, rule, Audit<G, R>.check returned none)
 
   claimants = start.situation.claimants
@@ -100,6 +101,7 @@ fn Search.try_orders<G: Goods, R: Request, E>(
   value: Valuation<G, R>,
 ) -> Example<G, R>? {
   claim if result is some(found) and start.comes_from(rule) { found.is_real(rule, value) }
+  claim if result is some(found) { found.starts_from(start.situation) }
   claim audit.follows(old audit, rule, Audit<G, R>.check returned none)
   claim if result is none { favors_nobody(start, rule, value, @allowances) }
 
@@ -168,6 +170,7 @@ fn Search.try_moves<G: Goods, R: Request, E>(
   moves_of: fn(Size, Situation<G, R>) -> List<Change<G, R>>,
 ) -> Example<G, R>? {
   claim if result is some(found) and start.comes_from(rule) { found.is_real(rule, value) }
+  claim if result is some(found) { found.starts_from(start.situation) }
   claim audit.follows(old audit, rule, Audit<G, R>.check returned none)
   claim if result is none {
     every at in actors {
@@ -207,6 +210,7 @@ fn Search.grow_supply<G: Goods, R: Request, E>(
   value: Valuation<G, R>,
 ) -> Example<G, R>? {
   claim if result is some(found) and start.comes_from(rule) { found.is_real(rule, value) }
+  claim if result is some(found) { found.starts_from(start.situation) }
   claim audit.follows(old audit, rule, Audit<G, R>.check returned none)
   claim if result is none {
     if start.situation.supply.growth_paths(start.situation.wanted_goods()) returns paths {
