@@ -42,6 +42,11 @@ test "a bundle is varied as promised when it has none, one or much of a good" {
   expect_promised<Bundle>(:amounts, truth, [[20, 0, 90], [33, 18, 5]])
 }
 
+test "a bundle asks for a good that nobody names as it would for one that nobody wants" {
+  lies = Bundle([("early", 6)]).also_asking_for("night")
+  expect lies.map(lie => lie.numbers()) == [[6, 0, 1], [6, 0, 2], [6, 0, 3], [6, 0, 4]]
+}
+
 fn ranked(goods: [Good]) -> Numbers { Set.of(goods.map(Int)).keys() }
 
 test "a ranking is varied as promised" (truth: Few<Good>, rivals: Few<Few<Good>>) {
