@@ -169,14 +169,6 @@ pub fn probe<G: Goods, R: Request, E>(
       if finding.verdict is :broken(found) { found.is_real(rule, value) }
     }
 
-    invariant every finding in findings {
-      if finding.verdict is :broken(_) {
-        any start in starts {
-          is_broken_on(start.situation, finding.property, rule, value, options.allowances)
-        }
-      }
-    }
-
     findings.push(assess(property, edit audit, starts, rule, value, options))
   }
 

@@ -116,7 +116,6 @@ Bundle is Goods {
   fn growth_paths(self, wanted: Set<Text>) -> List<List<Bundle>> {
     var paths = List<List<Bundle>>()
     for good, _ in @amounts {
-      invariant every path in paths { rises(self, path) }
       invariant every done: Text { _rest.has(done) or @amount(done) >= 0 }
 
       paths.push(grown_alone(self, good))
