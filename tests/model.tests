@@ -43,6 +43,10 @@ test "the same holds in many worlds of bundles" {
   expect_agreement<Bundle, Bundle>(bundles(each(0..50)))
 }
 
+test "the same holds in a world with a good that no bundle asks for" {
+  expect_agreement<Bundle, Bundle>(bundles(2_791_995_641))
+}
+
 test "the same holds in many worlds of rankings" {
   expect_agreement<Bundle, Ranking>(rankings(each(0..50)))
 }

@@ -42,9 +42,13 @@ test "a bundle is varied as promised when it has none, one or much of a good" {
   expect_promised<Bundle>(:amounts, truth, [[20, 0, 90], [33, 18, 5]])
 }
 
-test "a bundle asks for a good that nobody names as it would for one that nobody wants" {
-  lies = Bundle([("early", 6)]).also_asking_for("night")
-  expect lies.map(lie => lie.numbers()) == [[6, 0, 1], [6, 0, 2], [6, 0, 3], [6, 0, 4]]
+test "a bundle asks for a good that nobody names as it would for one that nobody wants" (
+  early: Modest,
+  late: Modest,
+) {
+  truth = Bundle([("early", early), ("late", late)])
+  lies = truth.misstatements([]) + truth.also_asking_for("night")
+  expect lies.map(lie => lie.numbers()).sorted() == Kind.amounts.lies([early, late, 0], []).sorted()
 }
 
 fn ranked(goods: [Good]) -> Numbers { Set.of(goods.map(Int)).keys() }
