@@ -83,7 +83,8 @@ Bundle is Request {
   fn named_goods(self) -> List<Text> { @amounts.keys() }
 
   fn also_asking_for(self, good: Str) -> List<Bundle> {
-    amounts.misstated(@amount(good), []).map(lie => @with_amount(good, lie))
+    added = amounts.misstated(@amount(good), []).map(lie => @with_amount(good, lie))
+    added + shifts_of_emphasis(self, [good])
   }
 }
 
