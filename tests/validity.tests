@@ -32,7 +32,11 @@ fn in_proportion(week: Week) -> List<Int> {
   if total <= week.supply { requests } else { requests.map(hours => hours * week.supply / total) }
 }
 
-fn hours_used(worker: Claimant<Bid>, hours: Int) -> Int { min(hours, worker.request.hours) }
+fn hours_used(worker: Claimant<Bid>, hours: Int) -> Int {
+  require worker.request.is_valid()
+
+  min(hours, worker.request.hours)
+}
 
 test "nobody can gain by asking for more, if they all ask for the most that's valid" {
   samples = [week_of(30, Bid { hours: 40 })]
