@@ -26,6 +26,10 @@ pub trait Request: Owned + Copy + Shown {
   also_asking_for(self, _good: Str) -> List<Self> uses nothing { [] }
 }
 
+pub fn valid_simpler<R: Request>(request: R) -> List<R> {
+  request.simpler().filter(simpler => simpler.is_valid())
+}
+
 Int is Request {
   fn misstatements(self, rivals: [Int]) -> List<Int> { amounts.misstated(self, rivals) }
 

@@ -3,7 +3,7 @@
 import ./example { Example, Valuation }
 import ./goods { Flaw, Goods }
 import ./outcome { Audit, Claimant, Impossible, Rule, Situation }
-import ./request { Request }
+import ./request { Request, valid_simpler }
 import ./scorecard { breaks }
 import ./search { Search }
 import ./shrinker { Shrinker }
@@ -81,7 +81,7 @@ fn must_keep_request<G: Goods, R: Request>(
   subject = example.before.situation.claimants[example.subject]
   effect = example.effects[example.subject]
   holdings = [effect.before, effect.after else panic("nobody has left")]
-  do_values_follow = subject.request.simpler().any(request => {
+  do_values_follow = valid_simpler(subject.request).any(request => {
     holdings.any(holding => value(Claimant { ..subject, request }, holding.share) != holding.value)
   })
 

@@ -3,7 +3,7 @@
 
 import ./goods { Goods }
 import ./outcome { Claimant, Situation }
-import ./request { Request }
+import ./request { Request, valid_simpler }
 
 type Step<G, R> =
   | halve_everything
@@ -151,6 +151,5 @@ fn Shrinker.halve_requests(self, edit situation: Situation<G, R>) -> Bool {
 }
 
 fn Shrinker.simpler_requests(self, claimant: Claimant<R>) -> List<R> {
-  if @pinned == claimant.name { return [] }
-  claimant.request.simpler().filter(request => request.is_valid())
+  if @pinned == claimant.name { [] } else { valid_simpler(claimant.request) }
 }
