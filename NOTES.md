@@ -5,6 +5,10 @@
 - **Does that allowance excuse anything but favoritism?** We take it that it doesn't. Envy has an allowance of its own, which is 0 unless it's declared, and the other properties have none.
 - **Does a participant who is removed take their share along?** We leave the supply as it was, and look for someone who stays and loses.
 - **Is a loss from splitting unfair too?** We only count a gain.
+- **Should envy be looked for in the variations too?** We only look in the samples' own allocations, so a rule that causes envy only after a departure or with a larger supply survives.
+- **Should a supply in which one good has grown be compared with one in which all have?** We only compare within a series, so a loss in going from 4 early + 2 late to 4 + 4 is missed, though a sample of 2 + 2 tries both.
+- **Must it handle hundreds of goods?** We try a lie for each pair of goods, and hold all of a claimant's lies at once. Two rankings of 365 days take about 17 s and 4 GB. The alternative is to try fewer lies when there are many goods.
+- **If a valuation ignores the request, may the request of whoever envies or lies be shrunk?** We keep it, since "more is better" can't be told from needs that are looked up by name, and for those the example would be false. It leaves large numbers in those examples. The alternative is an option that allows it.
 
 ## Rules that must always hold
 1. A gain from lying is measured by what the liar really wants, and never by the lie.
@@ -12,7 +16,8 @@
 3. Every allocation is first checked for handing out more than exists. One that does so fails the scorecard, and is never evidence for or against a property.
 4. A property that survives is reported with the number of trials that were really judged. With no trials, it hasn't survived.
 5. Every example is real, however far it was shrunk: the rule gives those shares, and someone gains or loses as it says.
-6. A paradox that a trial meets is never passed over.
+6. A trial that breaks the property that it's trying is never passed over.
+7. The rule and the valuation are never given a request that isn't valid.
 
 ## Other rules
 - A probe fails with `BadSamples` if there are no samples, or one has no claimants, a negative supply, a repeated name, a negative request or a ranking that lists a good twice.

@@ -47,7 +47,7 @@ Every allocation is first checked for a missing or extra share, a negative one, 
 
 | Property | It's broken if | Its trials, for whole numbers |
 |-|-|-|
-| `:no_envy` | someone prefers another's share | Each claimant looks at each other share. |
+| `:no_envy` | someone prefers another's share | Each claimant looks at each other share, in the sample's own allocation. |
 | `:no_favoritism` | someone's value depends on the order of the list | Every order of up to 6 claimants. With more, every rotation, every swap of neighbors, the reversal and 500 shuffles. |
 | `:no_gain_from_lying` | a false request pays | Each claimant asks for up to 4 more or less; for 0, 1 or half; for 2, 3 or 10 times as much; and for about what the nearest, smallest and largest rivals do. |
 | `:no_gain_from_splitting` | posing as two claimants pays | Each request gives up 1 to 8 units, a quarter, a third or half to a twin, or keeps just that. |
@@ -56,7 +56,7 @@ Every allocation is first checked for a missing or extra share, a negative one, 
 
 A bundle is varied in the same ways, for each good that the supply or any request names. A lie may also move one unit, half or all of a good to another, or ask for 2 or 10 times everything. A split may also give the twin a whole good or half of everything, and a supply of several goods is also doubled and tripled. A lie about a ranking moves a good, adds one that the supply or a rival names, drops one or cuts the list short, and a ranking of up to 5 goods is tried in every order.
 
-A property that survives may still fail somewhere else, so give several samples, including some where the supply is scarce. The same inputs always give the same scorecard. The time grows with the square of a sample's size: a simple rule takes under a second for 1,000 claimants, and some seconds for 5,000.
+A property that survives may still fail somewhere else, so give several samples, including some where the supply is scarce. The same inputs always give the same scorecard. The time grows with the square of a sample's size: a simple rule takes under a second for 1,000 claimants, and some seconds for 5,000. Time and memory grow with the cube of the number of goods: 30 claimants take about a second with 21 goods, but from ten seconds to over 40 with 90, and 180 goods can need gigabytes.
 
 | Option | Default | Meaning |
 |-|-|-|
@@ -74,8 +74,9 @@ In a `Situation<G, R>`, G is the type of the supply and the shares, and R is the
 | `Ranking(["late", "early"])`, with `goods` | | Goods in order of preference |
 | Your own type that `is Request` | | Anything else, such as a bid with a seniority that can't be lied about (examples/seniority.stet) |
 
+- **Read a bundle with `amount` or `goods`.** A variation may name a good with 0 of it, and `==` tells that apart from not naming it.
 - **The rule has to be pure,** so give a lottery a fixed seed. It will meet smaller and larger numbers than the samples have, requests for 0, fewer claimants, and names such as "Ann's twin". It can `fail` to refuse one, and that trial is skipped. If it fails on a sample, `probe` passes the failure on. If it panics, so does `probe`.
-- **The rule is only given valid requests.** If your own type has limits, such as 40 hours a week, put them in its `is_valid`. If it varies a part as an `Int` or a `Bundle` does, that part mustn't be negative, so check it there too.
+- **The rule and the valuation are only given valid requests.** If your own type has limits, such as 40 hours a week, put them in its `is_valid`. If it varies a part as an `Int` or a `Bundle` does, that part mustn't be negative, so check it there too.
 - **If your own request names goods,** give it `named_goods` and `also_asking_for`, which `Bundle` and `Ranking` have. Without them, a good that the supply doesn't name never grows, and nobody lies about one that's only in the supply.
 - **The requests in the samples are taken to be true.** Shrinking changes requests too, so examples are smallest if you work a claimant's value out from their request. If you look their needs up by name, or otherwise ignore the request, whoever envies or lies keeps the one from the sample.
 
@@ -92,7 +93,8 @@ These are **proved** of `probe`, for any rule and valuation that return, with In
 - **Only possible allocations are judged.** They have one share for each claimant, none negative, and no more of any good than exists. The check accepts exactly those.
 - **A failed check is reported.** If any allocation fails the check, even while an example is being shrunk, `card.impossible` holds shares that the rule really gives and that really are impossible. Otherwise it's none.
 - **Every example is real,** however far it was shrunk. Its second situation is its first with the stated change and no other, and the rule gives the shares of both. A new order lists everyone once, a larger supply is larger, and a split is one that the request offers. The parts of a built-in request add up to it.
-- **An example's values are your function's,** for each claimant's own shares and the request that they made before the change. So a lie is never valued by the lie.
+- **An example's values are your function's,** for each claimant's own shares and the request that they made before the change.
+- **A property is only called broken for a paradox that starts from one of your samples,** or for favoritism and a larger supply, from its claimants in another order or with another supply. So the verdict on lying always rests on a true request.
 - **Every example shows what its property forbids.** For favoritism and envy, that's a difference greater than the declared allowance.
 - **No paradox among the trials is passed over.** If a property isn't called broken, none of its trials that can be judged shows a paradox, on any sample whose own allocation is possible. That includes any two of the orders, and any two supplies in one series of larger ones.
 
@@ -104,7 +106,8 @@ The rest is **only tested:**
 - That the trials are the ones listed above. The proofs hold for whichever lies, splits, departures, orders and supplies are tried, even if there were none.
 - That every answer of the rule goes through the check, and which `flaw` an impossible allocation is given.
 - The numbers of trials, skipped trials and allocations, and `passed` and `verdict`.
-- That an example comes from one of your samples, how small it gets, and printing.
+- That the example that's shown was shrunk from that sample, how small it gets, and which requests it keeps.
+- That only valid requests are used, that no trial of a sample repeats another, and printing.
 - Which `BadSamples` is given, and that a ranking mustn't list a good twice.
 - That a probe ends and doesn't panic.
 
