@@ -1,14 +1,8 @@
 # Notes
 
 ## Open questions
-- **What is the tie-breaking allowance measured in?** We use the claimant's own value, and not units of goods, since swapping one shift for another is a single unit however much it matters.
-- **Does that allowance excuse anything but favoritism?** We take it that it doesn't. Envy has an allowance of its own, which is 0 unless it's declared, and the other properties have none.
-- **Does a participant who is removed take their share along?** We leave the supply as it was, and look for someone who stays and loses.
-- **Is a loss from splitting unfair too?** We only count a gain.
-- **Should envy be looked for in the variations too?** We only look in the samples' own allocations, so a rule that causes envy only after a departure or with a larger supply survives.
 - **Should a supply in which one good has grown be compared with one in which all have?** We only compare within a series, so a loss in going from 4 early + 2 late to 4 + 4 is missed, though a sample of 2 + 2 tries both.
 - **Must it handle hundreds of goods?** We try a lie for each pair of goods, and hold all of a claimant's lies at once. Two rankings of 365 days take about 17 s and 4 GB. The alternative is to try fewer lies when there are many goods.
-- **If a valuation ignores the request, may the request of whoever envies or lies be shrunk?** We keep it, since "more is better" can't be told from needs that are looked up by name, and for those the example would be false. It leaves large numbers in those examples. The alternative is an option that allows it.
 
 ## Rules that must always hold
 1. A gain from lying is measured by what the liar really wants, and never by the lie.
@@ -21,6 +15,11 @@
 
 ## Other rules
 - A probe fails with `BadSamples` if there are no samples, or one has no claimants, a negative supply, a repeated name, a negative request or a ranking that lists a good twice.
+- The tie-breaking allowance is measured in the claimant's own value, and excuses only favoritism.
+- A leaver's share stays in the supply.
+- Only a gain from splitting counts, and never a loss.
+- Envy is only looked for in the samples' own allocations.
+- If the valuation ignores the request of whoever envies or lies, they keep it in the example. There's no option to shrink it.
 - Favoritism is the gap between a claimant's best and worst order, and not only the distance from the sample's order.
 - A trial that the rule refuses is counted as skipped, and doesn't fail the scorecard unless the property is left with no trials.
 - A sample whose own allocation is impossible gets no trials.
