@@ -1,0 +1,55 @@
+// A loss counts between any two supplies that were judged, if the second is the larger.
+
+import paradoxes { Bundle, Claimant, Example, Situation, Verdict, probe }
+import ./rules { only }
+
+type Cluster = Situation<Bundle, Bundle>
+
+fn fits(request: Bundle, room: Bundle) -> Bool {
+  request.amounts.all((good, amount) => amount <= room.amount(good))
+}
+
+// Runs the jobs in list order, each with its whole request if that fits.
+fn whole_jobs(cluster: Cluster) -> List<Bundle> {
+  var left = cluster.supply, shares = cluster.claimants.map(_ => Bundle {})
+  for at, job in cluster.claimants {
+    if not fits(job.request, left) { continue }
+    shares[at] = job.request
+    for good, amount in job.request.amounts { left.add(good, -amount) }
+  }
+
+  shares
+}
+
+fn runs(job: Claimant<Bundle>, share: Bundle) -> Int {
+  if fits(job.request, share) { 1 } else { 0 }
+}
+
+fn machine(cores: Int, disks: Int) -> Bundle { Bundle([("cores", cores), ("disks", disks)]) }
+
+fn verdict_for(video: Bundle, mail: Bundle) -> Verdict<Bundle, Bundle> {
+  sample = Situation(machine(2, 2), [("Video", video), ("Mail", mail)])
+  probe(whole_jobs, [sample], runs, only(:no_loss_from_more)).verdict(:no_loss_from_more)
+}
+
+fn values_of(example: Example<Bundle, Bundle>) -> List<(Int, Int?)> {
+  example.effects.map(effect => (effect.before.value, effect.after?.value))
+}
+
+test "a loss is found from a supply in which one good has grown to one in which all have" {
+  :broken(example) = verdict_for(machine(4, 4), machine(4, 2)) else panic("Mail loses")
+  expect example.before.situation.supply == machine(4, 2)
+  expect example.after.situation.supply == machine(4, 4)
+  expect example.subject == 1 and values_of(example) == [(0, 1), (1, 0)]
+}
+
+test "a loss is found though only one pair of supplies shows it" {
+  :broken(example) = verdict_for(machine(4, 2), machine(2, 4)) else panic("Mail loses")
+  expect example.before.situation.supply == machine(2, 4)
+  expect example.after.situation.supply == machine(4, 4)
+  expect example.subject == 1 and values_of(example) == [(0, 1), (1, 0)]
+}
+
+test "two supplies aren't compared if each has more of something" {
+  expect verdict_for(machine(6, 6), machine(7, 2)) is :survived(102)
+}
