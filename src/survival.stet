@@ -35,7 +35,11 @@ pub spec fn survives<G: Goods, R: Request, E>(
     :no_loss_from_more => if start.situation.supply.growth_paths(
       start.situation.wanted_goods()
     ) returns paths {
-      every path in paths { grows_harmlessly(path, path.size, start, rule, value) }
+      every at, path in paths {
+        grows_harmlessly(path, path.size, start, rule, value) and every other in 0..paths.size {
+          other == at or crosses_harmlessly(path, paths[other], start, rule, value)
+        }
+      }
     }
   }
 }
@@ -157,6 +161,25 @@ pub spec fn tops_earlier_steps<G: Goods, R: Request, E>(
   nobody_loses(claimants, start.shares, shares, value) and every step, supply in path {
     if step < steps and judged_shares(:enlarge(supply), start.situation, rule) is some(earlier) {
       nobody_loses(claimants, earlier, shares, value)
+    }
+  }
+}
+
+// Whether nobody loses in going from a supply of one path to a larger supply of another.
+pub spec fn crosses_harmlessly<G: Goods, R: Request, E>(
+  from: [G],
+  to: [G],
+  start: Outcome<G, R>,
+  rule: Rule<G, R, E>,
+  value: Valuation<G, R>,
+) -> Bool {
+  every smaller in from {
+    every larger in to {
+      if smaller.is_less_than(larger)
+          and judged_shares(:enlarge(smaller), start.situation, rule) is some(before)
+          and judged_shares(:enlarge(larger), start.situation, rule) is some(after) {
+        nobody_loses(start.situation.claimants, before, after, value)
+      }
     }
   }
 }

@@ -8,7 +8,7 @@ import paradoxes {
 }
 import /src/goods { Goods }
 import ./erratic { Scene, World }
-import ./plain { Numbered, Numbers, bundle_size, growth_paths, permutations, range }
+import ./plain { Numbered, Numbers, bundle_size, growth_paths, has_loss, permutations, range }
 import ./rules { Refused }
 
 port Witness {
@@ -266,11 +266,12 @@ fn has_paradox(world: World, property: Property, sample: Scene, trials: [Scene])
       ranked = range(0, orders.size).sorted_by(at => values[at])
       pairs.push((orders[ranked[0]], orders[ranked[ranked.size - 1]]))
     }
-    :no_loss_from_more => for path in growth_paths(sample.supply) {
-      steps = [sample].list() + path
-        .map(supply => Scene { ..sample, supply })
-        .filter(step => world.outcome(step) is not none)
-      for at in 1..steps.size { pairs.push((steps[at - 1], steps[at])) }
+    :no_loss_from_more => {
+      supplies = [sample.supply].list() + judged.map(trial => trial.supply)
+      return has_loss(supplies, supply => {
+        scene = Scene { ..sample, supply }
+        sample.claimants.map(who => world.worth(who, world.share_of(who.name, scene)))
+      })
     }
   }
 

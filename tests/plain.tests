@@ -98,6 +98,26 @@ pub fn growth_paths(supply: Numbers) -> List<List<Numbers>> {
   paths
 }
 
+// Whether anyone's value falls from one of the supplies to another that has no less of any good.
+pub fn has_loss(supplies: [Numbers], values_at: fn(Numbers) -> Numbers) -> Bool {
+  values = supplies.map(values_at)
+  for from, smaller in supplies {
+    for to, larger in supplies {
+      if falls(values[from], values[to]) and not falls(smaller, larger) { return true }
+    }
+  }
+
+  false
+}
+
+fn falls(before: Numbers, after: Numbers) -> Bool {
+  for at, number in before {
+    if after[at] < number { return true }
+  }
+
+  false
+}
+
 fn false_amounts(truth: Numbers, rivals: [Numbers]) -> List<Numbers> {
   var lies = List<Numbers>()
   for at, amount in truth {

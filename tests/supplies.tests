@@ -1,7 +1,9 @@
 // A loss counts between any two supplies that were judged, if the second is the larger.
 
 import paradoxes { Bundle, Claimant, Example, Situation, Verdict, probe }
-import ./rules { only }
+import random
+import ./plain { Numbered, Numbers, bundle_size, growth_paths, has_loss }
+import ./rules { Refused, only }
 
 type Cluster = Situation<Bundle, Bundle>
 
@@ -52,4 +54,46 @@ test "a loss is found though only one pair of supplies shows it" {
 
 test "two supplies aren't compared if each has more of something" {
   expect verdict_for(machine(6, 6), machine(7, 2)) is :survived(102)
+}
+
+test "it survives just if nobody loses between a judged supply and a larger one" (seed: u32) {
+  expect_every_pair(seed)
+}
+
+test "the same holds in many clusters" { expect_every_pair(each(0..300)) }
+
+fn expect_every_pair(seed: Int) {
+  var rng = random.new(seed)
+  supply = List.filled_by(bundle_size, _ => Int(rng.below(4)))
+  jobs = List.filled_by(rng.between(2, 4), at => Claimant {
+    name: "Job {at}",
+    request: Bundle.of_numbers(supply.map(amount => rng.between(0, 2 * amount + rng.below(2)))),
+  })
+
+  tried = growth_paths(supply).flat_map(path => path)
+  judged = [supply].list() + tried.filter(_ => rng.below(5) > 0)
+  card = probe(
+    cluster => if judged.has(cluster.supply.numbers()) {
+      whole_jobs(cluster)
+    } else {
+      fail Refused {}
+    },
+    [Cluster { supply: Bundle.of_numbers(supply), claimants: jobs }],
+    runs,
+    only(:no_loss_from_more),
+  )
+
+  verdict = card.verdict(:no_loss_from_more)
+  if has_loss(judged, each => values_at(each, jobs)) {
+    :broken(example) = verdict else panic("a loss was missed")
+    pair = [example.before, example.after].map(outcome => outcome.situation.supply.numbers())
+    expect has_loss(pair, each => values_at(each, jobs))
+  } else {
+    expect verdict is :survived(trials) and trials == judged.size - 1
+  }
+}
+
+fn values_at(supply: Numbers, jobs: [Claimant<Bundle>]) -> Numbers {
+  shares = whole_jobs(Cluster { supply: Bundle.of_numbers(supply), claimants: jobs })
+  List.filled_by(jobs.size, at => runs(jobs[at], shares[at]))
 }
