@@ -1,7 +1,6 @@
 # Notes
 
 ## Open questions
-- **Should a supply in which one good has grown be compared with one in which all have?** We only compare within a series, so a loss in going from 4 early + 2 late to 4 + 4 is missed, though a sample of 2 + 2 tries both.
 - **Must it handle hundreds of goods?** We try a lie for each pair of goods, and hold all of a claimant's lies at once. Two rankings of 365 days take about 17 s and 4 GB. The alternative is to try fewer lies when there are many goods.
 
 ## Rules that must always hold
@@ -12,6 +11,7 @@
 5. Every example is real, however far it was shrunk: the rule gives those shares, and someone gains or loses as it says.
 6. A trial that breaks the property that it's trying is never passed over.
 7. The rule and the valuation are never given a request that isn't valid.
+8. If "no loss from more supply" survives, nobody loses between any judged supply of a sample and a larger judged one.
 
 ## Other rules
 - A probe fails with `BadSamples` if there are no samples, or one has no claimants, a negative supply, a repeated name, a negative request or a ranking that lists a good twice.

@@ -52,9 +52,9 @@ Every allocation is first checked for a missing or extra share, a negative one, 
 | `:no_gain_from_lying` | a false request pays | Each claimant asks for up to 4 more or less; for 0, 1 or half; for 2, 3 or 10 times as much; and for about what the nearest, smallest and largest rivals do. |
 | `:no_gain_from_splitting` | posing as two claimants pays | Each request gives up 1 to 8 units, a quarter, a third or half to a twin, or keeps just that. |
 | `:no_loss_from_departure` | someone loses when another leaves | Each claimant leaves in turn, and the supply stays. |
-| `:no_loss_from_more` | someone loses when the supply grows | It grows by 1 to 50 units, and by 1% to 100%. Each step is compared with the one before. |
+| `:no_loss_from_more` | someone loses when the supply grows | It grows by 1 to 50 units, and by 1% to 100%. Any two of these supplies count as a pair, and so does the sample's with each. |
 
-A bundle is varied in the same ways, for each good that the supply or any request names. A lie may also move one unit, half or all of a good to another, or ask for 2 or 10 times everything. A split may also give the twin a whole good or half of everything, and a supply of several goods is also doubled and tripled. A lie about a ranking moves a good, adds one that the supply or a rival names, drops one or cuts the list short, and a ranking of up to 5 goods is tried in every order.
+A bundle is varied in the same ways, for each good that the supply or any request names. A lie may also move one unit, half or all of a good to another, or ask for 2 or 10 times everything. A split may also give the twin a whole good or half of everything, and a supply of several goods is also doubled and tripled. Two supplies are a pair if the second has more of some good and less of none, so 4 + 2 is compared with 4 + 4, but 7 + 2 isn't compared with 6 + 6. A lie about a ranking moves a good, adds one that the supply or a rival names, drops one or cuts the list short, and a ranking of up to 5 goods is tried in every order.
 
 A property that survives may still fail somewhere else, so give several samples, including some where the supply is scarce. The same inputs always give the same scorecard. The time grows with the square of a sample's size: a simple rule takes under a second for 1,000 claimants, and some seconds for 5,000. Time and memory grow with the cube of the number of goods: 30 claimants take about a second with 21 goods, but from ten seconds to over 40 with 90, and 180 goods can need gigabytes.
 

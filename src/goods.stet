@@ -25,13 +25,20 @@ pub trait Goods: Owned + Copy + Shown {
   // Whether the other has more of some good, and less of none.
   spec is_less_than(self, other: Self) -> Bool
 
+  can_grow_to(self, other: Self) -> Bool uses nothing
+    claim result == @is_less_than(other)
+
   // The goods that this supply names. A plain Int names none.
   names(self) -> List<Text> uses nothing
 
   // Ways for this supply to grow, in its own goods and those that are wanted. In each list, every
-  // supply is larger than those before it.
+  // supply is larger than those before it. Only one in the last list can be larger than a supply in
+  // another.
   growth_paths(self, wanted: Set<Text>) -> List<List<Self>> uses nothing
     claim every path in result { rises(self, path) }
+    claim every from in 0..result.size {
+      every to in 0..result.size - 1 { from == to or never_below(result[from], result[to]) }
+    }
 
   // Smaller supplies, starting with half.
   smaller(self) -> List<Self> uses nothing
@@ -40,6 +47,12 @@ pub trait Goods: Owned + Copy + Shown {
 pub spec fn rises<G: Goods>(start: G, path: [G]) -> Bool {
   every at, supply in path {
     start.is_less_than(supply) and every earlier in 0..at { path[earlier].is_less_than(supply) }
+  }
+}
+
+pub spec fn never_below<G: Goods>(path: [G], other: [G]) -> Bool {
+  every supply in path {
+    every each in other { not supply.is_less_than(each) }
   }
 }
 
@@ -60,6 +73,7 @@ Int is Goods {
   }
 
   spec fn is_less_than(self, other: Int) -> Bool { self < other }
+  fn can_grow_to(self, other: Int) -> Bool { self < other }
   fn names(self) -> List<Text> { [] }
   fn growth_paths(self, _wanted: Set<Text>) -> List<List<Int>> { [amounts.growth(self)] }
   fn smaller(self) -> List<Int> { amounts.smaller(self) }
@@ -110,28 +124,30 @@ Bundle is Goods {
       and any good: Text { @amount(good) < other.amount(good) }
   }
 
+  fn can_grow_to(self, other: Bundle) -> Bool {
+    not has_more_of_any(self, other) and has_more_of_any(other, self)
+  }
+
   fn names(self) -> List<Text> { @amounts.keys() }
 
   // Each good grows on its own, and then they all grow together.
   fn growth_paths(self, wanted: Set<Text>) -> List<List<Bundle>> {
-    var paths = List<List<Bundle>>()
-    for good, _ in @amounts {
-      invariant every done: Text { _rest.has(done) or @amount(done) >= 0 }
-
-      paths.push(grown_alone(self, good))
-    }
-
-    for good in wanted {
-      invariant every path in paths { rises(self, path) }
-
-      if not @amounts.has(good) { paths.push(grown_alone(self, good)) }
-    }
-
-    if @goods().size > 1 { paths.push(grown_together(self)) }
+    var named = Set.of(@amounts.keys())
+    named.add_all(wanted)
+    goods = named.keys()
+    var paths = goods.map(good => grown_alone(self, good))
+    paths.push(if @goods().size > 1 { grown_together(self) } else { [] })
     paths
   }
 
   fn smaller(self) -> List<Bundle> { @reductions() }
+}
+
+fn has_more_of_any(bundle: Bundle, other: Bundle) -> Bool {
+  claim result == any good: Text { bundle.amount(good) > other.amount(good) }
+
+  bundle.amounts.any((good, amount) => amount > other.amount(good))
+    or other.amounts.any((good, amount) => bundle.amount(good) > amount)
 }
 
 fn grown_alone(supply: Bundle, good: Str) -> List<Bundle> {

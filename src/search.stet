@@ -9,7 +9,7 @@ import ./request { Request }
 import ./scorecard { Property, breaks }
 import ./survival {
   envies_nobody, favors_nobody, grows_harmlessly, is_harmless_or_skipped, judged_shares,
-  moves_are_harmless, nobody_loses, survives, tops_earlier_steps, value_in_order,
+  more_is_harmless, moves_are_harmless, nobody_loses, survives, tops_earlier_steps, value_in_order,
 }
 
 // Counts a property's trials, over all the situations that it's tried on.
@@ -200,8 +200,11 @@ fn Search.try_moves<G: Goods, R: Request, E>(
   none
 }
 
-// Compares each supply with the one before it, since a claimant can lose what an earlier step gave
-// them without ever falling below where they started.
+// For each supply of a path, what each claimant's share is worth, or none if it was skipped.
+type PathValues = List<List<Int>?>
+
+// Looks for a loss between any two supplies that can be judged, first along each path, and then
+// from one path to another. Each supply is one trial, however many others it's compared with.
 fn Search.grow_supply<G: Goods, R: Request, E>(
   edit self,
   edit audit: Audit<G, R>,
@@ -212,39 +215,96 @@ fn Search.grow_supply<G: Goods, R: Request, E>(
   claim if result is some(found) and start.comes_from(rule) { found.is_real(rule, value) }
   claim if result is some(found) { found.starts_from(start.situation) }
   claim audit.follows(old audit, rule, Audit<G, R>.check returned none)
-  claim if result is none {
-    if start.situation.supply.growth_paths(start.situation.wanted_goods()) returns paths {
-      every path in paths { grows_harmlessly(path, path.size, start, rule, value) }
-    }
-  }
+  claim if result is none { more_is_harmless(start, rule, value) }
 
   paths = start.situation.supply.growth_paths(start.situation.wanted_goods())
+  var values = List<PathValues>()
   for done, path in paths {
-    invariant every earlier in paths[..done] {
-      grows_harmlessly(earlier, earlier.size, start, rule, value)
+    var seen = PathValues()
+    found = @follow_path(edit audit, start, rule, value, path, edit seen)
+    if found is not none { return found }
+    values.push(seen)
+  }
+
+  last = paths.size - 1
+  for at in 0..last {
+    (from, to) = find_loss(paths[at], values[at], paths[last], values[last]) else continue
+    before = run_again(edit audit, :enlarge(paths[at][from]), start, rule)
+    after = run_again(edit audit, :enlarge(paths[last][to]), start, rule)
+    found = judge(:enlarge(paths[last][to]), before, after, value, @allowances)
+      else panic("someone lost between the two supplies when they were first tried")
+    return found
+  }
+
+  none
+}
+
+// Compares each supply with the one before it, since a claimant can lose what an earlier step gave
+// them without ever falling below where they started. Adds the values of each to `seen`.
+fn Search.follow_path<G: Goods, R: Request, E>(
+  edit self,
+  edit audit: Audit<G, R>,
+  start: Outcome<G, R>,
+  rule: Rule<G, R, E>,
+  value: Valuation<G, R>,
+  path: [G],
+  edit seen: PathValues,
+) -> Example<G, R>? {
+  var before = start
+  for at, supply in path {
+    invariant audit.follows(old audit, rule, Audit<G, R>.check returned none)
+    invariant every later in at..path.size { before.situation.supply.is_less_than(path[later]) }
+    invariant if start.comes_from(rule) { before.comes_from(rule) }
+    invariant identical(before.situation.claimants, start.situation.claimants)
+    invariant grows_harmlessly(path, at, start, rule, value)
+    invariant tops_earlier_steps(before.shares, path, at, start, rule, value)
+
+    after = @run_trial(edit audit, :enlarge(supply), start, rule) else {
+      seen.push(none)
+      continue
     }
 
-    invariant audit.follows(old audit, rule, Audit<G, R>.check returned none)
+    found = judge(:enlarge(supply), before, after, value, @allowances)
+    if found is not none { return found }
+    prove nobody_loses(start.situation.claimants, before.shares, after.shares, value)
+    prove tops_earlier_steps(after.shares, path, at, start, rule, value)
+    seen.push(values_in(after, value))
+    before = after
+  }
 
-    var before = start
-    for at, supply in path {
-      invariant audit.follows(old audit, rule, Audit<G, R>.check returned none)
-      invariant every later in at..path.size { before.situation.supply.is_less_than(path[later]) }
-      invariant if start.comes_from(rule) { before.comes_from(rule) }
-      invariant identical(before.situation.claimants, start.situation.claimants)
-      invariant grows_harmlessly(path, at, start, rule, value)
-      invariant tops_earlier_steps(before.shares, path, at, start, rule, value)
+  none
+}
 
-      after = @run_trial(edit audit, :enlarge(supply), start, rule) else continue
-      found = judge(:enlarge(supply), before, after, value, @allowances)
-      if found is not none { return found }
-      prove nobody_loses(start.situation.claimants, before.shares, after.shares, value)
-      prove tops_earlier_steps(after.shares, path, at, start, rule, value)
-      before = after
+fn values_in<G: Goods, R>(outcome: Outcome<G, R>, value: Valuation<G, R>) -> List<Int> {
+  claimants = outcome.situation.claimants
+  List.filled_by(claimants.size, at => value(claimants[at], outcome.shares[at]))
+}
+
+// Returns the positions of a supply on the first path and a larger one on the second, if someone
+// loses between them.
+fn find_loss<G: Goods>(
+  first: [G],
+  first_values: PathValues,
+  second: [G],
+  second_values: PathValues,
+) -> (Size, Size)? {
+  for to, larger in second {
+    after = second_values[to] else continue
+    for from, smaller in first {
+      before = first_values[from] else continue
+      if any_falls(before, after) and smaller.can_grow_to(larger) { return (from, to) }
     }
   }
 
   none
+}
+
+fn any_falls(before: [Int], after: [Int]) -> Bool {
+  for at, value in before {
+    if after[at] < value { return true }
+  }
+
+  false
 }
 
 // Returns the outcome of a change, which the caller has to judge, or none if it's skipped.

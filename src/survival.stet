@@ -32,15 +32,7 @@ pub spec fn survives<G: Goods, R: Request, E>(
       moves_are_harmless(at, departures, start, rule, value, allowances)
     }
     :no_favoritism => favors_nobody(start, rule, value, allowances)
-    :no_loss_from_more => if start.situation.supply.growth_paths(
-      start.situation.wanted_goods()
-    ) returns paths {
-      every at, path in paths {
-        grows_harmlessly(path, path.size, start, rule, value) and every other in 0..paths.size {
-          other == at or crosses_harmlessly(path, paths[other], start, rule, value)
-        }
-      }
-    }
+    :no_loss_from_more => more_is_harmless(start, rule, value)
   }
 }
 
@@ -130,6 +122,23 @@ pub spec fn value_in_order<G: Goods, R: Request, E>(
   shares = judged_shares(:reorder(positions), start.situation, rule) else return none
   share = shares.get(positions[at]) else return none
   value(claimant, share)
+}
+
+// Whether nobody loses between any judged supply and a larger one, whichever paths they're on.
+pub spec fn more_is_harmless<G: Goods, R: Request, E>(
+  start: Outcome<G, R>,
+  rule: Rule<G, R, E>,
+  value: Valuation<G, R>,
+) -> Bool {
+  opaque
+
+  if start.situation.supply.growth_paths(start.situation.wanted_goods()) returns paths {
+    every at, path in paths {
+      grows_harmlessly(path, path.size, start, rule, value) and every other in 0..paths.size {
+        other == at or crosses_harmlessly(path, paths[other], start, rule, value)
+      }
+    }
+  }
 }
 
 // Whether, over this many steps of the path, nobody is ever worse off than with an earlier supply.
