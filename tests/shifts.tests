@@ -3,7 +3,7 @@
 import paradoxes { Bundle, Claimant, Options, Ranking, Situation, probe }
 import ./rules { only }
 
-type Roster = Situation<Bundle, Ranking>
+pub type Roster = Situation<Bundle, Ranking>
 
 fn roster() -> Roster {
   Situation(Bundle([("early", 1), ("late", 1), ("night", 1)]), [
@@ -14,13 +14,13 @@ fn roster() -> Roster {
 }
 
 // Nobody can work more than one shift, so a share is worth its best.
-fn best_shift(claimant: Claimant<Ranking>, share: Bundle) -> Int {
+pub fn best_shift(claimant: Claimant<Ranking>, share: Bundle) -> Int {
   rank = claimant.request.goods.find_where(shift => share.amount(shift) > 0) else return 0
   claimant.request.goods.size - rank
 }
 
 // Serial dictatorship.
-fn pick_in_turn(situation: Roster) -> List<Bundle> {
+pub fn pick_in_turn(situation: Roster) -> List<Bundle> {
   var left = situation.supply, shares = situation.claimants.map(_ => Bundle {})
   for at, claimant in situation.claimants {
     shift = claimant.request.goods.first_where(wanted => left.amount(wanted) > 0) else continue
@@ -32,7 +32,7 @@ fn pick_in_turn(situation: Roster) -> List<Bundle> {
 }
 
 // The Boston mechanism.
-fn first_choices_first(situation: Roster) -> List<Bundle> {
+pub fn first_choices_first(situation: Roster) -> List<Bundle> {
   var left = situation.supply, shares = situation.claimants.map(_ => Bundle {})
   for round in 0..situation.supply.amounts.size {
     for at, claimant in situation.claimants {
@@ -129,9 +129,9 @@ test "a negative amount in a supply or a request is rejected, and so is a good t
   expect probe(pick_in_turn, [roster(), twice], best_shift) fails :invalid_request(1, "Cy")
 }
 
-// Whoever is willing to work nights picks first.
-fn volunteers_first(situation: Roster) -> List<Bundle> {
-  queue = situation.claimants.sorted_by(claimant => not claimant.request.goods.has("night"))
+// Whoever is willing to work this shift picks first.
+pub fn volunteers_first(situation: Roster, shift: Str) -> List<Bundle> {
+  queue = situation.claimants.sorted_by(claimant => not claimant.request.goods.has(shift))
   shares = pick_in_turn(Roster { ..situation, claimants: queue })
   situation.claimants.map(claimant => shares[queue.find(claimant) else panic("everyone queues")])
 }
@@ -139,7 +139,8 @@ fn volunteers_first(situation: Roster) -> List<Bundle> {
 test "a lie can ask for a good that nobody wants" {
   days = Ranking(["early", "late"])
   sample = Situation(roster().supply, [("Ann", days), ("Bo", days)])
-  card = probe(volunteers_first, [sample], best_shift, only(:no_gain_from_lying))
+  card =
+    probe(week => volunteers_first(week, "night"), [sample], best_shift, only(:no_gain_from_lying))
   expect card.verdict(:no_gain_from_lying) is :broken(example)
     and example.change == :lie(1, Ranking(["early", "night", "late"]))
 }
