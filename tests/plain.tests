@@ -152,12 +152,9 @@ fn is_landmark(rival: Int, truth: Int, rivals: [Int]) -> Bool {
 
 fn false_rankings(truth: Numbers, rivals: [Numbers]) -> List<Numbers> {
   var lies: List<Numbers> = if truth.size <= 5 { permutations(truth) } else { [] }
-  for good in 0..goods.size {
+  for good in Set.of(truth + rivals.flat_map(rival => rival)) {
     rest = truth.filter(other => other != good)
-    if truth.has(good) or rivals.any(rival => rival.has(good)) {
-      lies.append(insertions(good, rest))
-    }
-
+    lies.append(insertions(good, rest))
     if not rest.is_empty() { lies.push(rest) }
   }
 
