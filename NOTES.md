@@ -1,7 +1,7 @@
 # Notes
 
 ## Open questions
-- **Must it handle hundreds of goods?** We try a lie for each pair of goods, and hold all of a claimant's lies at once. Two rankings of 365 days take about 17 s and 4 GB. The alternative is to try fewer lies when there are many goods.
+None.
 
 ## Rules that must always hold
 1. A gain from lying is measured by what the liar really wants, and never by the lie.

@@ -56,6 +56,11 @@ Every allocation is first checked for a missing or extra share, a negative one, 
 
 A bundle is varied in the same ways, for each good that the supply or any request names. A lie may also move one unit, half or all of a good to another, or ask for 2 or 10 times everything. A split may also give the twin a whole good or half of everything, and a supply of several goods is also doubled and tripled. Two supplies are a pair if the second has more of some good and less of none, so 4 + 2 is compared with 4 + 4, but 7 + 2 isn't compared with 6 + 6. A lie about a ranking moves a good, adds one that the supply or a rival names, drops one or cuts the list short, and a ranking of up to 5 goods is tried in every order.
 
+**With more than 31 goods** named by a sample's supply and requests between them, a claimant with a bundle or a ranking is tried with at most 40 times as many lies as there are goods. No good is left out, even if only a rival or the supply names it.
+- A bundle keeps every false amount of each good, and 2 and 10 times everything. One unit, half or all is moved to each good from just two of the others that the claimant asks for: the one that they ask least of, and the one that they ask most of.
+- A ranking has each good put in each of the first five places, and last. A listed good is also swapped with the next and dropped, and the list is cut after it. A ranking of up to 5 goods loses no lie.
+- A request of your own type still gets every valid lie that it offers. To try fewer, give it `fewer_misstatements`.
+
 A property that survives may still fail somewhere else, so give several samples, including some where the supply is scarce. The same inputs always give the same scorecard. The time grows with the square of a sample's size: a simple rule takes under a second for 1,000 claimants, and some seconds for 5,000. Time and memory grow with the cube of the number of goods: 30 claimants take about a second with 21 goods, but from ten seconds to over 40 with 90, and 180 goods can need gigabytes.
 
 | Option | Default | Meaning |

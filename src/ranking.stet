@@ -15,6 +15,9 @@ Ranking is Shown {
 // A ranking of up to this many goods is misstated in every order.
 const few_goods = 5
 
+// Where there are many goods, each is only tried in this many places at the top of a ranking.
+const top_places = 5
+
 pub Ranking is Request {
   fn misstatements(self, rivals: [Ranking]) -> List<Ranking> {
     var lies = Set<List<Text>>()
@@ -24,14 +27,7 @@ pub Ranking is Request {
       lies.extend(placements(good, @goods))
     }
 
-    for shorter in shortened(@goods) { lies.add(shorter) }
-    if @goods.size <= few_goods {
-      for order in 1..orders.count(@goods.size) {
-        lies.add(orders.positions(@goods.size, order).map(at => @goods[at]))
-      }
-    }
-
-    lies.filter_map(goods => if goods != @goods { Ranking { goods } } else { none })
+    false_rankings(@goods, lies)
   }
 
   // One twin takes the top of the list and the other takes the rest.
@@ -53,12 +49,45 @@ pub Ranking is Request {
   fn also_asking_for(self, good: Str) -> List<Ranking> {
     placements(good, @goods).map(goods => Ranking { goods })
   }
+
+  // Each good moves to each of the top places, to the end, and one place down.
+  fn fewer_misstatements(self, _rivals: [Ranking], goods: [Text]) -> List<Ranking>? {
+    var lies = Set<List<Text>>()
+    for good in goods {
+      rest = @goods.filter(other => other != good)
+      one_down = @goods.find(good).map(at => at + 1)
+      for place in 0..=rest.size {
+        if place < top_places or place == rest.size or one_down == place {
+          lies.add(inserted(good, place, rest))
+        }
+      }
+    }
+
+    false_rankings(@goods, lies)
+  }
+}
+
+// Given the lists in which a good has moved, adds the shorter ones and the other orders of a short
+// one, and leaves out the truth.
+fn false_rankings(truth: [Text], take lists: Set<List<Text>>) -> List<Ranking> {
+  for shorter in shortened(truth) { lists.add(shorter) }
+  if truth.size <= few_goods {
+    for order in 1..orders.count(truth.size) {
+      lists.add(orders.positions(truth.size, order).map(at => truth[at]))
+    }
+  }
+
+  lists.filter_map(goods => if goods != truth { Ranking { goods } } else { none })
 }
 
 // Puts the good in each place, whether or not it's listed already.
 fn placements(good: Str, goods: [Text]) -> List<List<Text>> {
   rest = goods.filter(other => other != good)
-  List.filled_by(rest.size + 1, place => rest[..place] + [copy good] + rest[place..])
+  List.filled_by(rest.size + 1, place => inserted(good, place, rest))
+}
+
+fn inserted(good: Str, place: Size, goods: [Text]) -> List<Text> {
+  goods[..place] + [copy good] + goods[place..]
 }
 
 // Cuts the list short, or leaves one good out. It never leaves the list empty.

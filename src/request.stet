@@ -24,6 +24,10 @@ pub trait Request: Owned + Copy + Shown {
 
   // Lies that also ask for this good, which is in the supply though no request names it.
   also_asking_for(self, _good: Str) -> List<Self> uses nothing { [] }
+
+  // If a situation names many goods, these are the only lies that are tried. It's given all of
+  // those goods. With none, `misstatements` and `also_asking_for` are used as usual.
+  fewer_misstatements(self, _rivals: [Self], _goods: [Text]) -> List<Self>? uses nothing { none }
 }
 
 pub fn valid_simpler<R: Request>(request: R) -> List<R> {
@@ -49,16 +53,9 @@ Bundle is Request {
     var goods = Set.of(@amounts.keys())
     for rival in rivals { goods.extend(rival.amounts.keys()) }
 
-    var lies = List<Bundle>()
-    for good in goods {
-      for lie in amounts.misstated(@amount(good), rivals.map(rival => rival.amount(good))) {
-        lies.push(@with_amount(good, lie))
-      }
-    }
-
-    lies.append(shifts_of_emphasis(self, goods.keys()))
-    if @goods().size > 1 { lies.append([2, 10].filter_map(factor => @times(factor))) }
-    lies
+    false_amounts(self, rivals, goods.keys())
+      + shifts_of_emphasis(self, goods.keys())
+      + multiples(self)
   }
 
   fn splits(self) -> List<(Bundle, Bundle)> {
@@ -87,24 +84,52 @@ Bundle is Request {
   fn named_goods(self) -> List<Text> { @amounts.keys() }
 
   fn also_asking_for(self, good: Str) -> List<Bundle> {
-    added = amounts.misstated(@amount(good), []).map(lie => @with_amount(good, lie))
-    added + shifts_of_emphasis(self, [good])
+    false_amounts(self, [], [good]) + shifts_of_emphasis(self, [good])
   }
+
+  // Each good has at most 26 false amounts, and 3 moves from each of two other goods.
+  fn fewer_misstatements(self, rivals: [Bundle], goods: [Text]) -> List<Bundle>? {
+    var lies = false_amounts(self, rivals, goods)
+    asked = @goods().sorted_by(good => @amount(good))
+    for target in goods {
+      others = asked.filter(good => good != target)
+      for source in Set.of(others.first_items(1) + others.last_items(1)) {
+        lies.append(moves(self, source, target))
+      }
+    }
+
+    lies + multiples(self)
+  }
+}
+
+// Misstates one of the goods at a time.
+fn false_amounts(truth: Bundle, rivals: [Bundle], goods: [Text]) -> List<Bundle> {
+  goods.flat_map(good => {
+    amounts.misstated(truth.amount(good), rivals.map(rival => rival.amount(good)))
+      .map(lie => truth.with_amount(good, lie))
+  })
+}
+
+fn multiples(truth: Bundle) -> List<Bundle> {
+  if truth.goods().size > 1 { [2, 10].filter_map(factor => truth.times(factor)) } else { [] }
+}
+
+// Makes every move to one of these goods.
+fn shifts_of_emphasis(truth: Bundle, goods: [Text]) -> List<Bundle> {
+  var lies = List<Bundle>()
+  for source in truth.goods() {
+    for target in goods.filter(good => good != source) { lies.append(moves(truth, source, target)) }
+  }
+
+  lies
 }
 
 // Moves one unit, half or all of what's asked of one good to another. These lies keep the total, so
 // they get past a rule that gives everyone the same number of points to bid.
-fn shifts_of_emphasis(truth: Bundle, goods: [Text]) -> List<Bundle> {
-  var lies = List<Bundle>()
-  for source in truth.goods() {
-    asked = truth.amount(source)
-    for target in goods.filter(good => good != source) {
-      for moved in Set.of([1, asked - asked / 2, asked]) {
-        raised = truth.amount(target).checked_add(moved) else continue
-        lies.push(truth.with_amount(source, asked - moved).with_amount(target, raised))
-      }
-    }
-  }
-
-  lies
+fn moves(truth: Bundle, source: Str, target: Str) -> List<Bundle> {
+  asked = truth.amount(source)
+  Set.of([1, asked - asked / 2, asked]).filter_map(moved => {
+    raised = try truth.amount(target).checked_add(moved)
+    truth.with_amount(source, asked - moved).with_amount(target, raised)
+  })
 }

@@ -219,7 +219,7 @@ fn Search.grow_supply<G: Goods, R: Request, E>(
 
   paths = start.situation.supply.growth_paths(start.situation.wanted_goods())
   var values = List<PathValues>()
-  for done, path in paths {
+  for path in paths {
     var seen = PathValues()
     found = @follow_path(edit audit, start, rule, value, path, edit seen)
     if found is not none { return found }
@@ -340,18 +340,26 @@ fn run_again<G: Goods, R: Request, E>(
     else panic("a pure rule gives the same shares every time")
 }
 
+// Every lie is tried with up to this many goods, which is enough for the days of a month. A bundle
+// or a ranking has a lie for each pair of goods, and beyond this that takes too long.
+const many_goods = 31
+
 pub fn lies<G: Goods, R: Request>(at: Size, situation: Situation<G, R>) -> List<Change<G, R>> {
+  false_requests(at, situation).filter_map(lie => if lie.is_valid() { :lie(at, lie) } else { none })
+}
+
+fn false_requests<G: Goods, R: Request>(at: Size, situation: Situation<G, R>) -> List<R> {
   var rivals = situation.claimants.map(claimant => claimant.request)
   truth = rivals.remove(at)
-  var requests = truth.misstatements(rivals)
-
-  // It can even pay to ask for a good that nobody wants.
   wanted = situation.wanted_goods()
-  for good in situation.supply.names() {
-    if not wanted.has(good) { requests.append(truth.also_asking_for(good)) }
+  unwanted = situation.supply.names().filter(good => not wanted.has(good))
+  if wanted.size + unwanted.size > many_goods
+      and truth.fewer_misstatements(rivals, wanted.keys() + unwanted) is some(fewer) {
+    return fewer
   }
 
-  requests.filter_map(lie => if lie.is_valid() { :lie(at, lie) } else { none })
+  // It can even pay to ask for a good that nobody wants.
+  truth.misstatements(rivals) + unwanted.flat_map(good => truth.also_asking_for(good))
 }
 
 pub fn splits<G, R: Request>(at: Size, situation: Situation<G, R>) -> List<Change<G, R>> {
