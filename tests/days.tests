@@ -30,3 +30,27 @@ pub fn up_to_equal_parts(quotas: Quotas) -> List<Bundle> {
     share
   })
 }
+
+// Shares each scarce good in proportion to the requests, and otherwise meets them.
+pub fn in_proportion(quotas: Quotas) -> List<Bundle> {
+  var total = Bundle {}
+  for team in quotas.claimants {
+    for day, amount in team.request.amounts { total.add(day, amount) }
+  }
+
+  quotas.claimants.map(team => {
+    var share = team.request
+    for day, edit amount in share.amounts {
+      supply = quotas.supply.amount(day)
+      if total.amount(day) > supply { amount = amount * supply / total.amount(day) }
+    }
+
+    share
+  })
+}
+
+// The days that a printed example names.
+pub fn days_in(text: Str) -> Set<Text> {
+  words = text.words().map(word => copy word.trim_chars(ascii_set("[],.")))
+  Set.of(words.filter(word => word.strip_prefix("d")?.to_int() is not none))
+}
