@@ -1,7 +1,13 @@
 // Goods that play no part in a paradox leave its example.
 
-import paradoxes { Options, Ranking, Situation, probe }
+import paradoxes { Claimant, Example, Options, Request, Situation, probe }
+import random
+import /src/bundle { Bundle }
+import /src/ranking { Ranking }
 import ./days { alike, amount_used, daily, days, days_in, in_proportion }
+import ./erratic { Scene, World }
+import ./plain { Numbered, Numbers }
+import ./rules { Refused }
 import ./shifts { best_shift, first_choices_first }
 
 const lying = Options { properties: [:no_gain_from_lying] }
@@ -22,4 +28,114 @@ test "a false first choice among 90 shifts is shown with a few of them" {
   card = probe(first_choices_first, [sample], best_shift, lying)
   :broken(example) = card.findings[0].verdict else panic("Bo gains by putting d2 first")
   expect example.effects.size <= 3 and 1 <= days_in("{example}").size <= 4
+}
+
+// A request can have days mixed in among its goods. A World's rule never sees them.
+trait Padded: Request + Numbered {
+  with_days(self, count: Size, edit rng: random.Rng) -> Self uses nothing
+  core(self) -> Numbers uses nothing
+}
+
+Ranking is Padded {
+  fn with_days(self, count: Size, edit rng: random.Rng) -> Ranking {
+    Ranking { goods: if @goods.is_empty() { [] } else { mixed(@goods, count, edit rng) } }
+  }
+
+  fn core(self) -> Numbers {
+    Ranking { goods: @goods.filter(good => not good.starts_with("d")) }.numbers()
+  }
+}
+
+Bundle is Padded {
+  fn with_days(self, count: Size, edit rng: random.Rng) -> Bundle {
+    if @goods().is_empty() { return self }
+    goods = mixed(@amounts.keys(), count, edit rng)
+    Bundle { amounts: Map.of(goods, good => (good, @amounts.get(good) else rng.below(4))) }
+  }
+
+  fn core(self) -> Numbers { @numbers() }
+}
+
+fn mixed(take goods: List<Text>, count: Size, edit rng: random.Rng) -> List<Text> {
+  for day in days(count) { goods.insert(rng.below(goods.size + 1), day) }
+  goods
+}
+
+test "goods that a rule never looks at leave every example, and it stays real" (seed: u32) {
+  set_time_limit(120s)
+  expect_no_idle_goods<Bundle>(World(seed, :amounts, 3))
+  expect_no_idle_goods<Ranking>(World(seed, :ranking, 3))
+}
+
+test "the same holds in many worlds" {
+  seed = each(0..30)
+  expect_no_idle_goods<Bundle>(World(seed, :amounts, 3))
+  expect_no_idle_goods<Ranking>(World(seed, :ranking, 3))
+}
+
+fn expect_no_idle_goods<R: Padded + Equal>(world: World) {
+  var rng = random.new(world.seed)
+  (scene, count) = (world.samples[0], rng.between(4, 34))
+  sample = Situation {
+    supply: Bundle.of_numbers(scene.supply).with_days(count, edit rng),
+    claimants: scene.claimants.map(who => Claimant {
+      name: who.name,
+      request: R.of_numbers(who.request).with_days(count, edit rng),
+    }),
+  }
+
+  card = probe(
+    situation => shares_in(world, situation) else fail Refused {},
+    [sample],
+    (who, share) => worth_in(world, who, share),
+    Options { allowances: world.allowances, shrink_effort: 300 },
+  )
+
+  // It may have been met in a lie, a split or a larger supply that had nothing but days.
+  if card.impossible is some(found) {
+    expect days_in("{found.situation.supply}").size <= 1
+    expect found.situation.claimants.all(who => days_in("{who.request}").size <= 1)
+    expect shares_in(world, found.situation) == found.shares
+  }
+
+  for finding in card.findings {
+    :broken(example) = finding.verdict else continue
+    expect_real(world, example)
+
+    // A lie or a twin that asks for nothing else has to keep a day.
+    most = if example.change is :lie(_, _) | :split(_, _, _) { 1 } else { 0 }
+    expect days_in("{example}").size <= most
+  }
+}
+
+fn expect_real<R: Padded + Equal>(world: World, example: Example<Bundle, R>) {
+  for outcome in [example.before, example.after] {
+    expect shares_in(world, outcome.situation) == outcome.shares
+  }
+
+  who = example.before.situation.claimants[example.subject]
+  if example.change is :split(_, first, second) { expect who.request.splits().has((first, second)) }
+
+  effect = example.effects[example.subject]
+  after = effect.after else panic("the subject stays")
+  gain = worth_in(world, who, after.share) - worth_in(world, who, effect.before.share)
+  expect match example.change {
+    :compare(_, _) => gain > world.allowances.envy
+    :reorder(_) => gain.abs() > world.allowances.tie_breaking
+    :enlarge(_) | :leave(_) => gain < 0
+    :lie(_, _) | :split(_, _, _) => gain > 0
+  }
+}
+
+fn shares_in<R: Padded>(world: World, situation: Situation<Bundle, R>) -> List<Bundle>? {
+  claimants =
+    situation.claimants.map(who => Claimant { name: who.name, request: who.request.core() })
+  shares = try world.shares(Scene { supply: situation.supply.core(), claimants })
+  shares.map(share => Bundle.of_numbers(share))
+}
+
+// A shorter request changes every value, so nobody has to keep theirs.
+fn worth_in<R: Padded>(world: World, who: Claimant<R>, share: Bundle) -> Int {
+  plain = Claimant { name: who.name, request: who.request.core() }
+  world.worth(plain, share.core()) + "{who.request}".size
 }
