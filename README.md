@@ -79,17 +79,17 @@ In a `Situation<G, R>`, G is the type of the supply and the shares, and R is the
 | `Ranking(["late", "early"])`, with `goods` | | Goods in order of preference |
 | Your own type that `is Request` | | Anything else, such as a bid with a seniority that can't be lied about (examples/seniority.stet) |
 
-- **Read a bundle with `amount` or `goods`.** A variation may name a good with 0 of it, and `==` tells that apart from not naming it.
-- **The rule has to be pure,** so give a lottery a fixed seed. It will meet smaller and larger numbers than the samples have, requests for 0, fewer claimants, and names such as "Ann's twin". It can `fail` to refuse one, and that trial is skipped. If it fails on a sample, `probe` passes the failure on. If it panics, so does `probe`.
+- **Read a bundle with `amount` or `goods`.** A variation may name a good with 0 of it, and `==` tells that apart from not naming it. While an example is being shrunk, a good may not be named at all.
+- **The rule has to be pure,** so give a lottery a fixed seed. It will meet smaller and larger numbers than the samples have, requests for 0, fewer claimants, fewer goods, and names such as "Ann's twin". It can `fail` to refuse one, and that trial is skipped. If it fails on a sample, `probe` passes the failure on. If it panics, so does `probe`.
 - **The rule and the valuation are only given valid requests.** If your own type has limits, such as 40 hours a week, put them in its `is_valid`. If it varies a part as an `Int` or a `Bundle` does, that part mustn't be negative, so check it there too.
-- **If your own request names goods,** give it `named_goods` and `also_asking_for`, which `Bundle` and `Ranking` have. Without them, a good that the supply doesn't name never grows, and nobody lies about one that's only in the supply.
+- **If your own request names goods,** give it `named_goods`, `also_asking_for` and `without_goods`, which `Bundle` and `Ranking` have. Without them, a good that the supply doesn't name never grows, nobody lies about one that's only in the supply, and goods only leave an example's requests through `simpler`.
 - **The requests in the samples are taken to be true.** Shrinking changes requests too, so examples are smallest if you work a claimant's value out from their request. If you look their needs up by name, or otherwise ignore the request, whoever envies or lies keeps the one from the sample.
 
 ## What you get
 Print the scorecard, or read it:
 - `card.passed()` is true if every allocation was possible and every chosen property survived.
 - `card.verdict(property)` is `:survived(trials)`, `:broken(example)`, or `:untested` if no trial could be judged. `card.findings` also says how many trials were skipped.
-- An example has its `change`, the outcomes `before` and `after` it, and the `effects` on each claimant.
+- An example has its `change`, the outcomes `before` and `after` it, and the `effects` on each claimant. Goods that play no part in it have left its supply and its requests, though none of those is emptied, and a request that has to be kept stays whole. It may not be the smallest example.
 - `card.impossible` is an allocation that failed the first check, if one did. `card.allocations` is how many were checked.
 
 ## What's proved, and what's tested

@@ -64,6 +64,21 @@ internal fn Bundle.reductions(self) -> List<Bundle> {
   reduced
 }
 
+// Has none of these goods, and only names those of them that are `still_named`. If that would empty
+// the bundle, it stays as it is.
+internal fn Bundle.omitting(self, goods: Set<Text>, still_named: Set<Text>) -> Bundle {
+  var rest = Bundle {}
+  for good, amount in @amounts {
+    if not goods.has(good) {
+      rest.add(good, amount)
+    } else if still_named.has(good) {
+      rest.add(good, 0)
+    }
+  }
+
+  if rest.goods().is_empty() and not @goods().is_empty() { self } else { rest }
+}
+
 Bundle is Shown {
   fn text(self) -> Text {
     parts =

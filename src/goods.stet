@@ -42,6 +42,9 @@ pub trait Goods: Owned + Copy + Shown {
 
   // Smaller supplies, starting with half.
   smaller(self) -> List<Self> uses nothing
+
+  // This supply with none of these goods, unless it has no others. It still names the wanted ones.
+  lacking(self, goods: Set<Text>, wanted: Set<Text>) -> Self uses nothing
 }
 
 pub spec fn rises<G: Goods>(start: G, path: [G]) -> Bool {
@@ -77,6 +80,7 @@ Int is Goods {
   fn names(self) -> List<Text> { [] }
   fn growth_paths(self, _wanted: Set<Text>) -> List<List<Int>> { [amounts.growth(self)] }
   fn smaller(self) -> List<Int> { amounts.smaller(self) }
+  fn lacking(self, _goods: Set<Text>, _wanted: Set<Text>) -> Int { self }
 }
 
 Bundle is Goods {
@@ -141,6 +145,7 @@ Bundle is Goods {
   }
 
   fn smaller(self) -> List<Bundle> { @reductions() }
+  fn lacking(self, goods: Set<Text>, wanted: Set<Text>) -> Bundle { @omitting(goods, wanted) }
 }
 
 fn has_more_of_any(bundle: Bundle, other: Bundle) -> Bool {

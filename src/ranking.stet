@@ -65,6 +65,11 @@ pub Ranking is Request {
 
     false_rankings(@goods, lies)
   }
+
+  fn without_goods(self, goods: Set<Text>) -> Ranking {
+    rest = @goods.filter(good => not goods.has(good))
+    if rest.is_empty() { self } else { Ranking { goods: rest } }
+  }
 }
 
 // Given the lists in which a good has moved, adds the shorter ones and the other orders of a short

@@ -28,6 +28,9 @@ pub trait Request: Owned + Copy + Shown {
   // If a situation names many goods, these are the only lies that are tried. It's given all of
   // those goods. With none, `misstatements` and `also_asking_for` are used as usual.
   fewer_misstatements(self, _rivals: [Self], _goods: [Text]) -> List<Self>? uses nothing { none }
+
+  // The same request without these goods, for shrinking an example. It may stay as it is.
+  without_goods(self, _goods: Set<Text>) -> Self uses nothing { self }
 }
 
 pub fn valid_simpler<R: Request>(request: R) -> List<R> {
@@ -100,6 +103,8 @@ Bundle is Request {
 
     lies + multiples(self)
   }
+
+  fn without_goods(self, goods: Set<Text>) -> Bundle { @omitting(goods, Set()) }
 }
 
 // Misstates one of the goods at a time.

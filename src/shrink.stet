@@ -1,22 +1,29 @@
 // Makes what a probe found small enough to follow by hand.
 
-import ./example { Example, Valuation }
+import ./example { Example, Valuation, judge }
 import ./goods { Flaw, Goods }
 import ./outcome { Audit, Claimant, Impossible, Rule, Situation }
 import ./request { Request, valid_simpler }
 import ./scorecard { breaks }
 import ./search { Search }
 import ./shrinker { Shrinker }
+import ./sieve { Sieve, mentions_in }
 
 // With more claimants than this, only those whom the example is about are tried again. Otherwise a
 // few searches that found nothing would use up all the effort.
 const crowd = 16
 
+// A search is cheap with this many goods, and may find a simpler paradox among them. So the last
+// few only leave after the searches.
+const few_goods = 3
+
 // Searches smaller and smaller versions of the sample that the example came from. Each gets a whole
-// search, since the very same lie or supply seldom works once the numbers have changed.
+// search, since the very same lie or supply seldom works once the numbers have changed. Idle goods
+// leave first, to make those searches cheap, and again at the end, even if they used all the
+// effort.
 pub fn shrink_example<G: Goods, R: Request, E>(
   take example: Example<G, R>,
-  sample: Situation<G, R>,
+  take sample: Situation<G, R>,
   edit search: Search,
   edit audit: Audit<G, R>,
   rule: Rule<G, R, E>,
@@ -31,8 +38,21 @@ pub fn shrink_example<G: Goods, R: Request, E>(
   claim audit.follows(old audit, rule, Audit<G, R>.check returned none)
 
   pinned = must_keep_request(example, value)
+  var left = effort
+  example = sift_example(
+    example,
+    edit sample,
+    few_goods,
+    pinned,
+    search,
+    edit audit,
+    rule,
+    value,
+    edit left,
+  )
+
   var shrinker = Shrinker.new(sample, involved_in(example), pinned), proposed = 0
-  while proposed + search.judged + search.skipped < effort and shrinker.propose() is some(smaller) {
+  while proposed + search.judged + search.skipped < left and shrinker.propose() is some(smaller) {
     proposed += 1
     start = audit.run(smaller, rule) else continue
     is_crowded = start.shares.size > crowd
@@ -43,6 +63,41 @@ pub fn shrink_example<G: Goods, R: Request, E>(
 
     example = found else continue
     shrinker.accept(start.situation, involved_in(example))
+  }
+
+  sift_example(example, edit sample, 1, pinned, search, edit audit, rule, value, edit left)
+}
+
+// Repeats the example's own change with fewer goods, which takes one trial and not a whole search.
+// The goods that leave the example leave the sample too.
+fn sift_example<G: Goods, R: Request, E>(
+  take example: Example<G, R>,
+  edit sample: Situation<G, R>,
+  fewest: Size,
+  pinned: Text?,
+  search: Search,
+  edit audit: Audit<G, R>,
+  rule: Rule<G, R, E>,
+  value: Valuation<G, R>,
+  edit effort: Size,
+) -> Example<G, R> {
+  var sieve = Sieve.new(
+    mentions_in(example.before.situation) + mentions_in(example.after.situation),
+    fewest,
+    pinned,
+  )
+  while effort > 0 and sieve.propose() is some(batch) {
+    (start, change) = batch.out_of_trial(example.before.situation, example.change) else continue
+    changed = change.applied_to(start)
+    mentions = mentions_in(start) + mentions_in(changed)
+    if not sieve.is_progress(mentions) { continue }
+
+    effort -= 1
+    before = audit.run(start, rule) else continue
+    after = audit.run(changed, rule) else continue
+    example = judge(change, before, after, value, search.allowances) else continue
+    sample = batch.out_of(sample, after.situation.wanted_goods().keys())
+    sieve.accept(mentions)
   }
 
   example
@@ -56,12 +111,39 @@ pub fn shrink_impossible<G: Goods, R: Request, E>(
 ) -> Impossible<G, R> {
   claim if (old impossible).is_real(rule) { result.is_real(rule) }
 
+  var left = effort
+  impossible = sift_impossible(impossible, few_goods, edit audit, rule, edit left)
+
   var shrinker = Shrinker.new(impossible.situation, [])
-  for _ in 0..effort {
+  for _ in 0..left {
     smaller = shrinker.propose() else break
     found = audit.seek_impossible(smaller, rule) else continue
     if is_same_kind(found.flaw, impossible.flaw) {
       shrinker.accept(found.situation, [])
+      impossible = found
+    }
+  }
+
+  sift_impossible(impossible, 1, edit audit, rule, edit left)
+}
+
+fn sift_impossible<G: Goods, R: Request, E>(
+  take impossible: Impossible<G, R>,
+  fewest: Size,
+  edit audit: Audit<G, R>,
+  rule: Rule<G, R, E>,
+  edit effort: Size,
+) -> Impossible<G, R> {
+  var sieve = Sieve.new(mentions_in(impossible.situation), fewest)
+  while effort > 0 and sieve.propose() is some(batch) {
+    smaller = batch.out_of(impossible.situation)
+    mentions = mentions_in(smaller)
+    if not sieve.is_progress(mentions) { continue }
+
+    effort -= 1
+    found = audit.seek_impossible(smaller, rule) else continue
+    if is_same_kind(found.flaw, impossible.flaw) {
+      sieve.accept(mentions)
       impossible = found
     }
   }

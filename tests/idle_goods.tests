@@ -91,21 +91,27 @@ fn expect_no_idle_goods<R: Padded + Equal>(world: World) {
     Options { allowances: world.allowances, shrink_effort: 300 },
   )
 
-  // It may have been met in a lie, a split or a larger supply that had nothing but days.
   if card.impossible is some(found) {
-    expect days_in("{found.situation.supply}").size <= 1
-    expect found.situation.claimants.all(who => days_in("{who.request}").size <= 1)
+    parts = parts_of(found.situation)
+    expect lone_days(found.situation).has_all(days_in(parts.join(" ")))
     expect shares_in(world, found.situation) == found.shares
   }
 
   for finding in card.findings {
     :broken(example) = finding.verdict else continue
     expect_real(world, example)
-
-    // A lie or a twin that asks for nothing else has to keep a day.
-    most = if example.change is :lie(_, _) | :split(_, _, _) { 1 } else { 0 }
-    expect days_in("{example}").size <= most
+    lone = lone_days(example.before.situation).union(lone_days(example.after.situation))
+    expect lone.has_all(days_in("{example}"))
   }
+}
+
+// Shrinking never empties a supply or a request, so a day stays if it's all that's left of one.
+fn lone_days<R: Request>(situation: Situation<Bundle, R>) -> Set<Text> {
+  days_in(parts_of(situation).filter(part => not part.has('+') and not part.has(',')).join(" "))
+}
+
+fn parts_of<R: Request>(situation: Situation<Bundle, R>) -> List<Text> {
+  situation.claimants.map(who => "{who.request}") + ["{situation.supply}"]
 }
 
 fn expect_real<R: Padded + Equal>(world: World, example: Example<Bundle, R>) {

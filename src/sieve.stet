@@ -1,0 +1,116 @@
+// Proposes goods to leave out of an example. Its caller runs the rule without them, and accepts
+// only what still shows the fault.
+
+import ./change { Change }
+import ./goods { Goods }
+import ./outcome { Situation }
+import ./request { Request }
+
+// Goods that leave the supply and the requests together.
+pub type Batch {
+  goods: Set<Text>,
+  // The name of a claimant whose request has to stay as it is.
+  pinned: Text?,
+}
+
+// A round tries each half of the goods, then each quarter, and so on down to each single one. The
+// rounds go on until one has changed nothing.
+pub type Sieve {
+  // Has a good once for each supply and request that names it.
+  mentions: List<Text>,
+  // At least this many goods have to stay.
+  fewest: Size,
+  pinned: Text?,
+  // What's left of this round, with the next batch last.
+  batches: List<Batch> = [],
+  needs_a_round: Bool = true,
+}
+
+pub fn Sieve.new(take mentions: List<Text>, fewest: Size, take pinned: Text? = none) -> Sieve {
+  Sieve { mentions, fewest, pinned }
+}
+
+// Returns none once nothing is left to try.
+pub fn Sieve.propose(edit self) -> Batch? {
+  if @batches.is_empty() and @needs_a_round { @begin_round() }
+  @batches.pop()
+}
+
+// Whether a batch that leaves these mentions is worth a trial.
+pub fn Sieve.is_progress(self, mentions: [Text]) -> Bool {
+  mentions.size < @mentions.size and Set.of(mentions).size >= @fewest
+}
+
+pub fn Sieve.accept(edit self, take mentions: List<Text>) {
+  @mentions = mentions
+  @needs_a_round = true
+}
+
+fn Sieve.begin_round(edit self) {
+  @needs_a_round = false
+  goods = Set.of(@mentions).keys()
+  if goods.size <= @fewest { return }
+
+  var width = goods.size
+  while width > 1 {
+    width = width.ceil_div(2)
+    for chunk in goods.chunks(width) {
+      @batches.push(Batch { goods: Set.of(chunk), pinned: @pinned })
+    }
+  }
+
+  @batches.reverse()
+}
+
+pub fn mentions_in<G: Goods, R: Request>(situation: Situation<G, R>) -> List<Text> {
+  situation.supply.names() + situation.claimants.flat_map(who => who.request.named_goods())
+}
+
+// A rule may expect the supply to name all that's asked for, so it goes on naming a good, with 0 of
+// it, while a request or `also_wanted` does.
+pub fn Batch.out_of<G: Goods, R: Request>(
+  self,
+  take situation: Situation<G, R>,
+  also_wanted: [Text] = [],
+) -> Situation<G, R> {
+  for edit who in situation.claimants { who.request = @out_of_request(who.name, who.request) }
+  var wanted = situation.wanted_goods()
+  wanted.extend(also_wanted)
+  situation.supply = situation.supply.lacking(@goods, wanted)
+  situation
+}
+
+// Returns the same experiment without the goods, or none if it can't be made without them.
+pub fn Batch.out_of_trial<G: Goods, R: Request>(
+  self,
+  situation: Situation<G, R>,
+  change: Change<G, R>,
+) -> (Situation<G, R>, Change<G, R>)? {
+  match change {
+    :compare(_, _) | :reorder(_) | :leave(_) => (@out_of(situation), change)
+    :enlarge(supply) => {
+      start = @out_of(situation)
+      larger = @out_of(Situation { ..situation, supply }).supply
+      if start.supply.can_grow_to(larger) { (start, :enlarge(larger)) } else { none }
+    }
+    :lie(at, request) => {
+      lie = @out_of_request(situation.claimants[at].name, request)
+      (@out_of(situation, lie.named_goods()), :lie(at, lie))
+    }
+    :split(at, first, second) => {
+      // It has to be a split that the smaller request offers. A request needn't have `==`, so
+      // they're compared as they're printed.
+      start = @out_of(situation)
+      sought = ("{first.without_goods(@goods)}", "{second.without_goods(@goods)}")
+      offered = start.claimants[at].request.splits()
+      pair = try offered.first_where(each => ("{each.0}", "{each.1}") == sought)
+      (start, :split(at, pair.0, pair.1))
+    }
+  }
+}
+
+fn Batch.out_of_request<R: Request>(self, name: Str, request: R) -> R {
+  if @pinned == name { return request }
+  smaller = request.without_goods(@goods)
+  if smaller.is_valid() { smaller } else { request }
+}
