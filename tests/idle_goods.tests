@@ -30,6 +30,77 @@ test "a false first choice among 90 shifts is shown with a few of them" {
   expect example.effects.size <= 3 and 1 <= days_in("{example}").size <= 4
 }
 
+test "whoever lies keeps their whole request if the valuation ignores it, and only they do" {
+  card = probe(
+    in_proportion,
+    [alike(daily(40, 6), 3, daily(40, 4))],
+    (_, share) => share.amounts.map((_, amount) => min(amount, 4)).sum(),
+    lying,
+  )
+
+  :broken(example) = card.findings[0].verdict else panic("asking for more pays")
+  :lie(liar, lie) = example.change else panic("it's a lie")
+  start = example.before.situation
+  expect start.claimants[liar].request == daily(40, 4)
+  expect days(40).count(day => lie.amount(day) != 4) == 1
+  expect start.claimants.count(team => team.request.amounts.size > 1) == 1
+
+  // The supply still names all that the liar asks for.
+  expect start.supply.goods().size == 1 and start.supply.amounts.size == 40
+}
+
+test "just the goods that a paradox needs stay, however many and wherever they are" {
+  needed: List<Text> = ["d2", "d11", "d12", "d30", "d45", "d46", "d61", "d77", "d90"]
+  card = probe(
+    quotas => {
+      is_cut = quotas.supply.amount("d2") > 1 and needed.all(day => quotas.supply.amount(day) > 0)
+      [if is_cut { Bundle {} } else { quotas.supply }]
+    },
+    [alike(daily(90, 1), 1, daily(90, 1))],
+    amount_used,
+    Options { properties: [:no_loss_from_more], shrink_effort: 300 },
+  )
+
+  :broken(example) = card.findings[0].verdict else panic("a second d2 costs everything")
+  expect example.before.situation.supply.amounts.keys() == needed
+  expect days_in("{example}") == Set.of(needed)
+}
+
+test "with no effort, no good leaves" {
+  sample = alike(daily(8, 6), 3, daily(8, 4))
+  card = probe(in_proportion, [sample], amount_used, Options { ..lying, shrink_effort: 0 })
+  expect card.findings[0].verdict is :broken(example) and example.before.situation == sample
+}
+
+// It's only valid with at least two days.
+data Availability { days: List<Text> }
+
+Availability is Request {
+  fn misstatements(self, _rivals: [Availability]) -> List<Availability> { [] }
+  fn splits(self) -> List<(Availability, Availability)> { [] }
+  fn is_valid(self) -> Bool { @days.size >= 2 }
+  fn named_goods(self) -> List<Text> { @days }
+
+  fn without_goods(self, goods: Set<Text>) -> Availability {
+    Availability { days: @days.filter(day => not goods.has(day)) }
+  }
+}
+
+test "goods leave a request of the user's own for as long as it stays valid" {
+  card = probe(
+    week => {
+      if not week.claimants.all(who => who.request.is_valid()) { panic("a request isn't valid") }
+      [week.supply, Bundle {}]
+    },
+    [alike(daily(40, 1), 2, Availability { days: days(40) })],
+    (_, share) => share.goods().size,
+    Options { properties: [:no_favoritism] },
+  )
+
+  :broken(example) = card.findings[0].verdict else panic("the first gets everything")
+  expect example.before.situation.claimants.all(who => who.request.days.size == 2)
+}
+
 // A request can have days mixed in among its goods. A World's rule never sees them.
 trait Padded: Request + Numbered {
   with_days(self, count: Size, edit rng: random.Rng) -> Self uses nothing

@@ -1,7 +1,8 @@
 // A loss counts between any two supplies that were judged, if the second is the larger.
 
-import paradoxes { Bundle, Claimant, Example, Situation, Verdict, probe }
+import paradoxes { Bundle, Claimant, Example, Options, Situation, Verdict, probe }
 import random
+import ./days { days, days_in }
 import ./plain { Numbered, Numbers, bundle_size, growth_paths, has_loss }
 import ./rules { Refused, only }
 
@@ -54,6 +55,22 @@ test "a loss is found though only one pair of supplies shows it" {
 
 test "two supplies aren't compared if each has more of something" {
   expect verdict_for(machine(6, 6), machine(7, 2)) is :survived(102)
+}
+
+test "a loss between two series is shown without the goods that play no part in it" {
+  sample = Situation(with_days(machine(2, 2), 2), [
+    ("Video", with_days(machine(4, 4), 1)),
+    ("Mail", with_days(machine(4, 2), 1)),
+  ])
+
+  card = probe(whole_jobs, [sample], runs, Options { properties: [:no_loss_from_more] })
+  :broken(example) = card.verdict(:no_loss_from_more) else panic("Mail loses")
+  expect days_in("{example}").is_empty() and values_of(example) == [(0, 1), (1, 0)]
+}
+
+fn with_days(take bundle: Bundle, amount: Int) -> Bundle {
+  for day in days(20) { bundle.add(day, amount) }
+  bundle
 }
 
 test "it survives just if nobody loses between a judged supply and a larger one" (seed: u32) {
