@@ -53,12 +53,15 @@ internal fn Bundle.times(self, factor: Int) -> Bundle? {
 
 // Returns smaller bundles, starting with half. None of them is empty.
 internal fn Bundle.reductions(self) -> List<Bundle> {
-  goods = @goods()
+  (goods, half) = (@goods(), @halved())
   var reduced = List<Bundle>()
-  if @halved() != self { reduced.push(@halved()) }
+  if half != self { reduced.push(half) }
   for good in goods {
     if goods.size > 1 { reduced.push(@with_amount(good, 0)) }
-    for amount in smaller(@amount(good)) { reduced.push_unique(@with_amount(good, amount)) }
+    for amount in smaller(@amount(good)) {
+      less = @with_amount(good, amount)
+      if less != half { reduced.push(less) }
+    }
   }
 
   reduced

@@ -66,10 +66,14 @@ Bundle is Request {
       every good: Text { first.amount(good) + second.amount(good) == @amount(good) }
     }
 
-    var firsts: List<Bundle> = [@halved()]
+    half = @halved()
+    var firsts: List<Bundle> = [half]
     for good in @goods() {
-      firsts.push_unique(@with_amount(good, 0))
-      for part in amounts.cuts(@amount(good)) { firsts.push_unique(@with_amount(good, part)) }
+      firsts.push(@with_amount(good, 0))
+      for part in amounts.cuts(@amount(good)) {
+        first = @with_amount(good, part)
+        if first != half { firsts.push(first) }
+      }
     }
 
     firsts.retain(first => first != self and not first.goods().is_empty())
