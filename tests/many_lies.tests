@@ -19,6 +19,17 @@ fn trials_of_two_rankings(goods: Size) -> Int {
 expect trials_of_two_rankings(31) == 1_920
 expect trials_of_two_rankings(60) <= 2 * 40 * 60
 
+test "two rankings of a year get at most 40 lies for each day" {
+  set_time_limit(120s)
+  expect trials_of_two_rankings(365) <= 29_200
+}
+
+test "so do 30 bundles of a quarter" {
+  set_time_limit(300s)
+  card = probe(up_to_equal_parts, [alike(daily(90, 60), 30, daily(90, 4))], amount_used, lying)
+  expect card.findings[0].verdict is :survived(trials) and trials <= 108_000
+}
+
 test "bundles of many goods get at most 40 lies for each" {
   sample = alike(daily(32, 4), 2, daily(32, 4))
   card = probe(up_to_equal_parts, [sample], amount_used, lying)
