@@ -136,11 +136,20 @@ Bundle is Goods {
 
   // Each good grows on its own, and then they all grow together.
   fn growth_paths(self, wanted: Set<Text>) -> List<List<Bundle>> {
-    var named = Set.of(@amounts.keys())
-    named.add_all(wanted)
-    goods = named.keys()
-    var paths = goods.map(good => grown_alone(self, good))
-    paths.push(if @goods().size > 1 { grown_together(self) } else { [] })
+    goods = Set.of(@amounts.keys()).union(wanted).keys()
+    var paths = each_grown_alone(self, goods)
+    prove every good: Text { @amount(good) >= 0 } by {
+      if @amounts.has(good) { prove goods.has(good) }
+    }
+
+    stocked = @goods()
+    prove if stocked.size > 1 {
+      stocked[0] != stocked[1] and @amount(stocked[0]) > 0 and @amount(stocked[1]) > 0
+    }
+
+    together = if stocked.size > 1 { grown_together(self) } else { [] }
+    prove every at in 0..paths.size { never_below(together, paths[at]) }
+    paths.push(together)
     paths
   }
 
@@ -155,8 +164,25 @@ fn has_more_of_any(bundle: Bundle, other: Bundle) -> Bool {
     or other.amounts.any((good, amount) => bundle.amount(good) > amount)
 }
 
+fn each_grown_alone(supply: Bundle, goods: [Text]) -> List<List<Bundle>> {
+  claim result.size == goods.size and every at, good in goods {
+    supply.amount(good) >= 0 and rises(supply, result[at]) and only_grows(supply, good, result[at])
+  }
+
+  var paths = List<List<Bundle>>()
+  for good in goods { paths.push(grown_alone(supply, good)) }
+  paths
+}
+
+spec fn only_grows(supply: Bundle, good: Str, path: [Bundle]) -> Bool {
+  every grown in path {
+    grown.amount(good) > supply.amount(good)
+      and every other: Text { other == good or grown.amount(other) == supply.amount(other) }
+  }
+}
+
 fn grown_alone(supply: Bundle, good: Str) -> List<Bundle> {
-  claim supply.amount(good) >= 0 and rises(supply, result)
+  claim supply.amount(good) >= 0 and rises(supply, result) and only_grows(supply, good, result)
 
   larger = amounts.growth(supply.amount(good))
   path = larger.map(amount => supply.with_amount(good, amount))
@@ -172,6 +198,12 @@ fn grown_together(supply: Bundle) -> List<Bundle> {
   claim if (every good: Text { supply.amount(good) >= 0 })
       and any good: Text { supply.amount(good) > 0 } {
     rises(supply, result)
+  }
+
+  claim every grown in result {
+    every good: Text {
+      supply.amount(good) <= 0 or grown.amount(good) > supply.amount(good)
+    }
   }
 
   doubled = supply.times(2) else return []

@@ -2,14 +2,15 @@
 
 import ./change { Change }
 import ./example { Allowances, Example, Valuation, exceeds_by, judge }
-import ./goods { Goods }
+import ./goods { Goods, rises }
 import ./orders
 import ./outcome { Audit, Claimant, Outcome, Rule, Situation }
 import ./request { Request }
 import ./scorecard { Property, breaks }
 import ./survival {
-  envies_nobody, favors_nobody, grows_harmlessly, is_harmless_or_skipped, judged_shares,
-  more_is_harmless, moves_are_harmless, nobody_loses, survives, tops_earlier_steps, value_in_order,
+  crosses_harmlessly, envies_nobody, favors_nobody, grows_harmlessly, is_harmless_or_skipped,
+  judged_shares, more_is_harmless, moves_are_harmless, nobody_loses, survives, tops_earlier_steps,
+  value_in_order,
 }
 
 // Counts a property's trials, over all the situations that it's tried on.
@@ -203,6 +204,25 @@ fn Search.try_moves<G: Goods, R: Request, E>(
 // For each supply of a path, what each claimant's share is worth, or none if it was skipped.
 type PathValues = List<List<Int>?>
 
+// Whether these are the values of the path's first steps.
+spec fn records<G: Goods, R: Request, E>(
+  values: PathValues,
+  path: [G],
+  start: Outcome<G, R>,
+  rule: Rule<G, R, E>,
+  value: Valuation<G, R>,
+) -> Bool {
+  claimants = start.situation.claimants
+  values.size <= path.size and every step, entry in values {
+    if judged_shares(:enlarge(path[step]), start.situation, rule) is some(shares) {
+      shares.size == claimants.size
+        and entry is some(seen)
+        and seen.size == claimants.size
+        and every at, claimant in claimants { seen[at] == value(claimant, shares[at]) }
+    }
+  }
+}
+
 // Looks for a loss between any two supplies that can be judged, first along each path, and then
 // from one path to another. Each supply is one trial, however many others it's compared with.
 fn Search.grow_supply<G: Goods, R: Request, E>(
@@ -219,7 +239,14 @@ fn Search.grow_supply<G: Goods, R: Request, E>(
 
   paths = start.situation.supply.growth_paths(start.situation.wanted_goods())
   var values = List<PathValues>()
-  for path in paths {
+  for done, path in paths {
+    invariant audit.follows(old audit, rule, Audit<G, R>.check returned none)
+    invariant values.size == done and every at in 0..done {
+      grows_harmlessly(paths[at], paths[at].size, start, rule, value)
+        and values[at].size == paths[at].size
+        and records(values[at], paths[at], start, rule, value)
+    }
+
     var seen = PathValues()
     found = @follow_path(edit audit, start, rule, value, path, edit seen)
     if found is not none { return found }
@@ -228,6 +255,11 @@ fn Search.grow_supply<G: Goods, R: Request, E>(
 
   last = paths.size - 1
   for at in 0..last {
+    invariant audit.follows(old audit, rule, Audit<G, R>.check returned none)
+    invariant every done in 0..at {
+      crosses_harmlessly(paths[done], paths[last], start, rule, value)
+    }
+
     (from, to) = find_loss(paths[at], values[at], paths[last], values[last]) else continue
     before = run_again(edit audit, :enlarge(paths[at][from]), start, rule)
     after = run_again(edit audit, :enlarge(paths[last][to]), start, rule)
@@ -250,8 +282,19 @@ fn Search.follow_path<G: Goods, R: Request, E>(
   path: [G],
   edit seen: PathValues,
 ) -> Example<G, R>? {
+  proved require seen.is_empty(), rises(start.situation.supply, path)
+
+  claim if result is some(found) and start.comes_from(rule) { found.is_real(rule, value) }
+  claim if result is some(found) { found.starts_from(start.situation) }
+  claim audit.follows(old audit, rule, Audit<G, R>.check returned none)
+  claim if result is none { grows_harmlessly(path, path.size, start, rule, value) }
+  claim if result is none {
+    seen.size == path.size and records(seen, path, start, rule, value)
+  }
+
   var before = start
   for at, supply in path {
+    invariant seen.size == at and records(seen, path, start, rule, value)
     invariant audit.follows(old audit, rule, Audit<G, R>.check returned none)
     invariant every later in at..path.size { before.situation.supply.is_less_than(path[later]) }
     invariant if start.comes_from(rule) { before.comes_from(rule) }
@@ -288,6 +331,20 @@ fn find_loss<G: Goods>(
   second: [G],
   second_values: PathValues,
 ) -> (Size, Size)? {
+  claim if result is some((from, to)) {
+    from < first.size and to < second.size and first[from].is_less_than(second[to])
+  } else {
+    every to, larger in second {
+      every from, smaller in first {
+        if smaller.is_less_than(larger)
+            and second_values.get(to) is some(some(after))
+            and first_values.get(from) is some(some(before)) {
+          every at, value in before { at < after.size and after[at] >= value }
+        }
+      }
+    }
+  }
+
   for to, larger in second {
     after = second_values[to] else continue
     for from, smaller in first {
@@ -300,6 +357,8 @@ fn find_loss<G: Goods>(
 }
 
 fn any_falls(before: [Int], after: [Int]) -> Bool {
+  claim result or every at, value in before { at < after.size and after[at] >= value }
+
   for at, value in before {
     if after[at] < value { return true }
   }

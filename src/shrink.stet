@@ -81,6 +81,13 @@ fn sift_example<G: Goods, R: Request, E>(
   value: Valuation<G, R>,
   edit effort: Size,
 ) -> Example<G, R> {
+  claim if breaks(old example, search.property, search.allowances) {
+    breaks(result, search.property, search.allowances)
+  }
+
+  claim if (old example).is_real(rule, value) { result.is_real(rule, value) }
+  claim audit.follows(old audit, rule, Audit<G, R>.check returned none)
+
   var sieve = Sieve.new(
     mentions_in(example.before.situation) + mentions_in(example.after.situation),
     fewest,
@@ -134,6 +141,8 @@ fn sift_impossible<G: Goods, R: Request, E>(
   rule: Rule<G, R, E>,
   edit effort: Size,
 ) -> Impossible<G, R> {
+  claim if (old impossible).is_real(rule) { result.is_real(rule) }
+
   var sieve = Sieve.new(mentions_in(impossible.situation), fewest)
   while effort > 0 and sieve.propose() is some(batch) {
     smaller = batch.out_of(impossible.situation)

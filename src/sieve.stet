@@ -86,6 +86,10 @@ pub fn Batch.out_of_trial<G: Goods, R: Request>(
   situation: Situation<G, R>,
   change: Change<G, R>,
 ) -> (Situation<G, R>, Change<G, R>)? {
+  claim if result is some((start, same)) {
+    same.is_honest(start) and start.claimants.size == situation.claimants.size
+  }
+
   match change {
     :compare(_, _) | :reorder(_) | :leave(_) => (@out_of(situation), change)
     :enlarge(supply) => {
