@@ -9,6 +9,7 @@ import ./erratic { Scene, World }
 import ./plain { Numbered, Numbers }
 import ./rules { Refused }
 import ./shifts { best_shift, first_choices_first }
+import ./supplies { runs, whole_jobs }
 
 const lying = Options { properties: [:no_gain_from_lying] }
 
@@ -47,6 +48,20 @@ test "whoever lies keeps their whole request if the valuation ignores it, and on
 
   // The supply still names all that the liar asks for.
   expect start.supply.goods().size == 1 and start.supply.amounts.size == 40
+}
+
+test "goods leave the request of a job that needs all of it, unless that's looked up by name" {
+  (is_by_name, needs) = (each(false, true), daily(12, 1))
+  card = probe(
+    whole_jobs,
+    [alike(needs, 2, needs)],
+    (job, share) => runs(if is_by_name { Claimant { ..job, request: needs } } else { job }, share),
+    Options { properties: [:no_envy] },
+  )
+
+  :broken(example) = card.findings[0].verdict else panic("only the first job runs")
+  request = example.before.situation.claimants[example.subject].request
+  expect if is_by_name { request == needs } else { days_in("{example}").size == 1 }
 }
 
 test "just the goods that a paradox needs stay, however many and wherever they are" {

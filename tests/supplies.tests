@@ -13,7 +13,7 @@ fn fits(request: Bundle, room: Bundle) -> Bool {
 }
 
 // Runs the jobs in list order, each with its whole request if that fits.
-fn whole_jobs(cluster: Cluster) -> List<Bundle> {
+pub fn whole_jobs(cluster: Cluster) -> List<Bundle> {
   var left = cluster.supply, shares = cluster.claimants.map(_ => Bundle {})
   for at, job in cluster.claimants {
     if not fits(job.request, left) { continue }
@@ -24,7 +24,7 @@ fn whole_jobs(cluster: Cluster) -> List<Bundle> {
   shares
 }
 
-fn runs(job: Claimant<Bundle>, share: Bundle) -> Int {
+pub fn runs(job: Claimant<Bundle>, share: Bundle) -> Int {
   if fits(job.request, share) { 1 } else { 0 }
 }
 
