@@ -19,7 +19,7 @@ None.
 - A leaver's share stays in the supply.
 - Only a gain from splitting counts, and never a loss.
 - Envy is only looked for in the samples' own allocations.
-- If the valuation ignores the request of whoever envies or lies, they keep it in the example. There's no option to shrink it.
+- If the valuation ignores the request of whoever envies or lies, they keep it in the example. There's no option to shrink it. It counts as ignored unless a simpler request, or one without the idle goods, is seen to change their values.
 - Favoritism is the gap between a claimant's best and worst order, and not only the distance from the sample's order.
 - A trial that the rule refuses is counted as skipped, and doesn't fail the scorecard unless the property is left with no trials.
 - A sample whose own allocation is impossible gets no trials.

@@ -65,7 +65,15 @@ pub fn shrink_example<G: Goods, R: Request, E>(
     shrinker.accept(start.situation, involved_in(example))
   }
 
-  sift_example(example, edit sample, 1, pinned, search, edit audit, rule, value, edit left)
+  example =
+    sift_example(example, edit sample, 1, pinned, search, edit audit, rule, value, edit left)
+  if pinned is none { return example }
+
+  // A value that's all or nothing is only seen to follow the request once the shares have lost the
+  // same goods.
+  sifted = sift_example(example, edit sample, 1, none, search, edit audit, rule, value, edit left)
+  kept = example.before.situation.claimants[example.subject].request
+  if changes_values(kept, sifted, value) { sifted } else { example }
 }
 
 // Repeats the example's own change with fewer goods, which takes one trial and not a whole search.
@@ -170,13 +178,22 @@ fn must_keep_request<G: Goods, R: Request>(
   if example.change is not :compare(_, _) | :lie(_, _) { return none }
 
   subject = example.before.situation.claimants[example.subject]
-  effect = example.effects[example.subject]
-  holdings = [effect.before, effect.after else panic("nobody has left")]
-  do_values_follow = valid_simpler(subject.request).any(request => {
-    holdings.any(holding => value(Claimant { ..subject, request }, holding.share) != holding.value)
-  })
-
+  do_values_follow =
+    valid_simpler(subject.request).any(request => changes_values(request, example, value))
   if do_values_follow { none } else { subject.name }
+}
+
+// Whether the example's subject would value their shares differently with this request.
+fn changes_values<G: Goods, R: Request>(
+  request: R,
+  example: Example<G, R>,
+  value: Valuation<G, R>,
+) -> Bool {
+  effect = example.effects[example.subject]
+  subject = Claimant { name: effect.name, request }
+  after = effect.after else panic("nobody has left")
+  value(subject, effect.before.share) != effect.before.value
+    or value(subject, after.share) != after.value
 }
 
 fn involved_in<G: Goods, R>(example: Example<G, R>) -> List<Text> {
