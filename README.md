@@ -61,7 +61,7 @@ A bundle is varied in the same ways, for each good that the supply or any reques
 - A ranking has each good put in each of the first five places, and last. A listed good is also swapped with the next and dropped, and the list is cut after it. A ranking of up to 5 goods loses no lie.
 - A request of your own type still gets every valid lie that it offers. To try fewer, give it `fewer_misstatements`.
 
-A property that survives may still fail somewhere else, so give several samples, including some where the supply is scarce. The same inputs always give the same scorecard. The time grows with the square of a sample's size: a simple rule takes under a second for 1,000 claimants, and some seconds for 5,000. Time and memory grow with the cube of the number of goods: 30 claimants take about a second with 21 goods, but from ten seconds to over 40 with 90, and 180 goods can need gigabytes.
+A property that survives may still fail somewhere else, so give several samples, including some where the supply is scarce. The same inputs always give the same scorecard. The time grows with the square of a sample's size: a simple rule takes under a second for 1,000 claimants, and some seconds for 5,000. Time and memory also grow with the square of the number of goods. Lies take under a second and 100 MB for two rankings of 365 goods, and about 10 seconds for 30 bundles of 90. With 365 goods, the lies of a bundle or the larger supplies take some 500 MB, and more supplies are tried if the amounts are large.
 
 | Option | Default | Meaning |
 |-|-|-|
@@ -101,19 +101,19 @@ These are **proved** of `probe`, for any rule and valuation that return, with In
 - **An example's values are your function's,** for each claimant's own shares and the request that they made before the change.
 - **A property is only called broken for a paradox that starts from one of your samples,** or for favoritism and a larger supply, from its claimants in another order or with another supply. So the verdict on lying always rests on a true request.
 - **Every example shows what its property forbids.** For favoritism and envy, that's a difference greater than the declared allowance.
-- **No paradox among the trials is passed over.** If a property isn't called broken, none of its trials that can be judged shows a paradox, on any sample whose own allocation is possible. That includes any two of the orders, and any two supplies in one series of larger ones.
+- **No paradox among the trials is passed over.** If a property isn't called broken, none of its trials that can be judged shows a paradox, on any sample whose own allocation is possible. That includes any two of the orders, and any two of a sample's supplies of which the second is the larger, whichever goods grew.
 
 These are **checked as it runs:**
 - When two orders are too far apart, they're run again to make the example. If that showed no favoritism, `probe` would panic. A pure rule can't cause that.
 - A survivor had at least one trial, which is a rule of its type.
 
 The rest is **only tested:**
-- That the trials are the ones listed above. The proofs hold for whichever lies, splits, departures, orders and supplies are tried, even if there were none.
+- That the trials are the ones listed above, and the limit on lies with many goods. The proofs hold for whichever lies, splits, departures, orders and supplies are tried, even if there were none.
 - That every answer of the rule goes through the check, and which `flaw` an impossible allocation is given.
 - The numbers of trials, skipped trials and allocations, and `passed` and `verdict`.
-- That the example that's shown was shrunk from that sample, how small it gets, and which requests it keeps.
+- That the example that's shown was shrunk from that sample, how small it gets, which goods leave it, and which requests it keeps.
 - That only valid requests are used, that no trial of a sample repeats another, and printing.
 - Which `BadSamples` is given, and that a ranking mustn't list a good twice.
 - That a probe ends and doesn't panic.
 
-The tests probe well-known rules, and compare lies and splits with plain definitions. tests/model.tests probes erratic rules that also refuse, overdraw and return too many, too few or negative shares. It uses numbers, bundles and rankings, with up to 3 samples of up to 8 claimants, and holds each scorecard against every call that the rule really got.
+The tests probe well-known rules, and compare lies and splits with plain definitions. tests/model.tests probes erratic rules that also refuse, overdraw and return too many, too few or negative shares. It uses numbers, bundles and rankings, with up to 3 samples of up to 8 claimants, and holds each scorecard against every call that the rule really got. Other tests draw samples of up to 50 goods, to check which lies are tried and that idle goods leave.

@@ -165,6 +165,8 @@ pub fn probe<G: Goods, R: Request, E>(
     }
 
     invariant audit.follows(fresh, rule, Audit<G, R>.check returned none)
+
+    // Each example is real when it's added, since every start comes from the rule.
     invariant every finding in findings {
       if finding.verdict is :broken(found) { found.is_real(rule, value) }
     }

@@ -26,7 +26,7 @@ pub trait Request: Owned + Copy + Shown {
   also_asking_for(self, _good: Str) -> List<Self> uses nothing { [] }
 
   // If a situation names many goods, these are the only lies that are tried. It's given all of
-  // those goods. With none, `misstatements` and `also_asking_for` are used as usual.
+  // those goods. If it returns none, `misstatements` and `also_asking_for` are used as usual.
   fewer_misstatements(self, _rivals: [Self], _goods: [Text]) -> List<Self>? uses nothing { none }
 
   // The same request without these goods, for shrinking an example. It may stay as it is.
