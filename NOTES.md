@@ -1,7 +1,7 @@
 # Notes
 
 ## Open questions
-None.
+- **Does a good play a part if it only keeps a bystander busy?** We take it that it does, since the paradox goes away without it, and we don't try removing the two together. So envy in a draft of 200 shifts among 90 claimants can keep over 70 of each.
 
 ## Rules that must always hold
 1. A gain from lying is measured by what the liar really wants, and never by the lie.
