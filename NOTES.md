@@ -1,7 +1,7 @@
 # Notes
 
 ## Open questions
-- **Does a good play a part if it only keeps a bystander busy?** We take it that it does, since the paradox goes away without it, and we don't try removing the two together. So envy in a draft of 200 shifts among 90 claimants can keep over 70 of each.
+None.
 
 ## Rules that must always hold
 1. A gain from lying is measured by what the liar really wants, and never by the lie.
@@ -11,23 +11,33 @@
 5. Every example is real, however far it was shrunk and however many goods have left it: the rule gives those shares, and someone gains or loses as it says.
 6. A trial that breaks the property that it's trying is never passed over.
 7. The rule and the valuation are never given a request that isn't valid.
-8. If "no loss from more supply" survives, nobody loses between any judged supply of a sample and a larger judged one.
+8. If "no loss from more supply" survives, nobody loses more than its allowance between any judged supply of a sample and a larger judged one.
+9. No judged trial, or pair of orders or of supplies, shows a larger size for a claimant than the one that's reported, and every reported size above 0 really occurs on that sample.
+10. A property is broken just if some size on a sample exceeds its own allowance, with or without measuring.
+11. A worst case is real, and starts from the user's own sample, apart from the order or the supply that it's about.
+12. Measuring changes no property's verdict, and no property's small example.
 
 ## Other rules
 - A probe fails with `BadSamples` if there are no samples, or one has no claimants, a negative supply, a repeated name, a negative request or a ranking that lists a good twice.
-- The tie-breaking allowance is measured in the claimant's own value, and excuses only favoritism.
+- Each allowance is measured in the claimant's own value, and excuses only its own property. It's never subtracted from a size.
 - A leaver's share stays in the supply.
 - Only a gain from splitting counts, and never a loss.
 - Envy is only looked for in the samples' own allocations.
 - If the valuation ignores the request of whoever envies or lies, they keep it in the example. There's no option to shrink it. It counts as ignored unless a simpler request, or one without the idle goods, is seen to change their values.
 - Favoritism is the gap between a claimant's best and worst order, and not only the distance from the sample's order.
 - A trial that the rule refuses is counted as skipped, and doesn't fail the scorecard unless the property is left with no trials.
-- A sample whose own allocation is impossible gets no trials.
+- A sample whose own allocation is impossible gets no trials. When measuring, it keeps its place among the samples, with no sizes.
 - An impossible allocation fails the scorecard even if it was only met while an example was being shrunk.
 - A twin is listed right after the claimant who split. A ranking is split into its top and the rest.
 - The rule is never asked to divide among nobody. Shrinking stops removing claimants at two, and never empties a supply or a built-in request.
 - A good that has left an example's supply is still named there, with 0 of it, for as long as a request names it.
+- A good that only keeps a bystander busy may stay in an example, since the two aren't removed together. So envy in a draft of 200 shifts among 90 claimants can keep over 70 of each.
 - Idle goods also leave an impossible allocation.
 - Idle goods are looked for once more at the end of shrinking, even if its searches have used up `shrink_effort`.
-- `card.allocations` includes those that were checked while making and shrinking examples, and while shrinking an impossible one.
+- `card.allocations` includes those that were checked while making and shrinking examples, while making a worst case, and while shrinking an impossible one.
+- A finding's skipped trials are those of the samples, and never those of shrinking.
+- A claimant who is in several samples is counted once for each.
+- If a probe meets several impossible allocations, the one that's shown may differ with measuring.
+- A worst case of favoritism goes from the claimant's best order to their worst.
+- The worst cases are printed after all of the small examples.
 - A control character in a name or a good is printed as U+FFFD in a scorecard.
