@@ -11,7 +11,13 @@ import ./request { Request }
 pub type Valuation<G, R> = pure fn(Claimant<R>, G) -> Int
 
 // The largest differences in a claimant's value that are excused.
-pub data Allowances { tie_breaking: Amount = 0, envy: Amount = 0 }
+pub data Allowances {
+  tie_breaking: Amount = 0,
+  envy: Amount = 0,
+  lying: Amount = 0,
+  splitting: Amount = 0,
+  departure: Amount = 0,
+}
 
 // A share, and what it's truly worth to the claimant who holds it.
 pub data Holding<G> { share: G, value: Int }
@@ -50,8 +56,10 @@ spec fn is_forbidden<G, R>(
   match change {
     :compare(envious, _) => at == envious and gain > allowances.envy
     :reorder(_) => gain.abs() > allowances.tie_breaking
-    :enlarge(_) | :leave(_) => gain < 0
-    :split(cheat, _, _) | :lie(cheat, _) => at == cheat and gain > 0
+    :enlarge(_) => gain < 0
+    :leave(_) => -gain > allowances.departure
+    :split(splitter, _, _) => at == splitter and gain > allowances.splitting
+    :lie(liar, _) => at == liar and gain > allowances.lying
   }
 }
 
@@ -149,10 +157,11 @@ pub fn judge<G: Goods, R: Request>(
 
   claim if result is none { is_harmless(change, before, after.shares, value, allowances) }
 
-  // A lie is reported just if the liar truly prefers what it brings.
+  // A lie is reported just if the liar truly gains more by it than is allowed.
   claim if change is :lie(liar, _) {
     (result is not none)
-      == (value(claimants[liar], after.shares[liar]) > value(claimants[liar], before.shares[liar]))
+      == (value(claimants[liar], after.shares[liar])
+        > value(claimants[liar], before.shares[liar]) + allowances.lying)
   }
 
   // A new order is reported just if it makes a difference to someone that isn't allowed.
@@ -170,20 +179,21 @@ pub fn judge<G: Goods, R: Request>(
     }
   }
 
-  // So is a departure, if they stayed.
+  // A departure is reported just if someone who stayed loses more than is allowed.
   claim if change is :leave(leaver) {
     (result is none) == every at, claimant in claimants {
       at == leaver
         or value(claimant, after.shares[if at < leaver { at } else { at - 1 }])
-          >= value(claimant, before.shares[at])
+          >= value(claimant, before.shares[at]) - allowances.departure
     }
   }
 
-  // A split is reported just if the whole claimant prefers what both twins get.
+  // A split is reported just if what both twins get is better for the whole claimant by more than
+  // is allowed.
   claim if change is :split(at, _, _) {
     (result is not none)
       == (value(claimants[at], after.shares[at].plus(after.shares[at + 1]))
-        > value(claimants[at], before.shares[at]))
+        > value(claimants[at], before.shares[at]) + allowances.splitting)
   }
 
   // Envy is reported just if the other share is better by more than is allowed.
@@ -221,8 +231,10 @@ fn is_paradox<G, R>(change: Change<G, R>, effect: Effect<G>, allowances: Allowan
   match change {
     :compare(_, _) => exceeds_by(after, before, allowances.envy)
     :reorder(_) => exceeds_by(max(before, after), min(before, after), allowances.tie_breaking)
-    :enlarge(_) | :leave(_) => after < before
-    :split(_, _, _) | :lie(_, _) => after > before
+    :enlarge(_) => after < before
+    :leave(_) => exceeds_by(before, after, allowances.departure)
+    :split(_, _, _) => exceeds_by(after, before, allowances.splitting)
+    :lie(_, _) => exceeds_by(after, before, allowances.lying)
   }
 }
 

@@ -39,7 +39,7 @@ pub fn World.new(seed: Int, kind: Kind, goods: Size) -> World {
     }
   })
 
-  World {
+  var world = World {
     seed,
     kind,
     samples,
@@ -48,6 +48,11 @@ pub fn World.new(seed: Int, kind: Kind, goods: Size) -> World {
     refuses: Frequency.all[rng.below(4)],
     errs: Frequency.all[rng.below(4)],
   }
+
+  world.allowances.lying = rng.below(3)
+  world.allowances.splitting = rng.below(3)
+  world.allowances.departure = rng.below(3)
+  world
 }
 
 fn random_request(edit rng: random.Rng, kind: Kind, size: Size) -> Numbers {

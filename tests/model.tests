@@ -297,14 +297,14 @@ fn World.breaks(
     :no_envy => before == after
       and @possible_shares(before).any(share => @worth(who, share) > own + @allowances.envy)
     :no_favoritism => is_reordering(before, after) and gain.abs() > @allowances.tie_breaking
-    :no_gain_from_lying => only_they_changed and parts.size == 1 and gain > 0
+    :no_gain_from_lying => only_they_changed and parts.size == 1 and gain > @allowances.lying
     :no_gain_from_splitting => only_they_changed
       and parts is [first, second]
       and @kind.splits(who.request).has((first.request, second.request))
-      and gain > 0
+      and gain > @allowances.splitting
     :no_loss_from_departure => parts.size == 1
       and before.claimants.any(leaver => after == without(leaver.name, before))
-      and gain < 0
+      and -gain > @allowances.departure
     :no_loss_from_more => after.claimants == before.claimants
       and after.supply != before.supply
       and range(0, after.supply.size).all(good => after.supply[good] >= before.supply[good])

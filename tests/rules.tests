@@ -13,6 +13,10 @@ pub fn budget(supply: Int, requests: [Int]) -> Budget {
   Situation { supply, claimants }
 }
 
+pub fn city() -> Budget {
+  Situation(120_000_000, [("Roads", 80_000_000), ("Schools", 55_000_000), ("Parks", 22_000_000)])
+}
+
 // Examples are left as they were found, so that a test can compare them with its sample.
 pub fn only(property: Property) -> Options { Options { properties: [property], shrink_effort: 0 } }
 
@@ -42,6 +46,24 @@ pub fn first_come(situation: Budget) -> List<Int> {
   }
 
   shares
+}
+
+// Grants each request in list order, in full if it fits and else not at all.
+pub fn all_or_nothing(situation: Budget) -> List<Int> {
+  var left = situation.supply, shares = List<Int>()
+  for claimant in situation.claimants {
+    share = if claimant.request <= left { claimant.request } else { 0 }
+    shares.push(share)
+    left -= share
+  }
+
+  shares
+}
+
+// Meets the requests if it can, and otherwise shares by largest remainders.
+pub fn in_cents(situation: Budget) -> List<Int> {
+  requests = as_requested(situation)
+  if requests.sum() <= situation.supply { requests } else { largest_remainders(situation) }
 }
 
 // Hamilton's method. Ties go to whoever is listed first.
