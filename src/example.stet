@@ -19,6 +19,10 @@ pub data Allowances {
   departure: Amount = 0,
 }
 
+// The size of a paradox, in a claimant's true value. It's wide, since values may be at both ends of
+// an Int's range.
+pub type Magnitude = i128 where it >= 0
+
 // A share, and what it's truly worth to the claimant who holds it.
 pub data Holding<G> { share: G, value: Int }
 
@@ -205,7 +209,7 @@ pub fn judge<G: Goods, R: Request>(
 
   (first, end) = positions_at_stake(change, before.shares.size)
   for at in first..end {
-    if is_paradox(change, effect_on(at, change, before, after.shares, value), allowances) {
+    if size_for(at, change, before, after.shares, value) > allowance_for(change, allowances) {
       effects = List.filled_by(
         before.shares.size,
         each => effect_on(each, change, before, after.shares, value),
@@ -218,30 +222,48 @@ pub fn judge<G: Goods, R: Request>(
 }
 
 // A lie or a split may help or hurt bystanders. It's only a paradox if it pays whoever tried it.
-fn positions_at_stake<G, R>(change: Change<G, R>, count: Size) -> (Size, Size) {
+pub fn positions_at_stake<G, R>(change: Change<G, R>, count: Size) -> (Size, Size) {
   match change {
     :compare(at, _) | :split(at, _, _) | :lie(at, _) => (at, at + 1)
     :reorder(_) | :enlarge(_) | :leave(_) => (0, count)
   }
 }
 
-fn is_paradox<G, R>(change: Change<G, R>, effect: Effect<G>, allowances: Allowances) -> Bool {
-  before = effect.before.value
-  after = effect.after?.value else return false
+fn allowance_for<G, R>(change: Change<G, R>, allowances: Allowances) -> Amount {
   match change {
-    :compare(_, _) => exceeds_by(after, before, allowances.envy)
-    :reorder(_) => exceeds_by(max(before, after), min(before, after), allowances.tie_breaking)
-    :enlarge(_) => after < before
-    :leave(_) => exceeds_by(before, after, allowances.departure)
-    :split(_, _, _) => exceeds_by(after, before, allowances.splitting)
-    :lie(_, _) => exceeds_by(after, before, allowances.lying)
+    :compare(_, _) => allowances.envy
+    :reorder(_) => allowances.tie_breaking
+    :enlarge(_) => 0
+    :leave(_) => allowances.departure
+    :split(_, _, _) => allowances.splitting
+    :lie(_, _) => allowances.lying
   }
 }
 
-// The difference is wide, since values may be at both ends of an Int's range.
-pub fn exceeds_by(high: Int, low: Int, allowance: Amount) -> Bool { i128(high) - low > allowance }
+// The size of the paradox for a claimant who has something at stake. It's 0 or less if there's
+// none. This isn't given the situation after the change, so it can't value a share by a false
+// request.
+pub fn size_for<G: Goods, R: Request>(
+  at: Size,
+  change: Change<G, R>,
+  before: Outcome<G, R>,
+  shares_after: [G],
+  value: Valuation<G, R>,
+) -> i128 {
+  claimant = before.situation.claimants[at]
+  share = change.share_after(at, shares_after) else return 0
+  gain = difference(value(claimant, share), value(claimant, before.shares[at]))
+  match change {
+    :compare(_, _) | :split(_, _, _) | :lie(_, _) => gain
+    :reorder(_) => gain.abs()
+    :enlarge(_) | :leave(_) => -gain
+  }
+}
 
-// This isn't given the situation after the change, so it can't value a share by a false request.
+// This is wide, since values may be at both ends of an Int's range.
+pub fn difference(high: Int, low: Int) -> i128 { i128(high) - low }
+
+// This isn't given the situation after the change either.
 fn effect_on<G: Goods, R: Request>(
   at: Size,
   change: Change<G, R>,

@@ -53,4 +53,4 @@ test "each allowance excuses only its own property" {
   expect subject_of(:reorder([1, 2, 0]), [5, 4, 4], Allowances { envy: 9 }) == "Cy"
 }
 
-expect exceeds_by(Int.max_value(), Int.min_value(), Int.max_value())
+expect difference(Int.max_value(), Int.min_value()) == 18_446_744_073_709_551_615

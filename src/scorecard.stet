@@ -1,5 +1,6 @@
 // What a probe finds.
 
+import ./amounts { Amount }
 import ./example { Allowances, Example }
 import ./goods { Goods }
 import ./outcome { Impossible }
@@ -13,6 +14,17 @@ pub table Property       | title: Str {
   no_gain_from_splitting | "No gain from splitting"
   no_loss_from_departure | "No loss from a departure"
   no_loss_from_more      | "No loss from more supply"
+}
+
+internal fn Property.allowance_in(self, allowances: Allowances) -> Amount {
+  match self {
+    :no_envy => allowances.envy
+    :no_favoritism => allowances.tie_breaking
+    :no_gain_from_lying => allowances.lying
+    :no_gain_from_splitting => allowances.splitting
+    :no_loss_from_departure => allowances.departure
+    :no_loss_from_more => 0
+  }
 }
 
 pub type TrialCount = Int where it >= 1

@@ -1,17 +1,14 @@
 // Runs the trials of one property.
 
 import ./change { Change }
-import ./example { Allowances, Example, Valuation, exceeds_by, judge }
-import ./goods { Goods, rises }
+import ./example { Allowances, Example, Valuation, difference, judge, positions_at_stake, size_for }
+import ./goods { Goods }
 import ./orders
 import ./outcome { Audit, Claimant, Outcome, Rule, Situation }
 import ./request { Request }
 import ./scorecard { Property, breaks }
-import ./survival {
-  crosses_harmlessly, envies_nobody, favors_nobody, grows_harmlessly, is_harmless_or_skipped,
-  judged_shares, more_is_harmless, moves_are_harmless, nobody_loses, survives, tops_earlier_steps,
-  value_in_order,
-}
+import ./survival { judged_shares, survives }
+import ./tally { Pair, Tally }
 
 // Counts a property's trials, over all the situations that it's tried on.
 pub type Search {
@@ -46,276 +43,206 @@ pub fn Search.find<G: Goods, R: Request, E>(
 
   claimants = start.situation.claimants
   actors = List.filled_by(claimants.size, at => at).filter(at => may_act(claimants[at]))
-  prove if claimants.all(may_act) {
-    every at in 0..claimants.size { actors.has(at) }
-  }
-
+  var tally = Tally<G, R>.new(claimants.size, @property.allowance_in(@allowances))
   match @property {
-    :no_envy => @compare_shares(start, value, actors)
-    :no_favoritism => @try_orders(edit audit, start, rule, value)
-    :no_gain_from_lying => @try_moves(edit audit, start, rule, value, actors, lies)
-    :no_gain_from_splitting => @try_moves(edit audit, start, rule, value, actors, splits)
-    :no_loss_from_departure => @try_moves(edit audit, start, rule, value, actors, departures)
-    :no_loss_from_more => @grow_supply(edit audit, start, rule, value)
-  }
-}
-
-// Each look that one claimant takes at another's share is a trial.
-fn Search.compare_shares<G: Goods, R: Request>(
-  edit self,
-  start: Outcome<G, R>,
-  value: Valuation<G, R>,
-  actors: [Int],
-) -> Example<G, R>? {
-  claim if result is none {
-    every at in actors { envies_nobody(at, start, value, @allowances) }
+    :no_envy => @compare_shares(edit tally, start, value, actors)
+    :no_favoritism => @try_orders(edit tally, edit audit, start, rule, value)
+    :no_gain_from_lying => @try_moves(edit tally, edit audit, start, rule, value, actors, lies)
+    :no_gain_from_splitting =>
+      @try_moves(edit tally, edit audit, start, rule, value, actors, splits)
+    :no_loss_from_departure =>
+      @try_moves(edit tally, edit audit, start, rule, value, actors, departures)
+    :no_loss_from_more => @grow_supply(edit tally, edit audit, start, rule, value)
   }
 
-  for at in actors {
-    for other in 0..start.shares.size {
-      if other == at { continue }
-      @judged += 1
-      found = judge(:compare(at, other), start, start, value, @allowances)
-      if found is not none { return found }
-    }
-  }
-
-  none
+  @first_example(tally, edit audit, start, rule, value)
 }
 
-// What a claimant's share is worth in the order that has this number.
-data Standing { order: Size, value: Int }
-
-spec fn are_close(worst: [Standing], best: [Standing], count: Int, allowances: Allowances) -> Bool {
-  worst.size == count
-    and best.size == count
-    and every at in 0..count { best[at].value - worst[at].value <= allowances.tie_breaking }
-}
-
-// Compares each claimant's worst order with their best. Two orders can both be within the allowance
-// of the sample's, and still be too far from each other.
-fn Search.try_orders<G: Goods, R: Request, E>(
-  edit self,
+// Returns an example of the tally's first break, if it has one.
+fn Search.first_example<G: Goods, R: Request, E>(
+  self,
+  tally: Tally<G, R>,
   edit audit: Audit<G, R>,
   start: Outcome<G, R>,
   rule: Rule<G, R, E>,
   value: Valuation<G, R>,
 ) -> Example<G, R>? {
-  claim if result is some(found) and start.comes_from(rule) { found.is_real(rule, value) }
-  claim if result is some(found) { found.starts_from(start.situation) }
-  claim audit.follows(old audit, rule, Audit<G, R>.check returned none)
-  claim if result is none { favors_nobody(start, rule, value, @allowances) }
+  pair = try tally.first_break
+  if tally.example is some(at_hand) { return at_hand }
 
-  claimants = start.situation.claimants
-  var worst = List.filled_by(claimants.size, at => Standing {
-    order: 0,
-    value: value(claimants[at], start.shares[at]),
-  })
+  (change, before, after) = replay(edit audit, pair, start, rule)
+  found = judge(change, before, after, value, @allowances)
+    else panic("the pair was beyond the allowance when it was first tried")
+  found
+}
 
-  var best = copy worst
-  for order in 1..orders.count(claimants.size) {
-    invariant audit.follows(old audit, rule, Audit<G, R>.check returned none)
-    invariant are_close(worst, best, claimants.size, @allowances)
-    invariant every at in 0..claimants.size {
-      every done in 0..order {
-        if value_in_order(at, done, start, rule, value) is some(seen) {
-          worst[at].value <= seen <= best[at].value
-        }
-      }
-    }
-
-    positions = orders.positions(claimants.size, order)
-    outcome = @run_trial(edit audit, :reorder(positions), start, rule) else continue
-    prove every at, claimant in claimants {
-      value_in_order(at, order, start, rule, value)
-        == value(claimant, outcome.shares[positions[at]])
-    }
-
-    for at, claimant in claimants {
-      invariant are_close(worst, best, claimants.size, @allowances)
-      invariant every each in 0..claimants.size {
-        every done in 0..if each < at { order + 1 } else { order } {
-          if value_in_order(each, done, start, rule, value) is some(seen) {
-            worst[each].value <= seen <= best[each].value
-          }
-        }
-      }
-
-      standing = Standing { order, value: value(claimant, outcome.shares[positions[at]]) }
-      if standing.value < worst[at].value { worst[at] = standing }
-      if standing.value > best[at].value { best[at] = standing }
-      if exceeds_by(best[at].value, worst[at].value, @allowances.tie_breaking) {
-        to_best: Change<G, R> = :reorder(orders.positions(claimants.size, best[at].order))
-        to_worst: Change<G, R> =
-          :reorder(orders.between(claimants.size, best[at].order, worst[at].order))
-        before = run_again(edit audit, to_best, start, rule)
-        after = run_again(edit audit, to_worst, before, rule)
-        found = judge(to_worst, before, after, value, @allowances)
-          else panic("the two orders were too far apart when they were first tried")
-        return found
-      }
+// Each look that one claimant takes at another's share is a trial.
+fn Search.compare_shares<G: Goods, R: Request>(
+  edit self,
+  edit tally: Tally<G, R>,
+  start: Outcome<G, R>,
+  value: Valuation<G, R>,
+  actors: [Int],
+) {
+  for at in actors {
+    for other in 0..start.shares.size {
+      if other == at { continue }
+      @judged += 1
+      @weigh(edit tally, :compare(at, other), start, start, value)
+      if tally.is_broken() { return }
     }
   }
-
-  none
 }
 
 // Lets each claimant in turn make each of their moves, while the others stay as they are.
 fn Search.try_moves<G: Goods, R: Request, E>(
   edit self,
+  edit tally: Tally<G, R>,
   edit audit: Audit<G, R>,
   start: Outcome<G, R>,
   rule: Rule<G, R, E>,
   value: Valuation<G, R>,
   actors: [Int],
   moves_of: fn(Size, Situation<G, R>) -> List<Change<G, R>>,
-) -> Example<G, R>? {
-  claim if result is some(found) and start.comes_from(rule) { found.is_real(rule, value) }
-  claim if result is some(found) { found.starts_from(start.situation) }
-  claim audit.follows(old audit, rule, Audit<G, R>.check returned none)
-  claim if result is none {
-    every at in actors {
-      moves_are_harmless(at, moves_of, start, rule, value, @allowances)
-    }
-  }
-
-  for done, at in actors {
-    invariant audit.follows(old audit, rule, Audit<G, R>.check returned none)
-    invariant every earlier in actors[..done] {
-      moves_are_harmless(earlier, moves_of, start, rule, value, @allowances)
-    }
-
-    moves = moves_of(at, start.situation)
-    for tried, change in moves {
-      invariant audit.follows(old audit, rule, Audit<G, R>.check returned none)
-      invariant every earlier in moves[..tried] {
-        is_harmless_or_skipped(earlier, start, rule, value, @allowances)
-      }
-
+) {
+  for at in actors {
+    for change in moves_of(at, start.situation) {
       after = @run_trial(edit audit, change, start, rule) else continue
-      found = judge(change, start, after, value, @allowances)
-      if found is not none { return found }
+      @weigh(edit tally, change, start, after, value)
+      if tally.is_broken() { return }
     }
   }
+}
 
-  none
+// Tallies what a change does to each claimant who has something at stake.
+fn Search.weigh<G: Goods, R: Request>(
+  self,
+  edit tally: Tally<G, R>,
+  change: Change<G, R>,
+  start: Outcome<G, R>,
+  after: Outcome<G, R>,
+  value: Valuation<G, R>,
+) {
+  was_broken = tally.is_broken()
+  (first, end) = positions_at_stake(change, start.shares.size)
+  for at in first..end {
+    size = size_for(at, change, start, after.shares, value)
+    if size > tally.sizes[at] { tally.raise(at, size, :change(copy change)) }
+  }
+
+  if tally.is_broken() and not was_broken {
+    tally.example = judge(change, start, after, value, @allowances)
+  }
+}
+
+// What a claimant's share is worth in the order that has this number.
+data Standing { order: Size, value: Int }
+
+// Compares each claimant's worst order with their best. Two orders can both be within the allowance
+// of the sample's, and still be too far from each other.
+fn Search.try_orders<G: Goods, R: Request, E>(
+  edit self,
+  edit tally: Tally<G, R>,
+  edit audit: Audit<G, R>,
+  start: Outcome<G, R>,
+  rule: Rule<G, R, E>,
+  value: Valuation<G, R>,
+) {
+  claimants = start.situation.claimants
+  var worst = values_in(start, value).map(own => Standing { order: 0, value: own })
+  var best = copy worst
+  for order in 1..orders.count(claimants.size) {
+    positions = orders.positions(claimants.size, order)
+    outcome = @run_trial(edit audit, :reorder(positions), start, rule) else continue
+    for at, claimant in claimants {
+      standing = Standing { order, value: value(claimant, outcome.shares[positions[at]]) }
+      if standing.value < worst[at].value { worst[at] = standing }
+      if standing.value > best[at].value { best[at] = standing }
+      gap = difference(best[at].value, worst[at].value)
+      if gap > tally.sizes[at] {
+        tally.raise(at, gap, :orders(best[at].order, worst[at].order))
+      }
+    }
+
+    if tally.is_broken() { return }
+  }
 }
 
 // For each supply of a path, what each claimant's share is worth, or none if it was skipped.
 type PathValues = List<List<Int>?>
 
-// Whether these are the values of the path's first steps.
-spec fn records<G: Goods, R: Request, E>(
-  values: PathValues,
-  path: [G],
-  start: Outcome<G, R>,
-  rule: Rule<G, R, E>,
-  value: Valuation<G, R>,
-) -> Bool {
-  claimants = start.situation.claimants
-  values.size <= path.size and every step, entry in values {
-    if judged_shares(:enlarge(path[step]), start.situation, rule) is some(shares) {
-      shares.size == claimants.size
-        and entry is some(seen)
-        and seen.size == claimants.size
-        and every at, claimant in claimants { seen[at] == value(claimant, shares[at]) }
-    }
-  }
-}
-
 // Looks for a loss between any two supplies that can be judged, first along each path, and then
 // from one path to another. Each supply is one trial, however many others it's compared with.
 fn Search.grow_supply<G: Goods, R: Request, E>(
   edit self,
+  edit tally: Tally<G, R>,
   edit audit: Audit<G, R>,
   start: Outcome<G, R>,
   rule: Rule<G, R, E>,
   value: Valuation<G, R>,
-) -> Example<G, R>? {
-  claim if result is some(found) and start.comes_from(rule) { found.is_real(rule, value) }
-  claim if result is some(found) { found.starts_from(start.situation) }
-  claim audit.follows(old audit, rule, Audit<G, R>.check returned none)
-  claim if result is none { more_is_harmless(start, rule, value) }
-
+) {
   paths = start.situation.supply.growth_paths(start.situation.wanted_goods())
   var values = List<PathValues>()
-  for done, path in paths {
-    invariant audit.follows(old audit, rule, Audit<G, R>.check returned none)
-    invariant values.size == done and every at in 0..done {
-      grows_harmlessly(paths[at], paths[at].size, start, rule, value)
-        and values[at].size == paths[at].size
-        and records(values[at], paths[at], start, rule, value)
-    }
-
-    var seen = PathValues()
-    found = @follow_path(edit audit, start, rule, value, path, edit seen)
-    if found is not none { return found }
-    values.push(seen)
+  for path in paths {
+    values.push(@follow_path(edit tally, edit audit, start, rule, value, path))
+    if tally.is_broken() { return }
   }
 
   last = paths.size - 1
   for at in 0..last {
-    invariant audit.follows(old audit, rule, Audit<G, R>.check returned none)
-    invariant every done in 0..at {
-      crosses_harmlessly(paths[done], paths[last], start, rule, value)
-    }
-
-    (from, to) = find_loss(paths[at], values[at], paths[last], values[last]) else continue
-    before = run_again(edit audit, :enlarge(paths[at][from]), start, rule)
-    after = run_again(edit audit, :enlarge(paths[last][to]), start, rule)
-    found = judge(:enlarge(paths[last][to]), before, after, value, @allowances)
-      else panic("someone lost between the two supplies when they were first tried")
-    return found
+    cross_paths(edit tally, paths[at], values[at], paths[last], values[last])
+    if tally.is_broken() { return }
   }
-
-  none
 }
 
-// Compares each supply with the one before it, since a claimant can lose what an earlier step gave
-// them without ever falling below where they started. Adds the values of each to `seen`.
+// What a claimant's share is worth after this many steps of a path.
+data Peak { steps: Size, value: Int }
+
+// Compares what each claimant has at each supply with the most that they had before it. They can
+// lose what an earlier step gave them without ever falling below where they started, and can lose
+// it a little at a time. Returns the values at the supplies that were tried.
 fn Search.follow_path<G: Goods, R: Request, E>(
   edit self,
+  edit tally: Tally<G, R>,
   edit audit: Audit<G, R>,
   start: Outcome<G, R>,
   rule: Rule<G, R, E>,
   value: Valuation<G, R>,
   path: [G],
-  edit seen: PathValues,
-) -> Example<G, R>? {
-  proved require seen.is_empty(), rises(start.situation.supply, path)
-
-  claim if result is some(found) and start.comes_from(rule) { found.is_real(rule, value) }
-  claim if result is some(found) { found.starts_from(start.situation) }
-  claim audit.follows(old audit, rule, Audit<G, R>.check returned none)
-  claim if result is none { grows_harmlessly(path, path.size, start, rule, value) }
-  claim if result is none {
-    seen.size == path.size and records(seen, path, start, rule, value)
-  }
-
-  var before = start
-  for at, supply in path {
-    invariant seen.size == at and records(seen, path, start, rule, value)
-    invariant audit.follows(old audit, rule, Audit<G, R>.check returned none)
-    invariant every later in at..path.size { before.situation.supply.is_less_than(path[later]) }
-    invariant if start.comes_from(rule) { before.comes_from(rule) }
-    invariant identical(before.situation.claimants, start.situation.claimants)
-    invariant grows_harmlessly(path, at, start, rule, value)
-    invariant tops_earlier_steps(before.shares, path, at, start, rule, value)
-
+) -> PathValues {
+  var before = start, seen = PathValues()
+  var peaks = values_in(start, value).map(own => Peak { steps: 0, value: own })
+  for step, supply in path {
     after = @run_trial(edit audit, :enlarge(supply), start, rule) else {
       seen.push(none)
       continue
     }
 
-    found = judge(:enlarge(supply), before, after, value, @allowances)
-    if found is not none { return found }
-    prove nobody_loses(start.situation.claimants, before.shares, after.shares, value)
-    prove tops_earlier_steps(after.shares, path, at, start, rule, value)
-    seen.push(values_in(after, value))
+    was_broken = tally.is_broken()
+    values = values_in(after, value)
+    for at, own in values {
+      loss = difference(peaks[at].value, own)
+      if loss > tally.sizes[at] {
+        tally.raise(at, loss, :supplies(supply_after(peaks[at].steps, start, path), supply))
+      }
+
+      if loss <= 0 { peaks[at] = Peak { steps: step + 1, value: own } }
+    }
+
+    if tally.is_broken() and not was_broken {
+      tally.example = judge(:enlarge(supply), before, after, value, @allowances)
+    }
+
+    seen.push(values)
+    if tally.is_broken() { break }
     before = after
   }
 
-  none
+  seen
+}
+
+fn supply_after<G: Goods, R>(steps: Size, start: Outcome<G, R>, path: [G]) -> G {
+  if steps == 0 { start.situation.supply } else { path[steps - 1] }
 }
 
 fn values_in<G: Goods, R>(outcome: Outcome<G, R>, value: Valuation<G, R>) -> List<Int> {
@@ -323,37 +250,25 @@ fn values_in<G: Goods, R>(outcome: Outcome<G, R>, value: Valuation<G, R>) -> Lis
   List.filled_by(claimants.size, at => value(claimants[at], outcome.shares[at]))
 }
 
-// Returns the positions of a supply on the first path and a larger one on the second, if someone
-// loses between them.
-fn find_loss<G: Goods>(
+// Tallies the losses from each supply of the first path to each larger one of the second.
+fn cross_paths<G: Goods, R: Request>(
+  edit tally: Tally<G, R>,
   first: [G],
   first_values: PathValues,
   second: [G],
   second_values: PathValues,
-) -> (Size, Size)? {
-  claim if result is some((from, to)) {
-    from < first.size and to < second.size and first[from].is_less_than(second[to])
-  } else {
-    every to, larger in second {
-      every from, smaller in first {
-        if smaller.is_less_than(larger)
-            and second_values.get(to) is some(some(after))
-            and first_values.get(from) is some(some(before)) {
-          every at, value in before { at < after.size and after[at] >= value }
-        }
-      }
-    }
-  }
-
+) {
   for to, larger in second {
     after = second_values[to] else continue
     for from, smaller in first {
       before = first_values[from] else continue
-      if any_falls(before, after) and smaller.can_grow_to(larger) { return (from, to) }
+      if not (any_falls(before, after) and smaller.can_grow_to(larger)) { continue }
+      for at, own in before {
+        loss = difference(own, after[at])
+        if loss > tally.sizes[at] { tally.raise(at, loss, :supplies(smaller, larger)) }
+      }
     }
   }
-
-  none
 }
 
 fn any_falls(before: [Int], after: [Int]) -> Bool {
@@ -386,7 +301,29 @@ fn Search.run_trial<G: Goods, R: Request, E>(
   after
 }
 
-// Repeats a trial that was judged, since keeping every outcome would take too much memory.
+// Makes a pair's change and outcomes again, since keeping every outcome would take too much memory.
+fn replay<G: Goods, R: Request, E>(
+  edit audit: Audit<G, R>,
+  pair: Pair<G, R>,
+  start: Outcome<G, R>,
+  rule: Rule<G, R, E>,
+) -> (Change<G, R>, Outcome<G, R>, Outcome<G, R>) {
+  count = start.shares.size
+  (before, change): (Outcome<G, R>, Change<G, R>) = match pair {
+    :change(change) => (start, change)
+    :orders(from, to) => (
+      run_again(edit audit, :reorder(orders.positions(count, from)), start, rule),
+      :reorder(orders.between(count, from, to)),
+    )
+    :supplies(smaller, larger) =>
+      (run_again(edit audit, :enlarge(smaller), start, rule), :enlarge(larger))
+  }
+
+  after = run_again(edit audit, change, before, rule)
+  (change, before, after)
+}
+
+// Repeats a trial that was judged.
 fn run_again<G: Goods, R: Request, E>(
   edit audit: Audit<G, R>,
   change: Change<G, R>,
