@@ -17,6 +17,7 @@ pub data Allowances {
   lying: Amount = 0,
   splitting: Amount = 0,
   departure: Amount = 0,
+  more_supply: Amount = 0,
 }
 
 // The size of a paradox, in a claimant's true value. It's wide, since values may be at both ends of
@@ -60,7 +61,7 @@ spec fn is_forbidden<G, R>(
   match change {
     :compare(envious, _) => at == envious and gain > allowances.envy
     :reorder(_) => gain.abs() > allowances.tie_breaking
-    :enlarge(_) => gain < 0
+    :enlarge(_) => -gain > allowances.more_supply
     :leave(_) => -gain > allowances.departure
     :split(splitter, _, _) => at == splitter and gain > allowances.splitting
     :lie(liar, _) => at == liar and gain > allowances.lying
@@ -176,14 +177,15 @@ pub fn judge<G: Goods, R: Request>(
     }
   }
 
-  // A larger supply is reported just if someone is worse off.
+  // A larger supply is reported just if someone loses more than is allowed.
   claim if change is :enlarge(_) {
     (result is none) == every at, claimant in claimants {
-      value(claimant, after.shares[at]) >= value(claimant, before.shares[at])
+      value(claimant, after.shares[at])
+        >= value(claimant, before.shares[at]) - allowances.more_supply
     }
   }
 
-  // A departure is reported just if someone who stayed loses more than is allowed.
+  // So is a departure, if they stayed.
   claim if change is :leave(leaver) {
     (result is none) == every at, claimant in claimants {
       at == leaver
@@ -233,7 +235,7 @@ fn allowance_for<G, R>(change: Change<G, R>, allowances: Allowances) -> Amount {
   match change {
     :compare(_, _) => allowances.envy
     :reorder(_) => allowances.tie_breaking
-    :enlarge(_) => 0
+    :enlarge(_) => allowances.more_supply
     :leave(_) => allowances.departure
     :split(_, _, _) => allowances.splitting
     :lie(_, _) => allowances.lying

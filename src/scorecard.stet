@@ -23,7 +23,7 @@ internal fn Property.allowance_in(self, allowances: Allowances) -> Amount {
     :no_gain_from_lying => allowances.lying
     :no_gain_from_splitting => allowances.splitting
     :no_loss_from_departure => allowances.departure
-    :no_loss_from_more => 0
+    :no_loss_from_more => allowances.more_supply
   }
 }
 

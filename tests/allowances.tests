@@ -1,7 +1,7 @@
 // An allowance excuses sizes up to and including it, for its own property alone.
 
-import paradoxes { Allowances, Options, Property, Scorecard, probe }
-import ./rules { all_or_nothing, budget, city, in_cents, up_to_request }
+import paradoxes { Allowances, Amount, Options, Property, Scorecard, probe }
+import ./rules { all_or_nothing, budget, city, first_example, in_cents, tapering, up_to_request }
 
 fn city_card(allowances: Allowances) -> Scorecard<Int, Int> {
   probe(in_cents, [city()], up_to_request, Options { allowances })
@@ -36,4 +36,17 @@ test "a loss from a departure is excused up to its allowance" {
   card = probe(all_or_nothing, [budget(10, [5]), budget(10, [6, 8, 4])], up_to_request, options)
   verdict = card.verdict(:no_loss_from_departure)
   expect if survives { verdict is :survived(3) } else { verdict is :broken(_) }
+}
+
+fn allowing_a_loss_of(more_supply: Amount) -> Options {
+  Options { properties: [:no_loss_from_more], allowances: Allowances { more_supply } }
+}
+
+test "small losses from more supply add up, though each step is within the allowance" {
+  samples = [budget(10, [100, 100])]
+  example = first_example(probe(tapering, samples, up_to_request, allowing_a_loss_of(6)))
+  expect example.before.shares[0] == 15 and example.after.shares[0] == 8
+
+  card = probe(tapering, samples, up_to_request, allowing_a_loss_of(7))
+  expect card.verdict(:no_loss_from_more) is :survived(50)
 }

@@ -52,6 +52,7 @@ pub fn World.new(seed: Int, kind: Kind, goods: Size) -> World {
   world.allowances.lying = rng.below(3)
   world.allowances.splitting = rng.below(3)
   world.allowances.departure = rng.below(3)
+  world.allowances.more_supply = rng.below(3)
   world
 }
 

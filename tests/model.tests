@@ -8,7 +8,7 @@ import paradoxes {
 }
 import /src/goods { Goods }
 import ./erratic { Scene, World }
-import ./plain { Numbered, Numbers, bundle_size, growth_paths, has_loss, permutations, range }
+import ./plain { Numbered, Numbers, bundle_size, growth_paths, largest_losses, permutations, range }
 import ./rules { Refused }
 
 port Witness {
@@ -268,10 +268,12 @@ fn has_paradox(world: World, property: Property, sample: Scene, trials: [Scene])
     }
     :no_loss_from_more => {
       supplies = [sample.supply].list() + judged.map(trial => trial.supply)
-      return has_loss(supplies, supply => {
+      losses = largest_losses(supplies, supply => {
         scene = Scene { ..sample, supply }
         sample.claimants.map(who => world.worth(who, world.share_of(who.name, scene)))
       })
+
+      return losses.any(loss => loss > world.allowances.more_supply)
     }
   }
 
@@ -308,7 +310,7 @@ fn World.breaks(
     :no_loss_from_more => after.claimants == before.claimants
       and after.supply != before.supply
       and range(0, after.supply.size).all(good => after.supply[good] >= before.supply[good])
-      and gain < 0
+      and -gain > @allowances.more_supply
   }
 }
 

@@ -98,16 +98,23 @@ pub fn growth_paths(supply: Numbers) -> List<List<Numbers>> {
   paths
 }
 
-// Whether anyone's value falls from one of the supplies to another that has no less of any good.
-pub fn has_loss(supplies: [Numbers], values_at: fn(Numbers) -> Numbers) -> Bool {
+// The most that each claimant's value falls from one of the supplies to another that has no less of
+// any good.
+pub fn largest_losses(supplies: [Numbers], values_at: fn(Numbers) -> Numbers) -> Numbers {
   values = supplies.map(values_at)
+  var losses = values[0].map(_ => 0)
   for from, smaller in supplies {
     for to, larger in supplies {
-      if falls(values[from], values[to]) and not falls(smaller, larger) { return true }
+      if not falls(values[from], values[to]) or falls(smaller, larger) { continue }
+      for at, edit loss in losses { loss = max(loss, values[from][at] - values[to][at]) }
     }
   }
 
-  false
+  losses
+}
+
+pub fn has_loss(supplies: [Numbers], values_at: fn(Numbers) -> Numbers) -> Bool {
+  largest_losses(supplies, values_at).any(loss => loss > 0)
 }
 
 fn falls(before: Numbers, after: Numbers) -> Bool {

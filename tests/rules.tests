@@ -66,6 +66,13 @@ pub fn in_cents(situation: Budget) -> List<Int> {
   if requests.sum() <= situation.supply { requests } else { largest_remainders(situation) }
 }
 
+// The first of two claimants gets the whole supply up to 15, and then loses a unit at a time.
+pub fn tapering(situation: Budget) -> List<Int> {
+  supply = situation.supply
+  first = if supply <= 15 { supply } else { max(30 - supply, 8) }
+  [first, supply - first]
+}
+
 // Hamilton's method. Ties go to whoever is listed first.
 pub fn largest_remainders(situation: Budget) -> List<Int> {
   requests = as_requested(situation)

@@ -1,6 +1,6 @@
 // A loss counts between any two supplies that were judged, if the second is the larger.
 
-import paradoxes { Bundle, Claimant, Example, Options, Situation, Verdict, probe }
+import paradoxes { Allowances, Bundle, Claimant, Example, Options, Situation, Verdict, probe }
 import random
 import ./days { days, days_in }
 import ./plain { Numbered, Numbers, bundle_size, growth_paths, has_loss }
@@ -55,6 +55,15 @@ test "a loss is found though only one pair of supplies shows it" {
 
 test "two supplies aren't compared if each has more of something" {
   expect verdict_for(machine(6, 6), machine(7, 2)) is :survived(102)
+}
+
+test "a loss between two series is excused up to its allowance" {
+  (more_supply, survives) = each((4, false), (5, true))
+  options = Options { properties: [:no_loss_from_more], allowances: Allowances { more_supply } }
+  sample = Situation(machine(2, 2), [("Video", machine(4, 4)), ("Mail", machine(4, 2))])
+  card = probe(whole_jobs, [sample], (job, share) => 5 * runs(job, share), options)
+  verdict = card.verdict(:no_loss_from_more)
+  expect if survives { verdict is :survived(102) } else { verdict is :broken(_) }
 }
 
 test "a loss between two series is shown without the goods that play no part in it" {
