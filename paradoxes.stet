@@ -7,6 +7,7 @@ import ./src/bundle
 import ./src/change
 import ./src/example { Valuation }
 import ./src/goods { Goods }
+import ./src/measurement
 import ./src/outcome { Audit, Rule }
 import ./src/ranking
 import ./src/request
@@ -30,6 +31,9 @@ pub type Scorecard<G: Goods, R> = scorecard.Scorecard<G, R>
 pub type Finding<G: Goods, R> = scorecard.Finding<G, R>
 pub type Verdict<G: Goods, R> = scorecard.Verdict<G, R>
 pub type TrialCount = scorecard.TrialCount
+pub type Measurement = measurement.Measurement
+pub type Reading = measurement.Reading
+pub type Magnitude = example.Magnitude
 pub type Example<G: Goods, R> = example.Example<G, R>
 pub type Change<G, R> = change.Change<G, R>
 pub type Outcome<G: Goods, R> = outcome.Outcome<G, R>
@@ -43,6 +47,8 @@ pub data Options {
   allowances: Allowances = Allowances {},
   // About how many trials may go into making each example small. With 0, it's left as it was found.
   shrink_effort: Size = 100_000,
+  // Whether to run every trial, even after a break, and report how large the paradoxes are.
+  measure: Bool = false,
 }
 
 // Each Size is a sample's position, and each Text is a claimant's name.
@@ -137,30 +143,30 @@ pub fn probe<G: Goods, R: Request, E>(
 
   check_samples(samples)
 
-  var audit = Audit<G, R>.new(), starts = List<Outcome<G, R>>()
+  // Each sample has a start, unless its own allocation is impossible.
+  var audit = Audit<G, R>.new(), starts = List<Outcome<G, R>?>()
   spec fresh = audit
   for at, sample in samples {
-    invariant every start: Outcome<G, R> {
-      if start.comes_from(rule)
-          and any done in 0..at { identical(samples[done], start.situation) } {
-        any kept in starts { identical(kept, start) }
+    invariant audit.follows(fresh, rule, Audit<G, R>.check returned none)
+    invariant starts.size == at and are_starts(starts, rule)
+    invariant every done, entry in starts {
+      if entry is some(start) {
+        identical(samples[done], start.situation)
+      } else {
+        rule(samples[done]) returns shares and not outcome.is_possible(samples[done], shares)
       }
     }
 
-    invariant audit.follows(fresh, rule, Audit<G, R>.check returned none)
-    invariant every start in starts { start.comes_from(rule) }
-    invariant every start in starts {
-      any sample_at in 0..at { identical(samples[sample_at], start.situation) }
-    }
-
-    if audit.check(sample, rule(sample)) is some(start) { starts.push(start) }
+    starts.push(audit.check(sample, rule(sample)))
   }
 
   var findings = List<Finding<G, R>>()
   for property in options.properties {
     invariant every finding in findings {
-      finding.verdict is :broken(_) or every start in starts {
-        survives(finding.property, start, rule, value, options.allowances)
+      finding.verdict is :broken(_) or every entry in starts {
+        if entry is some(start) {
+          survives(finding.property, start, rule, value, options.allowances)
+        }
       }
     }
 
@@ -182,35 +188,48 @@ pub fn probe<G: Goods, R: Request, E>(
 fn assess<G: Goods, R: Request, E>(
   property: Property,
   edit audit: Audit<G, R>,
-  starts: [Outcome<G, R>],
+  starts: [Outcome<G, R>?],
   rule: Rule<G, R, E>,
   value: Valuation<G, R>,
   options: Options,
 ) -> Finding<G, R> {
+  proved require are_starts(starts, rule)
+
   claim result.property == property
   claim if result.verdict is not :broken(_) {
-    every start in starts { survives(property, start, rule, value, options.allowances) }
+    every entry in starts {
+      if entry is some(start) { survives(property, start, rule, value, options.allowances) }
+    }
   }
 
   claim if result.verdict is :broken(found) {
     scorecard.breaks(found, property, options.allowances)
   }
 
-  claim if result.verdict is :broken(found) and every start in starts { start.comes_from(rule) } {
-    found.is_real(rule, value)
-  }
-
-  claim if result.verdict is :broken(_) and every start in starts { start.comes_from(rule) } {
-    any start in starts {
-      is_broken_on(start.situation, property, rule, value, options.allowances)
+  claim if result.verdict is :broken(found) { found.is_real(rule, value) }
+  claim if result.verdict is :broken(_) {
+    any entry in starts {
+      entry is some(start)
+        and is_broken_on(start.situation, property, rule, value, options.allowances)
     }
   }
 
   claim audit.follows(old audit, rule, Audit<G, R>.check returned none)
 
-  var trials = Search(property, options.allowances)
-  for start in starts {
-    found = trials.find(edit audit, start, rule, value, _ => true) else continue
+  var verdict = Verdict<G, R>.untested, readings = List<Reading>()
+  for entry in starts {
+    start = entry else {
+      readings.push(Reading {})
+      continue
+    }
+
+    var trials = Search(property, options.allowances, options.measure)
+    tally = trials.run(edit audit, start, rule, value, _ => true)
+    sizes = if trials.judged > 0 { tally.sizes } else { none }
+    readings.push(Reading { judged: trials.judged, skipped: trials.skipped, sizes })
+    if verdict is :broken(_) { continue }
+
+    found = trials.first_example(tally, edit audit, start, rule, value) else continue
     var retrials = Search(property, options.allowances)
     small = shrink_example(
       found,
@@ -221,11 +240,24 @@ fn assess<G: Goods, R: Request, E>(
       value,
       options.shrink_effort,
     )
-    return Finding { property, verdict: :broken(small), skipped: trials.skipped }
+    verdict = :broken(small)
+    if not options.measure { break }
   }
 
-  verdict: Verdict<G, R> = if trials.judged > 0 { :survived(trials.judged) } else { :untested }
-  Finding { property, verdict, skipped: trials.skipped }
+  judged = readings.sum(reading => reading.judged)
+  if verdict is :untested and judged > 0 { verdict = :survived(judged) }
+
+  skipped = readings.sum(reading => reading.skipped)
+  if not options.measure { return Finding { property, verdict, skipped } }
+
+  allowance = property.allowance_in(options.allowances)
+  Finding { property, verdict, skipped, measurement: Measurement { allowance, samples: readings } }
+}
+
+spec fn are_starts<G: Goods, R, E>(starts: [Outcome<G, R>?], rule: Rule<G, R, E>) -> Bool {
+  every entry in starts {
+    if entry is some(start) { start.comes_from(rule) }
+  }
 }
 
 spec fn is_broken_on<G: Goods, R: Request, E>(

@@ -3,6 +3,7 @@
 import ./amounts { Amount }
 import ./example { Allowances, Example }
 import ./goods { Goods }
+import ./measurement { Measurement }
 import ./outcome { Impossible }
 import ./report
 import ./request { Request }
@@ -16,7 +17,7 @@ pub table Property       | title: Str {
   no_loss_from_more      | "No loss from more supply"
 }
 
-internal fn Property.allowance_in(self, allowances: Allowances) -> Amount {
+pub fn Property.allowance_in(self, allowances: Allowances) -> Amount {
   match self {
     :no_envy => allowances.envy
     :no_favoritism => allowances.tie_breaking
@@ -41,6 +42,8 @@ pub data Finding<G: Goods, R> {
   verdict: Verdict<G, R>,
   // Trials that weren't judged, because the rule refused them or its shares were impossible.
   skipped: Int,
+  // This is none unless the probe was measuring.
+  measurement: Measurement? = none,
 }
 
 pub data Scorecard<G: Goods, R> {
@@ -64,6 +67,11 @@ pub fn Scorecard.passed(self) -> Bool {
 // A property that wasn't chosen is untested.
 pub fn Scorecard.verdict<G: Goods, R: Copy>(self, property: Property) -> Verdict<G, R> {
   @findings.first_where(finding => finding.property == property)?.verdict else :untested
+}
+
+// Returns none if the probe wasn't measuring, or the property wasn't chosen.
+pub fn Scorecard.measurement(self, property: Property) -> Measurement? {
+  @findings.first_where(finding => finding.property == property)?.measurement
 }
 
 // Whether the example is an experiment on this property, and shows that it doesn't hold.

@@ -14,16 +14,25 @@ import ./tally { Pair, Tally }
 pub type Search {
   pub readonly property: Property,
   pub readonly allowances: Allowances,
+  // Whether the trials go on after a break.
+  pub readonly is_measuring: Bool,
   pub readonly judged: Int = 0,
   pub readonly skipped: Int = 0,
 }
 
-pub fn Search.new(property: Property, allowances: Allowances) -> Search {
-  Search { property, allowances }
+pub fn Search.new(
+  property: Property,
+  allowances: Allowances,
+  is_measuring: Bool = false,
+) -> Search {
+  Search { property, allowances, is_measuring }
 }
 
-// Tries changes to one situation, until one of them breaks the property. Only those for whom
-// `may_act` is true will envy, lie, split or leave.
+fn Search.can_stop<G: Goods, R: Owned>(self, tally: Tally<G, R>) -> Bool {
+  tally.is_broken() and not @is_measuring
+}
+
+// Returns an example of the first trial on this situation that breaks the property, if any does.
 pub fn Search.find<G: Goods, R: Request, E>(
   edit self,
   edit audit: Audit<G, R>,
@@ -41,6 +50,20 @@ pub fn Search.find<G: Goods, R: Request, E>(
   claim if result is some(found) { found.starts_from(start.situation) }
   claim audit.follows(old audit, rule, Audit<G, R>.check returned none)
 
+  tally = @run(edit audit, start, rule, value, may_act)
+  @first_example(tally, edit audit, start, rule, value)
+}
+
+// Tries changes to one situation. Unless it's measuring, it stops once one of them has broken the
+// property. Only those for whom `may_act` is true will envy, lie, split or leave.
+pub fn Search.run<G: Goods, R: Request, E>(
+  edit self,
+  edit audit: Audit<G, R>,
+  start: Outcome<G, R>,
+  rule: Rule<G, R, E>,
+  value: Valuation<G, R>,
+  may_act: fn(Claimant<R>) -> Bool,
+) -> Tally<G, R> {
   claimants = start.situation.claimants
   actors = List.filled_by(claimants.size, at => at).filter(at => may_act(claimants[at]))
   var tally = Tally<G, R>.new(claimants.size, @property.allowance_in(@allowances))
@@ -55,11 +78,11 @@ pub fn Search.find<G: Goods, R: Request, E>(
     :no_loss_from_more => @grow_supply(edit tally, edit audit, start, rule, value)
   }
 
-  @first_example(tally, edit audit, start, rule, value)
+  tally
 }
 
 // Returns an example of the tally's first break, if it has one.
-fn Search.first_example<G: Goods, R: Request, E>(
+pub fn Search.first_example<G: Goods, R: Request, E>(
   self,
   tally: Tally<G, R>,
   edit audit: Audit<G, R>,
@@ -89,7 +112,7 @@ fn Search.compare_shares<G: Goods, R: Request>(
       if other == at { continue }
       @judged += 1
       @weigh(edit tally, :compare(at, other), start, start, value)
-      if tally.is_broken() { return }
+      if @can_stop(tally) { return }
     }
   }
 }
@@ -109,7 +132,7 @@ fn Search.try_moves<G: Goods, R: Request, E>(
     for change in moves_of(at, start.situation) {
       after = @run_trial(edit audit, change, start, rule) else continue
       @weigh(edit tally, change, start, after, value)
-      if tally.is_broken() { return }
+      if @can_stop(tally) { return }
     }
   }
 }
@@ -164,7 +187,7 @@ fn Search.try_orders<G: Goods, R: Request, E>(
       }
     }
 
-    if tally.is_broken() { return }
+    if @can_stop(tally) { return }
   }
 }
 
@@ -185,13 +208,13 @@ fn Search.grow_supply<G: Goods, R: Request, E>(
   var values = List<PathValues>()
   for path in paths {
     values.push(@follow_path(edit tally, edit audit, start, rule, value, path))
-    if tally.is_broken() { return }
+    if @can_stop(tally) { return }
   }
 
   last = paths.size - 1
   for at in 0..last {
     cross_paths(edit tally, paths[at], values[at], paths[last], values[last])
-    if tally.is_broken() { return }
+    if @can_stop(tally) { return }
   }
 }
 
@@ -234,7 +257,7 @@ fn Search.follow_path<G: Goods, R: Request, E>(
     }
 
     seen.push(values)
-    if tally.is_broken() { break }
+    if @can_stop(tally) { break }
     before = after
   }
 

@@ -28,7 +28,7 @@ pub fn runs(job: Claimant<Bundle>, share: Bundle) -> Int {
   if fits(job.request, share) { 1 } else { 0 }
 }
 
-fn machine(cores: Int, disks: Int) -> Bundle { Bundle([("cores", cores), ("disks", disks)]) }
+pub fn machine(cores: Int, disks: Int) -> Bundle { Bundle([("cores", cores), ("disks", disks)]) }
 
 fn verdict_for(video: Bundle, mail: Bundle) -> Verdict<Bundle, Bundle> {
   sample = Situation(machine(2, 2), [("Video", video), ("Mail", mail)])
