@@ -15,6 +15,7 @@ import ./src/scorecard
 import ./src/search { Search }
 import ./src/shrink { shrink_example, shrink_impossible }
 import ./src/survival { survives }
+import ./src/worst { Lead, challenge }
 
 // What a rule's author supplies.
 pub type Situation<G, R> = outcome.Situation<G, R>
@@ -31,7 +32,8 @@ pub type Scorecard<G: Goods, R> = scorecard.Scorecard<G, R>
 pub type Finding<G: Goods, R> = scorecard.Finding<G, R>
 pub type Verdict<G: Goods, R> = scorecard.Verdict<G, R>
 pub type TrialCount = scorecard.TrialCount
-pub type Measurement = measurement.Measurement
+pub type Measurement<G: Goods, R> = measurement.Measurement<G, R>
+pub type WorstCase<G: Goods, R> = worst.WorstCase<G, R>
 pub type Reading = measurement.Reading
 pub type Magnitude = example.Magnitude
 pub type Example<G: Goods, R> = example.Example<G, R>
@@ -217,7 +219,8 @@ fn assess<G: Goods, R: Request, E>(
   claim audit.follows(old audit, rule, Audit<G, R>.check returned none)
 
   var verdict = Verdict<G, R>.untested, readings = List<Reading>()
-  for entry in starts {
+  var lead: Lead<G, R>? = none
+  for sample, entry in starts {
     start = entry else {
       readings.push(Reading {})
       continue
@@ -227,6 +230,7 @@ fn assess<G: Goods, R: Request, E>(
     tally = trials.run(edit audit, start, rule, value, _ => true)
     sizes = if trials.judged > 0 { tally.sizes } else { none }
     readings.push(Reading { judged: trials.judged, skipped: trials.skipped, sizes })
+    challenge(edit lead, sample, tally)
     if verdict is :broken(_) { continue }
 
     found = trials.first_example(tally, edit audit, start, rule, value) else continue
@@ -250,8 +254,16 @@ fn assess<G: Goods, R: Request, E>(
   skipped = readings.sum(reading => reading.skipped)
   if not options.measure { return Finding { property, verdict, skipped } }
 
-  allowance = property.allowance_in(options.allowances)
-  Finding { property, verdict, skipped, measurement: Measurement { allowance, samples: readings } }
+  measured = Measurement {
+    allowance: property.allowance_in(options.allowances),
+    samples: readings,
+    worst: lead.map(last => {
+      start = starts[last.sample] else panic("only a sample that has a start is tried")
+      last.worst_case(edit audit, start, rule, value)
+    }),
+  }
+
+  Finding { property, verdict, skipped, measurement: measured }
 }
 
 spec fn are_starts<G: Goods, R, E>(starts: [Outcome<G, R>?], rule: Rule<G, R, E>) -> Bool {

@@ -212,15 +212,24 @@ pub fn judge<G: Goods, R: Request>(
   (first, end) = positions_at_stake(change, before.shares.size)
   for at in first..end {
     if size_for(at, change, before, after.shares, value) > allowance_for(change, allowances) {
-      effects = List.filled_by(
-        before.shares.size,
-        each => effect_on(each, change, before, after.shares, value),
-      )
-      return Example { change, before, after, effects, subject: at }
+      return example_about(at, change, before, after, value)
     }
   }
 
   none
+}
+
+// The subject's gain or loss may be one that's excused.
+pub fn example_about<G: Goods, R: Request>(
+  subject: Size,
+  change: Change<G, R>,
+  before: Outcome<G, R>,
+  after: Outcome<G, R>,
+  value: Valuation<G, R>,
+) -> Example<G, R> {
+  effects =
+    List.filled_by(before.shares.size, at => effect_on(at, change, before, after.shares, value))
+  Example { change, before, after, effects, subject }
 }
 
 // A lie or a split may help or hurt bystanders. It's only a paradox if it pays whoever tried it.

@@ -2,6 +2,8 @@
 
 import ./amounts { Amount }
 import ./example { Magnitude }
+import ./goods { Goods }
+import ./worst { WorstCase }
 
 // What a property's trials showed on one sample.
 pub data Reading {
@@ -11,11 +13,13 @@ pub data Reading {
   sizes: List<Magnitude>? = none,
 }
 
-pub data Measurement {
+pub data Measurement<G: Goods, R> {
   // The property's own allowance, which isn't subtracted from any size.
   allowance: Amount,
   // There's one for each sample, in the same order.
   samples: List<Reading>,
+  // This is there if any size is above 0, even one that's excused.
+  worst: WorstCase<G, R>?,
 }
 
 // How many claimants there are in the samples that have sizes.

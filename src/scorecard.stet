@@ -43,7 +43,7 @@ pub data Finding<G: Goods, R> {
   // Trials that weren't judged, because the rule refused them or its shares were impossible.
   skipped: Int,
   // This is none unless the probe was measuring.
-  measurement: Measurement? = none,
+  measurement: Measurement<G, R>? = none,
 }
 
 pub data Scorecard<G: Goods, R> {
@@ -70,7 +70,7 @@ pub fn Scorecard.verdict<G: Goods, R: Copy>(self, property: Property) -> Verdict
 }
 
 // Returns none if the probe wasn't measuring, or the property wasn't chosen.
-pub fn Scorecard.measurement(self, property: Property) -> Measurement? {
+pub fn Scorecard.measurement<G: Goods, R: Copy>(self, property: Property) -> Measurement<G, R>? {
   @findings.first_where(finding => finding.property == property)?.measurement
 }
 

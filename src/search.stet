@@ -325,7 +325,7 @@ fn Search.run_trial<G: Goods, R: Request, E>(
 }
 
 // Makes a pair's change and outcomes again, since keeping every outcome would take too much memory.
-fn replay<G: Goods, R: Request, E>(
+pub fn replay<G: Goods, R: Request, E>(
   edit audit: Audit<G, R>,
   pair: Pair<G, R>,
   start: Outcome<G, R>,

@@ -13,7 +13,7 @@ pub fn measuring(property: Property, allowances: Allowances = Allowances {}) -> 
   Options { properties: [property], allowances, measure: true }
 }
 
-fn measured(card: Scorecard<Int, Int>) -> Measurement {
+fn measured(card: Scorecard<Int, Int>) -> Measurement<Int, Int> {
   card.findings[0].measurement else panic("the probe was measuring")
 }
 
