@@ -3,8 +3,8 @@
 // rule is given, so the scorecard is held against what really happened.
 
 import paradoxes {
-  Bundle, Claimant, Example, Impossible, Options, Property, Ranking, Request, Scorecard, Situation,
-  Verdict, probe,
+  Allowances, Bundle, Claimant, Example, Impossible, Magnitude, Options, Property, Ranking, Reading,
+  Request, Scorecard, Situation, Verdict, WorstCase, probe,
 }
 import /src/goods { Goods }
 import ./erratic { Scene, World }
@@ -55,6 +55,25 @@ test "those worlds break each property, and let it survive with trials skipped" 
   expect_variety<Int, Int>(range(0, 150).map(one_good))
   expect_variety<Bundle, Bundle>(range(0, 50).map(bundles))
   expect_variety<Bundle, Ranking>(range(0, 50).map(rankings))
+}
+
+test "measuring reports just the sizes that the trials show, and changes no verdict" (seed: u32) {
+  set_time_limit(180s)
+  match seed % 3 {
+    0 => expect_measurements<Int, Int>(one_good(seed))
+    1 => expect_measurements<Bundle, Bundle>(bundles(seed))
+    else => expect_measurements<Bundle, Ranking>(rankings(seed))
+  }
+}
+
+test "measuring does so in many worlds of one good" {
+  expect_measurements<Int, Int>(one_good(each(0..150)))
+}
+
+test "measuring does so in many worlds of bundles and rankings" {
+  seed = each(0..30)
+  expect_measurements<Bundle, Bundle>(bundles(seed))
+  expect_measurements<Bundle, Ranking>(rankings(seed))
 }
 
 test "if needs are looked up by name, whoever envies or lies starts from the truth" (seed: u32) {
@@ -118,6 +137,101 @@ fn expect_agreement<G: Goods + Numbered, R: Request + Numbered>(world: World) {
       expect trial_count(finding.verdict) == trial_count(card.findings[0].verdict)
     }
   }
+}
+
+const most = Int.max_value()
+
+const any_size = Allowances {
+  tie_breaking: most,
+  envy: most,
+  lying: most,
+  splitting: most,
+  departure: most,
+  more_supply: most,
+}
+
+fn expect_measurements<G: Goods + Numbered + Equal, R: Request + Numbered + Equal>(world: World) {
+  for property in Property.all {
+    // With every size excused, an unmeasured probe asks the rule about all the trials and no more.
+    var options = Options { properties: [property], allowances: any_size, shrink_effort: 0 }
+    (_, all_trials) = witnessed_probe<G, R>(world, options)
+    expected = plain_readings(world, property, all_trials[world.samples.size..])
+
+    options.allowances = world.allowances
+    options.measure = true
+    (card, asked) = witnessed_probe<G, R>(world, options)
+    measured = card.findings[0].measurement else panic("the probe was measuring")
+    expect measured.samples == expected
+    expect card.findings[0].skipped
+      == asked[world.samples.size..].count(scene => world.outcome(scene) is none)
+
+    // Each trial is run once, apart from two each for the first example and the worst case.
+    expect Set.of(asked) == Set.of(all_trials) and asked.size <= all_trials.size + 4
+
+    sizes = expected.flat_map(reading => reading.sizes else [])
+    beyond = sizes.count(size => size > world.allowance_for(property))
+    expect (card.verdict(property) is :broken(_)) == (beyond > 0)
+    expect measured.beyond_allowance() == beyond and measured.claimants() == sizes.size
+    expect measured.largest() == sizes.max()
+    expect (measured.worst is none) == sizes.all(size => size == 0)
+    if measured.worst is some(worst) { expect_worst(world, property, expected, worst) }
+
+    options.shrink_effort = 300
+    (shrunk, _) = witnessed_probe<G, R>(world, options)
+    expect shrunk.findings[0].measurement == measured
+    options.measure = false
+    expect probe_world<G, R>(world, options, _ => {}).verdict(property) == shrunk.verdict(property)
+  }
+}
+
+fn plain_readings(world: World, property: Property, asked: [Scene]) -> List<Reading> {
+  var readings = List<Reading>(), made = 0
+  for sample in world.samples {
+    if world.outcome(sample) is none {
+      readings.push(Reading { judged: 0, skipped: 0, sizes: none })
+      continue
+    }
+
+    size = sample.claimants.size
+    shuffles = if property == :no_favoritism and size > 6 { 500 } else { 0 }
+    trials = asked[made..made + promised_trials(world, property, sample).size + shuffles]
+    made += trials.size
+    skipped = trials.count(trial => world.outcome(trial) is none)
+    judged = if property == :no_envy { size * (size - 1) } else { trials.size - skipped }
+    sizes = largest_sizes(world, property, sample, trials).map(largest => Magnitude(largest))
+    readings.push(Reading { judged, skipped, sizes: if judged > 0 { sizes } else { none } })
+  }
+
+  expect made == asked.size
+  readings
+}
+
+fn expect_worst<G: Goods + Numbered, R: Request + Numbered>(
+  world: World,
+  property: Property,
+  readings: [Reading],
+  worst: WorstCase<G, R>,
+) {
+  for at, reading in readings {
+    for claimant, size in reading.sizes else [] {
+      expect size <= worst.size
+      expect (at, claimant) >= (worst.sample, worst.claimant) or size < worst.size
+    }
+  }
+
+  example = worst.example
+  expect_real(World { ..world, allowances: Allowances {} }, property, example)
+  (sample, before) = (world.samples[worst.sample], scene_of(example.before.situation))
+  expect match property {
+    :no_favoritism => is_reordering(sample, before)
+    :no_loss_from_more => before.claimants == sample.claimants
+    else => before == sample
+  }
+
+  effect = example.effects[example.subject]
+  expect effect.name == sample.claimants[worst.claimant].name
+  expect effect.after is some(after) and (after.value - effect.before.value).abs() == worst.size
+  expect readings[worst.sample].sizes?.get(worst.claimant) == worst.size
 }
 
 fn trial_count<G: Goods, R>(verdict: Verdict<G, R>) -> Int? {
@@ -197,7 +311,8 @@ fn expect_trials<G: Goods, R>(world: World, card: Scorecard<G, R>, asked: [Scene
     expect Set.of(trials).size == trials.size and not trials.has(sample)
     expect Set.of(trials).has_all(Set.of(promised))
     expect shuffles == 0 or trials.all(trial => is_reordering(sample, trial))
-    expect not has_paradox(world, finding.property, sample, trials)
+    expect largest_sizes(world, finding.property, sample, trials)
+      .all(largest => largest <= world.allowance_for(finding.property))
   }
 
   expect made == asked.size
@@ -252,34 +367,52 @@ fn promised_orders(given: [Claimant<Numbers>]) -> List<List<Claimant<Numbers>>> 
   orders
 }
 
-// Whether the trials of a sample that can be judged show a paradox.
-fn has_paradox(world: World, property: Property, sample: Scene, trials: [Scene]) -> Bool {
+// Each claimant's largest size in the trials of a sample that can be judged.
+fn largest_sizes(world: World, property: Property, sample: Scene, trials: [Scene]) -> Numbers {
   judged = trials.filter(trial => world.outcome(trial) is not none)
-  var pairs = List<(Scene, Scene)>()
-  match property {
-    :no_envy => pairs.push((sample, sample))
-    :no_gain_from_lying | :no_gain_from_splitting | :no_loss_from_departure =>
-      pairs = judged.map(trial => (sample, trial))
-    :no_favoritism => for who in sample.claimants {
-      orders = [sample].list() + judged
-      values = orders.map(order => world.worth(who, world.share_of(who.name, order)))
-      ranked = range(0, orders.size).sorted_by(at => values[at])
-      pairs.push((orders[ranked[0]], orders[ranked[ranked.size - 1]]))
-    }
-    :no_loss_from_more => {
-      supplies = [sample.supply].list() + judged.map(trial => trial.supply)
-      losses = largest_losses(supplies, supply => {
-        scene = Scene { ..sample, supply }
-        sample.claimants.map(who => world.worth(who, world.share_of(who.name, scene)))
-      })
-
-      return losses.any(loss => loss > world.allowances.more_supply)
-    }
+  if property == :no_loss_from_more {
+    supplies = [sample.supply].list() + judged.map(trial => trial.supply)
+    return largest_losses(supplies, supply => {
+      sample.claimants.map(who => world.value_in(who, Scene { ..sample, supply }))
+    })
   }
 
-  pairs.any(
-    ((before, after)) => before.claimants.any(who => world.breaks(property, who, before, after))
-  )
+  sample.claimants.map(who => {
+    // A lie or a split only counts for whoever made it, and a departure for those who stayed.
+    counted = judged.filter(trial => match property {
+      :no_gain_from_lying | :no_gain_from_splitting => not trial.claimants.has(who)
+      else => trial.claimants.has(who)
+    })
+
+    own = world.value_in(who, sample)
+    values = if property == :no_envy {
+      world.possible_shares(sample).map(share => world.worth(who, share))
+    } else {
+      [own].list() + counted.map(trial => world.value_in(who, trial))
+    }
+
+    (low, high) = (values.min() else never, values.max() else never)
+    match property {
+      :no_favoritism => high - low
+      :no_loss_from_departure => own - low
+      else => high - own
+    }
+  })
+}
+
+fn World.value_in(self, who: Claimant<Numbers>, scene: Scene) -> Int {
+  @worth(who, @share_of(who.name, scene))
+}
+
+fn World.allowance_for(self, property: Property) -> Int {
+  match property {
+    :no_envy => @allowances.envy
+    :no_favoritism => @allowances.tie_breaking
+    :no_gain_from_lying => @allowances.lying
+    :no_gain_from_splitting => @allowances.splitting
+    :no_loss_from_departure => @allowances.departure
+    :no_loss_from_more => @allowances.more_supply
+  }
 }
 
 // Whether going from one situation to the other breaks the property, for this claimant of the
