@@ -1,8 +1,9 @@
 // Puts a scorecard and its examples into words.
 
 import unicode
-import ./example { Example }
+import ./example { Example, Magnitude }
 import ./goods { Goods }
+import ./measurement { Measurement }
 import ./outcome { Impossible }
 import ./request { Request }
 import ./scorecard { Finding, Scorecard }
@@ -19,7 +20,8 @@ pub fn scorecard_text<G: Goods, R: Request>(card: Scorecard<G, R>) -> Text {
   }
 
   for finding in card.findings {
-    rows.push([finding.property.title, verdict_text(finding)])
+    sizes = finding.measurement.map(measured => sizes_text(measured)) else ""
+    rows.push([finding.property.title, verdict_text(finding) + sizes])
     if finding.verdict is :broken(example) {
       examples.push("{finding.property.title}: {example_text(example)}")
     }
@@ -38,6 +40,22 @@ fn verdict_text<G: Goods, R>(finding: Finding<G, R>) -> Text {
 
   if finding.skipped == 0 { verdict } else { "{verdict} ({finding.skipped.with_commas()} skipped)" }
 }
+
+fn sizes_text<G: Goods, R>(measured: Measurement<G, R>) -> Text {
+  largest = measured.largest() else return ""
+  (beyond, claimants) = (measured.beyond_allowance(), measured.claimants())
+  exposed = "{beyond.with_commas()} of {claimants.with_noun("claimant")} beyond the allowance"
+  ", worst {size_text(largest)}, {exposed}"
+}
+
+// A size may be too large for an Int, but its thousands aren't.
+fn size_text(size: Magnitude) -> Text {
+  (thousands, rest) = (Int(size / 1_000), Int(size % 1_000))
+  if thousands == 0 { "{rest}" } else { "{thousands.with_commas()},{rest.zero_pad(3)}" }
+}
+
+expect size_text(999) == "999" and size_text(1_005) == "1,005"
+expect size_text(18_446_744_073_709_551_615) == "18,446,744,073,709,551,615"
 
 fn impossible_text<G: Goods, R: Request>(impossible: Impossible<G, R>) -> Text {
   Impossible { situation, shares, flaw } = impossible

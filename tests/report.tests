@@ -1,7 +1,8 @@
-import paradoxes { Bundle, Options, Situation, probe }
+import paradoxes { Allowances, Bundle, Options, Situation, probe }
+import ./measuring { measuring, servers, yields_to_the_loudest }
 import ./rules {
-  as_requested, budget, equal_parts, first_come, first_example, largest_remainders, more_is_better,
-  only, up_to_request,
+  as_requested, budget, city, in_cents, equal_parts, first_come, first_example, largest_remainders,
+  more_is_better, only, up_to_request,
 }
 
 test "a scorecard lists the verdicts, and then the examples" {
@@ -109,4 +110,24 @@ test "a name or a good can't add a line to the report, or send a terminal a comm
   expect lines[3] == "No envy: x��[2J would rather have Ann's share."
   expect lines[4] == "  Supply: 1 x��[2J"
   expect lines.size == 8 and not lines.any(line => line.contains("\u{1b}"))
+}
+
+test "a measured line gives the largest size, and how many claimants are beyond the allowance" {
+  options = Options { allowances: Allowances { splitting: 1 }, measure: true }
+  text = "{probe(in_cents, [city()], up_to_request, options)}"
+  expect text.lines()[1..7].join("\n") == """
+    No envy                         BROKEN, worst 12,961,784, 2 of 3 claimants beyond the allowance
+    No favoritism by position       survived 5 trials, worst 0, 0 of 3 claimants beyond the allowance
+    No gain from lying              BROKEN, worst 18,853,503, 3 of 3 claimants beyond the allowance
+    No gain from splitting          survived 63 trials, worst 1, 0 of 3 claimants beyond the allowance
+    No loss from a departure        survived 3 trials, worst 0, 0 of 3 claimants beyond the allowance
+    No loss from more supply        survived 150 trials, worst 0, 0 of 3 claimants beyond the allowance
+    """
+}
+
+test "a measured line still says what was skipped, and has no size if nothing was judged" {
+  card = probe(yields_to_the_loudest, [servers()], up_to_request, measuring(:no_gain_from_lying))
+  expect "{card}".contains("BROKEN (2 skipped), worst 24, 3 of 3 claimants")
+  alone = probe(first_come, [budget(9, [1])], up_to_request, measuring(:no_envy))
+  expect "{alone}".ends_with("UNTESTED")
 }
