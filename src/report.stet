@@ -1,14 +1,20 @@
 // Puts a scorecard and its examples into words.
 
 import unicode
-import ./example { Example, Magnitude }
+import ./amounts { Amount }
+import ./example { Effect, Example, Magnitude }
+import ./excerpt { excerpt }
 import ./goods { Goods }
 import ./measurement { Measurement }
-import ./outcome { Impossible }
+import ./outcome { Impossible, Situation }
 import ./request { Request }
-import ./scorecard { Finding, Scorecard }
+import ./scorecard { Finding, Property, Scorecard }
+import ./worst { WorstCase }
 
 const supply_title = "No more handed out than exists"
+
+// What's left of a worst case's line of 120 characters, after its indent and its longest label.
+const room = 120 - "  False request  ".size
 
 pub fn scorecard_text<G: Goods, R: Request>(card: Scorecard<G, R>) -> Text {
   var rows = List<List<Text>>(), examples = List<Text>()
@@ -25,6 +31,12 @@ pub fn scorecard_text<G: Goods, R: Request>(card: Scorecard<G, R>) -> Text {
     if finding.verdict is :broken(example) {
       examples.push("{finding.property.title}: {example_text(example)}")
     }
+  }
+
+  for finding in card.findings {
+    measured = finding.measurement else continue
+    worst = measured.worst else continue
+    examples.push(worst_text(finding.property, worst, measured.allowance))
   }
 
   examples.insert(0, unicode.format_table(rows, []).trim_end())
@@ -93,10 +105,8 @@ fn headline_of<G: Goods, R: Request>(example: Example<G, R>) -> Text {
   name = example.effects[example.subject].name
   match example.change {
     :compare(_, envied) => "{name} would rather have {example.effects[envied].name}'s share."
-    :reorder(_) => {
-      order = example.after.situation.claimants.map(claimant => claimant.name).join(", ")
-      "{name}'s share changes when the list becomes {order}."
-    }
+    :reorder(_) =>
+      "{name}'s share changes when the list becomes {order_text(example.after.situation)}."
     :enlarge(_) => "{name} loses when there is more to share."
     :leave(leaver) => "{name} loses when {example.effects[leaver].name} leaves."
     :split(_, _, _) => "{name} gains by posing as two claimants."
@@ -121,6 +131,68 @@ fn effect_row<G: Goods, R: Request>(example: Example<G, R>, at: Size) -> List<Te
   [effect.name, request, share, value, gain_text(i128(after.value) - before.value)]
 }
 
+// This takes at most 6 lines of 120 characters, however large the sample is.
+fn worst_text<G: Goods, R: Request>(
+  property: Property,
+  worst: WorstCase<G, R>,
+  allowance: Amount,
+) -> Text {
+  example = worst.example
+  Effect { name, before, after: holding } = example.effects[example.subject]
+  after = holding else panic("a leaver has no size")
+  rest = ", among {example.effects.size.with_noun("claimant")} (the rest of the sample isn't shown)"
+  (had, has) = ("{before.share}", "{after.share}")
+  half = (room - " -> ".size) / 2
+
+  var rows: List<List<Text>> = [["Claimant", excerpt(name, room - rest.size) + rest]]
+  rows.append(change_rows(example))
+  rows.push(["Share", "{excerpt(had, half, has)} -> {excerpt(has, half, had)}"])
+  rows.push(["True value", "{before.value.with_commas()} -> {after.value.with_commas()}"])
+
+  place = "{size_text(worst.size)} in samples[{worst.sample}]"
+  excuse = if worst.size <= allowance { ", excused by the allowance" } else { "" }
+  "Worst case for \"{property.title}\": {place}{excuse}" + indented(rows)
+}
+
+// Says what changed, in one row or two.
+fn change_rows<G: Goods, R: Request>(example: Example<G, R>) -> List<List<Text>> {
+  (before, after) = (example.before.situation, example.after.situation)
+  truth = "{before.claimants[example.subject].request}"
+  match example.change {
+    :compare(_, envied) => [["Envies", excerpt(before.claimants[envied].name, room)]]
+    :reorder(positions) => {
+      (best, worst) = (order_text(before), order_text(after))
+      [
+        ["Best order", place_text(example.subject, best, worst)],
+        ["Worst order", place_text(positions[example.subject], worst, best)],
+      ]
+    }
+    :enlarge(_) => contrast("Supply", "{before.supply}", "Larger supply", "{after.supply}")
+    :leave(leaver) => [["Who leaves", excerpt(before.claimants[leaver].name, room)]]
+    :split(_, first, second) => {
+      (half, kept) = ((room - " and ".size) / 2, "{first}")
+      [
+        ["True request", excerpt(truth, room, kept)],
+        ["Split into", "{excerpt(kept, half, truth)} and {excerpt("{second}", half)}"],
+      ]
+    }
+    :lie(_, lie) => contrast("True request", truth, "False request", "{lie}")
+  }
+}
+
+fn contrast(label: Str, text: Str, other_label: Str, other: Str) -> List<List<Text>> {
+  [[label, excerpt(text, room, other)], [other_label, excerpt(other, room, text)]]
+}
+
+fn order_text<G, R>(situation: Situation<G, R>) -> Text {
+  situation.claimants.map(claimant => claimant.name).join(", ")
+}
+
+fn place_text(position: Size, order: Str, other_order: Str) -> Text {
+  place = "place {position + 1} in the list "
+  place + excerpt(order, room - place.size, other_order)
+}
+
 fn gain_text(gain: i128) -> Text {
   if gain > 0 { "gains {gain}" } else if gain < 0 { "loses {-gain}" } else { "" }
 }
@@ -132,7 +204,12 @@ fn transition(before: Str, after: Str) -> Text {
 fn section(headline: Str, supply: Str, rows: [List<Text>]) -> Text {
   // These go through a table too, which makes any control characters in a name harmless.
   heading: List<List<Text>> = [[headline], ["  Supply: {supply}"]]
-  var text = copy unicode.format_table(heading, []).trim_end()
+  unicode.format_table(heading, []).trim_end() + indented(rows)
+}
+
+// Each row goes on a new line.
+fn indented(rows: [List<Text>]) -> Text {
+  var text = ""
   for line in unicode.format_table(rows, []).lines() { text += "\n  {line.trim_end()}" }
   text
 }
