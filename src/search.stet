@@ -137,8 +137,9 @@ fn Search.try_moves<G: Goods, R: Request, E>(
   }
 }
 
-// Tallies what a change does to each claimant who has something at stake.
-fn Search.weigh<G: Goods, R: Request>(
+// Tallies what a change does to each claimant who has something at stake. It's inline, since a
+// call would cost more than the rest of a trial of envy.
+inline fn Search.weigh<G: Goods, R: Request>(
   self,
   edit tally: Tally<G, R>,
   change: Change<G, R>,
