@@ -131,11 +131,11 @@ pub fn probe<G: Goods, R: Request, E>(
     }
   }
 
-  // Unless a property is called broken, none of its trials shows a paradox, on any sample whose own
-  // allocation is possible.
+  // A property is called broken just if some pair of its trials shows a size beyond its allowance,
+  // on a sample whose own allocation is possible. Measuring makes no difference to that.
   claim if succeeds {
     every finding in result.findings {
-      finding.verdict is :broken(_) or every start: Outcome<G, R> {
+      (finding.verdict is not :broken(_)) == every start: Outcome<G, R> {
         if start.comes_from(rule) and any sample in samples { identical(sample, start.situation) } {
           survives(finding.property, start, rule, value, options.allowances)
         }
@@ -165,11 +165,8 @@ pub fn probe<G: Goods, R: Request, E>(
   var findings = List<Finding<G, R>>()
   for property in options.properties {
     invariant every finding in findings {
-      finding.verdict is :broken(_) or every entry in starts {
-        if entry is some(start) {
-          survives(finding.property, start, rule, value, options.allowances)
-        }
-      }
+      (finding.verdict is not :broken(_))
+        == all_survive(finding.property, starts, rule, value, options.allowances)
     }
 
     invariant audit.follows(fresh, rule, Audit<G, R>.check returned none)
@@ -195,21 +192,19 @@ fn assess<G: Goods, R: Request, E>(
   value: Valuation<G, R>,
   options: Options,
 ) -> Finding<G, R> {
-  proved require are_starts(starts, rule)
-
   claim result.property == property
-  claim if result.verdict is not :broken(_) {
-    every entry in starts {
-      if entry is some(start) { survives(property, start, rule, value, options.allowances) }
-    }
-  }
+  claim (result.verdict is not :broken(_))
+    == all_survive(property, starts, rule, value, options.allowances)
 
   claim if result.verdict is :broken(found) {
     scorecard.breaks(found, property, options.allowances)
   }
 
-  claim if result.verdict is :broken(found) { found.is_real(rule, value) }
-  claim if result.verdict is :broken(_) {
+  claim if result.verdict is :broken(found) and are_starts(starts, rule) {
+    found.is_real(rule, value)
+  }
+
+  claim if result.verdict is :broken(_) and are_starts(starts, rule) {
     any entry in starts {
       entry is some(start)
         and is_broken_on(start.situation, property, rule, value, options.allowances)
@@ -221,6 +216,17 @@ fn assess<G: Goods, R: Request, E>(
   var verdict = Verdict<G, R>.untested, readings = List<Reading>()
   var lead: Lead<G, R>? = none
   for sample, entry in starts {
+    invariant audit.follows(old audit, rule, Audit<G, R>.check returned none)
+    invariant (verdict is not :broken(_))
+      == all_survive(property, starts[..sample], rule, value, options.allowances)
+    invariant if verdict is :broken(found) { scorecard.breaks(found, property, options.allowances) }
+    invariant if verdict is :broken(found) and are_starts(starts, rule) {
+      found.is_real(rule, value) and any earlier in starts {
+        earlier is some(start)
+          and is_broken_on(start.situation, property, rule, value, options.allowances)
+      }
+    }
+
     start = entry else {
       readings.push(Reading {})
       continue
@@ -259,7 +265,7 @@ fn assess<G: Goods, R: Request, E>(
     samples: readings,
     worst: lead.map(last => {
       start = starts[last.sample] else panic("only a sample that has a start is tried")
-      last.worst_case(edit audit, start, rule, value)
+      last.worst_case(property, edit audit, start, rule, value)
     }),
   }
 
@@ -269,6 +275,18 @@ fn assess<G: Goods, R: Request, E>(
 spec fn are_starts<G: Goods, R, E>(starts: [Outcome<G, R>?], rule: Rule<G, R, E>) -> Bool {
   every entry in starts {
     if entry is some(start) { start.comes_from(rule) }
+  }
+}
+
+spec fn all_survive<G: Goods, R: Request, E>(
+  property: Property,
+  starts: [Outcome<G, R>?],
+  rule: Rule<G, R, E>,
+  value: Valuation<G, R>,
+  allowances: Allowances,
+) -> Bool {
+  every entry in starts {
+    if entry is some(start) { survives(property, start, rule, value, allowances) }
   }
 }
 

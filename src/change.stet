@@ -103,6 +103,12 @@ internal fn Change.fits(self, before: Size, after: Size) -> Bool {
 // Given the shares after the change, returns what goes to the claimant who was at this position
 // before it. Returns none if they left.
 internal fn Change.share_after<G: Goods, R>(self, at: Size, shares: [G]) -> G? {
+  claim if result is some(share) {
+    @hands_over(at, shares, share)
+  } else {
+    self is :leave(leaver) and leaver == at
+  }
+
   match self {
     :compare(envious, envied) => shares[if at == envious { envied } else { at }]
     :reorder(positions) => shares[positions[at]]

@@ -68,6 +68,29 @@ spec fn is_forbidden<G, R>(
   }
 }
 
+// The size of the paradox, if the change brings this gain to the claimant at this position.
+spec fn size_of_gain<G, R>(change: Change<G, R>, at: Int, gain: Int) -> Int {
+  match change {
+    :compare(actor, _) | :split(actor, _, _) | :lie(actor, _) => if at == actor { gain } else { 0 }
+    :reorder(_) => gain.abs()
+    :enlarge(_) | :leave(_) => -gain
+  }
+}
+
+// The same, given the shares after the change.
+pub spec fn size_of<G: Goods, R>(
+  change: Change<G, R>,
+  at: Int,
+  before: Outcome<G, R>,
+  shares: [G],
+  value: Valuation<G, R>,
+) -> Int {
+  claimant = before.situation.claimants.get(at) else return 0
+  if not (change.share_after(at, shares) returns _) { return 0 }
+  share = change.share_after(at, shares) else return 0
+  size_of_gain(change, at, value(claimant, share) - value(claimant, before.shares[at]))
+}
+
 // Whether, with these shares after the change, nobody gains or loses in a way that they shouldn't.
 pub spec fn is_harmless<G: Goods, R>(
   change: Change<G, R>,

@@ -7,6 +7,7 @@ import ./measurement { Measurement }
 import ./outcome { Impossible }
 import ./report
 import ./request { Request }
+import ./change { Change }
 
 pub table Property       | title: Str {
   no_envy                | "No envy"
@@ -80,12 +81,24 @@ pub spec fn breaks<G: Goods, R>(
   property: Property,
   allowances: Allowances,
 ) -> Bool {
-  example.shows_harm(allowances) and match property {
-    :no_envy => example.change is :compare(_, _)
-    :no_favoritism => example.change is :reorder(_)
-    :no_gain_from_lying => example.change is :lie(_, _)
-    :no_gain_from_splitting => example.change is :split(_, _, _)
-    :no_loss_from_departure => example.change is :leave(_)
-    :no_loss_from_more => example.change is :enlarge(_)
+  example.shows_harm(allowances) and is_about(example.change, property)
+}
+
+pub spec fn is_about<G, R>(change: Change<G, R>, property: Property) -> Bool {
+  match property {
+    :no_envy => change is :compare(_, _)
+    :no_favoritism => change is :reorder(_)
+    :no_gain_from_lying => change is :lie(_, _)
+    :no_gain_from_splitting => change is :split(_, _, _)
+    :no_loss_from_departure => change is :leave(_)
+    :no_loss_from_more => change is :enlarge(_)
   }
+}
+
+pub spec fn allowance_of(property: Property, allowances: Allowances) -> Int {
+  if property == :no_envy { return allowances.envy }
+  if property == :no_favoritism { return allowances.tie_breaking }
+  if property == :no_gain_from_lying { return allowances.lying }
+  if property == :no_gain_from_splitting { return allowances.splitting }
+  if property == :no_loss_from_departure { allowances.departure } else { allowances.more_supply }
 }

@@ -1,14 +1,21 @@
 // Runs the trials of one property.
 
+part search_proof
+
 import ./change { Change }
-import ./example { Allowances, Example, Valuation, difference, judge, positions_at_stake, size_for }
-import ./goods { Goods }
+import ./example {
+  Allowances, Example, Magnitude, Valuation, difference, judge, positions_at_stake, size_for,
+}
+import ./goods { Goods, never_below, rises }
 import ./orders
 import ./outcome { Audit, Claimant, Outcome, Rule, Situation }
 import ./request { Request }
-import ./scorecard { Property, breaks }
-import ./survival { judged_shares, survives }
-import ./tally { Pair, Tally }
+import ./scorecard { Property, breaks, is_about }
+import ./survival {
+  all_occur, bound, bound_every_pair, envy_of, is_among, is_tried, judged_shares, size_by, survives,
+  value_in_order, value_with_supply,
+}
+import ./tally { Pair, Tally, is_evidence }
 
 // Counts a property's trials, over all the situations that it's tried on.
 pub type Search {
@@ -64,17 +71,28 @@ pub fn Search.run<G: Goods, R: Request, E>(
   value: Valuation<G, R>,
   may_act: fn(Claimant<R>) -> Bool,
 ) -> Tally<G, R> {
+  claim result.is_real(@property, @allowances, start, rule, value)
+  claim all_occur(result.sizes, @property, start, rule, value)
+  claim if @is_measuring and start.situation.claimants.all(may_act) {
+    bound_every_pair(result.sizes, @property, start, rule, value)
+  }
+
+  claim if start.situation.claimants.all(may_act) {
+    result.is_broken() == not survives(@property, start, rule, value, @allowances)
+  }
+
+  claim @judged > old @judged or every size in result.sizes { size == 0 }
+  claim audit.follows(old audit, rule, Audit<G, R>.check returned none)
+
   claimants = start.situation.claimants
-  actors = List.filled_by(claimants.size, at => at).filter(at => may_act(claimants[at]))
+  actors = List.filled_by(claimants.size, at => Size(at)).filter(at => may_act(claimants[at]))
+  prove if claimants.all(may_act) { are_everyone(actors, claimants.size) }
   var tally = Tally<G, R>.new(claimants.size, @property.allowance_in(@allowances))
   match @property {
-    :no_envy => @compare_shares(edit tally, start, value, actors)
+    :no_envy => @compare_shares(edit tally, start, rule, value, actors)
     :no_favoritism => @try_orders(edit tally, edit audit, start, rule, value)
-    :no_gain_from_lying => @try_moves(edit tally, edit audit, start, rule, value, actors, lies)
-    :no_gain_from_splitting =>
-      @try_moves(edit tally, edit audit, start, rule, value, actors, splits)
-    :no_loss_from_departure =>
-      @try_moves(edit tally, edit audit, start, rule, value, actors, departures)
+    :no_gain_from_lying | :no_gain_from_splitting | :no_loss_from_departure =>
+      @try_moves(edit tally, edit audit, start, rule, value, actors)
     :no_loss_from_more => @grow_supply(edit tally, edit audit, start, rule, value)
   }
 
@@ -90,28 +108,60 @@ pub fn Search.first_example<G: Goods, R: Request, E>(
   rule: Rule<G, R, E>,
   value: Valuation<G, R>,
 ) -> Example<G, R>? {
+  spec is_real = tally.is_real(@property, @allowances, start, rule, value)
+
+  claim (result is not none) == tally.is_broken()
+  claim if is_real and result is some(found) {
+    is_evidence(found, @property, @allowances, start, rule, value)
+  }
+
+  claim audit.follows(old audit, rule, Audit<G, R>.check returned none)
+
   pair = try tally.first_break
   if tally.example is some(at_hand) { return at_hand }
 
-  (change, before, after) = replay(edit audit, pair, start, rule)
+  (change, before, after) = replay(edit audit, pair, @property, start, rule)
   found = judge(change, before, after, value, @allowances)
     else panic("the pair was beyond the allowance when it was first tried")
   found
 }
 
 // Each look that one claimant takes at another's share is a trial.
-fn Search.compare_shares<G: Goods, R: Request>(
+fn Search.compare_shares<G: Goods, R: Request, E>(
   edit self,
   edit tally: Tally<G, R>,
   start: Outcome<G, R>,
+  rule: Rule<G, R, E>,
   value: Valuation<G, R>,
-  actors: [Int],
+  actors: [Size],
 ) {
-  for at in actors {
+  proved require @property == :no_envy, tally.sizes.size == start.shares.size
+  proved require every at in actors { at < start.shares.size }
+
+  claim tally.follows(old tally, @property, @allowances, start, rule, value)
+    and @has_counted(old self, tally, old tally)
+  claim if are_everyone(actors, start.shares.size) and not @can_stop(tally) {
+    bound_every_pair(tally.sizes, @property, start, rule, value)
+  }
+
+  for done, at in actors {
+    invariant tally.follows(old tally, @property, @allowances, start, rule, value)
+      and @has_counted(old self, tally, old tally)
+    invariant every earlier in actors[..done] {
+      bound_looks(tally.sizes, earlier, start.shares.size, start, value)
+    }
+
+    spec so_far = tally
     for other in 0..start.shares.size {
+      invariant tally.follows(old tally, @property, @allowances, start, rule, value)
+        and @has_counted(old self, tally, old tally)
+      invariant tally.follows(so_far, @property, @allowances, start, rule, value)
+        and bound_looks(tally.sizes, at, other, start, value)
+
       if other == at { continue }
       @judged += 1
-      @weigh(edit tally, :compare(at, other), start, start, value)
+      @weigh(edit tally, :compare(at, other), start, start, rule, value)
+      prove size_by(Change<G, R>.compare(at, other), at, start, rule, value) <= tally.sizes[at]
       if @can_stop(tally) { return }
     }
   }
@@ -125,32 +175,92 @@ fn Search.try_moves<G: Goods, R: Request, E>(
   start: Outcome<G, R>,
   rule: Rule<G, R, E>,
   value: Valuation<G, R>,
-  actors: [Int],
-  moves_of: fn(Size, Situation<G, R>) -> List<Change<G, R>>,
+  actors: [Size],
 ) {
-  for at in actors {
-    for change in moves_of(at, start.situation) {
+  proved require @property is not :no_envy | :no_favoritism | :no_loss_from_more
+  proved require tally.sizes.size == start.shares.size
+  proved require every at in actors { at < start.shares.size }
+
+  claim tally.follows(old tally, @property, @allowances, start, rule, value)
+    and @has_counted(old self, tally, old tally)
+  claim if are_everyone(actors, start.shares.size) and not @can_stop(tally) {
+    bound_every_pair(tally.sizes, @property, start, rule, value)
+  }
+
+  claim audit.follows(old audit, rule, Audit<G, R>.check returned none)
+
+  for done, at in actors {
+    invariant audit.follows(old audit, rule, Audit<G, R>.check returned none)
+    invariant tally.follows(old tally, @property, @allowances, start, rule, value)
+      and @has_counted(old self, tally, old tally)
+    invariant every earlier in actors[..done] {
+      bound_moves_of(tally.sizes, @property, earlier, start, rule, value)
+    }
+
+    spec so_far = tally
+    offered = moves(@property, at, start.situation)
+    prove every change in offered { is_tried(:change(change), @property, start.situation) }
+    for tried, change in offered {
+      invariant audit.follows(old audit, rule, Audit<G, R>.check returned none)
+      invariant tally.follows(old tally, @property, @allowances, start, rule, value)
+        and @has_counted(old self, tally, old tally)
+      invariant tally.follows(so_far, @property, @allowances, start, rule, value)
+        and bound_moves(tally.sizes, offered[..tried], start, rule, value)
+
       after = @run_trial(edit audit, change, start, rule) else continue
-      @weigh(edit tally, change, start, after, value)
+      @weigh(edit tally, change, start, after, rule, value)
       if @can_stop(tally) { return }
     }
   }
+
+  proof moves_are_all_pairs(tally.sizes, @property, start, rule, value)
 }
 
 // Tallies what a change does to each claimant who has something at stake. It's inline, since a
 // call would cost more than the rest of a trial of envy.
-inline fn Search.weigh<G: Goods, R: Request>(
+inline fn Search.weigh<G: Goods, R: Request, E>(
   self,
   edit tally: Tally<G, R>,
   change: Change<G, R>,
   start: Outcome<G, R>,
   after: Outcome<G, R>,
+  rule: Rule<G, R, E>,
   value: Valuation<G, R>,
 ) {
+  proved require tally.sizes.size == start.shares.size
+  proved require is_tried(:change(change), @property, start.situation)
+
+  spec is_outcome = if change is :compare(_, _) {
+    identical(after, start)
+  } else {
+    after.comes_from(rule)
+      and change.leads(start.situation, after.situation)
+      and judged_shares(change, start.situation, rule) is some(shares)
+      and identical(shares, after.shares)
+  }
+
+  claim if is_outcome {
+    tally.follows(old tally, @property, @allowances, start, rule, value)
+  }
+
+  claim if is_outcome { bound(tally.sizes, :change(change), start, rule, value) }
+  claim tally.sizes.size == start.shares.size
+
   was_broken = tally.is_broken()
   (first, end) = positions_at_stake(change, start.shares.size)
   for at in first..end {
+    invariant if is_outcome {
+      tally.follows(old tally, @property, @allowances, start, rule, value)
+    }
+
+    invariant if is_outcome {
+      every done in first..at {
+        size_by(change, done, start, rule, value) <= tally.sizes[done]
+      }
+    }
+
     size = size_for(at, change, start, after.shares, value)
+    prove if is_outcome { size == size_by(change, at, start, rule, value) }
     if size > tally.sizes[at] { tally.raise(at, size, :change(copy change)) }
   }
 
@@ -172,13 +282,55 @@ fn Search.try_orders<G: Goods, R: Request, E>(
   rule: Rule<G, R, E>,
   value: Valuation<G, R>,
 ) {
+  proved require @property == :no_favoritism, tally.sizes.size == start.shares.size
+
+  claim tally.follows(old tally, @property, @allowances, start, rule, value)
+    and @has_counted(old self, tally, old tally)
+  claim if not @can_stop(tally) { bound_every_pair(tally.sizes, @property, start, rule, value) }
+  claim audit.follows(old audit, rule, Audit<G, R>.check returned none)
+
   claimants = start.situation.claimants
   var worst = values_in(start, value).map(own => Standing { order: 0, value: own })
   var best = copy worst
-  for order in 1..orders.count(claimants.size) {
+  count = orders.count(claimants.size)
+  for order in 1..count {
+    invariant audit.follows(old audit, rule, Audit<G, R>.check returned none)
+    invariant tally.follows(old tally, @property, @allowances, start, rule, value)
+      and @has_counted(old self, tally, old tally)
+    invariant are_real(worst, count, start, rule, value)
+      and are_real(best, count, start, rule, value)
+    invariant every at in 0..claimants.size { best[at].value - worst[at].value <= tally.sizes[at] }
+    invariant every at in 0..claimants.size {
+      every done in 0..order {
+        if value_in_order(at, done, start, rule, value) is some(seen) {
+          worst[at].value <= seen <= best[at].value
+        }
+      }
+    }
+
     positions = orders.positions(claimants.size, order)
     outcome = @run_trial(edit audit, :reorder(positions), start, rule) else continue
+    prove every at, claimant in claimants {
+      value_in_order(at, order, start, rule, value)
+        == value(claimant, outcome.shares[positions[at]])
+    }
+
     for at, claimant in claimants {
+      invariant tally.follows(old tally, @property, @allowances, start, rule, value)
+      invariant are_real(worst, count, start, rule, value)
+        and are_real(best, count, start, rule, value)
+      invariant every each in 0..claimants.size {
+        best[each].value - worst[each].value <= tally.sizes[each]
+      }
+
+      invariant every each in 0..claimants.size {
+        every done in 0..if each < at { order + 1 } else { order } {
+          if value_in_order(each, done, start, rule, value) is some(seen) {
+            worst[each].value <= seen <= best[each].value
+          }
+        }
+      }
+
       standing = Standing { order, value: value(claimant, outcome.shares[positions[at]]) }
       if standing.value < worst[at].value { worst[at] = standing }
       if standing.value > best[at].value { best[at] = standing }
@@ -205,17 +357,64 @@ fn Search.grow_supply<G: Goods, R: Request, E>(
   rule: Rule<G, R, E>,
   value: Valuation<G, R>,
 ) {
-  paths = start.situation.supply.growth_paths(start.situation.wanted_goods())
+  proved require @property == :no_loss_from_more, tally.sizes.size == start.shares.size
+
+  claim tally.follows(old tally, @property, @allowances, start, rule, value)
+    and @has_counted(old self, tally, old tally)
+  claim if not @can_stop(tally) { bound_every_pair(tally.sizes, @property, start, rule, value) }
+  claim audit.follows(old audit, rule, Audit<G, R>.check returned none)
+
+  own = start.situation.supply
+  paths = own.growth_paths(start.situation.wanted_goods())
+  prove every smaller: G {
+    every larger: G {
+      is_tried(:supplies(smaller, larger), @property, start.situation)
+        == (is_among(smaller, own, paths)
+          and is_among(larger, own, paths)
+          and smaller.is_less_than(larger))
+    }
+  }
+
   var values = List<PathValues>()
-  for path in paths {
+  for done, path in paths {
+    invariant audit.follows(old audit, rule, Audit<G, R>.check returned none)
+    invariant tally.follows(old tally, @property, @allowances, start, rule, value)
+      and @has_counted(old self, tally, old tally)
+    invariant values.size == done and every at in 0..done {
+      bound_path(tally.sizes, paths[at], paths[at].size, start, rule, value)
+        and values[at].size == paths[at].size
+        and records(values[at], paths[at], start, rule, value)
+    }
+
+    invariant @judged > old @judged or every seen in values { are_skipped(seen) }
+
     values.push(@follow_path(edit tally, edit audit, start, rule, value, path))
     if @can_stop(tally) { return }
   }
 
+  spec so_far = tally
   last = paths.size - 1
   for at in 0..last {
-    cross_paths(edit tally, paths[at], values[at], paths[last], values[last])
+    invariant tally.follows(old tally, @property, @allowances, start, rule, value)
+      and @has_counted(old self, tally, old tally)
+    invariant tally.follows(so_far, @property, @allowances, start, rule, value)
+      and every done in 0..at {
+        bound_crossing(tally.sizes, paths[done], paths[last], start, rule, value)
+      }
+
+    @cross_paths(edit tally, paths[at], values[at], paths[last], values[last], start, rule, value)
     if @can_stop(tally) { return }
+  }
+
+  prove every path in paths { bound_path(tally.sizes, path, path.size, start, rule, value) }
+  prove every smaller: G {
+    every larger: G {
+      if is_tried(:supplies(smaller, larger), @property, start.situation) {
+        bound(tally.sizes, :supplies(smaller, larger), start, rule, value)
+      }
+    }
+  } by {
+    paths_are_all_pairs(tally.sizes, paths, smaller, larger, start, rule, value)
   }
 }
 
@@ -234,9 +433,43 @@ fn Search.follow_path<G: Goods, R: Request, E>(
   value: Valuation<G, R>,
   path: [G],
 ) -> PathValues {
+  spec own = start.situation.supply
+
+  proved require @property == :no_loss_from_more,
+    tally.sizes.size == start.shares.size,
+    rises(own, path)
+  proved require every to, larger in path {
+    is_tried(:supplies(own, larger), @property, start.situation) and every from in 0..to {
+      is_tried(:supplies(path[from], larger), @property, start.situation)
+    }
+  }
+
+  claim tally.follows(old tally, @property, @allowances, start, rule, value)
+    and @has_counted(old self, tally, old tally)
+  claim @judged > old @judged or are_skipped(result)
+  claim if not @can_stop(tally) {
+    bound_path(tally.sizes, path, path.size, start, rule, value)
+      and result.size == path.size
+      and records(result, path, start, rule, value)
+  }
+
+  claim audit.follows(old audit, rule, Audit<G, R>.check returned none)
+
   var before = start, seen = PathValues()
-  var peaks = values_in(start, value).map(own => Peak { steps: 0, value: own })
+  var peaks = values_in(start, value).map(first => Peak { steps: 0, value: first })
   for step, supply in path {
+    invariant audit.follows(old audit, rule, Audit<G, R>.check returned none)
+    invariant tally.follows(old tally, @property, @allowances, start, rule, value)
+      and @has_counted(old self, tally, old tally)
+    invariant @judged > old @judged or are_skipped(seen)
+    invariant seen.size == step and records(seen, path, start, rule, value)
+    invariant bound_path(tally.sizes, path, step, start, rule, value)
+    invariant peaks.size == start.shares.size
+      and every at, peak in peaks { is_peak(peak, at, path, step, start, rule, value) }
+    invariant if start.comes_from(rule) { before.comes_from(rule) }
+    invariant identical(before.situation.claimants, start.situation.claimants)
+    invariant every later in step..path.size { before.situation.supply.is_less_than(path[later]) }
+
     after = @run_trial(edit audit, :enlarge(supply), start, rule) else {
       seen.push(none)
       continue
@@ -244,13 +477,22 @@ fn Search.follow_path<G: Goods, R: Request, E>(
 
     was_broken = tally.is_broken()
     values = values_in(after, value)
-    for at, own in values {
-      loss = difference(peaks[at].value, own)
+    prove is_record(values, supply, start, rule, value)
+    spec so_far = tally
+    for at, now in values {
+      invariant tally.follows(so_far, @property, @allowances, start, rule, value)
+      invariant peaks.size == start.shares.size and every each, peak in peaks {
+        is_peak(peak, each, path, if each < at { step + 1 } else { step }, start, rule, value)
+      }
+
+      invariant every each in 0..at { peaks[each].value - values[each] <= tally.sizes[each] }
+
+      loss = difference(peaks[at].value, now)
       if loss > tally.sizes[at] {
         tally.raise(at, loss, :supplies(supply_after(peaks[at].steps, start, path), supply))
       }
 
-      if loss <= 0 { peaks[at] = Peak { steps: step + 1, value: own } }
+      if loss <= 0 { peaks[at] = Peak { steps: step + 1, value: now } }
     }
 
     if tally.is_broken() and not was_broken {
@@ -275,19 +517,76 @@ fn values_in<G: Goods, R>(outcome: Outcome<G, R>, value: Valuation<G, R>) -> Lis
 }
 
 // Tallies the losses from each supply of the first path to each larger one of the second.
-fn cross_paths<G: Goods, R: Request>(
+fn Search.cross_paths<G: Goods, R: Request, E>(
+  self,
   edit tally: Tally<G, R>,
   first: [G],
   first_values: PathValues,
   second: [G],
   second_values: PathValues,
+  start: Outcome<G, R>,
+  rule: Rule<G, R, E>,
+  value: Valuation<G, R>,
 ) {
+  proved require tally.sizes.size == start.shares.size
+  proved require first_values.size == first.size, second_values.size == second.size
+  proved require every larger in second {
+    every smaller in first {
+      if smaller.is_less_than(larger) {
+        is_tried(:supplies(smaller, larger), @property, start.situation)
+      }
+    }
+  }
+
+  spec are_records = records(first_values, first, start, rule, value)
+    and records(second_values, second, start, rule, value)
+
+  claim if are_records {
+    tally.follows(old tally, @property, @allowances, start, rule, value)
+  }
+
+  claim if are_records {
+    bound_crossing(tally.sizes, first, second, start, rule, value)
+  }
+
+  claim if are_skipped(second_values) { identical(tally, old tally) }
+
   for to, larger in second {
+    invariant if are_records {
+      tally.follows(old tally, @property, @allowances, start, rule, value)
+    }
+
+    invariant if are_records {
+      bound_crossing(tally.sizes, first, second[..to], start, rule, value)
+    }
+
+    invariant if are_skipped(second_values) { identical(tally, old tally) }
+
     after = second_values[to] else continue
+    spec so_far = tally
     for from, smaller in first {
+      invariant if are_records {
+        tally.follows(so_far, @property, @allowances, start, rule, value)
+      }
+
+      invariant if are_records {
+        every earlier in first[..from] {
+          if earlier.is_less_than(larger) {
+            bound(tally.sizes, :supplies(earlier, larger), start, rule, value)
+          }
+        }
+      }
+
       before = first_values[from] else continue
       if not (any_falls(before, after) and smaller.can_grow_to(larger)) { continue }
+      spec until_now = tally
       for at, own in before {
+        invariant if are_records {
+          tally.follows(until_now, @property, @allowances, start, rule, value)
+        }
+
+        invariant every done in 0..at { before[done] - after[done] <= tally.sizes[done] }
+
         loss = difference(own, after[at])
         if loss > tally.sizes[at] { tally.raise(at, loss, :supplies(smaller, larger)) }
       }
@@ -329,9 +628,32 @@ fn Search.run_trial<G: Goods, R: Request, E>(
 pub fn replay<G: Goods, R: Request, E>(
   edit audit: Audit<G, R>,
   pair: Pair<G, R>,
+  property: Property,
   start: Outcome<G, R>,
   rule: Rule<G, R, E>,
 ) -> (Change<G, R>, Outcome<G, R>, Outcome<G, R>) {
+  spec is_fair = is_tried(pair, property, start.situation)
+
+  claim if is_fair {
+    is_about(result.0, property) and result.0.is_honest(result.1.situation)
+  }
+
+  claim if is_fair { result.0.leads(result.1.situation, result.2.situation) }
+  claim if start.comes_from(rule) { result.1.comes_from(rule) and result.2.comes_from(rule) }
+  claim match pair {
+    :change(_) => identical(result.1.situation, start.situation)
+    :orders(from, _) => Change<G, R>.reorder(orders.positions(start.shares.size, from))
+      .leads(start.situation, result.1.situation)
+    :supplies(_, _) => identical(result.1.situation.claimants, start.situation.claimants)
+  }
+
+  claim if is_fair {
+    (result.0 is :reorder(_)) == (pair is :orders(_, _))
+      and (result.0 is :enlarge(_)) == (pair is :supplies(_, _))
+  }
+
+  claim audit.follows(old audit, rule, Audit<G, R>.check returned none)
+
   count = start.shares.size
   (before, change): (Outcome<G, R>, Change<G, R>) = match pair {
     :change(change) => (start, change)
@@ -363,6 +685,27 @@ fn run_again<G: Goods, R: Request, E>(
 // Every lie is tried with up to this many goods, which is enough for the days of a month. A bundle
 // or a ranking has a lie for each pair of goods, and beyond this that takes too long.
 const many_goods = 31
+
+// What the claimant at this position may do in the trials of a property.
+pub fn moves<G: Goods, R: Request>(
+  property: Property,
+  at: Size,
+  situation: Situation<G, R>,
+) -> List<Change<G, R>> {
+  claim every change in result {
+    change is :lie(actor, _) | :split(actor, _, _) | :leave(actor)
+      and is_about(change, property)
+      and change.is_honest(situation)
+      and actor == at
+  }
+
+  match property {
+    :no_gain_from_lying => lies(at, situation)
+    :no_gain_from_splitting => splits(at, situation)
+    :no_loss_from_departure => departures(at, situation)
+    :no_envy | :no_favoritism | :no_loss_from_more => []
+  }
+}
 
 pub fn lies<G: Goods, R: Request>(at: Size, situation: Situation<G, R>) -> List<Change<G, R>> {
   false_requests(at, situation).filter_map(lie => if lie.is_valid() { :lie(at, lie) } else { none })

@@ -1,15 +1,17 @@
-// What it means for a property to survive on one situation. Only proofs use this.
+// What the sizes of a property's paradoxes are on one situation, and what it means for the property
+// to survive. Only proofs use this.
 
 import ./change { Change }
-import ./example { Allowances, Valuation, is_harmless }
+import ./example { Allowances, Magnitude, Valuation, size_of }
 import ./goods { Goods }
 import ./orders
-import ./outcome { Claimant, Outcome, Rule, Situation, is_possible }
+import ./outcome { Outcome, Rule, Situation, is_possible }
 import ./request { Request }
-import ./scorecard { Property }
-import ./search { departures, lies, splits }
+import ./scorecard { Property, allowance_of }
+import ./search { moves }
+import ./tally { Pair }
 
-// Whether none of the property's trials shows a paradox.
+// Whether no pair that the property tries shows a size beyond its allowance.
 pub spec fn survives<G: Goods, R: Request, E>(
   property: Property,
   start: Outcome<G, R>,
@@ -19,90 +21,149 @@ pub spec fn survives<G: Goods, R: Request, E>(
 ) -> Bool {
   opaque
 
-  count = start.shares.size
-  match property {
-    :no_envy => every at in 0..count { envies_nobody(at, start, value, allowances) }
-    :no_gain_from_lying => every at in 0..count {
-      moves_are_harmless(at, lies, start, rule, value, allowances)
-    }
-    :no_gain_from_splitting => every at in 0..count {
-      moves_are_harmless(at, splits, start, rule, value, allowances)
-    }
-    :no_loss_from_departure => every at in 0..count {
-      moves_are_harmless(at, departures, start, rule, value, allowances)
-    }
-    :no_favoritism => favors_nobody(start, rule, value, allowances)
-    :no_loss_from_more => more_is_harmless(start, rule, value)
-  }
-}
-
-pub spec fn envies_nobody<G: Goods, R>(
-  at: Int,
-  start: Outcome<G, R>,
-  value: Valuation<G, R>,
-  allowances: Allowances,
-) -> Bool {
-  opaque
-
-  claimant = start.situation.claimants.get(at) else return true
-  every share in start.shares {
-    value(claimant, share) <= value(claimant, start.shares[at]) + allowances.envy
-  }
-}
-
-pub spec fn moves_are_harmless<G: Goods, R: Request, E>(
-  at: Int,
-  moves_of: fn(Size, Situation<G, R>) -> List<Change<G, R>>,
-  start: Outcome<G, R>,
-  rule: Rule<G, R, E>,
-  value: Valuation<G, R>,
-  allowances: Allowances,
-) -> Bool {
-  opaque
-
-  if not 0 <= at < start.shares.size { return true }
-  if moves_of(at, start.situation) returns moves {
-    every change in moves {
-      is_harmless_or_skipped(change, start, rule, value, allowances)
-    }
-  }
-}
-
-pub spec fn is_harmless_or_skipped<G: Goods, R: Request, E>(
-  change: Change<G, R>,
-  start: Outcome<G, R>,
-  rule: Rule<G, R, E>,
-  value: Valuation<G, R>,
-  allowances: Allowances,
-) -> Bool {
-  opaque
-
-  if judged_shares(change, start.situation, rule) is some(shares) {
-    is_harmless(change, start, shares, value, allowances)
-  }
-}
-
-// Whether no claimant's value differs by more than the allowance between any two of the orders.
-pub spec fn favors_nobody<G: Goods, R: Request, E>(
-  start: Outcome<G, R>,
-  rule: Rule<G, R, E>,
-  value: Valuation<G, R>,
-  allowances: Allowances,
-) -> Bool {
-  opaque
-
-  if orders.count(start.shares.size) returns count {
+  every pair: Pair<G, R> {
     every at in 0..start.shares.size {
-      every first in 0..count {
-        every second in 0..count {
-          if value_in_order(at, first, start, rule, value) is some(high)
-              and value_in_order(at, second, start, rule, value) is some(low) {
-            high - low <= allowances.tie_breaking
-          }
-        }
+      if is_tried(pair, property, start.situation) {
+        size_in(pair, at, start, rule, value) <= allowance_of(property, allowances)
       }
     }
   }
+}
+
+// Whether no pair that the property tries shows a claimant a larger size than this.
+pub spec fn bound_every_pair<G: Goods, R: Request, E>(
+  sizes: [Magnitude],
+  property: Property,
+  start: Outcome<G, R>,
+  rule: Rule<G, R, E>,
+  value: Valuation<G, R>,
+) -> Bool {
+  opaque
+
+  every pair: Pair<G, R> {
+    if is_tried(pair, property, start.situation) { bound(sizes, pair, start, rule, value) }
+  }
+}
+
+pub spec fn bound<G: Goods, R: Request, E>(
+  sizes: [Magnitude],
+  pair: Pair<G, R>,
+  start: Outcome<G, R>,
+  rule: Rule<G, R, E>,
+  value: Valuation<G, R>,
+) -> Bool {
+  every at, size in sizes { size_in(pair, at, start, rule, value) <= size }
+}
+
+// Whether each size above 0 is shown to its claimant by a pair that the property tries.
+pub spec fn all_occur<G: Goods, R: Request, E>(
+  sizes: [Magnitude],
+  property: Property,
+  start: Outcome<G, R>,
+  rule: Rule<G, R, E>,
+  value: Valuation<G, R>,
+) -> Bool {
+  opaque
+
+  every at, size in sizes {
+    size == 0 or any pair: Pair<G, R> {
+      is_tried(pair, property, start.situation) and size_in(pair, at, start, rule, value) == size
+    }
+  }
+}
+
+// Whether the pair is one that the property's trials compare.
+pub spec fn is_tried<G: Goods, R: Request>(
+  pair: Pair<G, R>,
+  property: Property,
+  situation: Situation<G, R>,
+) -> Bool {
+  opaque
+
+  count = situation.claimants.size
+  match pair {
+    :change(change) => if property == :no_envy {
+      change is :compare(at, other) and at < count and other < count and at != other
+    } else {
+      change is :lie(at, _) | :split(at, _, _) | :leave(at)
+        and at < count
+        and moves(property, at, situation) returns _
+        and any each in moves(property, at, situation) { identical(each, change) }
+    }
+    :orders(from, to) => property == :no_favoritism
+      and orders.count(count) returns _
+      and max(from, to) < orders.count(count)
+    :supplies(smaller, larger) => {
+      if not (situation.wanted_goods() returns _) { return false }
+      (own, wanted) = (situation.supply, situation.wanted_goods())
+      property == :no_loss_from_more
+        and own.growth_paths(wanted) returns _
+        and is_among(smaller, own, own.growth_paths(wanted))
+        and is_among(larger, own, own.growth_paths(wanted))
+        and smaller.is_less_than(larger)
+    }
+  }
+}
+
+pub spec fn is_among<G: Goods>(supply: G, own: G, paths: [List<G>]) -> Bool {
+  identical(supply, own) or any path in paths {
+    any each in path { identical(each, supply) }
+  }
+}
+
+// The size that a pair shows for the claimant at this position. It's 0 or less if there's no
+// paradox, and 0 if the pair can't be judged.
+pub spec fn size_in<G: Goods, R: Request, E>(
+  pair: Pair<G, R>,
+  at: Int,
+  start: Outcome<G, R>,
+  rule: Rule<G, R, E>,
+  value: Valuation<G, R>,
+) -> Int {
+  match pair {
+    :change(change) => size_by(change, at, start, rule, value)
+    :orders(from, to) =>
+      fall(value_in_order(at, from, start, rule, value), value_in_order(at, to, start, rule, value))
+    :supplies(smaller, larger) => fall(
+      value_with_supply(at, smaller, start, rule, value),
+      value_with_supply(at, larger, start, rule, value),
+    )
+  }
+}
+
+spec fn fall(before: Int?, after: Int?) -> Int {
+  if before is some(high) and after is some(low) { high - low } else { 0 }
+}
+
+pub spec fn size_by<G: Goods, R: Request, E>(
+  change: Change<G, R>,
+  at: Int,
+  start: Outcome<G, R>,
+  rule: Rule<G, R, E>,
+  value: Valuation<G, R>,
+) -> Int {
+  opaque
+
+  if change is :compare(envious, envied) {
+    return if at == envious { envy_of(at, envied, start, value) } else { 0 }
+  }
+
+  shares = judged_shares(change, start.situation, rule) else return 0
+  size_of(change, at, start, shares, value)
+}
+
+// How much more the other's share is worth to the claimant than their own.
+pub spec fn envy_of<G: Goods, R>(
+  at: Int,
+  other: Int,
+  start: Outcome<G, R>,
+  value: Valuation<G, R>,
+) -> Int {
+  opaque
+
+  claimant = start.situation.claimants.get(at) else return 0
+  share = start.shares.get(other) else return 0
+  value(claimant, share) - value(claimant, start.shares[at])
 }
 
 // What a claimant's share is worth in the order that has this number, if that can be judged.
@@ -113,6 +174,8 @@ pub spec fn value_in_order<G: Goods, R: Request, E>(
   rule: Rule<G, R, E>,
   value: Valuation<G, R>,
 ) -> Int? {
+  opaque
+
   claimant = start.situation.claimants.get(at) else return none
   if order == 0 { return value(claimant, start.shares[at]) }
   if not 0 < order <= 1 << 56 { return none }
@@ -124,86 +187,21 @@ pub spec fn value_in_order<G: Goods, R: Request, E>(
   value(claimant, share)
 }
 
-// Whether nobody loses between any judged supply and a larger one, whichever paths they're on.
-pub spec fn more_is_harmless<G: Goods, R: Request, E>(
+// What a claimant's share of this supply is worth, if that can be judged.
+pub spec fn value_with_supply<G: Goods, R: Request, E>(
+  at: Int,
+  supply: G,
   start: Outcome<G, R>,
   rule: Rule<G, R, E>,
   value: Valuation<G, R>,
-) -> Bool {
+) -> Int? {
   opaque
 
-  if start.situation.supply.growth_paths(start.situation.wanted_goods()) returns paths {
-    every at, path in paths {
-      grows_harmlessly(path, path.size, start, rule, value) and every other in 0..paths.size {
-        other == at or crosses_harmlessly(path, paths[other], start, rule, value)
-      }
-    }
-  }
-}
-
-// Whether, over this many steps of the path, nobody is ever worse off than with an earlier supply.
-pub spec fn grows_harmlessly<G: Goods, R: Request, E>(
-  path: [G],
-  steps: Int,
-  start: Outcome<G, R>,
-  rule: Rule<G, R, E>,
-  value: Valuation<G, R>,
-) -> Bool {
-  every step, supply in path {
-    if step < steps and judged_shares(:enlarge(supply), start.situation, rule) is some(shares) {
-      tops_earlier_steps(shares, path, step, start, rule, value)
-    }
-  }
-}
-
-// Whether everyone likes these shares as much as those of the sample, and of the path's first
-// steps.
-pub spec fn tops_earlier_steps<G: Goods, R: Request, E>(
-  shares: [G],
-  path: [G],
-  steps: Int,
-  start: Outcome<G, R>,
-  rule: Rule<G, R, E>,
-  value: Valuation<G, R>,
-) -> Bool {
-  claimants = start.situation.claimants
-  nobody_loses(claimants, start.shares, shares, value) and every step, supply in path {
-    if step < steps and judged_shares(:enlarge(supply), start.situation, rule) is some(earlier) {
-      nobody_loses(claimants, earlier, shares, value)
-    }
-  }
-}
-
-// Whether nobody loses in going from a supply of one path to a larger supply of another.
-pub spec fn crosses_harmlessly<G: Goods, R: Request, E>(
-  from: [G],
-  to: [G],
-  start: Outcome<G, R>,
-  rule: Rule<G, R, E>,
-  value: Valuation<G, R>,
-) -> Bool {
-  every smaller in from {
-    every larger in to {
-      if smaller.is_less_than(larger)
-          and judged_shares(:enlarge(smaller), start.situation, rule) is some(before)
-          and judged_shares(:enlarge(larger), start.situation, rule) is some(after) {
-        nobody_loses(start.situation.claimants, before, after, value)
-      }
-    }
-  }
-}
-
-pub spec fn nobody_loses<G: Goods, R>(
-  claimants: [Claimant<R>],
-  before: [G],
-  after: [G],
-  value: Valuation<G, R>,
-) -> Bool {
-  before.size == claimants.size
-    and after.size == claimants.size
-    and every at, claimant in claimants {
-      value(claimant, after[at]) >= value(claimant, before[at])
-    }
+  claimant = start.situation.claimants.get(at) else return none
+  if identical(supply, start.situation.supply) { return value(claimant, start.shares[at]) }
+  shares = judged_shares(:enlarge(supply), start.situation, rule) else return none
+  share = shares.get(at) else return none
+  value(claimant, share)
 }
 
 // The rule's shares after the change, or none if it refuses or they're impossible.

@@ -2,8 +2,12 @@
 
 import ./amounts { Amount }
 import ./change { Change }
-import ./example { Example, Magnitude }
+import ./example { Allowances, Example, Magnitude, Valuation }
 import ./goods { Goods }
+import ./outcome { Outcome, Rule }
+import ./request { Request }
+import ./scorecard { Property, allowance_of, breaks }
+import ./survival { is_tried, size_in }
 
 // Says which two outcomes were compared, so that they can be made again and needn't be kept.
 pub type Pair<G, R> =
@@ -45,4 +49,59 @@ pub fn Tally.raise<G: Goods, R: Owned + Copy>(edit self, at: Size, size: i128, p
   @sizes[at] = Magnitude(size)
   @pairs[at] = pair
   if size > @allowance and @first_break is none { @first_break = pair }
+}
+
+// Whether all that the tally holds was really found by the property's trials on this situation.
+pub spec fn Tally.is_real<G: Goods, R: Request, E>(
+  self,
+  property: Property,
+  allowances: Allowances,
+  start: Outcome<G, R>,
+  rule: Rule<G, R, E>,
+  value: Valuation<G, R>,
+) -> Bool {
+  opaque
+
+  @allowance == allowance_of(property, allowances)
+    and @sizes.size == start.shares.size
+    and (every at, entry in @pairs {
+      if entry is some(pair) {
+        is_tried(pair, property, start.situation)
+          and size_in(pair, at, start, rule, value) == @sizes[at]
+      }
+    })
+    and (if @first_break is some(pair) { is_tried(pair, property, start.situation) })
+    and if @example is some(found) { is_evidence(found, property, allowances, start, rule, value) }
+}
+
+pub spec fn is_evidence<G: Goods, R: Request, E>(
+  found: Example<G, R>,
+  property: Property,
+  allowances: Allowances,
+  start: Outcome<G, R>,
+  rule: Rule<G, R, E>,
+  value: Valuation<G, R>,
+) -> Bool {
+  opaque
+
+  breaks(found, property, allowances)
+    and (if start.comes_from(rule) { found.is_real(rule, value) })
+    and found.starts_from(start.situation)
+}
+
+// Whether no size has fallen since the earlier tally, and all that was added is real.
+pub spec fn Tally.follows<G: Goods, R: Request, E>(
+  self,
+  earlier: Tally<G, R>,
+  property: Property,
+  allowances: Allowances,
+  start: Outcome<G, R>,
+  rule: Rule<G, R, E>,
+  value: Valuation<G, R>,
+) -> Bool {
+  @sizes.size == earlier.sizes.size
+    and (every at, size in @sizes { earlier.sizes[at] <= size })
+    and if earlier.is_real(property, allowances, start, rule, value) {
+      @is_real(property, allowances, start, rule, value)
+    }
 }

@@ -5,6 +5,7 @@ import ./goods { Goods }
 import ./orders
 import ./outcome { Audit, Outcome, Rule }
 import ./request { Request }
+import ./scorecard { Property }
 import ./search { replay }
 import ./tally { Pair, Tally }
 
@@ -32,12 +33,13 @@ pub fn challenge<G: Goods, R: Request>(edit lead: Lead<G, R>?, sample: Size, tal
 // The start is the outcome of the lead's own sample.
 pub fn Lead.worst_case<G: Goods, R: Request, E>(
   self,
+  property: Property,
   edit audit: Audit<G, R>,
   start: Outcome<G, R>,
   rule: Rule<G, R, E>,
   value: Valuation<G, R>,
 ) -> WorstCase<G, R> {
-  (change, before, after) = replay(edit audit, @pair, start, rule)
+  (change, before, after) = replay(edit audit, @pair, property, start, rule)
   subject = if @pair is :orders(from, _) {
     orders.positions(start.shares.size, from)[@claimant]
   } else {

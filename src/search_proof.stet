@@ -1,0 +1,210 @@
+// The terms in which the search's loops are described. Only proofs use this.
+
+part of search
+
+// Whether the tally has only changed if a trial has been judged since.
+spec fn Search.has_counted<G: Goods, R: Owned>(
+  self,
+  earlier: Search,
+  tally: Tally<G, R>,
+  earlier_tally: Tally<G, R>,
+) -> Bool {
+  @judged > earlier.judged or (@judged == earlier.judged and identical(tally, earlier_tally))
+}
+
+spec fn are_everyone(actors: [Size], count: Int) -> Bool {
+  every at in 0..count { actors.has(at) }
+}
+
+// Whether the sizes bound a claimant's looks at this many of the shares.
+spec fn bound_looks<G: Goods, R>(
+  sizes: [Magnitude],
+  at: Int,
+  shares: Int,
+  start: Outcome<G, R>,
+  value: Valuation<G, R>,
+) -> Bool {
+  size = sizes.get(at) else return false
+  every other in 0..shares { other == at or envy_of(at, other, start, value) <= size }
+}
+
+spec fn bound_moves<G: Goods, R: Request, E>(
+  sizes: [Magnitude],
+  changes: [Change<G, R>],
+  start: Outcome<G, R>,
+  rule: Rule<G, R, E>,
+  value: Valuation<G, R>,
+) -> Bool {
+  every change in changes { bound(sizes, :change(change), start, rule, value) }
+}
+
+spec fn bound_moves_of<G: Goods, R: Request, E>(
+  sizes: [Magnitude],
+  property: Property,
+  at: Size,
+  start: Outcome<G, R>,
+  rule: Rule<G, R, E>,
+  value: Valuation<G, R>,
+) -> Bool {
+  moves(property, at, start.situation) returns _
+    and bound_moves(sizes, moves(property, at, start.situation), start, rule, value)
+}
+
+// Whether each claimant's standing is what that order gives them, and is among the first orders.
+spec fn are_real<G: Goods, R: Request, E>(
+  standings: [Standing],
+  tried: Int,
+  start: Outcome<G, R>,
+  rule: Rule<G, R, E>,
+  value: Valuation<G, R>,
+) -> Bool {
+  standings.size == start.shares.size and every at, standing in standings {
+    standing.order < tried
+      and value_in_order(at, standing.order, start, rule, value) == standing.value
+  }
+}
+
+// Whether these are the values of the path's first steps.
+spec fn records<G: Goods, R: Request, E>(
+  values: PathValues,
+  path: [G],
+  start: Outcome<G, R>,
+  rule: Rule<G, R, E>,
+  value: Valuation<G, R>,
+) -> Bool {
+  values.size <= path.size
+    and every step, entry in values { is_record(entry, path[step], start, rule, value) }
+}
+
+spec fn is_record<G: Goods, R: Request, E>(
+  entry: List<Int>?,
+  supply: G,
+  start: Outcome<G, R>,
+  rule: Rule<G, R, E>,
+  value: Valuation<G, R>,
+) -> Bool {
+  if entry is some(seen) {
+    seen.size == start.shares.size
+      and every at, own in seen { value_with_supply(at, supply, start, rule, value) == own }
+  } else {
+    every at in 0..start.shares.size { value_with_supply(at, supply, start, rule, value) is none }
+  }
+}
+
+// Whether the sizes bound the losses to each of the path's first supplies, from any before it.
+spec fn bound_path<G: Goods, R: Request, E>(
+  sizes: [Magnitude],
+  path: [G],
+  steps: Int,
+  start: Outcome<G, R>,
+  rule: Rule<G, R, E>,
+  value: Valuation<G, R>,
+) -> Bool {
+  every to, larger in path {
+    if to < steps {
+      bound(sizes, :supplies(start.situation.supply, larger), start, rule, value)
+        and every from in 0..to {
+          bound(sizes, :supplies(path[from], larger), start, rule, value)
+        }
+    }
+  }
+}
+
+// Whether the sizes bound the losses from a supply of one path to a larger supply of another.
+spec fn bound_crossing<G: Goods, R: Request, E>(
+  sizes: [Magnitude],
+  from: [G],
+  to: [G],
+  start: Outcome<G, R>,
+  rule: Rule<G, R, E>,
+  value: Valuation<G, R>,
+) -> Bool {
+  every larger in to {
+    every smaller in from {
+      if smaller.is_less_than(larger) {
+        bound(sizes, :supplies(smaller, larger), start, rule, value)
+      }
+    }
+  }
+}
+
+spec fn are_skipped(values: PathValues) -> Bool {
+  every entry in values { entry is none }
+}
+
+// Whether this is the most that the claimant has had, over this many steps of the path.
+spec fn is_peak<G: Goods, R: Request, E>(
+  peak: Peak,
+  at: Int,
+  path: [G],
+  steps: Int,
+  start: Outcome<G, R>,
+  rule: Rule<G, R, E>,
+  value: Valuation<G, R>,
+) -> Bool {
+  own = start.situation.supply
+  peak.steps <= steps <= path.size
+    and value_with_supply(
+      at,
+      if peak.steps == 0 { own } else { path[peak.steps - 1] },
+      start,
+      rule,
+      value,
+    ) == peak.value
+    and (if value_with_supply(at, own, start, rule, value) is some(seen) { seen <= peak.value })
+    and every step in 0..steps {
+      if value_with_supply(at, path[step], start, rule, value) is some(seen) { seen <= peak.value }
+    }
+}
+
+proof fn moves_are_all_pairs<G: Goods, R: Request, E>(
+  sizes: [Magnitude],
+  property: Property,
+  start: Outcome<G, R>,
+  rule: Rule<G, R, E>,
+  value: Valuation<G, R>,
+) {
+  require property is not :no_envy | :no_favoritism | :no_loss_from_more
+
+  claim if every at in 0..start.shares.size {
+    bound_moves_of(sizes, property, at, start, rule, value)
+  } {
+    bound_every_pair(sizes, property, start, rule, value)
+  }
+}
+
+// A supply is only below the later ones of its own path, and some of the last path's.
+proof fn paths_are_all_pairs<G: Goods, R: Request, E>(
+  sizes: [Magnitude],
+  paths: [List<G>],
+  smaller: G,
+  larger: G,
+  start: Outcome<G, R>,
+  rule: Rule<G, R, E>,
+  value: Valuation<G, R>,
+) {
+  spec own = start.situation.supply
+  spec last = paths.size - 1
+  spec is_bounded = (every path in paths { bound_path(sizes, path, path.size, start, rule, value) })
+    and every at in 0..last {
+      bound_crossing(sizes, paths[at], paths[last], start, rule, value)
+    }
+
+  require every path in paths { rises(own, path) }
+  require every from in 0..paths.size {
+    every to in 0..last { from == to or never_below(paths[from], paths[to]) }
+  }
+
+  require is_among(smaller, own, paths), is_among(larger, own, paths), smaller.is_less_than(larger)
+
+  claim if is_bounded { bound(sizes, :supplies(smaller, larger), start, rule, value) }
+
+  prove not identical(larger, own)
+  to = paths.find_where(path => path.any(each => identical(each, larger))) else never
+  step = paths[to].find_where(each => identical(each, larger)) else never
+  if identical(smaller, own) { return }
+
+  from = paths.find_where(path => path.any(each => identical(each, smaller))) else never
+  earlier = paths[from].find_where(each => identical(each, smaller)) else never
+  prove if from == to { earlier < step } else { to == last }
+}
