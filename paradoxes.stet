@@ -7,14 +7,14 @@ import ./src/bundle
 import ./src/change
 import ./src/example { Valuation }
 import ./src/goods { Goods }
-import ./src/measurement
+import ./src/measurement { are_all_zero, is_first_largest }
 import ./src/outcome { Audit, Rule }
 import ./src/ranking
 import ./src/request
 import ./src/scorecard
 import ./src/search { Search }
 import ./src/shrink { shrink_example, shrink_impossible }
-import ./src/survival { survives }
+import ./src/survival { is_tried, survives }
 import ./src/worst { Lead, challenge }
 
 // What a rule's author supplies.
@@ -143,6 +143,51 @@ pub fn probe<G: Goods, R: Request, E>(
     }
   }
 
+  // There are measurements just if they were asked for, with a reading for each sample.
+  claim if succeeds {
+    every finding in result.findings {
+      (finding.measurement is not none) == options.measure
+        and if finding.measurement is some(measured) {
+          measured.samples.size == samples.size
+            and measured.allowance == scorecard.allowance_of(finding.property, options.allowances)
+        }
+    }
+  }
+
+  // No pair of trials shows a claimant a larger size than the one that's reported, and each size
+  // above 0 is one that some pair shows. An impossible sample has no sizes.
+  claim if succeeds {
+    every finding in result.findings {
+      if finding.measurement is some(measured) {
+        every at, reading in measured.samples {
+          (if reading.sizes is not none {
+            rule(samples[at]) returns shares and outcome.is_possible(samples[at], shares)
+          })
+            and every start: Outcome<G, R> {
+              if start.comes_from(rule) and identical(start.situation, samples[at]) {
+                reading.is_exact(finding.property, start, rule, value)
+              }
+            }
+        }
+      }
+    }
+  }
+
+  // There's a worst case just if some size is above 0. It's the first of the largest, it's real,
+  // and it starts from its own sample.
+  claim if succeeds {
+    every finding in result.findings {
+      if finding.measurement is some(measured) {
+        if measured.worst is some(case) {
+          is_first_largest(measured.samples, case.sample, case.claimant, case.size)
+            and case.is_real(finding.property, samples[case.sample], rule, value)
+        } else {
+          are_all_zero(measured.samples)
+        }
+      }
+    }
+  }
+
   check_samples(samples)
 
   // Each sample has a start, unless its own allocation is impossible.
@@ -175,6 +220,8 @@ pub fn probe<G: Goods, R: Request, E>(
     invariant every finding in findings {
       if finding.verdict is :broken(found) { found.is_real(rule, value) }
     }
+
+    invariant every finding in findings { is_measured(finding, starts, rule, value, options) }
 
     findings.push(assess(property, edit audit, starts, rule, value, options))
   }
@@ -211,6 +258,7 @@ fn assess<G: Goods, R: Request, E>(
     }
   }
 
+  claim if are_starts(starts, rule) { is_measured(result, starts, rule, value, options) }
   claim audit.follows(old audit, rule, Audit<G, R>.check returned none)
 
   var verdict = Verdict<G, R>.untested, readings = List<Reading>()
@@ -225,6 +273,16 @@ fn assess<G: Goods, R: Request, E>(
         earlier is some(start)
           and is_broken_on(start.situation, property, rule, value, options.allowances)
       }
+    }
+
+    invariant readings.size == sample
+    invariant if options.measure { are_exact(readings, property, starts, rule, value) }
+    invariant if lead is some(last) {
+      is_first_largest(readings, last.sample, last.claimant, last.size)
+        and starts[last.sample] is some(start)
+        and is_tried(last.pair, property, start.situation)
+    } else {
+      are_all_zero(readings)
     }
 
     start = entry else {
@@ -275,6 +333,43 @@ fn assess<G: Goods, R: Request, E>(
 spec fn are_starts<G: Goods, R, E>(starts: [Outcome<G, R>?], rule: Rule<G, R, E>) -> Bool {
   every entry in starts {
     if entry is some(start) { start.comes_from(rule) }
+  }
+}
+
+spec fn is_measured<G: Goods, R: Request, E>(
+  finding: Finding<G, R>,
+  starts: [Outcome<G, R>?],
+  rule: Rule<G, R, E>,
+  value: Valuation<G, R>,
+  options: Options,
+) -> Bool {
+  measured = finding.measurement else return not options.measure
+  options.measure
+    and measured.allowance == scorecard.allowance_of(finding.property, options.allowances)
+    and measured.samples.size == starts.size
+    and are_exact(measured.samples, finding.property, starts, rule, value)
+    and if measured.worst is some(case) {
+      is_first_largest(measured.samples, case.sample, case.claimant, case.size)
+        and starts[case.sample] is some(start)
+        and case.is_real(finding.property, start.situation, rule, value)
+    } else {
+      are_all_zero(measured.samples)
+    }
+}
+
+spec fn are_exact<G: Goods, R: Request, E>(
+  readings: [Reading],
+  property: Property,
+  starts: [Outcome<G, R>?],
+  rule: Rule<G, R, E>,
+  value: Valuation<G, R>,
+) -> Bool {
+  readings.size <= starts.size and every at, reading in readings {
+    if starts[at] is some(start) {
+      reading.is_exact(property, start, rule, value)
+    } else {
+      reading.sizes is none
+    }
   }
 }
 

@@ -51,6 +51,13 @@ pub spec fn Example.shows_harm(self, allowances: Allowances) -> Bool {
   is_forbidden(@change, @subject, holding.value - effect.before.value, allowances)
 }
 
+// Whether the values that the example gives for its subject amount to a paradox of this size.
+pub spec fn Example.has_size(self, size: Int) -> Bool {
+  effect = @effects.get(@subject) else return false
+  holding = effect.after else return false
+  size > 0 and size_of_gain(@change, @subject, holding.value - effect.before.value) == size
+}
+
 // Whether the change mustn't bring this gain to the claimant at this position. A loss is negative.
 spec fn is_forbidden<G, R>(
   change: Change<G, R>,
@@ -242,8 +249,34 @@ pub fn judge<G: Goods, R: Request>(
   none
 }
 
-// The subject's gain or loss may be one that's excused.
-pub fn example_about<G: Goods, R: Request>(
+// Returns an example about this claimant, if the change is a paradox of just this size for them. An
+// allowance may excuse it.
+pub fn example_of_size<G: Goods, R: Request>(
+  size: Magnitude,
+  subject: Size,
+  change: Change<G, R>,
+  before: Outcome<G, R>,
+  after: Outcome<G, R>,
+  value: Valuation<G, R>,
+) -> Example<G, R>? {
+  require change.fits(before.shares.size, after.shares.size)
+
+  claim if result is some(found) {
+    identical(found.change, change)
+      and identical(found.before, before)
+      and identical(found.after, after)
+      and found.subject == subject
+      and found.has_size(size)
+      and found.is_valued_by(value)
+  }
+
+  (first, end) = positions_at_stake(change, before.shares.size)
+  if size == 0 or not first <= subject < end { return none }
+  if size_for(subject, change, before, after.shares, value) != size { return none }
+  example_about(subject, change, before, after, value)
+}
+
+fn example_about<G: Goods, R: Request>(
   subject: Size,
   change: Change<G, R>,
   before: Outcome<G, R>,
