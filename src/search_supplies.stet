@@ -1,0 +1,258 @@
+// The trials of a loss from more supply.
+
+part of search
+
+// For each supply of a path, what each claimant's share is worth, or none if it was skipped.
+type PathValues = List<List<Int>?>
+
+// Looks for a loss between any two supplies that can be judged, first along each path, and then
+// from one path to another. Each supply is one trial, however many others it's compared with.
+fn Search.grow_supply<G: Goods, R: Request, E>(
+  edit self,
+  edit tally: Tally<G, R>,
+  edit audit: Audit<G, R>,
+  start: Outcome<G, R>,
+  rule: Rule<G, R, E>,
+  value: Valuation<G, R>,
+) {
+  proved require @property == :no_loss_from_more, tally.sizes.size == start.shares.size
+
+  claim tally.follows(old tally, @property, @allowances, start, rule, value)
+    and @has_counted(old self, tally, old tally)
+  claim if not @can_stop(tally) { bound_every_pair(tally.sizes, @property, start, rule, value) }
+  claim audit.follows(old audit, rule, Audit<G, R>.check returned none)
+
+  own = start.situation.supply
+  paths = own.growth_paths(start.situation.wanted_goods())
+  prove every smaller: G {
+    every larger: G {
+      is_tried(:supplies(smaller, larger), @property, start.situation)
+        == (is_among(smaller, own, paths)
+          and is_among(larger, own, paths)
+          and smaller.is_less_than(larger))
+    }
+  }
+
+  var values = List<PathValues>()
+  for done, path in paths {
+    invariant audit.follows(old audit, rule, Audit<G, R>.check returned none)
+    invariant tally.follows(old tally, @property, @allowances, start, rule, value)
+      and @has_counted(old self, tally, old tally)
+    invariant values.size == done and every at in 0..done {
+      bound_path(tally.sizes, paths[at], paths[at].size, start, rule, value)
+        and values[at].size == paths[at].size
+        and records(values[at], paths[at], start, rule, value)
+    }
+
+    invariant @judged > old @judged or every seen in values { are_skipped(seen) }
+
+    values.push(@follow_path(edit tally, edit audit, start, rule, value, path))
+    if @can_stop(tally) { return }
+  }
+
+  spec so_far = tally
+  last = paths.size - 1
+  for at in 0..last {
+    invariant tally.follows(old tally, @property, @allowances, start, rule, value)
+      and @has_counted(old self, tally, old tally)
+    invariant tally.follows(so_far, @property, @allowances, start, rule, value)
+      and every done in 0..at {
+        bound_crossing(tally.sizes, paths[done], paths[last], start, rule, value)
+      }
+
+    @cross_paths(edit tally, paths[at], values[at], paths[last], values[last], start, rule, value)
+    if @can_stop(tally) { return }
+  }
+
+  prove every path in paths { bound_path(tally.sizes, path, path.size, start, rule, value) }
+  prove every smaller: G {
+    every larger: G {
+      if is_tried(:supplies(smaller, larger), @property, start.situation) {
+        bound(tally.sizes, :supplies(smaller, larger), start, rule, value)
+      }
+    }
+  } by {
+    paths_are_all_pairs(tally.sizes, paths, smaller, larger, start, rule, value)
+  }
+}
+
+// What a claimant's share is worth after this many steps of a path.
+data Peak { steps: Size, value: Int }
+
+// Compares what each claimant has at each supply with the most that they had before it. They can
+// lose what an earlier step gave them without ever falling below where they started, and can lose
+// it a little at a time. Returns the values at the supplies that were tried.
+fn Search.follow_path<G: Goods, R: Request, E>(
+  edit self,
+  edit tally: Tally<G, R>,
+  edit audit: Audit<G, R>,
+  start: Outcome<G, R>,
+  rule: Rule<G, R, E>,
+  value: Valuation<G, R>,
+  path: [G],
+) -> PathValues {
+  spec own = start.situation.supply
+
+  proved require @property == :no_loss_from_more,
+    tally.sizes.size == start.shares.size,
+    rises(own, path)
+  proved require every to, larger in path {
+    is_tried(:supplies(own, larger), @property, start.situation) and every from in 0..to {
+      is_tried(:supplies(path[from], larger), @property, start.situation)
+    }
+  }
+
+  claim tally.follows(old tally, @property, @allowances, start, rule, value)
+    and @has_counted(old self, tally, old tally)
+  claim @judged > old @judged or are_skipped(result)
+  claim if not @can_stop(tally) {
+    bound_path(tally.sizes, path, path.size, start, rule, value)
+      and result.size == path.size
+      and records(result, path, start, rule, value)
+  }
+
+  claim audit.follows(old audit, rule, Audit<G, R>.check returned none)
+
+  var before = start, seen = PathValues()
+  var peaks = values_in(start, value).map(first => Peak { steps: 0, value: first })
+  for step, supply in path {
+    invariant audit.follows(old audit, rule, Audit<G, R>.check returned none)
+    invariant tally.follows(old tally, @property, @allowances, start, rule, value)
+      and @has_counted(old self, tally, old tally)
+    invariant @judged > old @judged or are_skipped(seen)
+    invariant seen.size == step and records(seen, path, start, rule, value)
+    invariant bound_path(tally.sizes, path, step, start, rule, value)
+    invariant peaks.size == start.shares.size
+      and every at, peak in peaks { is_peak(peak, at, path, step, start, rule, value) }
+    invariant if start.comes_from(rule) { before.comes_from(rule) }
+    invariant identical(before.situation.claimants, start.situation.claimants)
+    invariant every later in step..path.size { before.situation.supply.is_less_than(path[later]) }
+
+    after = @run_trial(edit audit, :enlarge(supply), start, rule) else {
+      seen.push(none)
+      continue
+    }
+
+    was_broken = tally.is_broken()
+    values = values_in(after, value)
+    prove is_record(values, supply, start, rule, value)
+    spec so_far = tally
+    for at, now in values {
+      invariant tally.follows(so_far, @property, @allowances, start, rule, value)
+      invariant peaks.size == start.shares.size and every each, peak in peaks {
+        is_peak(peak, each, path, if each < at { step + 1 } else { step }, start, rule, value)
+      }
+
+      invariant every each in 0..at { peaks[each].value - values[each] <= tally.sizes[each] }
+
+      loss = difference(peaks[at].value, now)
+      if loss > tally.sizes[at] {
+        tally.raise(at, loss, :supplies(supply_after(peaks[at].steps, start, path), supply))
+      }
+
+      if loss <= 0 { peaks[at] = Peak { steps: step + 1, value: now } }
+    }
+
+    if tally.is_broken() and not was_broken {
+      tally.example = judge(:enlarge(supply), before, after, value, @allowances)
+    }
+
+    seen.push(values)
+    if @can_stop(tally) { break }
+    before = after
+  }
+
+  seen
+}
+
+fn supply_after<G: Goods, R>(steps: Size, start: Outcome<G, R>, path: [G]) -> G {
+  if steps == 0 { start.situation.supply } else { path[steps - 1] }
+}
+
+// Tallies the losses from each supply of the first path to each larger one of the second.
+fn Search.cross_paths<G: Goods, R: Request, E>(
+  self,
+  edit tally: Tally<G, R>,
+  first: [G],
+  first_values: PathValues,
+  second: [G],
+  second_values: PathValues,
+  start: Outcome<G, R>,
+  rule: Rule<G, R, E>,
+  value: Valuation<G, R>,
+) {
+  proved require tally.sizes.size == start.shares.size
+  proved require first_values.size == first.size, second_values.size == second.size
+  proved require every larger in second {
+    every smaller in first {
+      if smaller.is_less_than(larger) {
+        is_tried(:supplies(smaller, larger), @property, start.situation)
+      }
+    }
+  }
+
+  spec are_records = records(first_values, first, start, rule, value)
+    and records(second_values, second, start, rule, value)
+
+  claim if are_records {
+    tally.follows(old tally, @property, @allowances, start, rule, value)
+  }
+
+  claim if are_records {
+    bound_crossing(tally.sizes, first, second, start, rule, value)
+  }
+
+  claim if are_skipped(second_values) { identical(tally, old tally) }
+
+  for to, larger in second {
+    invariant if are_records {
+      tally.follows(old tally, @property, @allowances, start, rule, value)
+    }
+
+    invariant if are_records {
+      bound_crossing(tally.sizes, first, second[..to], start, rule, value)
+    }
+
+    invariant if are_skipped(second_values) { identical(tally, old tally) }
+
+    after = second_values[to] else continue
+    spec so_far = tally
+    for from, smaller in first {
+      invariant if are_records {
+        tally.follows(so_far, @property, @allowances, start, rule, value)
+      }
+
+      invariant if are_records {
+        every earlier in first[..from] {
+          if earlier.is_less_than(larger) {
+            bound(tally.sizes, :supplies(earlier, larger), start, rule, value)
+          }
+        }
+      }
+
+      before = first_values[from] else continue
+      if not (any_falls(before, after) and smaller.can_grow_to(larger)) { continue }
+      spec until_now = tally
+      for at, own in before {
+        invariant if are_records {
+          tally.follows(until_now, @property, @allowances, start, rule, value)
+        }
+
+        invariant every done in 0..at { before[done] - after[done] <= tally.sizes[done] }
+
+        loss = difference(own, after[at])
+        if loss > tally.sizes[at] { tally.raise(at, loss, :supplies(smaller, larger)) }
+      }
+    }
+  }
+}
+
+fn any_falls(before: [Int], after: [Int]) -> Bool {
+  claim result or every at, value in before { at < after.size and after[at] >= value }
+
+  for at, value in before {
+    if after[at] < value { return true }
+  }
+
+  false
+}
