@@ -50,18 +50,24 @@ spec fn bound_moves_of<G: Goods, R: Request, E>(
     and bound_moves(sizes, moves(property, at, start.situation), start, rule, value)
 }
 
-// Whether each claimant's standing is what that order gives them, and is among the first orders.
-spec fn are_real<G: Goods, R: Request, E>(
-  standings: [Standing],
+// Whether these are the least and the most that the claimant has had in this many of the orders.
+spec fn are_extremes<G: Goods, R: Request, E>(
+  worst: Standing,
+  best: Standing,
+  at: Int,
   tried: Int,
   start: Outcome<G, R>,
   rule: Rule<G, R, E>,
   value: Valuation<G, R>,
 ) -> Bool {
-  standings.size == start.shares.size and every at, standing in standings {
-    standing.order < tried
-      and value_in_order(at, standing.order, start, rule, value) == standing.value
-  }
+  max(worst.order, best.order) < tried
+    and value_in_order(at, worst.order, start, rule, value) == worst.value
+    and value_in_order(at, best.order, start, rule, value) == best.value
+    and every order in 0..tried {
+      if value_in_order(at, order, start, rule, value) is some(seen) {
+        worst.value <= seen <= best.value
+      }
+    }
 }
 
 // Whether these are the values of the path's first steps.
@@ -83,6 +89,8 @@ spec fn is_record<G: Goods, R: Request, E>(
   rule: Rule<G, R, E>,
   value: Valuation<G, R>,
 ) -> Bool {
+  opaque
+
   if entry is some(seen) {
     seen.size == start.shares.size
       and every at, own in seen { value_with_supply(at, supply, start, rule, value) == own }
@@ -100,13 +108,33 @@ spec fn bound_path<G: Goods, R: Request, E>(
   rule: Rule<G, R, E>,
   value: Valuation<G, R>,
 ) -> Bool {
-  every to, larger in path {
-    if to < steps {
-      bound(sizes, :supplies(start.situation.supply, larger), start, rule, value)
-        and every from in 0..to {
-          bound(sizes, :supplies(path[from], larger), start, rule, value)
-        }
+  every step in 0..steps { bound_step(sizes, path, step, start, rule, value) }
+}
+
+spec fn bound_step<G: Goods, R: Request, E>(
+  sizes: [Magnitude],
+  path: [G],
+  step: Int,
+  start: Outcome<G, R>,
+  rule: Rule<G, R, E>,
+  value: Valuation<G, R>,
+) -> Bool {
+  larger = path.get(step) else return true
+  bound(sizes, :supplies(start.situation.supply, larger), start, rule, value)
+    and every from in 0..step {
+      bound(sizes, :supplies(path[from], larger), start, rule, value)
     }
+}
+
+// Whether each supply of the path makes a pair with the situation's own, and with each before it.
+spec fn is_tried_path<G: Goods, R: Request>(path: [G], situation: Situation<G, R>) -> Bool {
+  opaque
+
+  every to, larger in path {
+    is_tried(:supplies(situation.supply, larger), :no_loss_from_more, situation)
+      and every from in 0..to {
+        is_tried(:supplies(path[from], larger), :no_loss_from_more, situation)
+      }
   }
 }
 
@@ -130,6 +158,19 @@ spec fn bound_crossing<G: Goods, R: Request, E>(
 
 spec fn are_skipped(values: PathValues) -> Bool {
   every entry in values { entry is none }
+}
+
+spec fn are_peaks<G: Goods, R: Request, E>(
+  peaks: [Peak],
+  path: [G],
+  steps: Int,
+  start: Outcome<G, R>,
+  rule: Rule<G, R, E>,
+  value: Valuation<G, R>,
+) -> Bool {
+  opaque
+
+  every at, peak in peaks { is_peak(peak, at, path, steps, start, rule, value) }
 }
 
 // Whether this is the most that the claimant has had, over this many steps of the path.

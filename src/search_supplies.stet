@@ -91,16 +91,8 @@ fn Search.follow_path<G: Goods, R: Request, E>(
   value: Valuation<G, R>,
   path: [G],
 ) -> PathValues {
-  spec own = start.situation.supply
-
-  proved require @property == :no_loss_from_more,
-    tally.sizes.size == start.shares.size,
-    rises(own, path)
-  proved require every to, larger in path {
-    is_tried(:supplies(own, larger), @property, start.situation) and every from in 0..to {
-      is_tried(:supplies(path[from], larger), @property, start.situation)
-    }
-  }
+  proved require @property == :no_loss_from_more, tally.sizes.size == start.shares.size
+  proved require rises(start.situation.supply, path), is_tried_path(path, start.situation)
 
   claim tally.follows(old tally, @property, @allowances, start, rule, value)
     and @has_counted(old self, tally, old tally)
@@ -122,13 +114,13 @@ fn Search.follow_path<G: Goods, R: Request, E>(
     invariant @judged > old @judged or are_skipped(seen)
     invariant seen.size == step and records(seen, path, start, rule, value)
     invariant bound_path(tally.sizes, path, step, start, rule, value)
-    invariant peaks.size == start.shares.size
-      and every at, peak in peaks { is_peak(peak, at, path, step, start, rule, value) }
+    invariant peaks.size == start.shares.size and are_peaks(peaks, path, step, start, rule, value)
     invariant if start.comes_from(rule) { before.comes_from(rule) }
     invariant identical(before.situation.claimants, start.situation.claimants)
     invariant every later in step..path.size { before.situation.supply.is_less_than(path[later]) }
 
     after = @run_trial(edit audit, :enlarge(supply), start, rule) else {
+      prove is_record(none, supply, start, rule, value)
       seen.push(none)
       continue
     }
@@ -136,33 +128,73 @@ fn Search.follow_path<G: Goods, R: Request, E>(
     was_broken = tally.is_broken()
     values = values_in(after, value)
     prove is_record(values, supply, start, rule, value)
-    spec so_far = tally
-    for at, now in values {
-      invariant tally.follows(so_far, @property, @allowances, start, rule, value)
-      invariant peaks.size == start.shares.size and every each, peak in peaks {
-        is_peak(peak, each, path, if each < at { step + 1 } else { step }, start, rule, value)
-      }
-
-      invariant every each in 0..at { peaks[each].value - values[each] <= tally.sizes[each] }
-
-      loss = difference(peaks[at].value, now)
-      if loss > tally.sizes[at] {
-        tally.raise(at, loss, :supplies(supply_after(peaks[at].steps, start, path), supply))
-      }
-
-      if loss <= 0 { peaks[at] = Peak { steps: step + 1, value: now } }
-    }
-
+    @weigh_step(edit tally, edit peaks, values, step, path, start, rule, value)
+    spec weighed = tally
     if tally.is_broken() and not was_broken {
-      tally.example = judge(:enlarge(supply), before, after, value, @allowances)
+      found = judge(:enlarge(supply), before, after, value, @allowances)
+      prove if found is some(at_hand) {
+        is_evidence(at_hand, @property, @allowances, start, rule, value)
+      }
+
+      tally.example = found
     }
 
+    prove tally.follows(weighed, @property, @allowances, start, rule, value)
     seen.push(values)
     if @can_stop(tally) { break }
     before = after
   }
 
   seen
+}
+
+// Given the values at one step of a path, tallies each claimant's loss since their peak.
+fn Search.weigh_step<G: Goods, R: Request, E>(
+  self,
+  edit tally: Tally<G, R>,
+  edit peaks: List<Peak>,
+  values: List<Int>,
+  step: Size,
+  path: [G],
+  start: Outcome<G, R>,
+  rule: Rule<G, R, E>,
+  value: Valuation<G, R>,
+) {
+  proved require @property == :no_loss_from_more,
+    is_tried_path(path, start.situation),
+    step < path.size
+  proved require tally.sizes.size == values.size, peaks.size == values.size
+
+  spec is_ready = is_record(values, path[step], start, rule, value)
+    and are_peaks(old peaks, path, step, start, rule, value)
+
+  claim if is_ready {
+    tally.follows(old tally, @property, @allowances, start, rule, value)
+  }
+
+  claim if is_ready { are_peaks(peaks, path, step + 1, start, rule, value) }
+  claim if is_ready { bound_step(tally.sizes, path, step, start, rule, value) }
+
+  for at, now in values {
+    invariant if is_ready {
+      tally.follows(old tally, @property, @allowances, start, rule, value)
+    }
+
+    invariant peaks.size == values.size and every each, peak in peaks {
+      if is_ready {
+        is_peak(peak, each, path, if each < at { step + 1 } else { step }, start, rule, value)
+      }
+    }
+
+    invariant every each in 0..at { peaks[each].value - values[each] <= tally.sizes[each] }
+
+    loss = difference(peaks[at].value, now)
+    if loss > tally.sizes[at] {
+      tally.raise(at, loss, :supplies(supply_after(peaks[at].steps, start, path), path[step]))
+    }
+
+    if loss <= 0 { peaks[at] = Peak { steps: step + 1, value: now } }
+  }
 }
 
 fn supply_after<G: Goods, R>(steps: Size, start: Outcome<G, R>, path: [G]) -> G {

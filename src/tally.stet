@@ -29,7 +29,7 @@ pub type Tally<G: Goods, R: Owned> {
   pub example: Example<G, R>? = none,
 }
   claim @pairs.size == @sizes.size
-  claim every at, size in @sizes { (size > 0) == (@pairs[at] is not none) }
+    and every at, size in @sizes { (size > 0) == (@pairs[at] is not none) }
   claim (@first_break is none) == every size in @sizes { size <= @allowance }
 
 pub fn Tally.new(claimants: Size, allowance: Amount) -> Tally<G, R> {
