@@ -43,8 +43,10 @@ fn main() {
     Situation(40, [("Search", 30), ("Mail", 30), ("Wiki", 8), ("Maps", 21)]),
   ]
 
-  // A server can't be cut in two, so someone has to get the odd one.
-  options = Options { allowances: Allowances { tie_breaking: 1, envy: 1 } }
+  // A server can't be cut in two, so someone has to get the odd one, and it can change hands when
+  // there are more. Measuring shows how far beyond that each paradox goes.
+  allowances = Allowances { tie_breaking: 1, envy: 1, splitting: 1, more_supply: 1 }
+  options = Options { allowances, measure: true }
 
   Console.print("IN PROPORTION\n{probe(in_proportion, samples, servers_used, options)}\n")
   Console.print("IN TURNS\n{probe(in_turns, samples, servers_used, options)}")
