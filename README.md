@@ -1,6 +1,6 @@
 # paradoxes
 
-A Stet package that probes a rule for dividing quotas, shifts or a budget. You supply the rule, sample situations, and how much a claimant values a share. You get a scorecard, with a small before-and-after example of each way in which the rule is unfair.
+A Stet package that probes a rule for dividing quotas, shifts or a budget. You supply the rule, sample situations, and how much a claimant values a share. You get a scorecard, with a small before-and-after example of each way in which the rule is unfair. It can also measure how much each one matters, and to whom.
 
 ## Getting started
 Add this folder to your project with `stet add DIR fair/paradoxes`.
@@ -40,10 +40,10 @@ No gain from lying: Search gains by asking for 2.
   Mail      1        0       0
   Wiki      1        0       0
 ```
-demo/main.stet compares two rules on every property.
+demo/main.stet compares two rules on every property, with measuring and allowances.
 
 ## The properties
-Every allocation is first checked for a missing or extra share, a negative one, and more of a good than exists. Then each chosen property is tried on each sample, until a trial breaks it.
+Every allocation is first checked for a missing or extra share, a negative one, and more of a good than exists. Then each chosen property is tried on each sample, until a trial breaks it, or to the end if you measure.
 
 | Property | It's broken if | Its trials, for whole numbers |
 |-|-|-|
@@ -66,8 +66,59 @@ A property that survives may still fail somewhere else, so give several samples,
 | Option | Default | Meaning |
 |-|-|-|
 | `properties` | all six | What to try. |
-| `allowances` | both 0 | The largest differences in a claimant's value that don't count as favoritism and as envy. If the odd unit has to go to someone, declare what it's worth, as in `Allowances { tie_breaking: 1, envy: 1 }`. |
+| `allowances` | all 0 | The largest size that's excused, for each property (see below). If the odd unit has to go to someone, declare what it's worth, as in `Allowances { tie_breaking: 1, envy: 1 }`. |
 | `shrink_effort` | 100,000 | About how many trials may go into making each example small. With 0, it's shown as it was found. |
+| `measure` | `false` | Whether to run every trial on every sample, even after a break, and report the sizes. A broken property then takes as long as a survivor, plus its shrinking. |
+
+## How much a paradox matters
+A small example shows how a paradox works, and usually gains or loses just 1. Its *size* on your own samples says whether it's a real incentive or only rounding. A size is exact, and is in the claimant's true value.
+
+| Property | A claimant's size | Its field in `Allowances` |
+|-|-|-|
+| `:no_envy` | How much more another's share is worth to them than their own | `envy` |
+| `:no_favoritism` | The gap between their best and worst order | `tie_breaking` |
+| `:no_gain_from_lying` | What they gain | `lying` |
+| `:no_gain_from_splitting` | What they gain | `splitting` |
+| `:no_loss_from_departure` | What they lose | `departure` |
+| `:no_loss_from_more` | What they lose between a supply and any larger one, so small losses add up | `more_supply` |
+
+An allowance excuses sizes up to and including it, for its own property alone, whether or not you measure. It's never subtracted from a size, and a small example still exceeds it. Here a budget in cents is shared by largest remainders, and a cent from splitting is accepted:
+```stet
+requests = [("Roads", 80_000_000), ("Schools", 55_000_000), ("Parks", 22_000_000)]
+options = Options {
+  properties: [:no_gain_from_lying, :no_gain_from_splitting],
+  allowances: Allowances { splitting: 1 },
+  measure: true,
+}
+
+card = probe(largest_remainders, [Situation(120_000_000, requests)], cents_used, options)
+```
+```text
+No more handed out than exists  survived 284 allocations
+No gain from lying              BROKEN, worst 18,853,503, 3 of 3 claimants beyond the allowance
+No gain from splitting          survived 63 trials, worst 1, 0 of 3 claimants beyond the allowance
+
+No gain from lying: Parks gains by asking for 2.
+  Supply: 1
+  Claimant  Request  Share   True value
+  Schools   1        1 -> 0  1 -> 0      loses 1
+  Parks     1 -> 2   0 -> 1  0 -> 1      gains 1
+
+Worst case for "No gain from lying": 18,853,503 in samples[0]
+  Claimant       Roads, among 3 claimants (the rest of the sample isn't shown)
+  True request   80000000
+  False request  160000000
+  Share          61146497 -> 81012658
+  True value     61,146,497 -> 80,000,000
+
+Worst case for "No gain from splitting": 1 in samples[0], excused by the allowance
+  Claimant      Schools, among 3 claimants (the rest of the sample isn't shown)
+  True request  55000000
+  Split into    54999995 and 5
+  Share         42038216 -> 42038217
+  True value    42,038,216 -> 42,038,217
+```
+Measuring changes no verdict on a property, and no small example. It may meet an impossible allocation that would have been missed, which fails the scorecard like any other. A worst case takes at most 6 lines of 120 characters. If a name, a bundle or a list is too long, it shows the part that changed, with `...` for the rest.
 
 ## What you supply
 In a `Situation<G, R>`, G is the type of the supply and the shares, and R is the type of a request. Amounts and values are whole numbers, so count money in cents, and scale up a value that has fractions.
@@ -90,6 +141,10 @@ Print the scorecard, or read it:
 - `card.passed()` is true if every allocation was possible and every chosen property survived.
 - `card.verdict(property)` is `:survived(trials)`, `:broken(example)`, or `:untested` if no trial could be judged. `card.findings` also says how many trials were skipped.
 - An example has its `change`, the outcomes `before` and `after` it, and the `effects` on each claimant. Goods that play no part in it have left its supply and its requests, though none of those is emptied, and a request that has to be kept stays whole. It may not be the smallest example.
+- `card.measurement(property)` is none unless you measured that property.
+  - Its `samples` has a `Reading` for each of yours, with the numbers of `judged` and `skipped` trials, and each claimant's largest size in `sizes`. That's 0 for a claimant who met no paradox, and `sizes` is none if no trial was judged. A size is a `Magnitude`, which is an i128.
+  - `largest()`, `beyond_allowance()` and `claimants()` are the numbers on the property's line. They cover the samples that have sizes.
+  - `worst` is there if any size is above 0, even an excused one. It has the positions of its `sample` and of its `claimant` in that sample, the `size`, and the whole `example`, which is never shrunk. A tie goes to the earliest sample, and then to the claimant who is listed first.
 - `card.impossible` is an allocation that failed the first check, if one did. `card.allocations` is how many were checked.
 
 ## What's proved, and what's tested
@@ -100,20 +155,23 @@ These are **proved** of `probe`, for any rule and valuation that return, with In
 - **Every example is real,** however far it was shrunk. Its second situation is its first with the stated change and no other, and the rule gives the shares of both. A new order lists everyone once, a larger supply is larger, and a split is one that the request offers. The parts of a built-in request add up to it.
 - **An example's values are your function's,** for each claimant's own shares and the request that they made before the change.
 - **A property is only called broken for a paradox that starts from one of your samples,** or for favoritism and a larger supply, from its claimants in another order or with another supply. So the verdict on lying always rests on a true request.
-- **Every example shows what its property forbids.** For favoritism and envy, that's a difference greater than the declared allowance.
-- **No paradox among the trials is passed over.** If a property isn't called broken, none of its trials that can be judged shows a paradox, on any sample whose own allocation is possible. That includes any two of the orders, and any two of a sample's supplies of which the second is the larger, whichever goods grew.
+- **Every example shows what its property forbids.** That's a size beyond the property's own allowance.
+- **A property is broken just if some size exceeds its own allowance,** whether or not you measure. That's over all of its trials that can be judged, on any sample whose own allocation is possible. It includes any two of the orders, and any two of a sample's supplies of which the second is the larger, whichever goods grew.
+- **The reported sizes are exact.** None of those trials or pairs shows a claimant a larger size than the one that's reported, and each size above 0 is one that some trial or pair shows. There's a reading for each sample just if you measure. If it has no sizes, its sample is impossible or no trial shows a size above 0.
+- **The worst case is the largest, and is real.** There is one just if some size is above 0, and ties go as stated. Its example is real in the way that a small one is, is about that claimant, and starts from that sample, apart from the order or the supply that it's about.
 
 These are **checked as it runs:**
-- When two orders are too far apart, they're run again to make the example. If that showed no favoritism, `probe` would panic. A pure rule can't cause that.
+- Two orders or two supplies may be run again to make an example, and a worst case always is. If the example then showed no paradox, or a worst case's had another size than the one that's reported, `probe` would panic. A pure rule can't cause that.
 - A survivor had at least one trial, which is a rule of its type.
 
 The rest is **only tested:**
 - That the trials are the ones listed above, and the limit on lies with many goods. The proofs hold for whichever lies, splits, departures, orders and supplies are tried, even if there were none.
 - That every answer of the rule goes through the check, and which `flaw` an impossible allocation is given.
-- The numbers of trials, skipped trials and allocations, and `passed` and `verdict`.
+- The numbers of trials, skipped trials and allocations, and `passed`, `verdict`, `measurement`, `largest`, `beyond_allowance` and `claimants`.
+- That measuring changes no small example and no survivor's count, and repeats no trial except to make an example.
 - That the example that's shown was shrunk from that sample, how small it gets, which goods leave it, and which requests it keeps.
-- That only valid requests are used, that no trial of a sample repeats another, and printing.
+- That only valid requests are used, that no trial of a sample repeats another, and printing, including the limit on a worst case.
 - Which `BadSamples` is given, and that a ranking mustn't list a good twice.
 - That a probe ends and doesn't panic.
 
-The tests probe well-known rules, and compare lies and splits with plain definitions. tests/model.tests probes erratic rules that also refuse, overdraw and return too many, too few or negative shares. It uses numbers, bundles and rankings, with up to 3 samples of up to 8 claimants, and holds each scorecard against every call that the rule really got. Other tests draw samples of up to 50 goods, to check which lies are tried and that idle goods leave.
+The tests probe well-known rules, and compare lies and splits with plain definitions. tests/model.tests probes erratic rules that also refuse, overdraw and return too many, too few or negative shares. It uses numbers, bundles and rankings, with up to 3 samples of up to 8 claimants, and holds each scorecard against every call that the rule really got, and each measurement against plain definitions of the sizes. Other tests draw samples of up to 50 goods, to check which lies are tried and that idle goods leave.
