@@ -1,4 +1,4 @@
-// Runs the trials of one property.
+// Runs the trials of one property. A function that only tallies is given the rule for its claims.
 
 part search_orders, search_supplies, search_proof
 
@@ -86,7 +86,6 @@ pub fn Search.run<G: Goods, R: Request, E>(
 
   claimants = start.situation.claimants
   actors = List.filled_by(claimants.size, at => Size(at)).filter(at => may_act(claimants[at]))
-  prove if claimants.all(may_act) { are_everyone(actors, claimants.size) }
   var tally = Tally<G, R>.new(claimants.size, @property.allowance_in(@allowances))
   match @property {
     :no_envy => @compare_shares(edit tally, start, rule, value, actors)
@@ -145,8 +144,6 @@ fn Search.compare_shares<G: Goods, R: Request, E>(
   }
 
   for done, at in actors {
-    invariant tally.follows(old tally, @property, @allowances, start, rule, value)
-      and @has_counted(old self, tally, old tally)
     invariant every earlier in actors[..done] {
       bound_looks(tally.sizes, earlier, start.shares.size, start, value)
     }
@@ -161,7 +158,6 @@ fn Search.compare_shares<G: Goods, R: Request, E>(
       if other == at { continue }
       @judged += 1
       @weigh(edit tally, :compare(at, other), start, start, rule, value)
-      prove size_by(Change<G, R>.compare(at, other), at, start, rule, value) <= tally.sizes[at]
       if @can_stop(tally) { return }
     }
   }

@@ -239,13 +239,4 @@ proof fn paths_are_all_pairs<G: Goods, R: Request, E>(
   require is_among(smaller, own, paths), is_among(larger, own, paths), smaller.is_less_than(larger)
 
   claim if is_bounded { bound(sizes, :supplies(smaller, larger), start, rule, value) }
-
-  prove not identical(larger, own)
-  to = paths.find_where(path => path.any(each => identical(each, larger))) else never
-  step = paths[to].find_where(each => identical(each, larger)) else never
-  if identical(smaller, own) { return }
-
-  from = paths.find_where(path => path.any(each => identical(each, smaller))) else never
-  earlier = paths[from].find_where(each => identical(each, smaller)) else never
-  prove if from == to { earlier < step } else { to == last }
 }

@@ -176,10 +176,7 @@ fn Search.weigh_step<G: Goods, R: Request, E>(
   claim if is_ready { bound_step(tally.sizes, path, step, start, rule, value) }
 
   for at, now in values {
-    invariant if is_ready {
-      tally.follows(old tally, @property, @allowances, start, rule, value)
-    }
-
+    // The peaks of the claimants who are done cover this step too.
     invariant peaks.size == values.size and every each, peak in peaks {
       if is_ready {
         is_peak(peak, each, path, if each < at { step + 1 } else { step }, start, rule, value)
@@ -238,14 +235,8 @@ fn Search.cross_paths<G: Goods, R: Request, E>(
 
   for to, larger in second {
     invariant if are_records {
-      tally.follows(old tally, @property, @allowances, start, rule, value)
-    }
-
-    invariant if are_records {
       bound_crossing(tally.sizes, first, second[..to], start, rule, value)
     }
-
-    invariant if are_skipped(second_values) { identical(tally, old tally) }
 
     after = second_values[to] else continue
     spec so_far = tally
@@ -269,8 +260,6 @@ fn Search.cross_paths<G: Goods, R: Request, E>(
         invariant if are_records {
           tally.follows(until_now, @property, @allowances, start, rule, value)
         }
-
-        invariant every done in 0..at { before[done] - after[done] <= tally.sizes[done] }
 
         loss = difference(own, after[at])
         if loss > tally.sizes[at] { tally.raise(at, loss, :supplies(smaller, larger)) }
