@@ -16,9 +16,16 @@ None.
 10. A property is broken just if some size on a sample exceeds its own allowance, with or without measuring.
 11. A worst case is real, and starts from the user's own sample, apart from the order or the supply that it's about.
 12. Measuring changes no property's verdict, and no property's small example.
+13. If anyone loses more than the allowance between a sample's supply and an extra one, going from the smaller to the larger, and both can be judged, "no loss from more supply" is broken.
+14. Getting less because there's less to share is never called a paradox.
 
 ## Other rules
 - A probe fails with `BadSamples` if there are no samples, or one has no claimants, a negative supply, a repeated name, a negative request or a ranking that lists a good twice.
+- It also fails with `BadSamples` if an extra supply has a negative amount, whichever properties are chosen. That's checked after the samples, and before the rule is run.
+- An extra supply that's tried on a sample is one of that sample's supplies in rules 8 and 9. So it's compared with the grown supplies and the other extra ones, as well as with the sample's own.
+- Extra supplies are tried after a sample's usual ones, in the order that they're listed.
+- The rule gets an extra bundle with the goods that the sample's supply names, in that order and even if there's 0 of one. Any other goods that it has some of follow, sorted by name.
+- Extra supplies only take part in shrinking an example that was found with one.
 - Each allowance is measured in the claimant's own value, and excuses only its own property. It's never subtracted from a size.
 - A leaver's share stays in the supply.
 - Only a gain from splitting counts, and never a loss.
