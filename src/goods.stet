@@ -28,6 +28,17 @@ pub trait Goods: Owned + Copy + Shown {
   can_grow_to(self, other: Self) -> Bool uses nothing
     claim result == @is_less_than(other)
 
+  // Whether the other has just as much of each good, however it's written.
+  spec has_amounts_of(self, other: Self) -> Bool
+
+  matches(self, other: Self) -> Bool uses nothing
+    claim result == @has_amounts_of(other)
+
+  // The same amounts, in a form that only depends on them and on the model. A rule can see which
+  // goods a bundle names, and in what order.
+  written_like(self, model: Self) -> Self uses nothing
+    claim result.has_amounts_of(self)
+
   // The goods that this supply names. A plain Int names none.
   names(self) -> List<Text> uses nothing
 
@@ -59,6 +70,22 @@ pub spec fn never_below<G: Goods>(path: [G], other: [G]) -> Bool {
   }
 }
 
+// The extra supplies that each add a trial, for a situation that has this supply and these paths.
+pub fn added_supplies<G: Goods>(extras: [G], own: G, paths: [List<G>]) -> List<G> {
+  var added = List<G>()
+  for extra in extras {
+    if not (own.can_grow_to(extra) or extra.can_grow_to(own)) { continue }
+    if has_match(added, extra) or paths.any(path => has_match(path, extra)) { continue }
+    added.push(extra.written_like(own))
+  }
+
+  added
+}
+
+pub fn has_match<G: Goods>(supplies: [G], sought: G) -> Bool {
+  supplies.any(supply => supply.matches(sought))
+}
+
 Int is Goods {
   spec fn covers(self, shares: [Int]) -> Bool {
     (every share in shares { share >= 0 }) and shares.sum() <= self
@@ -77,6 +104,9 @@ Int is Goods {
 
   spec fn is_less_than(self, other: Int) -> Bool { self < other }
   fn can_grow_to(self, other: Int) -> Bool { self < other }
+  spec fn has_amounts_of(self, other: Int) -> Bool { self == other }
+  fn matches(self, other: Int) -> Bool { self == other }
+  fn written_like(self, _model: Int) -> Int { self }
   fn names(self) -> List<Text> { [] }
   fn growth_paths(self, _wanted: Set<Text>) -> List<List<Int>> { [amounts.growth(self)] }
   fn smaller(self) -> List<Int> { amounts.smaller(self) }
@@ -130,6 +160,23 @@ Bundle is Goods {
 
   fn can_grow_to(self, other: Bundle) -> Bool {
     not has_more_of_any(self, other) and has_more_of_any(other, self)
+  }
+
+  spec fn has_amounts_of(self, other: Bundle) -> Bool {
+    every good: Text { @amount(good) == other.amount(good) }
+  }
+
+  fn matches(self, other: Bundle) -> Bool {
+    not has_more_of_any(self, other) and not has_more_of_any(other, self)
+  }
+
+  fn written_like(self, model: Bundle) -> Bundle {
+    var same = Bundle {}
+    for good in model.amounts.keys() + @amounts.keys().sorted() {
+      if model.amounts.has(good) or @amount(good) != 0 { same.amounts[good] = @amount(good) }
+    }
+
+    same
   }
 
   fn names(self) -> List<Text> { @amounts.keys() }

@@ -44,3 +44,35 @@ test "two bundles are added good by good" {
   sum = Bundle([("early", 2), ("late", 1)]).plus(Bundle([("late", 3), ("night", 1)]))
   expect sum == Bundle([("early", 2), ("late", 4), ("night", 1)])
 }
+
+fn added_to(own: Int, extras: [Int]) -> List<Int> {
+  added_supplies(extras, own, own.growth_paths(Set()))
+}
+
+test added_to {
+  100, []                   => []
+  100, [300, 100, 150, 300] => [300]
+  100, [201, 0, 200, 99, 0] => [201, 0, 99]
+  1_000, [1_060, 1_055]     => [1_055]
+}
+
+test "an extra bundle adds nothing if it can't be compared, or its amounts are tried anyway" {
+  own = Bundle([("early", 2), ("late", 2)])
+  extras = [
+    Bundle([("early", 1), ("late", 9)]),
+    Bundle([("late", 2), ("night", 0), ("early", 2)]),
+    Bundle([("late", 4), ("early", 4), ("night", 0)]),
+    Bundle([("late", 1)]),
+    Bundle([("late", 1), ("early", 0)]),
+  ]
+
+  expect added_supplies(extras, own, own.growth_paths(Set()))
+    == [Bundle([("early", 0), ("late", 1)])]
+}
+
+test "a bundle that's written like another names that one's goods, and then the rest by name" {
+  bundle = Bundle([("split", 4), ("remote", 0), ("early", 1), ("night", 3)])
+  same = bundle.written_like(Bundle([("late", 2), ("early", 2)]))
+  expect same.names() == ["late", "early", "night", "split"]
+  expect same.amounts.values() == [0, 1, 3, 4]
+}
