@@ -53,13 +53,15 @@ pub data Options {
   measure: Bool = false,
 }
 
-// Each Size is a sample's position, and each Text is a claimant's name.
+// Each Size is a sample's position, unless it says otherwise, and each Text is a claimant's name.
 pub type BadSamples =
   | empty
   | no_claimants(Size)
   | negative_supply(Size)
   | repeated_name(Size, Text)
   | invalid_request(Size, Text)
+  // This is a position among the extra supplies.
+  | negative_extra_supply(Size)
 
 BadSamples is Shown {
   fn text(self) -> Text {
@@ -69,6 +71,7 @@ BadSamples is Shown {
       :negative_supply(at) => "samples[{at}] has a negative supply"
       :repeated_name(at, name) => "samples[{at}] has two claimants named {name}"
       :invalid_request(at, name) => "samples[{at}] has an invalid request from {name}"
+      :negative_extra_supply(at) => "extra_supplies[{at}] has a negative amount"
     }
   }
 }
@@ -78,14 +81,21 @@ BadSamples is Shown {
 // The rule returns one share for each claimant, in their order. It may fail to refuse a variation,
 // and that trial is skipped. If it fails on a sample, so does the probe. `value` says how much a
 // claimant values a share, and is never given a false request.
+//
+// Each of the `extra_supplies` is one more trial of a loss from more supply, on each sample whose
+// own supply is smaller or larger. They aren't in Options, so that those suit any kind of goods.
 pub fn probe<G: Goods, R: Request, E>(
   rule: Rule<G, R, E>,
   samples: [Situation<G, R>],
   value: Valuation<G, R>,
   options: Options = Options {},
+  extra_supplies: [G] = [],
 ) -> Scorecard<G, R> fails BadSamples | E {
-  // It only fails if the samples are bad, or the rule refuses one.
-  claim succeeds == (are_good(samples) and every sample in samples { rule(sample) succeeds })
+  // It only fails if the samples or the extra supplies are bad, or the rule refuses a sample.
+  claim succeeds
+    == (are_good(samples)
+      and (every extra in extra_supplies { extra.covers([]) })
+      and every sample in samples { rule(sample) succeeds })
 
   // The scorecard has just the properties that were chosen.
   claim if succeeds {
@@ -189,6 +199,9 @@ pub fn probe<G: Goods, R: Request, E>(
   }
 
   check_samples(samples)
+  if extra_supplies.find_where(extra => is_negative(extra)) is some(at) {
+    fail BadSamples.negative_extra_supply(at)
+  }
 
   // Each sample has a start, unless its own allocation is impossible.
   var audit = Audit<G, R>.new(), starts = List<Outcome<G, R>?>()
@@ -223,7 +236,7 @@ pub fn probe<G: Goods, R: Request, E>(
 
     invariant every finding in findings { is_measured(finding, starts, rule, value, options) }
 
-    findings.push(assess(property, edit audit, starts, rule, value, options))
+    findings.push(assess(property, edit audit, starts, rule, value, options, extra_supplies))
   }
 
   first = copy audit.impossible
@@ -238,6 +251,7 @@ fn assess<G: Goods, R: Request, E>(
   rule: Rule<G, R, E>,
   value: Valuation<G, R>,
   options: Options,
+  extras: [G],
 ) -> Finding<G, R> {
   claim result.property == property
   claim (result.verdict is not :broken(_))
@@ -290,7 +304,7 @@ fn assess<G: Goods, R: Request, E>(
       continue
     }
 
-    var trials = Search(property, options.allowances, options.measure)
+    var trials = Search<G>(property, options.allowances, extras, options.measure)
     tally = trials.run(edit audit, start, rule, value, _ => true)
     sizes = if trials.judged > 0 { tally.sizes } else { none }
     readings.push(Reading { judged: trials.judged, skipped: trials.skipped, sizes })
@@ -298,7 +312,7 @@ fn assess<G: Goods, R: Request, E>(
     if verdict is :broken(_) { continue }
 
     found = trials.first_example(tally, edit audit, start, rule, value) else continue
-    var retrials = Search(property, options.allowances)
+    var retrials = Search<G>(property, options.allowances, [])
     small = shrink_example(
       found,
       start.situation,
@@ -406,9 +420,7 @@ fn check_samples<G: Goods, R: Request>(samples: [Situation<G, R>]) fails BadSamp
   for at, sample in samples {
     // With nobody to gain or lose, trials would be counted that couldn't have found anything.
     if sample.claimants.is_empty() { fail :no_claimants(at) }
-
-    // Only a negative supply is overdrawn when nothing is handed out.
-    if Goods.flaw(sample.supply, []) is not none { fail :negative_supply(at) }
+    if is_negative(sample.supply) { fail :negative_supply(at) }
 
     var names = Set<Text>()
     for done, claimant in sample.claimants {
@@ -424,6 +436,9 @@ fn check_samples<G: Goods, R: Request>(samples: [Situation<G, R>]) fails BadSamp
     }
   }
 }
+
+// Only a negative supply is overdrawn when nothing is handed out.
+fn is_negative<G: Goods>(supply: G) -> Bool { Goods.flaw(supply, []) is not none }
 
 spec fn are_good<G: Goods, R: Request>(samples: [Situation<G, R>]) -> Bool {
   samples.size > 0 and every sample in samples {

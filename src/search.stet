@@ -6,7 +6,7 @@ import ./change { Change }
 import ./example {
   Allowances, Example, Magnitude, Valuation, difference, judge, positions_at_stake, size_for,
 }
-import ./goods { Goods, never_below, rises }
+import ./goods { Goods, added_supplies, never_below, rises }
 import ./orders
 import ./outcome { Audit, Claimant, Outcome, Rule, Situation }
 import ./request { Request }
@@ -18,9 +18,11 @@ import ./survival {
 import ./tally { Pair, Tally, is_evidence }
 
 // Counts a property's trials, over all the situations that it's tried on.
-pub type Search {
+pub type Search<G: Goods> {
   pub readonly property: Property,
   pub readonly allowances: Allowances,
+  // Supplies to try as well as the usual ones.
+  pub readonly extras: List<G>,
   // Whether the trials go on after a break.
   pub readonly is_measuring: Bool,
   pub readonly judged: Int = 0,
@@ -30,9 +32,10 @@ pub type Search {
 pub fn Search.new(
   property: Property,
   allowances: Allowances,
+  take extras: List<G>,
   is_measuring: Bool = false,
-) -> Search {
-  Search { property, allowances, is_measuring }
+) -> Search<G> {
+  Search { property, allowances, extras, is_measuring }
 }
 
 fn Search.can_stop<G: Goods, R: Owned>(self, tally: Tally<G, R>) -> Bool {

@@ -5,7 +5,7 @@ part of search
 // Whether the tally has only changed if a trial has been judged since.
 spec fn Search.has_counted<G: Goods, R: Owned>(
   self,
-  earlier: Search,
+  earlier: Search<G>,
   tally: Tally<G, R>,
   earlier_tally: Tally<G, R>,
 ) -> Bool {

@@ -5,8 +5,9 @@ part of search
 // For each supply of a path, what each claimant's share is worth, or none if it was skipped.
 type PathValues = List<List<Int>?>
 
-// Looks for a loss between any two supplies that can be judged, first along each path, and then
-// from one path to another. Each supply is one trial, however many others it's compared with.
+// Looks for a loss between any two supplies that can be judged, first along each path, then from
+// one path to another, and then with the extra supplies. Each supply is one trial, however many
+// others it's compared with.
 fn Search.grow_supply<G: Goods, R: Request, E>(
   edit self,
   edit tally: Tally<G, R>,
@@ -73,6 +74,11 @@ fn Search.grow_supply<G: Goods, R: Request, E>(
     }
   } by {
     paths_are_all_pairs(tally.sizes, paths, smaller, larger, start, rule, value)
+  }
+
+  added = added_supplies(@extras, own, paths)
+  if not added.is_empty() {
+    @try_added(edit tally, edit audit, added, paths, values, start, rule, value)
   }
 }
 
@@ -196,6 +202,37 @@ fn Search.weigh_step<G: Goods, R: Request, E>(
 
 fn supply_after<G: Goods, R>(steps: Size, start: Outcome<G, R>, path: [G]) -> G {
   if steps == 0 { start.situation.supply } else { path[steps - 1] }
+}
+
+// Compares each added supply, in both directions, with all that were tried before it. A loss can
+// lie between two of them, though neither shows one against the situation's own supply.
+fn Search.try_added<G: Goods, R: Request, E>(
+  edit self,
+  edit tally: Tally<G, R>,
+  edit audit: Audit<G, R>,
+  added: [G],
+  take paths: List<List<G>>,
+  take values: List<PathValues>,
+  start: Outcome<G, R>,
+  rule: Rule<G, R, E>,
+  value: Valuation<G, R>,
+) {
+  // The situation's own supply goes first, so that it's the one that's shown if there's a tie.
+  paths.insert(0, [start.situation.supply])
+  values.insert(0, [values_in(start, value)])
+  for supply in added {
+    outcome = @run_trial(edit audit, :enlarge(supply), start, rule)
+    alone: List<G> = [supply]
+    seen: PathValues = [outcome.map(judged => values_in(judged, value))]
+    for at, path in paths {
+      @cross_paths(edit tally, path, values[at], alone, seen, start, rule, value)
+      @cross_paths(edit tally, alone, seen, path, values[at], start, rule, value)
+    }
+
+    if @can_stop(tally) { return }
+    paths.push(alone)
+    values.push(seen)
+  }
 }
 
 // Tallies the losses from each supply of the first path to each larger one of the second.

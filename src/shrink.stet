@@ -24,7 +24,7 @@ const few_goods = 3
 pub fn shrink_example<G: Goods, R: Request, E>(
   take example: Example<G, R>,
   take sample: Situation<G, R>,
-  edit search: Search,
+  edit search: Search<G>,
   edit audit: Audit<G, R>,
   rule: Rule<G, R, E>,
   value: Valuation<G, R>,
@@ -83,7 +83,7 @@ fn sift_example<G: Goods, R: Request, E>(
   edit sample: Situation<G, R>,
   fewest: Size,
   pinned: Text?,
-  search: Search,
+  search: Search<G>,
   edit audit: Audit<G, R>,
   rule: Rule<G, R, E>,
   value: Valuation<G, R>,

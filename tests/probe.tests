@@ -121,6 +121,7 @@ expect "{BadSamples.no_claimants(1)}" == "samples[1] has no claimants"
 expect "{BadSamples.negative_supply(0)}" == "samples[0] has a negative supply"
 expect "{BadSamples.repeated_name(2, "Ann")}" == "samples[2] has two claimants named Ann"
 expect "{BadSamples.invalid_request(3, "Bo")}" == "samples[3] has an invalid request from Bo"
+expect "{BadSamples.negative_extra_supply(1)}" == "extra_supplies[1] has a negative amount"
 
 test "the largest amounts and values don't overflow" {
   most = Int.max_value()

@@ -1,0 +1,181 @@
+// The supplies that a user names are tried too, whether they're larger or smaller than a sample's.
+
+import paradoxes {
+  Allowances, Amount, Bundle, Example, Options, Reading, Scorecard, Situation, probe,
+}
+import ./rules { Budget, Refused, budget, first_come, in_cents, only, up_to_request }
+import ./supplies { machine, runs, whole_jobs }
+
+fn seats() -> Budget { budget(11, [6, 6, 2]) }
+fn pool(supply: Int = 100) -> Budget { budget(supply, [40, 1_000]) }
+
+fn cluster() -> Situation<Bundle, Bundle> {
+  Situation(machine(2, 2), [("Video", machine(100, 100)), ("Mail", machine(2, 2))])
+}
+
+fn last_come(situation: Budget) -> List<Int> {
+  first_come(Situation { ..situation, claimants: situation.claimants.reversed() }).reversed()
+}
+
+fn turns_at_500(situation: Budget) -> List<Int> {
+  if situation.supply < 500 { first_come(situation) } else { last_come(situation) }
+}
+
+fn more(measure: Bool, more_supply: Amount = 0) -> Options {
+  Options { properties: [:no_loss_from_more], allowances: Allowances { more_supply }, measure }
+}
+
+fn probe_cluster(measure: Bool, extras: [Bundle]) -> Scorecard<Bundle, Bundle> {
+  probe(whole_jobs, [cluster()], (job, share) => 5 * runs(job, share), more(measure), extras)
+}
+
+fn worst_example(card: Scorecard<Int, Int>) -> Example<Int, Int> {
+  card.findings[0].measurement?.worst?.example else panic("some size is above 0")
+}
+
+fn supplies_in(example: Example<Int, Int>) -> (Int, Int) {
+  (example.before.situation.supply, example.after.situation.supply)
+}
+
+test "a team that does better after a cut loses on the way back to the sample's supply" {
+  measure = each(false, true)
+  usual = probe(in_cents, [seats()], up_to_request, more(measure))
+  expect usual.verdict(:no_loss_from_more) is :survived(50)
+
+  card = probe(in_cents, [seats()], up_to_request, more(measure), extra_supplies: [10])
+  expect card.verdict(:no_loss_from_more) is :broken(_)
+  if not measure { return }
+
+  expect card.findings[0].measurement?.samples == [Reading { judged: 51, sizes: [0, 0, 1] }]
+  worst = worst_example(card)
+  expect supplies_in(worst) == (10, 11) and worst.change == :enlarge(11) and worst.subject == 2
+  expect worst.before.shares[2] == 2 and worst.after.shares[2] == 1
+}
+
+test "a loss is found at a supply that's six times as large" {
+  measure = each(false, true)
+  usual = probe(turns_at_500, [pool()], up_to_request, more(measure))
+  expect usual.verdict(:no_loss_from_more) is :survived(100)
+
+  card = probe(turns_at_500, [pool()], up_to_request, more(measure), [600])
+  expect card.verdict(:no_loss_from_more) is :broken(_)
+  if not measure { return }
+
+  expect card.findings[0].measurement?.samples == [Reading { judged: 101, sizes: [40, 0] }]
+  expect supplies_in(worst_example(card)) == (100, 600)
+}
+
+test "that loss is excused up to its allowance" {
+  (allowance, survives) = each((39, false), (40, true))
+  card = probe(turns_at_500, [pool()], up_to_request, more(each(false, true), allowance), [600])
+  verdict = card.verdict(:no_loss_from_more)
+  expect if survives { verdict is :survived(101) } else { verdict is :broken(_) }
+}
+
+test "a supply adds no trial if it's the sample's, is tried anyway or was listed before" {
+  card = probe(turns_at_500, [pool()], up_to_request, more(each(false, true)), [300, 100, 150, 300])
+  expect card.verdict(:no_loss_from_more) is :survived(101) and card.findings[0].skipped == 0
+}
+
+fn refuses_plenty(situation: Budget) -> List<Int> {
+  if situation.supply > 1_000 { fail Refused {} }
+  first_come(situation)
+}
+
+fn overdraws_plenty(situation: Budget) -> List<Int> {
+  refuses_plenty(situation) catch _ { situation.claimants.map(_ => situation.supply) }
+}
+
+test "an extra supply that the rule refuses is skipped" {
+  card = probe(refuses_plenty, [pool()], up_to_request, more(each(false, true)), [300, 2_000])
+  expect card.verdict(:no_loss_from_more) is :survived(101) and card.findings[0].skipped == 1
+  expect card.passed()
+}
+
+test "an extra supply that the rule overdraws is skipped, and fails the scorecard" {
+  card = probe(overdraws_plenty, [pool()], up_to_request, more(each(false, true)), [300, 2_000])
+  expect card.verdict(:no_loss_from_more) is :survived(101) and card.findings[0].skipped == 1
+  expect card.impossible?.flaw == :overdrawn("") and not card.passed()
+}
+
+test "getting less of a smaller supply is no paradox, and each sample counts its own trials" {
+  measure = each(false, true)
+  card = probe(first_come, [pool(10), pool(100)], up_to_request, more(measure), [5, 30, 80])
+  expect card.verdict(:no_loss_from_more) is :survived(155)
+  if not measure { return }
+
+  expect card.findings[0].measurement?.samples
+    == [Reading { judged: 52, sizes: [0, 0] }, Reading { judged: 103, sizes: [0, 0] }]
+}
+
+test "extra supplies change no other property's finding" {
+  (samples, options) = ([pool(10), pool(100)], Options { measure: each(false, true) })
+  usual = probe(first_come, samples, up_to_request, options)
+  card = probe(first_come, samples, up_to_request, options, [5, 30, 80])
+  expect card.findings[..5] == usual.findings[..5] and card.findings[5].verdict is :survived(155)
+}
+
+test "a bundle adds no trial if it has more and less, or is tried anyway in other words" {
+  doubled = Bundle([("disks", 4), ("cores", 4), ("tapes", 0)])
+  extras: List<Bundle> = each([], [machine(1, 9), doubled])
+  card = probe_cluster(each(false, true), extras)
+  expect card.verdict(:no_loss_from_more) is :survived(102) and card.findings[0].skipped == 0
+}
+
+test "a loss is found at a much larger bundle" {
+  measure = each(false, true)
+  card = probe_cluster(measure, [machine(100, 100)])
+  expect card.verdict(:no_loss_from_more) is :broken(_)
+  if not measure { return }
+
+  expect card.findings[0].measurement?.samples == [Reading { judged: 103, sizes: [0, 5] }]
+}
+
+test "a negative extra supply fails the probe, whichever properties are chosen" {
+  options = each(only(:no_loss_from_more), only(:no_envy), Options { properties: [] })
+  expect probe(in_cents, [seats()], up_to_request, options, [10, -1]) fails :negative_extra_supply(
+    1
+  )
+  expect probe_cluster(false, [machine(5, -1)]) fails :negative_extra_supply(0)
+}
+
+test "a bad sample is reported before a negative extra supply, and a refused one after it" {
+  expect probe(in_cents, [seats(), budget(9, [])], up_to_request, extra_supplies: [
+    -1,
+  ]) fails :no_claimants(1)
+  expect probe(refuses_plenty, [pool(2_000)], up_to_request, extra_supplies: [
+    -1, -2,
+  ]) fails :negative_extra_supply(0)
+}
+
+test "a loss counts between a grown supply and an extra one" {
+  // Ann has 10 of the sample's supply, and 40 once that has grown.
+  card = probe(turns_at_500, [pool(10)], up_to_request, more(true, 10), [600])
+  expect card.verdict(:no_loss_from_more) is :broken(_)
+  expect supplies_in(worst_example(card)) == (40, 600)
+}
+
+test "a loss counts between two extra supplies, in whichever order they're listed" {
+  // Ann has at most 200 in the usual trials, and 300 of 1,300.
+  extras = each([400, 1_300], [1_300, 400])
+  card = probe(turns_at_500, [budget(100, [400, 1_000])], up_to_request, more(true), extras)
+  expect card.findings[0].measurement?.samples == [Reading { judged: 102, sizes: [100, 0] }]
+  expect supplies_in(worst_example(card)) == (400, 1_300)
+}
+
+test "an extra supply may be nothing, or the largest amount" {
+  card = probe(first_come, [pool()], up_to_request, more(false), [Int.max_value(), 0])
+  expect card.verdict(:no_loss_from_more) is :survived(102)
+}
+
+// Gives everything to the first of two jobs, and expects the supply to list cores and then disks.
+fn reads_by_position(situation: Situation<Bundle, Bundle>) -> List<Bundle> {
+  [cores, disks] = situation.supply.amounts.values() else fail Refused {}
+  [machine(cores, disks), Bundle {}]
+}
+
+test "the rule can't tell how an extra bundle was written" {
+  extras = [Bundle([("tapes", 0), ("disks", 9), ("cores", 3)]), Bundle([("disks", 1)]), Bundle {}]
+  card = probe(reads_by_position, [cluster()], runs, more(false), extras)
+  expect card.verdict(:no_loss_from_more) is :survived(105) and card.passed()
+}
