@@ -312,7 +312,7 @@ fn assess<G: Goods, R: Request, E>(
     if verdict is :broken(_) { continue }
 
     found = trials.first_example(tally, edit audit, start, rule, value) else continue
-    var retrials = Search<G>(property, options.allowances, [])
+    var retrials = Search<G>(property, options.allowances, trials.extras_in(found, start.situation))
     small = shrink_example(
       found,
       start.situation,

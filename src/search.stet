@@ -22,7 +22,7 @@ pub type Search<G: Goods> {
   pub readonly property: Property,
   pub readonly allowances: Allowances,
   // Supplies to try as well as the usual ones.
-  pub readonly extras: List<G>,
+  pub extras: List<G>,
   // Whether the trials go on after a break.
   pub readonly is_measuring: Bool,
   pub readonly judged: Int = 0,

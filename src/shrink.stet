@@ -51,6 +51,9 @@ pub fn shrink_example<G: Goods, R: Request, E>(
     edit left,
   )
 
+  // An extra supply has to lose the same goods as the sample, or a cut would no longer be smaller.
+  search.extras = search.extras_in(example, sample)
+
   var shrinker = Shrinker.new(sample, involved_in(example), pinned), proposed = 0
   while proposed + search.judged + search.skipped < left and shrinker.propose() is some(smaller) {
     proposed += 1
@@ -62,6 +65,7 @@ pub fn shrink_example<G: Goods, R: Request, E>(
     })
 
     example = found else continue
+    search.extras = search.extras_in(example, start.situation)
     shrinker.accept(start.situation, involved_in(example))
   }
 

@@ -3,8 +3,9 @@
 import paradoxes {
   Allowances, Amount, Bundle, Example, Options, Reading, Scorecard, Situation, probe,
 }
-import ./rules { Budget, Refused, budget, first_come, in_cents, only, up_to_request }
-import ./supplies { machine, runs, whole_jobs }
+import ./days { alike, days_in }
+import ./rules { Budget, Refused, budget, first_come, first_example, in_cents, only, up_to_request }
+import ./supplies { machine, runs, whole_jobs, with_days }
 
 fn seats() -> Budget { budget(11, [6, 6, 2]) }
 fn pool(supply: Int = 100) -> Budget { budget(supply, [40, 1_000]) }
@@ -178,4 +179,36 @@ test "the rule can't tell how an extra bundle was written" {
   extras = [Bundle([("tapes", 0), ("disks", 9), ("cores", 3)]), Bundle([("disks", 1)]), Bundle {}]
   card = probe(reads_by_position, [cluster()], runs, more(false), extras)
   expect card.verdict(:no_loss_from_more) is :survived(105) and card.passed()
+}
+
+test "an example that needs an extra supply keeps it, and the rest is shrunk" {
+  sample = budget(100, [40, 70, 1_000, 25, 900, 300])
+  example = first_example(probe(turns_at_500, [sample], up_to_request, more(false), [600]))
+  expect supplies_in(example) == (1, 600)
+  expect example.before.situation.claimants.map(who => who.request) == [1, 450, 150]
+}
+
+test "an example leaves its extra supply behind, once the usual trials show the loss" {
+  example = first_example(probe(in_cents, [seats()], up_to_request, more(false), [10]))
+  (smaller, larger) = supplies_in(example)
+  expect smaller < larger < 10
+}
+
+test "an example that the usual trials found is the same with extra supplies" {
+  samples = [pool(400)]
+  card = probe(turns_at_500, samples, up_to_request, more(each(false, true)), [400, 500, 900, 7])
+  expect first_example(card)
+    == first_example(probe(turns_at_500, samples, up_to_request, more(false)))
+}
+
+fn stalls_at_500(situation: Situation<Bundle, Bundle>) -> List<Bundle> {
+  if situation.supply.amount("cores") < 500 { return whole_jobs(situation) }
+  situation.claimants.map(_ => Bundle {})
+}
+
+test "an example of a cut is still shrunk after its idle goods have left" {
+  sample = alike(with_days(machine(10_000, 0), 3), 6, machine(100, 0))
+  card = probe(stalls_at_500, [sample], runs, more(false), [with_days(machine(400, 0), 3)])
+  :broken(example) = card.verdict(:no_loss_from_more) else panic("the jobs only run after the cut")
+  expect days_in("{example}").is_empty() and example.effects.size == 2
 }

@@ -77,7 +77,7 @@ test "a loss between two series is shown without the goods that play no part in 
   expect days_in("{example}").is_empty() and values_of(example) == [(0, 1), (1, 0)]
 }
 
-fn with_days(take bundle: Bundle, amount: Int) -> Bundle {
+pub fn with_days(take bundle: Bundle, amount: Int) -> Bundle {
   for day in days(20) { bundle.add(day, amount) }
   bundle
 }
