@@ -23,6 +23,7 @@ pub data World {
   deals: Frequency,
   refuses: Frequency,
   errs: Frequency,
+  extra_supplies: List<Numbers> = [],
 }
 
 // Makes a world with up to 3 samples. Most have up to 4 claimants, and some have up to 8.
@@ -53,7 +54,24 @@ pub fn World.new(seed: Int, kind: Kind, goods: Size) -> World {
   world.allowances.splitting = rng.below(3)
   world.allowances.departure = rng.below(3)
   world.allowances.more_supply = rng.below(3)
+  for sample in samples {
+    world.extra_supplies += random_extras(edit rng, sample.supply)
+  }
+
   world
+}
+
+// Half of the time there are none. Otherwise they may be smaller than this supply, larger or
+// neither, and may repeat.
+pub fn random_extras(edit rng: random.Rng, supply: Numbers) -> List<Numbers> {
+  if rng.below(2) == 0 { return [] }
+
+  List.filled_by(rng.between(1, 6), _ => match rng.below(4) {
+    0 => supply.map(amount => Int(rng.between(0, amount)))
+    1 => supply.map(amount => amount + rng.below(2) * rng.below(200))
+    2 => supply.map(amount => Int(rng.between(0, 2 * amount)))
+    else => supply.map(amount => amount * rng.between(2, 4))
+  })
 }
 
 fn random_request(edit rng: random.Rng, kind: Kind, size: Size) -> Numbers {

@@ -1,10 +1,13 @@
 // The supplies that a user names are tried too, whether they're larger or smaller than a sample's.
 
 import paradoxes {
-  Allowances, Amount, Bundle, Example, Options, Reading, Scorecard, Situation, probe,
+  Allowances, Amount, Bundle, Example, Magnitude, Options, Reading, Scorecard, Situation, probe,
 }
 import ./days { alike, days_in }
-import ./rules { Budget, Refused, budget, first_come, first_example, in_cents, only, up_to_request }
+import ./plain { largest_losses, tried_supplies }
+import ./rules {
+  Budget, Refused, budget, first_come, first_example, in_cents, more_is_better, only, up_to_request,
+}
 import ./supplies { machine, runs, whole_jobs, with_days }
 
 fn seats() -> Budget { budget(11, [6, 6, 2]) }
@@ -211,4 +214,27 @@ test "an example of a cut is still shrunk after its idle goods have left" {
   card = probe(stalls_at_500, [sample], runs, more(false), [with_days(machine(400, 0), 3)])
   :broken(example) = card.verdict(:no_loss_from_more) else panic("the jobs only run after the cut")
   expect days_in("{example}").is_empty() and example.effects.size == 2
+}
+
+test "the sizes are the largest losses between any two supplies" (own: u8, extras: List<u8>) {
+  (supply, named) = (Int(own), extras.map(extra => Int(extra) * 3))
+  card = probe(
+    sawtooth,
+    [budget(supply, [1, 1])],
+    more_is_better,
+    Options { ..more(true), shrink_effort: 0 },
+    named,
+  )
+
+  tried = tried_supplies([supply], named.map(extra => [extra].list()))
+  losses = largest_losses(tried + [[supply]], each => sawtooth(budget(each[0], [1, 1])))
+  expect card.findings[0].measurement?.samples
+    == [Reading { judged: tried.size, sizes: losses.map(loss => Magnitude(loss)) }]
+}
+
+// Both shares rise and fall all the time, so the largest losses could be between any two supplies.
+fn sawtooth(situation: Budget) -> List<Int> {
+  [situation.supply * 37, situation.supply * 91].map(
+    key => key * key % 1_009 % (situation.supply / 2 + 1)
+  )
 }

@@ -8,7 +8,9 @@ import paradoxes {
 }
 import /src/goods { Goods }
 import ./erratic { Scene, World }
-import ./plain { Numbered, Numbers, bundle_size, growth_paths, largest_losses, permutations, range }
+import ./plain {
+  Numbered, Numbers, bundle_size, largest_losses, permutations, range, tried_supplies,
+}
 import ./rules { Refused }
 
 port Witness {
@@ -257,6 +259,7 @@ fn probe_world<G: Goods + Numbered, R: Request + Numbered>(
     world.samples.map(sample => situation_of<G, R>(world, sample)),
     (who, share) => world.worth(plain_claimant(who), share.numbers()),
     options,
+    world.extra_supplies.map(extra => G.of_numbers(extra).without_zeros(range(0, extra.size))),
   )
 }
 
@@ -347,8 +350,8 @@ fn promised_trials(world: World, property: Property, sample: Scene) -> List<Scen
       trials.push(Scene { ..sample, claimants })
     }
   } else if property == :no_loss_from_more {
-    for path in growth_paths(sample.supply) {
-      for supply in path { trials.push(Scene { ..sample, supply }) }
+    for supply in tried_supplies(sample.supply, world.extra_supplies) {
+      trials.push(Scene { ..sample, supply })
     }
   }
 

@@ -86,7 +86,7 @@ fn is_cut(part: Int, whole: Int) -> Bool {
 }
 
 // Each list is a series of larger and larger supplies.
-pub fn growth_paths(supply: Numbers) -> List<List<Numbers>> {
+fn growth_paths(supply: Numbers) -> List<List<Numbers>> {
   var paths = List<List<Numbers>>()
   for at, amount in supply {
     percents = Set.of(range(1, 101).map(percent => amount * percent / 100))
@@ -96,6 +96,12 @@ pub fn growth_paths(supply: Numbers) -> List<List<Numbers>> {
 
   if has_several(supply) { paths.push([times(supply, 2), times(supply, 3)]) }
   paths
+}
+
+// The usual supplies, and then each extra one that's new, and either larger or smaller.
+pub fn tried_supplies(supply: Numbers, extras: [Numbers]) -> List<Numbers> {
+  comparable = extras.filter(extra => falls(supply, extra) != falls(extra, supply))
+  Set.of(growth_paths(supply).flat_map(path => path) + comparable).keys()
 }
 
 // The most that each claimant's value falls from one of the supplies to another that has no less of

@@ -3,7 +3,8 @@
 import paradoxes { Allowances, Bundle, Claimant, Example, Options, Situation, Verdict, probe }
 import random
 import ./days { days, days_in }
-import ./plain { Numbered, Numbers, bundle_size, growth_paths, has_loss }
+import ./erratic { random_extras }
+import ./plain { Numbered, Numbers, bundle_size, has_loss, tried_supplies }
 import ./rules { Refused, only }
 
 type Cluster = Situation<Bundle, Bundle>
@@ -96,7 +97,8 @@ fn expect_every_pair(seed: Int) {
     request: Bundle.of_numbers(supply.map(amount => rng.between(0, 2 * amount + rng.below(2)))),
   })
 
-  tried = growth_paths(supply).flat_map(path => path)
+  extras = random_extras(edit rng, supply)
+  tried = tried_supplies(supply, extras)
   judged = [supply].list() + tried.filter(_ => rng.below(5) > 0)
   card = probe(
     cluster => if judged.has(cluster.supply.numbers()) {
@@ -107,6 +109,7 @@ fn expect_every_pair(seed: Int) {
     [Cluster { supply: Bundle.of_numbers(supply), claimants: jobs }],
     runs,
     only(:no_loss_from_more),
+    extras.map(extra => Bundle.of_numbers(extra)),
   )
 
   verdict = card.verdict(:no_loss_from_more)
