@@ -147,7 +147,7 @@ pub fn probe<G: Goods, R: Request, E>(
     every finding in result.findings {
       (finding.verdict is not :broken(_)) == every start: Outcome<G, R> {
         if start.comes_from(rule) and any sample in samples { identical(sample, start.situation) } {
-          survives(finding.property, start, rule, value, options.allowances)
+          survives(finding.property, extra_supplies, start, rule, value, options.allowances)
         }
       }
     }
@@ -175,7 +175,7 @@ pub fn probe<G: Goods, R: Request, E>(
           })
             and every start: Outcome<G, R> {
               if start.comes_from(rule) and identical(start.situation, samples[at]) {
-                reading.is_exact(finding.property, start, rule, value)
+                reading.is_exact(finding.property, extra_supplies, start, rule, value)
               }
             }
         }
@@ -224,7 +224,7 @@ pub fn probe<G: Goods, R: Request, E>(
   for property in options.properties {
     invariant every finding in findings {
       (finding.verdict is not :broken(_))
-        == all_survive(finding.property, starts, rule, value, options.allowances)
+        == all_survive(finding.property, extra_supplies, starts, rule, value, options.allowances)
     }
 
     invariant audit.follows(fresh, rule, Audit<G, R>.check returned none)
@@ -234,7 +234,9 @@ pub fn probe<G: Goods, R: Request, E>(
       if finding.verdict is :broken(found) { found.is_real(rule, value) }
     }
 
-    invariant every finding in findings { is_measured(finding, starts, rule, value, options) }
+    invariant every finding in findings {
+      is_measured(finding, starts, rule, value, options, extra_supplies)
+    }
 
     findings.push(assess(property, edit audit, starts, rule, value, options, extra_supplies))
   }
@@ -255,7 +257,7 @@ fn assess<G: Goods, R: Request, E>(
 ) -> Finding<G, R> {
   claim result.property == property
   claim (result.verdict is not :broken(_))
-    == all_survive(property, starts, rule, value, options.allowances)
+    == all_survive(property, extras, starts, rule, value, options.allowances)
 
   claim if result.verdict is :broken(found) {
     scorecard.breaks(found, property, options.allowances)
@@ -272,7 +274,7 @@ fn assess<G: Goods, R: Request, E>(
     }
   }
 
-  claim if are_starts(starts, rule) { is_measured(result, starts, rule, value, options) }
+  claim if are_starts(starts, rule) { is_measured(result, starts, rule, value, options, extras) }
   claim audit.follows(old audit, rule, Audit<G, R>.check returned none)
 
   var verdict = Verdict<G, R>.untested, readings = List<Reading>()
@@ -280,7 +282,7 @@ fn assess<G: Goods, R: Request, E>(
   for sample, entry in starts {
     invariant audit.follows(old audit, rule, Audit<G, R>.check returned none)
     invariant (verdict is not :broken(_))
-      == all_survive(property, starts[..sample], rule, value, options.allowances)
+      == all_survive(property, extras, starts[..sample], rule, value, options.allowances)
     invariant if verdict is :broken(found) { scorecard.breaks(found, property, options.allowances) }
     invariant if verdict is :broken(found) and are_starts(starts, rule) {
       found.is_real(rule, value) and any earlier in starts {
@@ -290,11 +292,11 @@ fn assess<G: Goods, R: Request, E>(
     }
 
     invariant readings.size == sample
-    invariant if options.measure { are_exact(readings, property, starts, rule, value) }
+    invariant if options.measure { are_exact(readings, property, extras, starts, rule, value) }
     invariant if lead is some(last) {
       is_first_largest(readings, last.sample, last.claimant, last.size)
         and starts[last.sample] is some(start)
-        and is_tried(last.pair, property, start.situation)
+        and is_tried(last.pair, property, extras, start.situation)
     } else {
       are_all_zero(readings)
     }
@@ -312,6 +314,11 @@ fn assess<G: Goods, R: Request, E>(
     if verdict is :broken(_) { continue }
 
     found = trials.first_example(tally, edit audit, start, rule, value) else continue
+    prove if are_starts(starts, rule) {
+      found.is_real(rule, value)
+        and is_broken_on(start.situation, property, rule, value, options.allowances)
+    }
+
     var retrials = Search<G>(property, options.allowances, trials.extras_in(found, start.situation))
     small = shrink_example(
       found,
@@ -337,7 +344,7 @@ fn assess<G: Goods, R: Request, E>(
     samples: readings,
     worst: lead.map(last => {
       start = starts[last.sample] else panic("only a sample that has a start is tried")
-      last.worst_case(property, edit audit, start, rule, value)
+      last.worst_case(property, extras, edit audit, start, rule, value)
     }),
   }
 
@@ -356,12 +363,13 @@ spec fn is_measured<G: Goods, R: Request, E>(
   rule: Rule<G, R, E>,
   value: Valuation<G, R>,
   options: Options,
+  extras: [G],
 ) -> Bool {
   measured = finding.measurement else return not options.measure
   options.measure
     and measured.allowance == scorecard.allowance_of(finding.property, options.allowances)
     and measured.samples.size == starts.size
-    and are_exact(measured.samples, finding.property, starts, rule, value)
+    and are_exact(measured.samples, finding.property, extras, starts, rule, value)
     and if measured.worst is some(case) {
       is_first_largest(measured.samples, case.sample, case.claimant, case.size)
         and starts[case.sample] is some(start)
@@ -374,13 +382,14 @@ spec fn is_measured<G: Goods, R: Request, E>(
 spec fn are_exact<G: Goods, R: Request, E>(
   readings: [Reading],
   property: Property,
+  extras: [G],
   starts: [Outcome<G, R>?],
   rule: Rule<G, R, E>,
   value: Valuation<G, R>,
 ) -> Bool {
   readings.size <= starts.size and every at, reading in readings {
     if starts[at] is some(start) {
-      reading.is_exact(property, start, rule, value)
+      reading.is_exact(property, extras, start, rule, value)
     } else {
       reading.sizes is none
     }
@@ -389,13 +398,14 @@ spec fn are_exact<G: Goods, R: Request, E>(
 
 spec fn all_survive<G: Goods, R: Request, E>(
   property: Property,
+  extras: [G],
   starts: [Outcome<G, R>?],
   rule: Rule<G, R, E>,
   value: Valuation<G, R>,
   allowances: Allowances,
 ) -> Bool {
   every entry in starts {
-    if entry is some(start) { survives(property, start, rule, value, allowances) }
+    if entry is some(start) { survives(property, extras, start, rule, value, allowances) }
   }
 }
 

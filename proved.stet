@@ -13,23 +13,30 @@ pub port Author {
   value_many(claimant: Claimant<Ranking>, share: Bundle) pure -> Int
 }
 
-pub fn probe_one_good(samples: [Situation<Int, Int>], options: Options) -> Scorecard<Int, Int> {
+pub fn probe_one_good(
+  samples: [Situation<Int, Int>],
+  options: Options,
+  extra_supplies: [Int],
+) -> Scorecard<Int, Int> {
   probe(
     situation => Author.divide_one(situation) else fail Refused {},
     samples,
     Author.value_one,
     options,
+    extra_supplies,
   )
 }
 
 pub fn probe_many_goods(
   samples: [Situation<Bundle, Ranking>],
   options: Options,
+  extra_supplies: [Bundle],
 ) -> Scorecard<Bundle, Ranking> {
   probe(
     situation => Author.divide_many(situation) else fail Refused {},
     samples,
     Author.value_many,
     options,
+    extra_supplies,
   )
 }

@@ -72,6 +72,19 @@ pub spec fn never_below<G: Goods>(path: [G], other: [G]) -> Bool {
 
 // The extra supplies that each add a trial, for a situation that has this supply and these paths.
 pub fn added_supplies<G: Goods>(extras: [G], own: G, paths: [List<G>]) -> List<G> {
+  claim every supply in result { own.is_less_than(supply) or supply.is_less_than(own) }
+
+  // None is made up, and none that can be compared is left out unless it's tried anyway.
+  claim every supply in result {
+    any extra in extras { supply.has_amounts_of(extra) }
+  }
+
+  claim every extra in extras {
+    if own.is_less_than(extra) or extra.is_less_than(own) {
+      holds_amounts(result, extra) or any path in paths { holds_amounts(path, extra) }
+    }
+  }
+
   var added = List<G>()
   for extra in extras {
     if not (own.can_grow_to(extra) or extra.can_grow_to(own)) { continue }
@@ -82,7 +95,13 @@ pub fn added_supplies<G: Goods>(extras: [G], own: G, paths: [List<G>]) -> List<G
   added
 }
 
-pub fn has_match<G: Goods>(supplies: [G], sought: G) -> Bool {
+spec fn holds_amounts<G: Goods>(supplies: [G], sought: G) -> Bool {
+  any supply in supplies { supply.has_amounts_of(sought) }
+}
+
+fn has_match<G: Goods>(supplies: [G], sought: G) -> Bool {
+  claim result == holds_amounts(supplies, sought)
+
   supplies.any(supply => supply.matches(sought))
 }
 

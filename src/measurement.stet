@@ -22,6 +22,7 @@ pub data Reading {
 pub spec fn Reading.is_exact<G: Goods, R: Request, E>(
   self,
   property: Property,
+  extras: [G],
   start: Outcome<G, R>,
   rule: Rule<G, R, E>,
   value: Valuation<G, R>,
@@ -31,10 +32,10 @@ pub spec fn Reading.is_exact<G: Goods, R: Request, E>(
   (@sizes is not none) == (@judged > 0)
     and if @sizes is some(sizes) {
       sizes.size == start.shares.size
-        and bound_every_pair(sizes, property, start, rule, value)
-        and all_occur(sizes, property, start, rule, value)
+        and bound_every_pair(sizes, property, extras, start, rule, value)
+        and all_occur(sizes, property, extras, start, rule, value)
     } else {
-      survives(property, start, rule, value, Allowances {})
+      survives(property, extras, start, rule, value, Allowances {})
     }
 }
 

@@ -12,8 +12,8 @@ import ./outcome { Audit, Claimant, Outcome, Rule, Situation }
 import ./request { Request }
 import ./scorecard { Property, breaks, is_about }
 import ./survival {
-  all_occur, bound, bound_every_pair, envy_of, is_among, is_tried, judged_shares, size_by, survives,
-  value_in_order, value_with_supply,
+  all_occur, bound, bound_every_pair, envy_of, is_among, is_listed, is_pair_among, is_tried,
+  judged_shares, size_by, survives, value_in_order, value_with_supply,
 }
 import ./tally { Pair, Tally, is_evidence }
 
@@ -52,7 +52,7 @@ pub fn Search.find<G: Goods, R: Request, E>(
   may_act: fn(Claimant<R>) -> Bool,
 ) -> Example<G, R>? {
   claim if result is none and start.situation.claimants.all(may_act) {
-    survives(@property, start, rule, value, @allowances)
+    survives(@property, @extras, start, rule, value, @allowances)
   }
 
   claim if result is some(found) { breaks(found, @property, @allowances) }
@@ -74,14 +74,14 @@ pub fn Search.run<G: Goods, R: Request, E>(
   value: Valuation<G, R>,
   may_act: fn(Claimant<R>) -> Bool,
 ) -> Tally<G, R> {
-  claim result.is_real(@property, @allowances, start, rule, value)
-  claim all_occur(result.sizes, @property, start, rule, value)
+  claim result.is_real(@property, @extras, @allowances, start, rule, value)
+  claim all_occur(result.sizes, @property, @extras, start, rule, value)
   claim if @is_measuring and start.situation.claimants.all(may_act) {
-    bound_every_pair(result.sizes, @property, start, rule, value)
+    bound_every_pair(result.sizes, @property, @extras, start, rule, value)
   }
 
   claim if start.situation.claimants.all(may_act) {
-    result.is_broken() == not survives(@property, start, rule, value, @allowances)
+    result.is_broken() == not survives(@property, @extras, start, rule, value, @allowances)
   }
 
   claim @judged > old @judged or every size in result.sizes { size == 0 }
@@ -110,7 +110,7 @@ pub fn Search.first_example<G: Goods, R: Request, E>(
   rule: Rule<G, R, E>,
   value: Valuation<G, R>,
 ) -> Example<G, R>? {
-  spec is_real = tally.is_real(@property, @allowances, start, rule, value)
+  spec is_real = tally.is_real(@property, @extras, @allowances, start, rule, value)
 
   claim (result is not none) == tally.is_broken()
   claim if is_real and result is some(found) {
@@ -122,7 +122,7 @@ pub fn Search.first_example<G: Goods, R: Request, E>(
   pair = try tally.first_break
   if tally.example is some(at_hand) { return at_hand }
 
-  (change, before, after) = replay(edit audit, pair, @property, start, rule)
+  (change, before, after) = replay(edit audit, pair, @property, @extras, start, rule)
   found = judge(change, before, after, value, @allowances)
     else panic("the pair was beyond the allowance when it was first tried")
   found
@@ -140,10 +140,10 @@ fn Search.compare_shares<G: Goods, R: Request, E>(
   proved require @property == :no_envy, tally.sizes.size == start.shares.size
   proved require every at in actors { at < start.shares.size }
 
-  claim tally.follows(old tally, @property, @allowances, start, rule, value)
+  claim tally.follows(old tally, @property, @extras, @allowances, start, rule, value)
     and @has_counted(old self, tally, old tally)
   claim if are_everyone(actors, start.shares.size) and not @can_stop(tally) {
-    bound_every_pair(tally.sizes, @property, start, rule, value)
+    bound_every_pair(tally.sizes, @property, @extras, start, rule, value)
   }
 
   for done, at in actors {
@@ -153,9 +153,9 @@ fn Search.compare_shares<G: Goods, R: Request, E>(
 
     spec so_far = tally
     for other in 0..start.shares.size {
-      invariant tally.follows(old tally, @property, @allowances, start, rule, value)
+      invariant tally.follows(old tally, @property, @extras, @allowances, start, rule, value)
         and @has_counted(old self, tally, old tally)
-      invariant tally.follows(so_far, @property, @allowances, start, rule, value)
+      invariant tally.follows(so_far, @property, @extras, @allowances, start, rule, value)
         and bound_looks(tally.sizes, at, other, start, value)
 
       if other == at { continue }
@@ -180,17 +180,17 @@ fn Search.try_moves<G: Goods, R: Request, E>(
   proved require tally.sizes.size == start.shares.size
   proved require every at in actors { at < start.shares.size }
 
-  claim tally.follows(old tally, @property, @allowances, start, rule, value)
+  claim tally.follows(old tally, @property, @extras, @allowances, start, rule, value)
     and @has_counted(old self, tally, old tally)
   claim if are_everyone(actors, start.shares.size) and not @can_stop(tally) {
-    bound_every_pair(tally.sizes, @property, start, rule, value)
+    bound_every_pair(tally.sizes, @property, @extras, start, rule, value)
   }
 
   claim audit.follows(old audit, rule, Audit<G, R>.check returned none)
 
   for done, at in actors {
     invariant audit.follows(old audit, rule, Audit<G, R>.check returned none)
-    invariant tally.follows(old tally, @property, @allowances, start, rule, value)
+    invariant tally.follows(old tally, @property, @extras, @allowances, start, rule, value)
       and @has_counted(old self, tally, old tally)
     invariant every earlier in actors[..done] {
       bound_moves_of(tally.sizes, @property, earlier, start, rule, value)
@@ -198,12 +198,15 @@ fn Search.try_moves<G: Goods, R: Request, E>(
 
     spec so_far = tally
     offered = moves(@property, at, start.situation)
-    prove every change in offered { is_tried(:change(change), @property, start.situation) }
+    prove every change in offered {
+      is_tried(:change(change), @property, @extras, start.situation)
+    }
+
     for tried, change in offered {
       invariant audit.follows(old audit, rule, Audit<G, R>.check returned none)
-      invariant tally.follows(old tally, @property, @allowances, start, rule, value)
+      invariant tally.follows(old tally, @property, @extras, @allowances, start, rule, value)
         and @has_counted(old self, tally, old tally)
-      invariant tally.follows(so_far, @property, @allowances, start, rule, value)
+      invariant tally.follows(so_far, @property, @extras, @allowances, start, rule, value)
         and bound_moves(tally.sizes, offered[..tried], start, rule, value)
 
       after = @run_trial(edit audit, change, start, rule) else continue
@@ -212,7 +215,7 @@ fn Search.try_moves<G: Goods, R: Request, E>(
     }
   }
 
-  proof moves_are_all_pairs(tally.sizes, @property, start, rule, value)
+  proof moves_are_all_pairs(tally.sizes, @property, @extras, start, rule, value)
 }
 
 // Tallies what a change does to each claimant who has something at stake. It's inline, since a
@@ -227,7 +230,7 @@ inline fn Search.weigh<G: Goods, R: Request, E>(
   value: Valuation<G, R>,
 ) {
   proved require tally.sizes.size == start.shares.size
-  proved require is_tried(:change(change), @property, start.situation)
+  proved require is_tried(:change(change), @property, @extras, start.situation)
 
   spec is_outcome = if change is :compare(_, _) {
     identical(after, start)
@@ -239,7 +242,7 @@ inline fn Search.weigh<G: Goods, R: Request, E>(
   }
 
   claim if is_outcome {
-    tally.follows(old tally, @property, @allowances, start, rule, value)
+    tally.follows(old tally, @property, @extras, @allowances, start, rule, value)
   }
 
   claim if is_outcome { bound(tally.sizes, :change(change), start, rule, value) }
@@ -249,7 +252,7 @@ inline fn Search.weigh<G: Goods, R: Request, E>(
   (first, end) = positions_at_stake(change, start.shares.size)
   for at in first..end {
     invariant if is_outcome {
-      tally.follows(old tally, @property, @allowances, start, rule, value)
+      tally.follows(old tally, @property, @extras, @allowances, start, rule, value)
     }
 
     invariant if is_outcome {
@@ -298,10 +301,11 @@ pub fn replay<G: Goods, R: Request, E>(
   edit audit: Audit<G, R>,
   pair: Pair<G, R>,
   property: Property,
+  extras: [G],
   start: Outcome<G, R>,
   rule: Rule<G, R, E>,
 ) -> (Change<G, R>, Outcome<G, R>, Outcome<G, R>) {
-  spec is_fair = is_tried(pair, property, start.situation)
+  spec is_fair = is_tried(pair, property, extras, start.situation)
 
   claim if is_fair {
     is_about(result.0, property) and result.0.is_honest(result.1.situation)

@@ -17,9 +17,12 @@ fn Search.try_orders<G: Goods, R: Request, E>(
 ) {
   proved require @property == :no_favoritism, tally.sizes.size == start.shares.size
 
-  claim tally.follows(old tally, @property, @allowances, start, rule, value)
+  claim tally.follows(old tally, @property, @extras, @allowances, start, rule, value)
     and @has_counted(old self, tally, old tally)
-  claim if not @can_stop(tally) { bound_every_pair(tally.sizes, @property, start, rule, value) }
+  claim if not @can_stop(tally) {
+    bound_every_pair(tally.sizes, @property, @extras, start, rule, value)
+  }
+
   claim audit.follows(old audit, rule, Audit<G, R>.check returned none)
 
   claimants = start.situation.claimants
@@ -27,7 +30,7 @@ fn Search.try_orders<G: Goods, R: Request, E>(
   var best = copy worst
   for order in 1..orders.count(claimants.size) {
     invariant audit.follows(old audit, rule, Audit<G, R>.check returned none)
-    invariant tally.follows(old tally, @property, @allowances, start, rule, value)
+    invariant tally.follows(old tally, @property, @extras, @allowances, start, rule, value)
       and @has_counted(old self, tally, old tally)
     invariant worst.size == claimants.size and best.size == claimants.size
     invariant every at in 0..claimants.size { best[at].value - worst[at].value <= tally.sizes[at] }
@@ -62,7 +65,9 @@ fn Search.weigh_order<G: Goods, R: Request, E>(
     best.size == values.size,
     tally.sizes.size == values.size
   proved require every from in 0..=order {
-    every to in 0..=order { is_tried(:orders(from, to), @property, start.situation) }
+    every to in 0..=order {
+      is_tried(:orders(from, to), @property, @extras, start.situation)
+    }
   }
 
   spec is_ready = every at, now in values {
@@ -72,7 +77,7 @@ fn Search.weigh_order<G: Goods, R: Request, E>(
 
   claim worst.size == values.size and best.size == values.size and tally.sizes.size == values.size
   claim if is_ready {
-    tally.follows(old tally, @property, @allowances, start, rule, value)
+    tally.follows(old tally, @property, @extras, @allowances, start, rule, value)
   }
 
   claim every at in 0..values.size { best[at].value - worst[at].value <= tally.sizes[at] }
@@ -84,7 +89,7 @@ fn Search.weigh_order<G: Goods, R: Request, E>(
 
   for at, now in values {
     invariant if is_ready {
-      tally.follows(old tally, @property, @allowances, start, rule, value)
+      tally.follows(old tally, @property, @extras, @allowances, start, rule, value)
     }
 
     invariant every each in 0..at { best[each].value - worst[each].value <= tally.sizes[each] }

@@ -127,13 +127,17 @@ spec fn bound_step<G: Goods, R: Request, E>(
 }
 
 // Whether each supply of the path makes a pair with the situation's own, and with each before it.
-spec fn is_tried_path<G: Goods, R: Request>(path: [G], situation: Situation<G, R>) -> Bool {
+spec fn is_tried_path<G: Goods, R: Request>(
+  path: [G],
+  extras: [G],
+  situation: Situation<G, R>,
+) -> Bool {
   opaque
 
   every to, larger in path {
-    is_tried(:supplies(situation.supply, larger), :no_loss_from_more, situation)
+    is_tried(:supplies(situation.supply, larger), :no_loss_from_more, extras, situation)
       and every from in 0..to {
-        is_tried(:supplies(path[from], larger), :no_loss_from_more, situation)
+        is_tried(:supplies(path[from], larger), :no_loss_from_more, extras, situation)
       }
   }
 }
@@ -154,6 +158,56 @@ spec fn bound_crossing<G: Goods, R: Request, E>(
       }
     }
   }
+}
+
+// Whether any two supplies make a pair, among the situation's own, the paths' and the added ones.
+spec fn are_tried_together<G: Goods, R: Request>(
+  paths: [List<G>],
+  added: [G],
+  property: Property,
+  extras: [G],
+  situation: Situation<G, R>,
+) -> Bool {
+  every smaller: G {
+    every larger: G {
+      if is_pair_among(smaller, larger, situation.supply, paths, added) {
+        is_tried(:supplies(smaller, larger), property, extras, situation)
+      }
+    }
+  }
+}
+
+// Whether the sizes bound the losses between any two of those supplies.
+spec fn bound_together<G: Goods, R: Request, E>(
+  sizes: [Magnitude],
+  paths: [List<G>],
+  added: [G],
+  start: Outcome<G, R>,
+  rule: Rule<G, R, E>,
+  value: Valuation<G, R>,
+) -> Bool {
+  every smaller: G {
+    every larger: G {
+      if is_pair_among(smaller, larger, start.situation.supply, paths, added) {
+        bound(sizes, :supplies(smaller, larger), start, rule, value)
+      }
+    }
+  }
+}
+
+spec fn have_same_sizes<G: Goods>(values: [PathValues], paths: [List<G>]) -> Bool {
+  values.size == paths.size and every at, path in paths { values[at].size == path.size }
+}
+
+spec fn records_all<G: Goods, R: Request, E>(
+  values: [PathValues],
+  paths: [List<G>],
+  start: Outcome<G, R>,
+  rule: Rule<G, R, E>,
+  value: Valuation<G, R>,
+) -> Bool {
+  have_same_sizes(values, paths)
+    and every at, path in paths { records(values[at], path, start, rule, value) }
 }
 
 spec fn are_skipped(values: PathValues) -> Bool {
@@ -201,6 +255,7 @@ spec fn is_peak<G: Goods, R: Request, E>(
 proof fn moves_are_all_pairs<G: Goods, R: Request, E>(
   sizes: [Magnitude],
   property: Property,
+  extras: [G],
   start: Outcome<G, R>,
   rule: Rule<G, R, E>,
   value: Valuation<G, R>,
@@ -210,7 +265,7 @@ proof fn moves_are_all_pairs<G: Goods, R: Request, E>(
   claim if every at in 0..start.shares.size {
     bound_moves_of(sizes, property, at, start, rule, value)
   } {
-    bound_every_pair(sizes, property, start, rule, value)
+    bound_every_pair(sizes, property, extras, start, rule, value)
   }
 }
 

@@ -18,26 +18,28 @@ fn Search.grow_supply<G: Goods, R: Request, E>(
 ) {
   proved require @property == :no_loss_from_more, tally.sizes.size == start.shares.size
 
-  claim tally.follows(old tally, @property, @allowances, start, rule, value)
+  claim tally.follows(old tally, @property, @extras, @allowances, start, rule, value)
     and @has_counted(old self, tally, old tally)
-  claim if not @can_stop(tally) { bound_every_pair(tally.sizes, @property, start, rule, value) }
+  claim if not @can_stop(tally) {
+    bound_every_pair(tally.sizes, @property, @extras, start, rule, value)
+  }
+
   claim audit.follows(old audit, rule, Audit<G, R>.check returned none)
 
   own = start.situation.supply
   paths = own.growth_paths(start.situation.wanted_goods())
+  added = added_supplies(@extras, own, paths)
   prove every smaller: G {
     every larger: G {
-      is_tried(:supplies(smaller, larger), @property, start.situation)
-        == (is_among(smaller, own, paths)
-          and is_among(larger, own, paths)
-          and smaller.is_less_than(larger))
+      is_tried(:supplies(smaller, larger), @property, @extras, start.situation)
+        == is_pair_among(smaller, larger, own, paths, added)
     }
   }
 
   var values = List<PathValues>()
   for done, path in paths {
     invariant audit.follows(old audit, rule, Audit<G, R>.check returned none)
-    invariant tally.follows(old tally, @property, @allowances, start, rule, value)
+    invariant tally.follows(old tally, @property, @extras, @allowances, start, rule, value)
       and @has_counted(old self, tally, old tally)
     invariant values.size == done and every at in 0..done {
       bound_path(tally.sizes, paths[at], paths[at].size, start, rule, value)
@@ -54,9 +56,9 @@ fn Search.grow_supply<G: Goods, R: Request, E>(
   spec so_far = tally
   last = paths.size - 1
   for at in 0..last {
-    invariant tally.follows(old tally, @property, @allowances, start, rule, value)
+    invariant tally.follows(old tally, @property, @extras, @allowances, start, rule, value)
       and @has_counted(old self, tally, old tally)
-    invariant tally.follows(so_far, @property, @allowances, start, rule, value)
+    invariant tally.follows(so_far, @property, @extras, @allowances, start, rule, value)
       and every done in 0..at {
         bound_crossing(tally.sizes, paths[done], paths[last], start, rule, value)
       }
@@ -68,7 +70,7 @@ fn Search.grow_supply<G: Goods, R: Request, E>(
   prove every path in paths { bound_path(tally.sizes, path, path.size, start, rule, value) }
   prove every smaller: G {
     every larger: G {
-      if is_tried(:supplies(smaller, larger), @property, start.situation) {
+      if is_pair_among(smaller, larger, own, paths, []) {
         bound(tally.sizes, :supplies(smaller, larger), start, rule, value)
       }
     }
@@ -76,7 +78,6 @@ fn Search.grow_supply<G: Goods, R: Request, E>(
     paths_are_all_pairs(tally.sizes, paths, smaller, larger, start, rule, value)
   }
 
-  added = added_supplies(@extras, own, paths)
   if not added.is_empty() {
     @try_added(edit tally, edit audit, added, paths, values, start, rule, value)
   }
@@ -98,9 +99,9 @@ fn Search.follow_path<G: Goods, R: Request, E>(
   path: [G],
 ) -> PathValues {
   proved require @property == :no_loss_from_more, tally.sizes.size == start.shares.size
-  proved require rises(start.situation.supply, path), is_tried_path(path, start.situation)
+  proved require rises(start.situation.supply, path), is_tried_path(path, @extras, start.situation)
 
-  claim tally.follows(old tally, @property, @allowances, start, rule, value)
+  claim tally.follows(old tally, @property, @extras, @allowances, start, rule, value)
     and @has_counted(old self, tally, old tally)
   claim @judged > old @judged or are_skipped(result)
   claim if not @can_stop(tally) {
@@ -115,7 +116,7 @@ fn Search.follow_path<G: Goods, R: Request, E>(
   var peaks = values_in(start, value).map(first => Peak { steps: 0, value: first })
   for step, supply in path {
     invariant audit.follows(old audit, rule, Audit<G, R>.check returned none)
-    invariant tally.follows(old tally, @property, @allowances, start, rule, value)
+    invariant tally.follows(old tally, @property, @extras, @allowances, start, rule, value)
       and @has_counted(old self, tally, old tally)
     invariant @judged > old @judged or are_skipped(seen)
     invariant seen.size == step and records(seen, path, start, rule, value)
@@ -145,7 +146,7 @@ fn Search.follow_path<G: Goods, R: Request, E>(
       tally.example = found
     }
 
-    prove tally.follows(weighed, @property, @allowances, start, rule, value)
+    prove tally.follows(weighed, @property, @extras, @allowances, start, rule, value)
     seen.push(values)
     if @can_stop(tally) { break }
     before = after
@@ -167,7 +168,7 @@ fn Search.weigh_step<G: Goods, R: Request, E>(
   value: Valuation<G, R>,
 ) {
   proved require @property == :no_loss_from_more,
-    is_tried_path(path, start.situation),
+    is_tried_path(path, @extras, start.situation),
     step < path.size
   proved require tally.sizes.size == values.size, peaks.size == values.size
 
@@ -175,7 +176,7 @@ fn Search.weigh_step<G: Goods, R: Request, E>(
     and are_peaks(old peaks, path, step, start, rule, value)
 
   claim if is_ready {
-    tally.follows(old tally, @property, @allowances, start, rule, value)
+    tally.follows(old tally, @property, @extras, @allowances, start, rule, value)
   }
 
   claim if is_ready { are_peaks(peaks, path, step + 1, start, rule, value) }
@@ -217,14 +218,66 @@ fn Search.try_added<G: Goods, R: Request, E>(
   rule: Rule<G, R, E>,
   value: Valuation<G, R>,
 ) {
+  proved require tally.sizes.size == start.shares.size, have_same_sizes(values, paths)
+  proved require are_tried_together(paths, added, @property, @extras, start.situation)
+  proved require not is_listed(start.situation.supply, added)
+
+  spec own = start.situation.supply
+  spec is_ready = records_all(old values, old paths, start, rule, value)
+
+  claim if is_ready {
+    tally.follows(old tally, @property, @extras, @allowances, start, rule, value)
+  }
+
+  claim @has_counted(old self, tally, old tally)
+  claim if is_ready
+      and bound_together((old tally).sizes, old paths, [], start, rule, value)
+      and not @can_stop(tally) {
+    bound_together(tally.sizes, old paths, added, start, rule, value)
+  }
+
+  claim audit.follows(old audit, rule, Audit<G, R>.check returned none)
+
   // The situation's own supply goes first, so that it's the one that's shown if there's a tie.
   paths.insert(0, [start.situation.supply])
   values.insert(0, [values_in(start, value)])
-  for supply in added {
+  for done, supply in added {
+    invariant audit.follows(old audit, rule, Audit<G, R>.check returned none)
+    invariant tally.sizes.size == start.shares.size and have_same_sizes(values, paths)
+    invariant @has_counted(old self, tally, old tally)
+    invariant if is_ready {
+      tally.follows(old tally, @property, @extras, @allowances, start, rule, value)
+        and records_all(values, paths, start, rule, value)
+    }
+
+    invariant every each: G {
+      (any path in paths { is_listed(each, path) })
+        == (is_among(each, own, old paths) or is_listed(each, added[..done]))
+    }
+
+    invariant if is_ready and bound_together((old tally).sizes, old paths, [], start, rule, value) {
+      bound_together(tally.sizes, old paths, added[..done], start, rule, value)
+    }
+
     outcome = @run_trial(edit audit, :enlarge(supply), start, rule)
     alone: List<G> = [supply]
     seen: PathValues = [outcome.map(judged => values_in(judged, value))]
+    prove is_record(seen[0], supply, start, rule, value)
+    spec so_far = tally
     for at, path in paths {
+      invariant tally.sizes.size == start.shares.size
+      invariant outcome is not none or identical(tally, so_far)
+      invariant if is_ready {
+        tally.follows(so_far, @property, @extras, @allowances, start, rule, value)
+      }
+
+      invariant if is_ready {
+        every earlier in paths[..at] {
+          bound_crossing(tally.sizes, earlier, alone, start, rule, value)
+            and bound_crossing(tally.sizes, alone, earlier, start, rule, value)
+        }
+      }
+
       @cross_paths(edit tally, path, values[at], alone, seen, start, rule, value)
       @cross_paths(edit tally, alone, seen, path, values[at], start, rule, value)
     }
@@ -265,7 +318,7 @@ fn Search.cross_paths<G: Goods, R: Request, E>(
   proved require every larger in second {
     every smaller in first {
       if smaller.is_less_than(larger) {
-        is_tried(:supplies(smaller, larger), @property, start.situation)
+        is_tried(:supplies(smaller, larger), @property, @extras, start.situation)
       }
     }
   }
@@ -274,14 +327,15 @@ fn Search.cross_paths<G: Goods, R: Request, E>(
     and records(second_values, second, start, rule, value)
 
   claim if are_records {
-    tally.follows(old tally, @property, @allowances, start, rule, value)
+    tally.follows(old tally, @property, @extras, @allowances, start, rule, value)
   }
 
   claim if are_records {
     bound_crossing(tally.sizes, first, second, start, rule, value)
   }
 
-  claim if are_skipped(second_values) { identical(tally, old tally) }
+  claim tally.sizes.size == start.shares.size
+  claim if are_skipped(first_values) or are_skipped(second_values) { identical(tally, old tally) }
 
   for to, larger in second {
     invariant if are_records {
@@ -292,7 +346,7 @@ fn Search.cross_paths<G: Goods, R: Request, E>(
     spec so_far = tally
     for from, smaller in first {
       invariant if are_records {
-        tally.follows(so_far, @property, @allowances, start, rule, value)
+        tally.follows(so_far, @property, @extras, @allowances, start, rule, value)
       }
 
       invariant if are_records {
@@ -308,7 +362,7 @@ fn Search.cross_paths<G: Goods, R: Request, E>(
       spec until_now = tally
       for at, own in before {
         invariant if are_records {
-          tally.follows(until_now, @property, @allowances, start, rule, value)
+          tally.follows(until_now, @property, @extras, @allowances, start, rule, value)
         }
 
         loss = difference(own, after[at])

@@ -3,7 +3,7 @@
 
 import ./change { Change }
 import ./example { Allowances, Magnitude, Valuation, size_of }
-import ./goods { Goods }
+import ./goods { Goods, added_supplies }
 import ./orders
 import ./outcome { Outcome, Rule, Situation, is_possible }
 import ./request { Request }
@@ -14,6 +14,7 @@ import ./tally { Pair }
 // Whether no pair that the property tries shows a size beyond its allowance.
 pub spec fn survives<G: Goods, R: Request, E>(
   property: Property,
+  extras: [G],
   start: Outcome<G, R>,
   rule: Rule<G, R, E>,
   value: Valuation<G, R>,
@@ -23,7 +24,7 @@ pub spec fn survives<G: Goods, R: Request, E>(
 
   every pair: Pair<G, R> {
     every at in 0..start.shares.size {
-      if is_tried(pair, property, start.situation) {
+      if is_tried(pair, property, extras, start.situation) {
         size_in(pair, at, start, rule, value) <= allowance_of(property, allowances)
       }
     }
@@ -34,6 +35,7 @@ pub spec fn survives<G: Goods, R: Request, E>(
 pub spec fn bound_every_pair<G: Goods, R: Request, E>(
   sizes: [Magnitude],
   property: Property,
+  extras: [G],
   start: Outcome<G, R>,
   rule: Rule<G, R, E>,
   value: Valuation<G, R>,
@@ -41,7 +43,7 @@ pub spec fn bound_every_pair<G: Goods, R: Request, E>(
   opaque
 
   every pair: Pair<G, R> {
-    if is_tried(pair, property, start.situation) { bound(sizes, pair, start, rule, value) }
+    if is_tried(pair, property, extras, start.situation) { bound(sizes, pair, start, rule, value) }
   }
 }
 
@@ -59,6 +61,7 @@ pub spec fn bound<G: Goods, R: Request, E>(
 pub spec fn all_occur<G: Goods, R: Request, E>(
   sizes: [Magnitude],
   property: Property,
+  extras: [G],
   start: Outcome<G, R>,
   rule: Rule<G, R, E>,
   value: Valuation<G, R>,
@@ -67,7 +70,8 @@ pub spec fn all_occur<G: Goods, R: Request, E>(
 
   every at, size in sizes {
     size == 0 or any pair: Pair<G, R> {
-      is_tried(pair, property, start.situation) and size_in(pair, at, start, rule, value) == size
+      is_tried(pair, property, extras, start.situation)
+        and size_in(pair, at, start, rule, value) == size
     }
   }
 }
@@ -76,6 +80,7 @@ pub spec fn all_occur<G: Goods, R: Request, E>(
 pub spec fn is_tried<G: Goods, R: Request>(
   pair: Pair<G, R>,
   property: Property,
+  extras: [G],
   situation: Situation<G, R>,
 ) -> Bool {
   opaque
@@ -96,19 +101,34 @@ pub spec fn is_tried<G: Goods, R: Request>(
     :supplies(smaller, larger) => {
       if not (situation.wanted_goods() returns _) { return false }
       (own, wanted) = (situation.supply, situation.wanted_goods())
+      if not (own.growth_paths(wanted) returns _) { return false }
+      paths = own.growth_paths(wanted)
       property == :no_loss_from_more
-        and own.growth_paths(wanted) returns _
-        and is_among(smaller, own, own.growth_paths(wanted))
-        and is_among(larger, own, own.growth_paths(wanted))
-        and smaller.is_less_than(larger)
+        and added_supplies(extras, own, paths) returns _
+        and is_pair_among(smaller, larger, own, paths, added_supplies(extras, own, paths))
     }
   }
 }
 
+// Whether each is the situation's own supply, a grown one or an added one, and they're in order.
+pub spec fn is_pair_among<G: Goods>(
+  smaller: G,
+  larger: G,
+  own: G,
+  paths: [List<G>],
+  added: [G],
+) -> Bool {
+  (is_among(smaller, own, paths) or is_listed(smaller, added))
+    and (is_among(larger, own, paths) or is_listed(larger, added))
+    and smaller.is_less_than(larger)
+}
+
 pub spec fn is_among<G: Goods>(supply: G, own: G, paths: [List<G>]) -> Bool {
-  identical(supply, own) or any path in paths {
-    any each in path { identical(each, supply) }
-  }
+  identical(supply, own) or any path in paths { is_listed(supply, path) }
+}
+
+pub spec fn is_listed<G: Goods>(supply: G, supplies: [G]) -> Bool {
+  any each in supplies { identical(each, supply) }
 }
 
 // The size that a pair shows for the claimant at this position. It's 0 or less if there's no

@@ -55,6 +55,7 @@ pub fn Tally.raise<G: Goods, R: Owned + Copy>(edit self, at: Size, size: i128, p
 pub spec fn Tally.is_real<G: Goods, R: Request, E>(
   self,
   property: Property,
+  extras: [G],
   allowances: Allowances,
   start: Outcome<G, R>,
   rule: Rule<G, R, E>,
@@ -66,11 +67,11 @@ pub spec fn Tally.is_real<G: Goods, R: Request, E>(
     and @sizes.size == start.shares.size
     and (every at, entry in @pairs {
       if entry is some(pair) {
-        is_tried(pair, property, start.situation)
+        is_tried(pair, property, extras, start.situation)
           and size_in(pair, at, start, rule, value) == @sizes[at]
       }
     })
-    and (if @first_break is some(pair) { is_tried(pair, property, start.situation) })
+    and (if @first_break is some(pair) { is_tried(pair, property, extras, start.situation) })
     and if @example is some(found) { is_evidence(found, property, allowances, start, rule, value) }
 }
 
@@ -94,6 +95,7 @@ pub spec fn Tally.follows<G: Goods, R: Request, E>(
   self,
   earlier: Tally<G, R>,
   property: Property,
+  extras: [G],
   allowances: Allowances,
   start: Outcome<G, R>,
   rule: Rule<G, R, E>,
@@ -101,7 +103,7 @@ pub spec fn Tally.follows<G: Goods, R: Request, E>(
 ) -> Bool {
   @sizes.size == earlier.sizes.size
     and (every at, size in @sizes { earlier.sizes[at] <= size })
-    and if earlier.is_real(property, allowances, start, rule, value) {
-      @is_real(property, allowances, start, rule, value)
+    and if earlier.is_real(property, extras, allowances, start, rule, value) {
+      @is_real(property, extras, allowances, start, rule, value)
     }
 }

@@ -82,19 +82,20 @@ pub fn challenge<G: Goods, R: Request>(edit lead: Lead<G, R>?, sample: Size, tal
 pub fn Lead.worst_case<G: Goods, R: Request, E>(
   self,
   property: Property,
+  extras: [G],
   edit audit: Audit<G, R>,
   start: Outcome<G, R>,
   rule: Rule<G, R, E>,
   value: Valuation<G, R>,
 ) -> WorstCase<G, R> {
   claim result.sample == @sample and result.claimant == @claimant and result.size == @size
-  claim if start.comes_from(rule) and is_tried(@pair, property, start.situation) {
+  claim if start.comes_from(rule) and is_tried(@pair, property, extras, start.situation) {
     result.is_real(property, start.situation, rule, value)
   }
 
   claim audit.follows(old audit, rule, Audit<G, R>.check returned none)
 
-  (change, before, after) = replay(edit audit, @pair, property, start, rule)
+  (change, before, after) = replay(edit audit, @pair, property, extras, start, rule)
   subject = if @pair is :orders(from, _) {
     orders.positions(start.shares.size, from)[@claimant]
   } else {
