@@ -14,7 +14,7 @@ import ./src/request
 import ./src/scorecard
 import ./src/search { Search }
 import ./src/shrink { shrink_example, shrink_impossible }
-import ./src/survival { is_tried, survives }
+import ./src/survival { is_tried, survives, withstands }
 import ./src/worst { Lead, challenge }
 
 // What a rule's author supplies.
@@ -153,6 +153,29 @@ pub fn probe<G: Goods, R: Request, E>(
     }
   }
 
+  // A loss between a sample's supply and an extra one is never missed, whichever is the larger.
+  claim if succeeds {
+    every finding in result.findings {
+      if finding.property == :no_loss_from_more and finding.verdict is not :broken(_) {
+        every start: Outcome<G, R> {
+          if start.comes_from(rule)
+              and any sample in samples { identical(sample, start.situation) } {
+            withstands(extra_supplies, start, rule, value, options.allowances)
+          }
+        }
+      }
+    }
+  }
+
+  // Getting less because there's less to share is never shown as a paradox.
+  claim if succeeds {
+    every finding in result.findings {
+      if finding.property == :no_loss_from_more and finding.verdict is :broken(found) {
+        found.before.situation.supply.is_less_than(found.after.situation.supply)
+      }
+    }
+  }
+
   // There are measurements just if they were asked for, with a reading for each sample.
   claim if succeeds {
     every finding in result.findings {
@@ -229,6 +252,12 @@ pub fn probe<G: Goods, R: Request, E>(
 
     invariant audit.follows(fresh, rule, Audit<G, R>.check returned none)
 
+    invariant every finding in findings {
+      if finding.property == :no_loss_from_more and finding.verdict is not :broken(_) {
+        all_withstand(extra_supplies, starts, rule, value, options.allowances)
+      }
+    }
+
     // Each example is real when it's added, since every start comes from the rule.
     invariant every finding in findings {
       if finding.verdict is :broken(found) { found.is_real(rule, value) }
@@ -258,6 +287,10 @@ fn assess<G: Goods, R: Request, E>(
   claim result.property == property
   claim (result.verdict is not :broken(_))
     == all_survive(property, extras, starts, rule, value, options.allowances)
+
+  claim if property == :no_loss_from_more and result.verdict is not :broken(_) {
+    all_withstand(extras, starts, rule, value, options.allowances)
+  }
 
   claim if result.verdict is :broken(found) {
     scorecard.breaks(found, property, options.allowances)
@@ -289,6 +322,10 @@ fn assess<G: Goods, R: Request, E>(
         earlier is some(start)
           and is_broken_on(start.situation, property, rule, value, options.allowances)
       }
+    }
+
+    invariant if property == :no_loss_from_more and verdict is not :broken(_) {
+      all_withstand(extras, starts[..sample], rule, value, options.allowances)
     }
 
     invariant readings.size == sample
@@ -406,6 +443,18 @@ spec fn all_survive<G: Goods, R: Request, E>(
 ) -> Bool {
   every entry in starts {
     if entry is some(start) { survives(property, extras, start, rule, value, allowances) }
+  }
+}
+
+spec fn all_withstand<G: Goods, R: Request, E>(
+  extras: [G],
+  starts: [Outcome<G, R>?],
+  rule: Rule<G, R, E>,
+  value: Valuation<G, R>,
+  allowances: Allowances,
+) -> Bool {
+  every entry in starts {
+    if entry is some(start) { withstands(extras, start, rule, value, allowances) }
   }
 }
 

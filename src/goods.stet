@@ -95,7 +95,7 @@ pub fn added_supplies<G: Goods>(extras: [G], own: G, paths: [List<G>]) -> List<G
   added
 }
 
-spec fn holds_amounts<G: Goods>(supplies: [G], sought: G) -> Bool {
+pub spec fn holds_amounts<G: Goods>(supplies: [G], sought: G) -> Bool {
   any supply in supplies { supply.has_amounts_of(sought) }
 }
 

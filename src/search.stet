@@ -6,14 +6,14 @@ import ./change { Change }
 import ./example {
   Allowances, Example, Magnitude, Valuation, difference, judge, positions_at_stake, size_for,
 }
-import ./goods { Goods, added_supplies, never_below, rises }
+import ./goods { Goods, added_supplies, holds_amounts, never_below, rises }
 import ./orders
 import ./outcome { Audit, Claimant, Outcome, Rule, Situation }
 import ./request { Request }
 import ./scorecard { Property, breaks, is_about }
 import ./survival {
   all_occur, bound, bound_every_pair, envy_of, is_among, is_listed, is_pair_among, is_tried,
-  judged_shares, size_by, survives, value_in_order, value_with_supply,
+  judged_shares, size_by, survives, value_in_order, value_with_supply, withstands, withstands_one,
 }
 import ./tally { Pair, Tally, is_evidence }
 
@@ -82,6 +82,11 @@ pub fn Search.run<G: Goods, R: Request, E>(
 
   claim if start.situation.claimants.all(may_act) {
     result.is_broken() == not survives(@property, @extras, start, rule, value, @allowances)
+  }
+
+  claim if @property == :no_loss_from_more
+      and survives(@property, @extras, start, rule, value, @allowances) {
+    withstands(@extras, start, rule, value, @allowances)
   }
 
   claim @judged > old @judged or every size in result.sizes { size == 0 }

@@ -295,3 +295,40 @@ proof fn paths_are_all_pairs<G: Goods, R: Request, E>(
 
   claim if is_bounded { bound(sizes, :supplies(smaller, larger), start, rule, value) }
 }
+
+// An extra supply's amounts are in a pair with the situation's own supply, if they can be compared.
+proof fn extras_are_paired<G: Goods, R: Request, E>(
+  extras: [G],
+  paths: [List<G>],
+  added: [G],
+  start: Outcome<G, R>,
+  rule: Rule<G, R, E>,
+  value: Valuation<G, R>,
+  allowances: Allowances,
+) {
+  spec own = start.situation.supply
+
+  require are_tried_together(paths, added, :no_loss_from_more, extras, start.situation)
+  require every extra in extras {
+    if own.is_less_than(extra) or extra.is_less_than(own) {
+      holds_amounts(added, extra) or any path in paths { holds_amounts(path, extra) }
+    }
+  }
+
+  claim if survives(:no_loss_from_more, extras, start, rule, value, allowances) {
+    withstands(extras, start, rule, value, allowances)
+  }
+
+  if not survives(:no_loss_from_more, extras, start, rule, value, allowances) { return }
+  prove every supply: G {
+    if is_among(supply, own, paths) or is_listed(supply, added) {
+      withstands_one(supply, start, rule, value, allowances)
+    }
+  }
+
+  prove every extra in extras {
+    own.is_less_than(extra)
+      or extra.is_less_than(own)
+      or (extra.has_amounts_of(extra) and withstands_one(extra, start, rule, value, allowances))
+  }
+}

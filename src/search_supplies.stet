@@ -24,6 +24,10 @@ fn Search.grow_supply<G: Goods, R: Request, E>(
     bound_every_pair(tally.sizes, @property, @extras, start, rule, value)
   }
 
+  claim if survives(@property, @extras, start, rule, value, @allowances) {
+    withstands(@extras, start, rule, value, @allowances)
+  }
+
   claim audit.follows(old audit, rule, Audit<G, R>.check returned none)
 
   own = start.situation.supply
@@ -35,6 +39,8 @@ fn Search.grow_supply<G: Goods, R: Request, E>(
         == is_pair_among(smaller, larger, own, paths, added)
     }
   }
+
+  proof extras_are_paired(@extras, paths, added, start, rule, value, @allowances)
 
   var values = List<PathValues>()
   for done, path in paths {

@@ -31,6 +31,42 @@ pub spec fn survives<G: Goods, R: Request, E>(
   }
 }
 
+// Whether nobody loses more than the allowance between the situation's own supply and the amounts
+// of any extra one, going from the smaller to the larger. This doesn't ask which pairs are tried.
+pub spec fn withstands<G: Goods, R: Request, E>(
+  extras: [G],
+  start: Outcome<G, R>,
+  rule: Rule<G, R, E>,
+  value: Valuation<G, R>,
+  allowances: Allowances,
+) -> Bool {
+  opaque
+
+  every extra in extras {
+    any supply: G {
+      supply.has_amounts_of(extra) and withstands_one(supply, start, rule, value, allowances)
+    }
+  }
+}
+
+pub spec fn withstands_one<G: Goods, R: Request, E>(
+  supply: G,
+  start: Outcome<G, R>,
+  rule: Rule<G, R, E>,
+  value: Valuation<G, R>,
+  allowances: Allowances,
+) -> Bool {
+  (own, allowed) = (start.situation.supply, allowances.more_supply)
+  every at in 0..start.shares.size {
+    (if own.is_less_than(supply) {
+      size_in(:supplies(own, supply), at, start, rule, value) <= allowed
+    })
+      and if supply.is_less_than(own) {
+        size_in(:supplies(supply, own), at, start, rule, value) <= allowed
+      }
+  }
+}
+
 // Whether no pair that the property tries shows a claimant a larger size than this.
 pub spec fn bound_every_pair<G: Goods, R: Request, E>(
   sizes: [Magnitude],
