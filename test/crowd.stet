@@ -44,6 +44,15 @@ fn breaks_only(card: Scorecard<Int, Int>, expected: [Property]) -> Bool {
   })
 }
 
+// Half of the extra supplies are cuts, and none of them is among the 150 usual ones.
+fn survives_many_supplies(samples: [Situation<Int, Int>]) -> Bool {
+  extras = List.filled_by(1_000, at => 777 + at * 200_000)
+  card =
+    probe(equal_parts, samples, amount_used, Options { properties: [:no_loss_from_more] }, extras)
+  Console.print("{card}\n")
+  card.verdict(:no_loss_from_more) is :survived(1_150)
+}
+
 fn main() -> u8 {
   claimants = List.filled_by(crowd, at => Claimant {
     name: "Team {at}",
@@ -67,6 +76,7 @@ fn main() -> u8 {
       :no_loss_from_more,
     ]),
     breaks_only(probe(equal_parts, samples, amount_used, options), [:no_gain_from_splitting]),
+    survives_many_supplies(samples),
   ]
 
   if results.has(false) { 1 } else { 0 }
