@@ -25,7 +25,7 @@ None.
 - An extra supply that's tried on a sample is one of that sample's supplies in rules 8 and 9. So it's compared with the grown supplies and the other extra ones, as well as with the sample's own.
 - Extra supplies are tried after a sample's usual ones, in the order that they're listed.
 - The rule gets an extra bundle with the goods that the sample's supply names, in that order and even if there's 0 of one. Any other goods that it has some of follow, sorted by name.
-- Extra supplies only take part in shrinking an example that was found with one.
+- An extra supply only takes part in shrinking an example that was found with it. It loses its idle goods, but its other amounts stay until the usual trials show a loss without it.
 - Each allowance is measured in the claimant's own value, and excuses only its own property. It's never subtracted from a size.
 - A leaver's share stays in the supply.
 - Only a gain from splitting counts, and never a loss.

@@ -52,7 +52,7 @@ Every allocation is first checked for a missing or extra share, a negative one, 
 | `:no_gain_from_lying` | a false request pays | Each claimant asks for up to 4 more or less; for 0, 1 or half; for 2, 3 or 10 times as much; and for about what the nearest, smallest and largest rivals do. |
 | `:no_gain_from_splitting` | posing as two claimants pays | Each request gives up 1 to 8 units, a quarter, a third or half to a twin, or keeps just that. |
 | `:no_loss_from_departure` | someone loses when another leaves | Each claimant leaves in turn, and the supply stays. |
-| `:no_loss_from_more` | someone loses when the supply grows | It grows by 1 to 50 units, and by 1% to 100%. Any two of these supplies count as a pair, and so does the sample's with each. |
+| `:no_loss_from_more` | someone loses when the supply grows | It grows by 1 to 50 units, and by 1% to 100%. Any two of these supplies count as a pair, and so does the sample's with each. You can name others (see below). |
 
 A bundle is varied in the same ways, for each good that the supply or any request names. A lie may also move one unit, half or all of a good to another, or ask for 2 or 10 times everything. A split may also give the twin a whole good or half of everything, and a supply of several goods is also doubled and tripled. Two supplies are a pair if the second has more of some good and less of none, so 4 + 2 is compared with 4 + 4, but 7 + 2 isn't compared with 6 + 6. A lie about a ranking moves a good, adds one that the supply or a rival names, drops one or cuts the list short, and a ranking of up to 5 goods is tried in every order.
 
@@ -69,6 +69,29 @@ A property that survives may still fail somewhere else, so give several samples,
 | `allowances` | all 0 | The largest size that's excused, for each property (see below). If the odd unit has to go to someone, declare what it's worth, as in `Allowances { tie_breaking: 1, envy: 1 }`. |
 | `shrink_effort` | 100,000 | About how many trials may go into making each example small. With 0, it's shown as it was found. |
 | `measure` | `false` | Whether to run every trial on every sample, even after a break, and report the sizes. A broken property then takes as long as a survivor, plus its shrinking. |
+
+## Trying the supplies that you name
+The usual trials never cut a supply, and only let it grow so far. If you know which supplies are under discussion, list them in `extra_supplies`, which goes after the options and is empty by default. They're whole numbers or bundles, like your samples' supplies, in any order. Here 11 seats, shared by largest remainders, may be cut to 10 or grow to 66:
+```stet
+samples = [Situation(11, [("Ann", 6), ("Bo", 6), ("Cy", 2)])]
+options = Options { properties: [:no_loss_from_more], measure: true }
+card = probe(largest_remainders, samples, seats_used, options, extra_supplies: [10, 66])
+```
+The property survives without them. Now it's broken, and the scorecard ends with:
+```text
+Worst case for "No loss from more supply": 1 in samples[0]
+  Claimant       Cy, among 3 claimants (the rest of the sample isn't shown)
+  Supply         10
+  Larger supply  11
+  Share          2 -> 1
+  True value     2 -> 1
+```
+- **Each is one more trial** of `:no_loss_from_more` on each sample. Like any other, it's compared with the sample's own supply, and with each smaller or larger one that's tried there. The paradox is always a loss on going from the smaller supply to the larger.
+- **It adds no trial** to a sample if it's neither larger nor smaller than that sample's supply, or is tried there anyway. One that's listed twice counts once. Only the amounts matter, and a bundle has 0 of any good that it doesn't name.
+- **The small example** is shrunk as usual, so it needn't show the supply that you named.
+- **A negative amount** fails the probe with `BadSamples.negative_extra_supply(position)`, counting from 0, whichever properties are chosen. A bad sample is reported first.
+
+The time grows with the square of the list's size, and 1,000 extra supplies take some seconds for 5,000 claimants. With 365 goods, each takes about a third of a second.
 
 ## How much a paradox matters
 A small example shows how a paradox works, and usually gains or loses just 1. Its *size* on your own samples says whether it's a real incentive or only rounding. A size is exact, and is in the claimant's true value.
@@ -149,14 +172,16 @@ Print the scorecard, or read it:
 
 ## What's proved, and what's tested
 These are **proved** of `probe`, for any rule and valuation that return, with Int shares and requests, and with Bundle shares and Ranking requests. Other types run the same code.
-- **It gives a scorecard** unless the samples are bad or the rule refuses one. The scorecard has just the properties that were chosen.
+- **It gives a scorecard** unless the samples are bad, the rule refuses one, or an extra supply has a negative amount. The scorecard has just the properties that were chosen.
 - **Only possible allocations are judged.** They have one share for each claimant, none negative, and no more of any good than exists. The check accepts exactly those.
 - **A failed check is reported.** If any allocation fails the check, even while an example is being shrunk, `card.impossible` holds shares that the rule really gives and that really are impossible. Otherwise it's none.
 - **Every example is real,** however far it was shrunk. Its second situation is its first with the stated change and no other, and the rule gives the shares of both. A new order lists everyone once, a larger supply is larger, and a split is one that the request offers. The parts of a built-in request add up to it.
 - **An example's values are your function's,** for each claimant's own shares and the request that they made before the change.
 - **A property is only called broken for a paradox that starts from one of your samples,** or for favoritism and a larger supply, from its claimants in another order or with another supply. So the verdict on lying always rests on a true request.
 - **Every example shows what its property forbids.** That's a size beyond the property's own allowance.
-- **A property is broken just if some size exceeds its own allowance,** whether or not you measure. That's over all of its trials that can be judged, on any sample whose own allocation is possible. It includes any two of the orders, and any two of a sample's supplies of which the second is the larger, whichever goods grew.
+- **A property is broken just if some size exceeds its own allowance,** whether or not you measure. That's over all of its trials that can be judged, on any sample whose own allocation is possible. It includes any two of the orders, and any two of a sample's supplies of which the second is the larger, whichever goods grew. The extra supplies that are tried on a sample are among those.
+- **A loss between a sample's supply and an extra one is never missed,** if it's from the smaller to the larger, is beyond the allowance, and both can be judged. For a bundle, that's with one way of writing its amounts, which is enough if your rule reads only amounts.
+- **Getting less from a smaller supply is never called a paradox.** Every example of a loss from more supply goes from a supply to a larger one.
 - **The reported sizes are exact.** None of those trials or pairs shows a claimant a larger size than the one that's reported, and each size above 0 is one that some trial or pair shows. There's a reading for each sample just if you measure. If it has no sizes, its sample is impossible or no trial shows a size above 0.
 - **The worst case is the largest, and is real.** There is one just if some size is above 0, and ties go as stated. Its example is real in the way that a small one is, is about that claimant, and starts from that sample, apart from the order or the supply that it's about.
 
@@ -165,7 +190,8 @@ These are **checked as it runs:**
 - A survivor had at least one trial, which is a rule of its type.
 
 The rest is **only tested:**
-- That the trials are the ones listed above, and the limit on lies with many goods. The proofs hold for whichever lies, splits, departures, orders and supplies are tried, even if there were none.
+- That the trials are the ones listed above, and the limit on lies with many goods. The proofs hold for whichever lies, splits, departures, orders and grown supplies are tried, even if there were none.
+- That the rule can't tell how you wrote an extra bundle.
 - That every answer of the rule goes through the check, and which `flaw` an impossible allocation is given.
 - The numbers of trials, skipped trials and allocations, and `passed`, `verdict`, `measurement`, `largest`, `beyond_allowance` and `claimants`.
 - That measuring changes no small example and no survivor's count, and repeats no trial except to make an example.
@@ -174,4 +200,4 @@ The rest is **only tested:**
 - Which `BadSamples` is given, and that a ranking mustn't list a good twice.
 - That a probe ends and doesn't panic.
 
-The tests probe well-known rules, and compare lies and splits with plain definitions. tests/model.tests probes erratic rules that also refuse, overdraw and return too many, too few or negative shares. It uses numbers, bundles and rankings, with up to 3 samples of up to 8 claimants, and holds each scorecard against every call that the rule really got, and each measurement against plain definitions of the sizes. Other tests draw samples of up to 50 goods, to check which lies are tried and that idle goods leave.
+The tests probe well-known rules, and compare lies and splits with plain definitions. tests/model.tests probes erratic rules that also refuse, overdraw and return too many, too few or negative shares. It uses numbers, bundles and rankings, with up to 3 samples of up to 8 claimants, with and without extra supplies, and holds each scorecard against every call that the rule really got, and each measurement against plain definitions of the sizes. Other tests draw samples of up to 50 goods, to check which lies are tried and that idle goods leave.
