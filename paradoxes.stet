@@ -15,6 +15,7 @@ import ./src/scorecard
 import ./src/search { Search }
 import ./src/shrink { shrink_example, shrink_impossible }
 import ./src/survival { is_tried, survives, withstands }
+import ./src/tally { Tally }
 import ./src/worst { Lead, challenge }
 
 // What a rule's author supplies.
@@ -346,26 +347,16 @@ fn assess<G: Goods, R: Request, E>(
     var trials = Search<G>(property, options.allowances, extras, options.measure)
     tally = trials.run(edit audit, start, rule, value, _ => true)
     sizes = if trials.judged > 0 { tally.sizes } else { none }
-    readings.push(Reading { judged: trials.judged, skipped: trials.skipped, sizes })
+    reading = Reading { judged: trials.judged, skipped: trials.skipped, sizes }
+
+    // A search that's measuring runs to the end, so its sizes are the largest.
+    prove if options.measure { reading.is_exact(property, extras, start, rule, value) }
+    readings.push(reading)
     challenge(edit lead, sample, tally)
     if verdict is :broken(_) { continue }
 
-    found = trials.first_example(tally, edit audit, start, rule, value) else continue
-    prove if are_starts(starts, rule) {
-      found.is_real(rule, value)
-        and is_broken_on(start.situation, property, rule, value, options.allowances)
-    }
-
-    var retrials = Search<G>(property, options.allowances, trials.extras_in(found, start.situation))
-    small = shrink_example(
-      found,
-      start.situation,
-      edit retrials,
-      edit audit,
-      rule,
-      value,
-      options.shrink_effort,
-    )
+    small = small_example(trials, tally, edit audit, start, rule, value, options.shrink_effort)
+      else continue
     verdict = :broken(small)
     if not options.measure { break }
   }
@@ -386,6 +377,37 @@ fn assess<G: Goods, R: Request, E>(
   }
 
   Finding { property, verdict, skipped, measurement: measured }
+}
+
+// Returns a shrunk example of the tally's first break, if it has one.
+fn small_example<G: Goods, R: Request, E>(
+  trials: Search<G>,
+  tally: Tally<G, R>,
+  edit audit: Audit<G, R>,
+  start: Outcome<G, R>,
+  rule: Rule<G, R, E>,
+  value: Valuation<G, R>,
+  effort: Size,
+) -> Example<G, R>? {
+  spec is_real =
+    tally.is_real(trials.property, trials.extras, trials.allowances, start, rule, value)
+
+  claim (result is not none) == tally.is_broken()
+  claim if is_real and result is some(small) {
+    scorecard.breaks(small, trials.property, trials.allowances)
+  }
+
+  claim if is_real and result is some(small) and start.comes_from(rule) {
+    small.is_real(rule, value)
+      and is_broken_on(start.situation, trials.property, rule, value, trials.allowances)
+  }
+
+  claim audit.follows(old audit, rule, Audit<G, R>.check returned none)
+
+  found = try trials.first_example(tally, edit audit, start, rule, value)
+  var retrials =
+    Search<G>(trials.property, trials.allowances, trials.extras_in(found, start.situation))
+  shrink_example(found, start.situation, edit retrials, edit audit, rule, value, effort)
 }
 
 spec fn are_starts<G: Goods, R, E>(starts: [Outcome<G, R>?], rule: Rule<G, R, E>) -> Bool {
