@@ -92,7 +92,6 @@ fn Search.weigh_order<G: Goods, R: Request, E>(
       tally.follows(old tally, @property, @extras, @allowances, start, rule, value)
     }
 
-    invariant every each in 0..at { best[each].value - worst[each].value <= tally.sizes[each] }
     invariant every each in 0..values.size {
       if is_ready {
         are_extremes(

@@ -320,12 +320,15 @@ proof fn extras_are_paired<G: Goods, R: Request, E>(
   }
 
   if not survives(:no_loss_from_more, extras, start, rule, value, allowances) { return }
+
+  // A supply that's tried is paired with the situation's own, whichever is the larger.
   prove every supply: G {
     if is_among(supply, own, paths) or is_listed(supply, added) {
       withstands_one(supply, start, rule, value, allowances)
     }
   }
 
+  // One that's neither larger nor smaller can't show a loss.
   prove every extra in extras {
     own.is_less_than(extra)
       or extra.is_less_than(own)
