@@ -171,32 +171,35 @@ Print the scorecard, or read it:
 - `card.impossible` is an allocation that failed the first check, if one did. `card.allocations` is how many were checked.
 
 ## What's proved, and what's tested
-These are **proved** of `probe`, for any rule and valuation that return, with Int shares and requests, and with Bundle shares and Ranking requests. Other types run the same code.
+These are **proved** of `probe`, for any rule and valuation that don't panic or run forever. The proofs cover Int shares with Int requests, and Bundle shares with Ranking requests. Other types run the same code, and are tested.
 - **It gives a scorecard** unless the samples are bad, the rule refuses one, or an extra supply has a negative amount. The scorecard has just the properties that were chosen.
 - **Only possible allocations are judged.** They have one share for each claimant, none negative, and no more of any good than exists. The check accepts exactly those.
-- **A failed check is reported.** If any allocation fails the check, even while an example is being shrunk, `card.impossible` holds shares that the rule really gives and that really are impossible. Otherwise it's none.
-- **Every example is real,** however far it was shrunk. Its second situation is its first with the stated change and no other, and the rule gives the shares of both. A new order lists everyone once, a larger supply is larger, and a split is one that the request offers. The parts of a built-in request add up to it.
-- **An example's values are your function's,** for each claimant's own shares and the request that they made before the change.
-- **A property is only called broken for a paradox that starts from one of your samples,** or for favoritism and a larger supply, from its claimants in another order or with another supply. So the verdict on lying always rests on a true request.
-- **Every example shows what its property forbids.** That's a size beyond the property's own allowance.
-- **A property is broken just if some size exceeds its own allowance,** whether or not you measure. That's over all of its trials that can be judged, on any sample whose own allocation is possible. It includes any two of the orders, and any two of a sample's supplies of which the second is the larger, whichever goods grew. The extra supplies that are tried on a sample are among those.
-- **A loss between a sample's supply and an extra one is never missed,** if it's from the smaller to the larger, is beyond the allowance, and both can be judged. For a bundle, that's with one way of writing its amounts, which is enough if your rule reads only amounts.
+- **A failed check is reported** in `card.impossible`, even if it was met while an example was being shrunk. The rule really gives the shares that are shown there, and they really are impossible.
+- **A property is broken just if some size exceeds its own allowance,** whether or not you measure. Every trial that can be judged counts, on each sample whose own allocation is possible. So do any two of the orders that are tried, and any two of the supplies, extra ones included, if one is larger.
+- **A property is only called broken for a paradox among one sample's own claimants,** starting from the requests that you gave them. So the verdict on lying always rests on a true request.
+- **A loss between a sample's supply and an extra one is never missed,** if it's from the smaller to the larger, is beyond the allowance, and both can be judged. For bundles, this needs a rule that reads only the amounts, and not how a bundle is written.
 - **Getting less from a smaller supply is never called a paradox.** Every example of a loss from more supply goes from a supply to a larger one.
-- **The reported sizes are exact.** None of those trials or pairs shows a claimant a larger size than the one that's reported, and each size above 0 is one that some trial or pair shows. There's a reading for each sample just if you measure. If it has no sizes, its sample is impossible or no trial shows a size above 0.
-- **The worst case is the largest, and is real.** There is one just if some size is above 0, and ties go as stated. Its example is real in the way that a small one is, is about that claimant, and starts from that sample, apart from the order or the supply that it's about.
+- **Every example is real,** however far it was shrunk. Its two situations differ by just the stated change, and the rule gives the shares of both. A new order lists everyone once, and a split is one that the request offers. The parts of a built-in request add up to it.
+- **Every small example shows a size beyond its property's allowance.** Its values are your function's, for the requests that it shows before the change.
+- **The reported sizes are exact.** When you measure, each sample gets a reading, and a claimant's size is the largest that the trials show there, or 0. A reading only lacks sizes if the sample's own allocation is impossible, or no trial shows a size above 0.
+- **The worst case is the largest, and is real.** There is one just if some size is above 0, and a tie goes to the earliest sample and claimant. It's about that claimant, and starts from that sample, apart from the order or the supply that it's about.
+
+The proofs leave **two gaps:**
+- **Which trials are run is only tested.** The proofs hold for whichever lies, splits, departures, orders and grown supplies are tried, and would hold if there were none. Tests check that they're the ones listed above, and the limit on lies with many goods.
+- **A real example may still have the wrong requests.** It's only tested that the rule and the valuation get valid requests, and that someone whose needs you look up by name keeps their true one. Each has a known bug, described in REVIEWS.md: shrinking can split a request of your own type into invalid ones, and can change a true request if only some claimants are valued by name.
 
 These are **checked as it runs:**
-- Two orders or two supplies may be run again to make an example, and a worst case always is. If the example then showed no paradox, or a worst case's had another size than the one that's reported, `probe` would panic. A pure rule can't cause that.
-- A survivor had at least one trial, which is a rule of its type.
+- A trial that's run again to make an example still shows a paradox, and a worst case has the size that's reported. If not, `probe` panics, which a pure rule shouldn't be able to cause.
+- A property that survives had at least one trial.
 
 The rest is **only tested:**
-- That the trials are the ones listed above, and the limit on lies with many goods. The proofs hold for whichever lies, splits, departures, orders and grown supplies are tried, even if there were none.
 - That the rule can't tell how you wrote an extra bundle.
 - That every answer of the rule goes through the check, and which `flaw` an impossible allocation is given.
 - The numbers of trials, skipped trials and allocations, and `passed`, `verdict`, `measurement`, `largest`, `beyond_allowance` and `claimants`.
 - That measuring changes no small example and no survivor's count, and repeats no trial except to make an example.
-- That the example that's shown was shrunk from that sample, how small it gets, which goods leave it, and which requests it keeps.
-- That only valid requests are used, that no trial of a sample repeats another, and printing, including the limit on a worst case.
+- That a small example was shrunk from the sample that broke the property, how small it gets, and which goods leave it.
+- That no trial of a sample repeats another.
+- Printing, including the limit on a worst case.
 - Which `BadSamples` is given, and that a ranking mustn't list a good twice.
 - That a probe ends and doesn't panic.
 
