@@ -12,7 +12,7 @@ I read the library, and called it from a separate program that got it by `stet a
 ### Bug 1: the rule is given invalid requests, and an example shows a split that isn't allowed
 **Input.** A request type of one's own, `Bid { wants: Bundle }`, whose `is_valid` asks for at least 4 shifts in all. Its `misstatements`, `splits`, `simpler`, `named_goods`, `also_asking_for` and `without_goods` are the bundle's. The supply is 3 early + 3 late, and Ann and Bo each ask for 4 early + 4 late. For each good, the rule gives a claimant the smaller of their request and `supply / claimants`. A share is worth its units, up to the request for each good. Only `:no_gain_from_splitting` is chosen, and the other options are the defaults.
 
-**Right answer.** BROKEN, with an example in which both twins ask for at least 4, such as 4 early and 4 late. README.md says "The rule and the valuation are only given valid requests", and so does rule 7 in NOTES.md.
+**Right answer.** BROKEN, with an example in which both twins ask for at least 4, such as 2 early + 2 late each. README.md says "The rule and the valuation are only given valid requests", and so does rule 7 in NOTES.md.
 
 **What it did.** It ran the rule on two bids of 2, and showed this split, which nobody could make:
 ```text
