@@ -9,7 +9,7 @@ import ./example {
 import ./goods { Goods, added_supplies, holds_amounts, never_below, rises }
 import ./orders
 import ./outcome { Audit, Claimant, Outcome, Rule, Situation }
-import ./request { Request }
+import ./request { Request, valid_splits }
 import ./scorecard { Property, breaks, is_about }
 import ./survival {
   all_occur, bound, bound_every_pair, envy_of, is_among, is_listed, is_pair_among, is_tried,
@@ -404,9 +404,7 @@ fn false_requests<G: Goods, R: Request>(at: Size, situation: Situation<G, R>) ->
 }
 
 pub fn splits<G, R: Request>(at: Size, situation: Situation<G, R>) -> List<Change<G, R>> {
-  situation.claimants[at].request.splits()
-    .filter(((first, second)) => first.is_valid() and second.is_valid())
-    .map(((first, second)) => :split(at, first, second))
+  valid_splits(situation.claimants[at].request).map(((first, second)) => :split(at, first, second))
 }
 
 // The last claimant never leaves, so a rule isn't asked to divide among nobody.

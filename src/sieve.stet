@@ -4,7 +4,7 @@
 import ./change { Change }
 import ./goods { Goods }
 import ./outcome { Situation }
-import ./request { Request }
+import ./request { Request, valid_splits }
 
 // Goods that leave the supply and the requests together.
 pub type Batch {
@@ -106,7 +106,7 @@ pub fn Batch.out_of_trial<G: Goods, R: Request>(
       // they're compared as they're printed.
       start = @out_of(situation)
       sought = ("{first.without_goods(@goods)}", "{second.without_goods(@goods)}")
-      offered = start.claimants[at].request.splits()
+      offered = valid_splits(start.claimants[at].request)
       pair = try offered.first_where(each => ("{each.0}", "{each.1}") == sought)
       (start, :split(at, pair.0, pair.1))
     }
