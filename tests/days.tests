@@ -49,6 +49,24 @@ pub fn in_proportion(quotas: Quotas) -> List<Bundle> {
   })
 }
 
+// The claimants take turns to get the first free unit that they ask for, until nobody can get one.
+pub fn take_turns(quotas: Quotas) -> List<Bundle> {
+  var left = quotas.supply, shares = quotas.claimants.map(_ => Bundle {}), is_going = true
+  while is_going {
+    is_going = false
+    for at, team in quotas.claimants {
+      day = team.request.amounts.keys()
+        .first_where(each => left.amount(each) > 0 and shares[at].amount(each) < team.request.amount(each))
+        else continue
+      left.add(day, -1)
+      shares[at].add(day, 1)
+      is_going = true
+    }
+  }
+
+  shares
+}
+
 // The days that a printed example names.
 pub fn days_in(text: Str) -> Set<Text> {
   words = text.words().map(word => copy word.trim_chars(ascii_set("[],.")))
