@@ -57,3 +57,21 @@ test trials {
 }
 
 expect bundle_of([3, 2, 3]).splits().has((bundle_of([2, 1, 1]), bundle_of([1, 1, 2])))
+
+type Little = Int where 0 <= it <= 5
+type Amounts = List<Little> where it.size <= 12
+
+test "any bundle of two units or more is split evenly, in each good and in all" (amounts: Amounts) {
+  whole = bundle_of(amounts.map(Int))
+  has_even_split = whole.splits().any(((kept, moved)) => {
+    gaps = days(amounts.size).map(day => kept.amount(day) - moved.amount(day))
+    gaps.all(gap => gap.abs() <= 1) and gaps.sum().abs() <= 1
+  })
+
+  expect has_even_split == (amounts.sum() >= 2)
+}
+
+test "the odd units are dealt in the order in which the request names the goods" {
+  whole = Bundle([("night", 3), ("split", 0), ("early", 3), ("weekend", 2), ("late", 3)])
+  expect whole.splits().any(((kept, _)) => "{kept}" == "2 night + 1 early + 1 weekend + 2 late")
+}

@@ -67,7 +67,13 @@ pub fn Kind.splits(self, whole: Numbers) -> List<(Numbers, Numbers)> {
     return range(1, whole.size).map(at => (copy whole[..at], copy whole[at..]))
   }
 
-  var given_up = Set.of([whole.map(amount => amount / 2)])
+  // The twin gets none of the odd units, or every second one.
+  in_turn = range(0, whole.size).map(at => {
+    is_twins_turn = whole[..at].count(amount => amount % 2 == 1) % 2 == 1
+    whole[at] / 2 + if is_twins_turn { whole[at] % 2 } else { 0 }
+  })
+
+  var given_up = Set.of([whole.map(amount => amount / 2), in_turn])
   for at, amount in whole {
     for part in 1..=amount {
       if part == amount or is_cut(part, amount) or is_cut(amount - part, amount) {
