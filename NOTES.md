@@ -35,6 +35,7 @@ None.
 - A trial that the rule refuses is counted as skipped, and doesn't fail the scorecard unless the property is left with no trials.
 - A sample whose own allocation is impossible gets no trials. When measuring, it keeps its place among the samples, with no sizes.
 - An impossible allocation fails the scorecard even if it was only met while an example was being shrunk.
+- The split that deals out a bundle's odd units in turn is tried after the claimant's other splits. It adds no trial if it's one of those, or leaves either twin with nothing.
 - A twin is listed right after the claimant who split. A ranking is split into its top and the rest.
 - The rule is never asked to divide among nobody. Shrinking stops removing claimants at two, and never empties a supply or a built-in request.
 - A good that has left an example's supply is still named there, with 0 of it, for as long as a request names it.

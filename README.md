@@ -54,7 +54,7 @@ Every allocation is first checked for a missing or extra share, a negative one, 
 | `:no_loss_from_departure` | someone loses when another leaves | Each claimant leaves in turn, and the supply stays. |
 | `:no_loss_from_more` | someone loses when the supply grows | It grows by 1 to 50 units, and by 1% to 100%. Any two of these supplies count as a pair, and so does the sample's with each. You can name others (see below). |
 
-A bundle is varied in the same ways, for each good that the supply or any request names. A lie may also move one unit, half or all of a good to another, or ask for 2 or 10 times everything. A split may also give the twin a whole good or half of everything, and a supply of several goods is also doubled and tripled. Two supplies are a pair if the second has more of some good and less of none, so 4 + 2 is compared with 4 + 4, but 7 + 2 isn't compared with 6 + 6. A lie about a ranking moves a good, adds one that the supply or a rival names, drops one or cuts the list short, and a ranking of up to 5 goods is tried in every order.
+A bundle is varied in the same ways, for each good that the supply or any request names. A lie may also move one unit, half or all of a good to another, or ask for 2 or 10 times everything. A split may also give the twin a whole good or half of everything. The odd units of those halves either all stay with the claimant, or go to the claimant and the twin in turn, in the order that the request names the goods. A supply of several goods is also doubled and tripled. Two supplies are a pair if the second has more of some good and less of none, so 4 + 2 is compared with 4 + 4, but 7 + 2 isn't compared with 6 + 6. A lie about a ranking moves a good, adds one that the supply or a rival names, drops one or cuts the list short, and a ranking of up to 5 goods is tried in every order.
 
 **With more than 31 goods** named by a sample's supply and requests between them, a claimant with a bundle or a ranking is tried with at most 40 times as many lies as there are goods. No good is left out, even if only a rival or the supply names it.
 - A bundle keeps every false amount of each good, and 2 and 10 times everything. One unit, half or all is moved to each good from just two of the others that the claimant asks for: the one that they ask least of, and the one that they ask most of.

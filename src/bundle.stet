@@ -40,6 +40,17 @@ internal fn Bundle.halved(self) -> Bundle {
   half
 }
 
+// Rounds the odd amounts up and down in turn, so that the total is halved too.
+internal fn Bundle.halved_evenly(self) -> Bundle {
+  var half = Bundle {}, rounds_up = true
+  for good, amount in @amounts {
+    half.add(good, if rounds_up { amount - amount / 2 } else { amount / 2 })
+    if amount % 2 == 1 { rounds_up = not rounds_up }
+  }
+
+  half
+}
+
 // Returns none if an amount would be too large for an Int.
 internal fn Bundle.times(self, factor: Int) -> Bundle? {
   claim if result is some(product) {

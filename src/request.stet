@@ -80,6 +80,7 @@ Bundle is Request {
       }
     }
 
+    firsts.push_unique(@halved_evenly())
     firsts.retain(first => first != self and not first.goods().is_empty())
     firsts.map(first => (first, @minus(first)))
   }

@@ -55,9 +55,9 @@ pub fn take_turns(quotas: Quotas) -> List<Bundle> {
   while is_going {
     is_going = false
     for at, team in quotas.claimants {
-      day = team.request.amounts.keys()
-        .first_where(each => left.amount(each) > 0 and shares[at].amount(each) < team.request.amount(each))
-        else continue
+      day = team.request.amounts.keys().first_where(
+        each => left.amount(each) > 0 and shares[at].amount(each) < team.request.amount(each)
+      ) else continue
       left.add(day, -1)
       shares[at].add(day, 1)
       is_going = true
