@@ -1,6 +1,6 @@
 // Requests of the user's own that hold a bundle, and have limits that a bundle hasn't.
 
-import paradoxes { Bundle, Claimant, Options, Request, Situation, probe }
+import paradoxes { Bundle, Claimant, Options, Request, Situation, Verdict, probe }
 import ./days { Quotas, amount_used, up_to_equal_parts }
 
 // It varies just as its bundle does, but has to ask for at least 4 in all.
@@ -61,4 +61,64 @@ test "a bid for at least 4 is never split into smaller ones" {
   }
 
   expect "{strict}" == "{trusting}"
+}
+
+// Staff choose how to spread their shifts, but not how many they work.
+data Spread { wants: Bundle }
+
+Spread is Request {
+  fn misstatements(self, rivals: [Spread]) -> List<Spread> {
+    @with_same_total(@wants.misstatements(rivals.map(rival => rival.wants)))
+  }
+
+  fn splits(self) -> List<(Spread, Spread)> { [] }
+  fn simpler(self) -> List<Spread> { @wants.simpler().map(wants => Spread { wants }) }
+  fn is_valid(self) -> Bool { @wants.is_valid() }
+  fn named_goods(self) -> List<Text> { @wants.named_goods() }
+
+  fn also_asking_for(self, good: Str) -> List<Spread> {
+    @with_same_total(@wants.also_asking_for(good))
+  }
+
+  fn without_goods(self, goods: Set<Text>) -> Spread {
+    Spread { wants: @wants.without_goods(goods) }
+  }
+}
+
+fn Spread.with_same_total(self, lies: [Bundle]) -> List<Spread> {
+  lies.filter(lie => total(lie) == total(@wants)).map(wants => Spread { wants })
+}
+
+// Shares out each good in proportion to the requests for it, even if it isn't scarce.
+fn always_in_proportion(week: Situation<Bundle, Spread>) -> List<Bundle> {
+  week.claimants.map(who => {
+    var share = Bundle {}
+    for good in who.request.wants.goods() {
+      asked = week.claimants.sum(each => each.request.wants.amount(good))
+      share.add(good, week.supply.amount(good) * who.request.wants.amount(good) / asked)
+    }
+
+    share
+  })
+}
+
+fn verdict_on_lying(sample: Situation<Bundle, Spread>) -> Verdict<Bundle, Spread> {
+  probe(
+    always_in_proportion,
+    [sample],
+    (who, share) => shifts_used(who.name, who.request.wants, share),
+    Options { properties: [:no_gain_from_lying] },
+  ).verdict(:no_gain_from_lying)
+}
+
+test "staff who can only move their shifts are never shown asking for more of them" {
+  sample = Situation(shifts(10, 10), [
+    ("Ann", Spread { wants: shifts(5, 5) }),
+    ("Bo", Spread { wants: Bundle([("early", 10)]) }),
+  ])
+
+  :broken(example) = verdict_on_lying(sample) else panic("moving shifts to early pays")
+  :lie(liar, lie) = example.change else panic("it's a lie")
+  expect total(lie.wants) == total(example.before.situation.claimants[liar].request.wants)
+  expect verdict_on_lying(example.before.situation) is :broken(_)
 }
