@@ -328,14 +328,8 @@ fn promised_trials(world: World, property: Property, sample: Scene) -> List<Scen
   for who in sample.claimants {
     others = without(who.name, sample)
     match property {
-      :no_gain_from_lying => {
-        var rivals = others.claimants.map(rival => rival.request)
-
-        // Any good of the supply may be added to a ranking, just as if a rival wanted it.
-        if world.kind == :ranking { rivals.push(range(0, sample.supply.size)) }
-        for lie in world.kind.lies(who.request, rivals) {
-          trials.push(replacing(who, [Claimant { ..who, request: lie }], sample))
-        }
+      :no_gain_from_lying => for lie in world.lies_of(who, sample) {
+        trials.push(replacing(who, [Claimant { ..who, request: lie }], sample))
       }
       :no_gain_from_splitting => for (first, second) in world.kind.splits(who.request) {
         trials.push(replacing(who, twins(who, first, second), sample))
@@ -356,6 +350,14 @@ fn promised_trials(world: World, property: Property, sample: Scene) -> List<Scen
   }
 
   trials
+}
+
+fn World.lies_of(self, who: Claimant<Numbers>, scene: Scene) -> List<Numbers> {
+  var rivals = without(who.name, scene).claimants.map(rival => rival.request)
+
+  // Any good of the supply may be added to a ranking, just as if a rival wanted it.
+  if @kind == :ranking { rivals.push(range(0, scene.supply.size)) }
+  @kind.lies(who.request, rivals)
 }
 
 fn promised_orders(given: [Claimant<Numbers>]) -> List<List<Claimant<Numbers>>> {
@@ -435,7 +437,10 @@ fn World.breaks(
     :no_envy => before == after
       and @possible_shares(before).any(share => @worth(who, share) > own + @allowances.envy)
     :no_favoritism => is_reordering(before, after) and gain.abs() > @allowances.tie_breaking
-    :no_gain_from_lying => only_they_changed and parts.size == 1 and gain > @allowances.lying
+    :no_gain_from_lying => only_they_changed
+      and parts is [liar]
+      and @lies_of(who, before).has(liar.request)
+      and gain > @allowances.lying
     :no_gain_from_splitting => only_they_changed
       and parts is [first, second]
       and @kind.splits(who.request).has((first.request, second.request))

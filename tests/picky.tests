@@ -1,11 +1,12 @@
 // Requests of the user's own whose limits follow no principle, so that shrinking can't meet them by
 // luck.
 
-import paradoxes { Bundle, Claimant, Options, Request, Scorecard, Situation, probe }
+import paradoxes { Bundle, Change, Claimant, Options, Request, Scorecard, Situation, probe }
 import random
 import ./days { Quotas, amount_used, days, in_proportion, up_to_equal_parts }
 
-// It varies as its bundle does, but its seed rules out one bundle in three.
+// It varies as its bundle does, but its seed makes one bundle in three invalid, and withholds one
+// lie or split in three. Which lies those are depends on the rivals too.
 data Picky { wants: Bundle, seed: Int }
 
 Picky is Shown {
@@ -15,10 +16,13 @@ Picky is Shown {
 Picky is Request {
   fn misstatements(self, rivals: [Picky]) -> List<Picky> {
     @asking_for_each(@wants.misstatements(rivals.map(rival => rival.wants)))
+      .filter(lie => not rules_out(@seed, "{self} to {lie} against {rivals}"))
   }
 
   fn splits(self) -> List<(Picky, Picky)> {
-    @wants.splits().map(((kept, moved)) => (@asking_for(kept), @asking_for(moved)))
+    @wants.splits()
+      .filter(parts => not rules_out(@seed, "{parts}"))
+      .map(((kept, moved)) => (@asking_for(kept), @asking_for(moved)))
   }
 
   fn simpler(self) -> List<Picky> { @asking_for_each(@wants.simpler()) }
@@ -27,6 +31,7 @@ Picky is Request {
 
   fn also_asking_for(self, good: Str) -> List<Picky> {
     @asking_for_each(@wants.also_asking_for(good))
+      .filter(lie => not rules_out(@seed, "{self} to {lie}"))
   }
 
   fn without_goods(self, goods: Set<Text>) -> Picky { @asking_for(@wants.without_goods(goods)) }
@@ -90,8 +95,30 @@ fn probe_week(seed: Int) -> Scorecard<Bundle, Picky> {
   )
 }
 
-test "whatever the limits, the rule and the valuation only get valid requests" (seed: u32) {
-  _ = probe_week(seed)
+// Whether the claimant could really make the change, if it's a lie or a split.
+fn is_offered(change: Change<Bundle, Picky>, week: Week) -> Bool {
+  requests = week.claimants.map(who => who.request)
+  match change {
+    :split(at, first, second) => requests[at].splits().has((first, second))
+    :lie(at, lie) => requests[at].misstatements(requests[..at] + requests[at + 1..]).has(lie)
+      or week.supply.amounts.keys().any(good => {
+        requests.all(request => not request.wants.amounts.has(good))
+          and requests[at].also_asking_for(good).has(lie)
+      })
+    else => true
+  }
 }
 
-test "the same holds in many weeks" { _ = probe_week(each(0..60)) }
+fn expect_within_limits(seed: Int) {
+  for finding in probe_week(seed).findings {
+    if finding.verdict is :broken(example) {
+      expect is_offered(example.change, example.before.situation)
+    }
+  }
+}
+
+test "whatever the limits, every request is valid, and every example could be made" (seed: u32) {
+  expect_within_limits(seed)
+}
+
+test "the same holds in many weeks" { expect_within_limits(each(0..60)) }
