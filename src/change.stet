@@ -67,6 +67,9 @@ internal spec fn Change.leads(self, before: Situation<G, R>, after: Situation<G,
   }
 }
 
+// Whether a claimant can only make the change if their request offers it.
+internal fn Change.needs_an_offer(self) -> Bool { self is :lie(_, _) }
+
 // Whether a larger supply really is larger, and a split is one that the request itself offers.
 internal spec fn Change.is_honest<G: Goods, R: Request>(self, before: Situation<G, R>) -> Bool {
   match self {

@@ -80,8 +80,11 @@ pub fn shrink_example<G: Goods, R: Request, E>(
   if changes_values(kept, sifted, value) { sifted } else { example }
 }
 
-// Repeats the example's own change with fewer goods, which takes one trial and not a whole search.
-// The goods that leave the example leave the sample too.
+// Removes the goods that play no part in the example, from the sample too.
+//
+// A lie that has lost some goods may not be on offer any more, and it takes a search to find one
+// that is. So this first removes all that it can, and searches just once. Only if that finds
+// nothing does it start again, and search after each removal.
 fn sift_example<G: Goods, R: Request, E>(
   take example: Example<G, R>,
   edit sample: Situation<G, R>,
@@ -100,11 +103,47 @@ fn sift_example<G: Goods, R: Request, E>(
   claim if (old example).is_real(rule, value) { result.is_real(rule, value) }
   claim audit.follows(old audit, rule, Audit<G, R>.check returned none)
 
-  var sieve = Sieve.new(
-    mentions_in(example.before.situation) + mentions_in(example.after.situation),
-    fewest,
-    pinned,
-  )
+  sieve = Sieve.new(mentions_of(example), fewest, pinned)
+  if example.change.needs_an_offer() {
+    var drafted = copy sample, left = copy effort
+    draft = sift(example, edit drafted, sieve, true, search, edit audit, rule, value, edit left)
+    if mentions_of(draft) == mentions_of(example) {
+      effort = left
+      return example
+    }
+
+    if find_like(draft, search, edit audit, rule, value).0 is some(found) {
+      (sample, effort) = (drafted, left)
+      return found
+    }
+  }
+
+  sift(example, edit sample, sieve, false, search, edit audit, rule, value, edit effort)
+}
+
+// Repeats the example's own change with fewer goods, which takes one trial and not a whole search.
+// A draft may end with a change that the claimant couldn't make.
+fn sift<G: Goods, R: Request, E>(
+  take example: Example<G, R>,
+  edit sample: Situation<G, R>,
+  take sieve: Sieve,
+  is_draft: Bool,
+  search: Search<G>,
+  edit audit: Audit<G, R>,
+  rule: Rule<G, R, E>,
+  value: Valuation<G, R>,
+  edit effort: Size,
+) -> Example<G, R> {
+  claim if breaks(old example, search.property, search.allowances) {
+    breaks(result, search.property, search.allowances)
+  }
+
+  claim if (old example).is_real(rule, value) {
+    result.before.comes_from(rule) and (is_draft or result.is_real(rule, value))
+  }
+
+  claim audit.follows(old audit, rule, Audit<G, R>.check returned none)
+
   while effort > 0 and sieve.propose() is some(batch) {
     (start, change) = batch.out_of_trial(example.before.situation, example.change) else continue
     changed = change.applied_to(start)
@@ -114,12 +153,40 @@ fn sift_example<G: Goods, R: Request, E>(
     effort -= 1
     before = audit.run(start, rule) else continue
     after = audit.run(changed, rule) else continue
-    example = judge(change, before, after, value, search.allowances) else continue
-    sample = batch.out_of(sample, after.situation.wanted_goods().keys())
+    repeated = judge(change, before, after, value, search.allowances) else continue
+    if is_draft or not change.needs_an_offer() {
+      example = repeated
+    } else {
+      (found, trials) = find_like(repeated, search, edit audit, rule, value)
+      effort -= min(trials, effort)
+      example = found else continue
+    }
+
+    // Only these examples may start from another order or supply than the sample's.
+    sample = if change is :reorder(_) | :enlarge(_) { batch.out_of(sample) } else { start }
     sieve.accept(mentions)
   }
 
   example
+}
+
+// Searches the example's first situation for a move that pays its subject, and also returns the
+// number of trials that it took.
+fn find_like<G: Goods, R: Request, E>(
+  example: Example<G, R>,
+  search: Search<G>,
+  edit audit: Audit<G, R>,
+  rule: Rule<G, R, E>,
+  value: Valuation<G, R>,
+) -> (Example<G, R>?, Int) {
+  var fresh = Search<G>(search.property, search.allowances, [])
+  subject = example.effects[example.subject].name
+  found = fresh.find(edit audit, example.before, rule, value, who => who.name == subject)
+  (found, fresh.judged + fresh.skipped)
+}
+
+fn mentions_of<G: Goods, R: Request>(example: Example<G, R>) -> List<Text> {
+  mentions_in(example.before.situation) + mentions_in(example.after.situation)
 }
 
 pub fn shrink_impossible<G: Goods, R: Request, E>(

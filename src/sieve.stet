@@ -87,7 +87,8 @@ pub fn Batch.out_of_trial<G: Goods, R: Request>(
   change: Change<G, R>,
 ) -> (Situation<G, R>, Change<G, R>)? {
   claim if result is some((start, same)) {
-    same.is_honest(start) and start.claimants.size == situation.claimants.size
+    (same.needs_an_offer() or same.is_honest(start))
+      and start.claimants.size == situation.claimants.size
   }
 
   match change {
@@ -98,8 +99,10 @@ pub fn Batch.out_of_trial<G: Goods, R: Request>(
       if start.supply.can_grow_to(larger) { (start, :enlarge(larger)) } else { none }
     }
     :lie(at, request) => {
-      lie = @out_of_request(situation.claimants[at].name, request)
-      (@out_of(situation, lie.named_goods()), :lie(at, lie))
+      liar = situation.claimants[at]
+      batch = @for_actor(liar.name, [liar.request, request])
+      lie = batch.out_of_request(liar.name, request)
+      (batch.out_of(situation, lie.named_goods()), :lie(at, lie))
     }
     :split(at, first, second) => {
       // It has to be a split that the smaller request offers. A request needn't have `==`, so
@@ -111,6 +114,15 @@ pub fn Batch.out_of_trial<G: Goods, R: Request>(
       (start, :split(at, pair.0, pair.1))
     }
   }
+}
+
+// An actor's requests lose the goods together or not at all. Otherwise they'd differ in a new way.
+fn Batch.for_actor<R: Request>(self, name: Str, requests: [R]) -> Batch {
+  can_all_lose = requests.all(request => {
+    not @out_of_request(name, request).named_goods().any(good => @goods.has(good))
+  })
+
+  if can_all_lose { self } else { Batch { goods: @goods, pinned: name } }
 }
 
 fn Batch.out_of_request<R: Request>(self, name: Str, request: R) -> R {
