@@ -1,8 +1,10 @@
 // A valuation may look needs up by name. Shrinking can't change those, so it mustn't pass off
 // another request as the truth.
 
-import paradoxes { Claimant, Options, probe }
-import ./rules { Budget, budget, first_come, first_example, more_is_better }
+import paradoxes { Claimant, Options, Situation, probe }
+import ./rules {
+  Budget, budget, first_come, first_example, in_cents, more_is_better, up_to_request,
+}
 
 // Grants each request, up to an equal part. Its one fault is that it cuts 40 to 45 down to 30.
 fn with_a_dip(situation: Budget) -> List<Int> {
@@ -28,4 +30,27 @@ test "nor is someone whose needs could be anything, since more is always better"
   options = Options { properties: [:no_envy] }
   example = first_example(probe(first_come, [budget(100, [80, 80])], more_is_better, options))
   expect example.before.situation == budget(1, [1, 80])
+}
+
+fn teams() -> Budget { Situation(70, [("Search", 20), ("Mail", 30), ("Wiki", 60)]) }
+
+test "a team whose need is looked up keeps its request, though the others are valued by theirs" {
+  known = teams().claimants[each(0..3)]
+  example = first_example(
+    probe(
+      in_cents,
+      [teams()],
+      (team, share) => up_to_request(if team.name == known.name { known } else { team }, share),
+      Options { properties: [each(:no_envy, :no_gain_from_lying)] },
+    )
+  )
+
+  subject = example.before.situation.claimants[example.subject]
+  expect subject.name != known.name or subject == known
+}
+
+test "if no need is looked up, their examples are as small as can be" {
+  options = Options { properties: [each(:no_envy, :no_gain_from_lying)] }
+  small = first_example(probe(in_cents, [teams()], up_to_request, options)).before.situation
+  expect small.claimants.size == 2 and small.supply == 1
 }
