@@ -31,6 +31,7 @@ None.
 - Only a gain from splitting counts, and never a loss.
 - Envy is only looked for in the samples' own allocations.
 - If the valuation ignores the request of whoever envies or lies, they keep it in the example. There's no option to shrink it. It counts as ignored unless a simpler request, or one without the idle goods, is seen to change their values.
+- While an example of envy or lying is shrunk, another claimant may only become the one who envies or lies if their own values are seen to follow their request in that way.
 - Favoritism is the gap between a claimant's best and worst order, and not only the distance from the sample's order.
 - A trial that the rule refuses is counted as skipped, and doesn't fail the scorecard unless the property is left with no trials.
 - A sample whose own allocation is impossible gets no trials. When measuring, it keeps its place among the samples, with no sizes.

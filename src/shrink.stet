@@ -1,6 +1,6 @@
 // Makes what a probe found small enough to follow by hand.
 
-import ./example { Example, Valuation, judge }
+import ./example { Effect, Example, Valuation, judge }
 import ./goods { Flaw, Goods }
 import ./outcome { Audit, Claimant, Impossible, Rule, Situation }
 import ./request { Request, valid_simpler }
@@ -37,7 +37,8 @@ pub fn shrink_example<G: Goods, R: Request, E>(
   claim if (old example).is_real(rule, value) { result.is_real(rule, value) }
   claim audit.follows(old audit, rule, Audit<G, R>.check returned none)
 
-  pinned = must_keep_request(example, value)
+  subject = copy example.effects[example.subject].name
+  pinned: Text? = if must_keep_request(subject, example, value) { subject } else { none }
   var left = effort
   example = sift_example(
     example,
@@ -54,16 +55,24 @@ pub fn shrink_example<G: Goods, R: Request, E>(
   // An extra supply has to lose the same goods as the sample, or a cut would no longer be smaller.
   search.extras = search.extras_in(example, sample)
 
+  // Everyone else's request shrinks too, so they only take the subject's place if they needn't keep
+  // it. That's judged from this example, and only when it matters, as it's slow with many goods.
+  unshrunk = copy example
+  var must_keep: Map<Text, Bool> = Map.of_pairs([(subject, false)])
+
   var shrinker = Shrinker.new(sample, involved_in(example), pinned), proposed = 0
   while proposed + search.judged + search.skipped < left and shrinker.propose() is some(smaller) {
     proposed += 1
     start = audit.run(smaller, rule) else continue
     is_crowded = start.shares.size > crowd
     involved = involved_in(example)
-    found = search.find(edit audit, start, rule, value, who => {
-      if pinned is some(name) { who.name == name } else { not is_crowded or involved.has(who.name) }
+    actors = start.situation.claimants.map(who => who.name).filter(name => {
+      if pinned is not none { return pinned == name }
+      (not is_crowded or involved.has(name))
+        and not must_keep.get_or_insert_by(name, () => must_keep_request(name, unshrunk, value))
     })
 
+    found = search.find(edit audit, start, rule, value, who => actors.has(who.name))
     example = found else continue
     search.extras = search.extras_in(example, start.situation)
     shrinker.accept(start.situation, involved_in(example))
@@ -77,7 +86,7 @@ pub fn shrink_example<G: Goods, R: Request, E>(
   // same goods.
   sifted = sift_example(example, edit sample, 1, none, search, edit audit, rule, value, edit left)
   kept = example.before.situation.claimants[example.subject].request
-  if changes_values(kept, sifted, value) { sifted } else { example }
+  if changes_values(kept, sifted.effects[sifted.subject], value) { sifted } else { example }
 }
 
 // Removes the goods that play no part in the example, from the sample too.
@@ -240,31 +249,31 @@ fn sift_impossible<G: Goods, R: Request, E>(
 }
 
 // Someone who is made to ask for less than they need will envy others and gain by asking for more,
-// however fair the rule is. So this returns their name, unless a simpler request is seen to change
-// their values too. It doesn't if the valuation looks their needs up by name.
+// however fair the rule is. So whoever envies or lies has to keep their request, unless a simpler
+// one is seen to change their values too. It doesn't if the valuation looks their needs up by name.
 fn must_keep_request<G: Goods, R: Request>(
-  example: Example<G, R>,
-  value: Valuation<G, R>,
-) -> Text? {
-  if example.change is not :compare(_, _) | :lie(_, _) { return none }
-
-  subject = example.before.situation.claimants[example.subject]
-  do_values_follow =
-    valid_simpler(subject.request).any(request => changes_values(request, example, value))
-  if do_values_follow { none } else { subject.name }
-}
-
-// Whether the example's subject would value their shares differently with this request.
-fn changes_values<G: Goods, R: Request>(
-  request: R,
+  name: Str,
   example: Example<G, R>,
   value: Valuation<G, R>,
 ) -> Bool {
-  effect = example.effects[example.subject]
-  subject = Claimant { name: effect.name, request }
+  if example.change is not :compare(_, _) | :lie(_, _) { return false }
+
+  claimants = example.before.situation.claimants
+  at = claimants.find_where(who => who.name == name) else panic("shrinking adds no claimant")
+  not valid_simpler(claimants[at].request)
+    .any(request => changes_values(request, example.effects[at], value))
+}
+
+// Whether the claimant would value these shares differently with this request.
+fn changes_values<G: Goods, R: Request>(
+  request: R,
+  effect: Effect<G>,
+  value: Valuation<G, R>,
+) -> Bool {
+  claimant = Claimant { name: effect.name, request }
   after = effect.after else panic("nobody has left")
-  value(subject, effect.before.share) != effect.before.value
-    or value(subject, after.share) != after.value
+  value(claimant, effect.before.share) != effect.before.value
+    or value(claimant, after.share) != after.value
 }
 
 fn involved_in<G: Goods, R>(example: Example<G, R>) -> List<Text> {
