@@ -68,7 +68,16 @@ internal spec fn Change.leads(self, before: Situation<G, R>, after: Situation<G,
 }
 
 // Whether a claimant can only make the change if their request offers it.
-internal fn Change.needs_an_offer(self) -> Bool { self is :lie(_, _) }
+internal fn Change.needs_an_offer(self) -> Bool { self is :lie(_, _) | :split(_, _, _) }
+
+// The requests that a lie or a split makes.
+internal fn Change.printed_requests<G, R: Request>(self) -> List<Text> {
+  match self {
+    :lie(_, request) => ["{request}"]
+    :split(_, first, second) => ["{first}", "{second}"]
+    :compare(_, _) | :reorder(_) | :enlarge(_) | :leave(_) => []
+  }
+}
 
 // Whether a larger supply really is larger, and a split is one that the request itself offers.
 internal spec fn Change.is_honest<G: Goods, R: Request>(self, before: Situation<G, R>) -> Bool {

@@ -37,10 +37,6 @@ pub fn valid_simpler<R: Request>(request: R) -> List<R> {
   request.simpler().filter(simpler => simpler.is_valid())
 }
 
-pub fn valid_splits<R: Request>(request: R) -> List<(R, R)> {
-  request.splits().filter(((first, second)) => first.is_valid() and second.is_valid())
-}
-
 Int is Request {
   fn misstatements(self, rivals: [Int]) -> List<Int> { amounts.misstated(self, rivals) }
 

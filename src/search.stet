@@ -9,7 +9,7 @@ import ./example {
 import ./goods { Goods, added_supplies, holds_amounts, never_below, rises }
 import ./orders
 import ./outcome { Audit, Claimant, Outcome, Rule, Situation }
-import ./request { Request, valid_splits }
+import ./request { Request }
 import ./scorecard { Property, breaks, is_about }
 import ./survival {
   all_occur, bound, bound_every_pair, envy_of, is_among, is_listed, is_pair_among, is_tried,
@@ -362,7 +362,7 @@ fn run_again<G: Goods, R: Request, E>(
 
 // Every lie is tried with up to this many goods, which is enough for the days of a month. A bundle
 // or a ranking has a lie for each pair of goods, and beyond this that takes too long.
-const many_goods = 31
+pub const many_goods = 31
 
 // What the claimant at this position may do in the trials of a property.
 pub fn moves<G: Goods, R: Request>(
@@ -404,7 +404,9 @@ fn false_requests<G: Goods, R: Request>(at: Size, situation: Situation<G, R>) ->
 }
 
 pub fn splits<G, R: Request>(at: Size, situation: Situation<G, R>) -> List<Change<G, R>> {
-  valid_splits(situation.claimants[at].request).map(((first, second)) => :split(at, first, second))
+  situation.claimants[at].request.splits()
+    .filter(((first, second)) => first.is_valid() and second.is_valid())
+    .map(((first, second)) => :split(at, first, second))
 }
 
 // The last claimant never leaves, so a rule isn't asked to divide among nobody.

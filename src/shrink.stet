@@ -5,7 +5,7 @@ import ./goods { Flaw, Goods }
 import ./outcome { Audit, Claimant, Impossible, Rule, Situation }
 import ./request { Request, valid_simpler }
 import ./scorecard { breaks }
-import ./search { Search }
+import ./search { Search, many_goods, moves }
 import ./shrinker { Shrinker }
 import ./sieve { Sieve, mentions_in }
 
@@ -60,10 +60,11 @@ pub fn shrink_example<G: Goods, R: Request, E>(
   unshrunk = copy example
   var must_keep: Map<Text, Bool> = Map.of_pairs([(subject, false)])
 
-  var shrinker = Shrinker.new(sample, involved_in(example), pinned), proposed = 0
-  while proposed + search.judged + search.skipped < left and shrinker.propose() is some(smaller) {
-    proposed += 1
+  var shrinker = Shrinker.new(sample, involved_in(example), pinned), overhead = 0
+  while overhead + search.judged + search.skipped < left and shrinker.propose() is some(smaller) {
+    overhead += 1
     start = audit.run(smaller, rule) else continue
+    overhead += cost_of_listing(example)
     is_crowded = start.shares.size > crowd
     involved = involved_in(example)
     actors = start.situation.claimants.map(who => who.name).filter(name => {
@@ -91,9 +92,9 @@ pub fn shrink_example<G: Goods, R: Request, E>(
 
 // Removes the goods that play no part in the example, from the sample too.
 //
-// A lie that has lost some goods may not be on offer any more, and it takes a search to find one
-// that is. So this first removes all that it can, and searches just once. Only if that finds
-// nothing does it start again, and search after each removal.
+// A lie or a split that has lost some goods may not be on offer any more, and it's slow to find
+// out. So this first removes all that it can, and checks just once. Only if that fails does it
+// start again, and check after each removal.
 fn sift_example<G: Goods, R: Request, E>(
   take example: Example<G, R>,
   edit sample: Situation<G, R>,
@@ -121,7 +122,12 @@ fn sift_example<G: Goods, R: Request, E>(
       return example
     }
 
-    if find_like(draft, search, edit audit, rule, value).0 is some(found) {
+    // Another move will do, since which twin gets an odd unit depends on the goods before it.
+    var retry = Search<G>(search.property, search.allowances, [])
+    subject = draft.effects[draft.subject].name
+    checked = as_offered(draft, search, edit audit, rule, value).0
+      else retry.find(edit audit, draft.before, rule, value, who => who.name == subject)
+    if checked is some(found) {
       (sample, effort) = (drafted, left)
       return found
     }
@@ -166,8 +172,8 @@ fn sift<G: Goods, R: Request, E>(
     if is_draft or not change.needs_an_offer() {
       example = repeated
     } else {
-      (found, trials) = find_like(repeated, search, edit audit, rule, value)
-      effort -= min(trials, effort)
+      (found, cost) = as_offered(repeated, search, edit audit, rule, value)
+      effort -= min(cost, effort)
       example = found else continue
     }
 
@@ -179,19 +185,35 @@ fn sift<G: Goods, R: Request, E>(
   example
 }
 
-// Searches the example's first situation for a move that pays its subject, and also returns the
-// number of trials that it took.
-fn find_like<G: Goods, R: Request, E>(
-  example: Example<G, R>,
+// Makes the draft again with a lie or a split that's really on offer, if there's one like its own.
+// It also returns the effort that that took.
+fn as_offered<G: Goods, R: Request, E>(
+  draft: Example<G, R>,
   search: Search<G>,
   edit audit: Audit<G, R>,
   rule: Rule<G, R, E>,
   value: Valuation<G, R>,
 ) -> (Example<G, R>?, Int) {
-  var fresh = Search<G>(search.property, search.allowances, [])
-  subject = example.effects[example.subject].name
-  found = fresh.find(edit audit, example.before, rule, value, who => who.name == subject)
-  (found, fresh.judged + fresh.skipped)
+  (before, sought) = (draft.before, draft.change.printed_requests())
+  var cost = cost_of_listing(draft)
+  for change in moves(search.property, draft.subject, before.situation) {
+    // A request needn't have `==`, so they're compared as they're printed.
+    if change.printed_requests() != sought { continue }
+
+    cost += 1
+    after = audit.run(change.applied_to(before.situation), rule) else continue
+    found = judge(change, before, after, value, search.allowances) else continue
+    return (found, cost)
+  }
+
+  (none, cost)
+}
+
+// A claimant's lies or splits are all listed, however few of them are tried. With many goods that's
+// slow, and takes about as long as one trial for each.
+fn cost_of_listing<G: Goods, R: Request>(example: Example<G, R>) -> Int {
+  if not example.change.needs_an_offer() { return 0 }
+  max(example.before.situation.wanted_goods().size - many_goods, 0)
 }
 
 fn mentions_of<G: Goods, R: Request>(example: Example<G, R>) -> List<Text> {

@@ -4,7 +4,7 @@
 import ./change { Change }
 import ./goods { Goods }
 import ./outcome { Situation }
-import ./request { Request, valid_splits }
+import ./request { Request }
 
 // Goods that leave the supply and the requests together.
 pub type Batch {
@@ -80,7 +80,8 @@ pub fn Batch.out_of<G: Goods, R: Request>(
   situation
 }
 
-// Returns the same experiment without the goods, or none if it can't be made without them.
+// Returns the same experiment without the goods, or none if it can't be made without them. Its
+// requests are valid, but its lie or split may no longer be on offer.
 pub fn Batch.out_of_trial<G: Goods, R: Request>(
   self,
   situation: Situation<G, R>,
@@ -105,13 +106,13 @@ pub fn Batch.out_of_trial<G: Goods, R: Request>(
       (batch.out_of(situation, lie.named_goods()), :lie(at, lie))
     }
     :split(at, first, second) => {
-      // It has to be a split that the smaller request offers. A request needn't have `==`, so
-      // they're compared as they're printed.
-      start = @out_of(situation)
-      sought = ("{first.without_goods(@goods)}", "{second.without_goods(@goods)}")
-      offered = valid_splits(start.claimants[at].request)
-      pair = try offered.first_where(each => ("{each.0}", "{each.1}") == sought)
-      (start, :split(at, pair.0, pair.1))
+      splitter = situation.claimants[at]
+      batch = @for_actor(splitter.name, [splitter.request, first, second])
+      parts = [first, second].map(part => batch.out_of_request(splitter.name, part))
+      (
+        batch.out_of(situation, parts.flat_map(part => part.named_goods())),
+        :split(at, parts[0], parts[1]),
+      )
     }
   }
 }

@@ -120,6 +120,10 @@ test "goods leave a request of the user's own for as long as it stays valid" {
 trait Padded: Request + Numbered {
   with_days(self, count: Size, edit rng: random.Rng) -> Self uses nothing
   core(self) -> Numbers uses nothing
+
+  // If keeping this part deals out the odd units in turn, the goods that have one. Even a day then
+  // plays a part, since it decides who gets the next odd unit.
+  goods_dealt_in_turn(self, _kept: Self) -> List<Text> uses nothing { [] }
 }
 
 Ranking is Padded {
@@ -140,6 +144,15 @@ Bundle is Padded {
   }
 
   fn core(self) -> Numbers { @numbers() }
+
+  fn goods_dealt_in_turn(self, kept: Bundle) -> List<Text> {
+    odd = @goods().filter(good => @amount(good) % 2 == 1)
+    extras = odd.map(good => kept.amount(good) - @amount(good) / 2)
+    is_in_turn = odd.size > 1
+      and extras == List.filled_by(odd.size, at => 1 - at % 2)
+      and @goods().all(good => odd.has(good) or 2 * kept.amount(good) == @amount(good))
+    if is_in_turn { odd } else { [] }
+  }
 }
 
 fn mixed(take goods: List<Text>, count: Size, edit rng: random.Rng) -> List<Text> {
@@ -154,7 +167,7 @@ test "goods that a rule never looks at leave every example, and it stays real" (
 }
 
 test "the same holds in many worlds" {
-  seed = each(0..30)
+  seed = each(0..50)
   expect_no_idle_goods<Bundle>(World(seed, :amounts, 3))
   expect_no_idle_goods<Ranking>(World(seed, :ranking, 3))
 }
@@ -186,8 +199,12 @@ fn expect_no_idle_goods<R: Padded + Equal>(world: World) {
   for finding in card.findings {
     :broken(example) = finding.verdict else continue
     expect_real(world, example)
-    lone = lone_days(example.before.situation).union(lone_days(example.after.situation))
-    expect lone.has_all(days_in("{example}"))
+    var needed = lone_days(example.before.situation).union(lone_days(example.after.situation))
+    if example.change is :split(at, kept, _) {
+      needed.extend(example.before.situation.claimants[at].request.goods_dealt_in_turn(kept))
+    }
+
+    expect needed.has_all(days_in("{example}"))
   }
 }
 
