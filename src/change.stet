@@ -4,6 +4,7 @@ import ./goods { Goods }
 import ./orders { is_order }
 import ./outcome { Claimant, Situation }
 import ./request { Request }
+import ./search { false_requests }
 
 // Each Size is a claimant's position before the change, unless it says otherwise.
 pub type Change<G, R> =
@@ -79,15 +80,23 @@ internal fn Change.printed_requests<G, R: Request>(self) -> List<Text> {
   }
 }
 
-// Whether a larger supply really is larger, and a split is one that the request itself offers.
+// Whether a larger supply really is larger, and a lie or a split is a valid one that the request
+// itself offers in this situation.
 internal spec fn Change.is_honest<G: Goods, R: Request>(self, before: Situation<G, R>) -> Bool {
   match self {
     :enlarge(supply) => before.supply.is_less_than(supply)
     :split(at, first, second) => at < before.claimants.size
+      and first.is_valid()
+      and second.is_valid()
       and if before.claimants[at].request.splits() returns offered {
         any pair in offered { identical(pair, (first, second)) }
       }
-    :compare(_, _) | :reorder(_) | :leave(_) | :lie(_, _) => true
+    :lie(at, lie) => at < before.claimants.size
+      and lie.is_valid()
+      and if false_requests(at, before) returns offered {
+        any each in offered { identical(each, lie) }
+      }
+    :compare(_, _) | :reorder(_) | :leave(_) => true
   }
 }
 

@@ -13,7 +13,8 @@ import ./request { Request }
 import ./scorecard { Property, breaks, is_about }
 import ./survival {
   all_occur, bound, bound_every_pair, envy_of, is_among, is_listed, is_pair_among, is_tried,
-  judged_shares, size_by, survives, value_in_order, value_with_supply, withstands, withstands_one,
+  judged_shares, size_by, size_in, survives, value_in_order, value_with_supply, withstands,
+  withstands_one,
 }
 import ./tally { Pair, Tally, is_evidence }
 
@@ -389,7 +390,7 @@ pub fn lies<G: Goods, R: Request>(at: Size, situation: Situation<G, R>) -> List<
   false_requests(at, situation).filter_map(lie => if lie.is_valid() { :lie(at, lie) } else { none })
 }
 
-fn false_requests<G: Goods, R: Request>(at: Size, situation: Situation<G, R>) -> List<R> {
+pub fn false_requests<G: Goods, R: Request>(at: Size, situation: Situation<G, R>) -> List<R> {
   var rivals = situation.claimants.map(claimant => claimant.request)
   truth = rivals.remove(at)
   wanted = situation.wanted_goods()

@@ -364,12 +364,20 @@ fn Search.cross_paths<G: Goods, R: Request, E>(
       }
 
       before = first_values[from] else continue
+      prove if are_records {
+        every at, own in before {
+          size_in(:supplies(smaller, larger), at, start, rule, value) == own - after[at]
+        }
+      }
+
       if not (any_falls(before, after) and smaller.can_grow_to(larger)) { continue }
       spec until_now = tally
       for at, own in before {
         invariant if are_records {
           tally.follows(until_now, @property, @extras, @allowances, start, rule, value)
         }
+
+        invariant every done in 0..at { before[done] - after[done] <= tally.sizes[done] }
 
         loss = difference(own, after[at])
         if loss > tally.sizes[at] { tally.raise(at, loss, :supplies(smaller, larger)) }

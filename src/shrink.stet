@@ -194,6 +194,13 @@ fn as_offered<G: Goods, R: Request, E>(
   rule: Rule<G, R, E>,
   value: Valuation<G, R>,
 ) -> (Example<G, R>?, Int) {
+  claim if result.0 is some(found) {
+    breaks(found, search.property, search.allowances)
+      and if draft.before.comes_from(rule) { found.is_real(rule, value) }
+  }
+
+  claim audit.follows(old audit, rule, Audit<G, R>.check returned none)
+
   (before, sought) = (draft.before, draft.change.printed_requests())
   var cost = cost_of_listing(draft)
   for change in moves(search.property, draft.subject, before.situation) {
