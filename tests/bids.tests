@@ -1,7 +1,7 @@
 // Requests of the user's own that hold a bundle, and have limits that a bundle hasn't.
 
 import paradoxes { Bundle, Claimant, Options, Request, Situation, Verdict, probe }
-import ./days { Quotas, amount_used, up_to_equal_parts }
+import ./days { Quotas, amount_used, daily, days_in, up_to_equal_parts }
 
 // It varies just as its bundle does, but has to ask for at least 4 in all.
 data Bid { wants: Bundle }
@@ -121,4 +121,16 @@ test "staff who can only move their shifts are never shown asking for more of th
   :lie(liar, lie) = example.change else panic("it's a lie")
   expect total(lie.wants) == total(example.before.situation.claimants[liar].request.wants)
   expect verdict_on_lying(example.before.situation) is :broken(_)
+}
+
+test "among many days, just the two that such a lie needs stay" {
+  sample = Situation(daily(40, 10), [
+    ("Ann", Spread { wants: daily(40, 5) }),
+    ("Bo", Spread { wants: Bundle([("d1", 10)]) }),
+  ])
+
+  :broken(example) = verdict_on_lying(sample) else panic("moving shifts to d1 pays")
+  :lie(liar, lie) = example.change else panic("it's a lie")
+  expect total(lie.wants) == total(example.before.situation.claimants[liar].request.wants)
+  expect days_in("{example}").size == 2
 }

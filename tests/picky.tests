@@ -9,14 +9,17 @@ import ./days { Quotas, amount_used, days, in_proportion, up_to_equal_parts }
 // lie or split in three. Which lies those are depends on the rivals too.
 data Picky { wants: Bundle, seed: Int }
 
+// Some are all printed alike, so that can't be what tells them apart.
 Picky is Shown {
-  fn text(self) -> Text { @wants.text() }
+  fn text(self) -> Text {
+    if @seed % 4 == 0 { "a bid" } else { @wants.text() }
+  }
 }
 
 Picky is Request {
   fn misstatements(self, rivals: [Picky]) -> List<Picky> {
     @asking_for_each(@wants.misstatements(rivals.map(rival => rival.wants)))
-      .filter(lie => not rules_out(@seed, "{self} to {lie} against {rivals}"))
+      .filter(lie => not rules_out(@seed, "{@wants} to {lie.wants} against {rivals}"))
   }
 
   fn splits(self) -> List<(Picky, Picky)> {
@@ -26,12 +29,12 @@ Picky is Request {
   }
 
   fn simpler(self) -> List<Picky> { @asking_for_each(@wants.simpler()) }
-  fn is_valid(self) -> Bool { @wants.is_valid() and not rules_out(@seed, "{self}") }
+  fn is_valid(self) -> Bool { @wants.is_valid() and not rules_out(@seed, "{@wants}") }
   fn named_goods(self) -> List<Text> { @wants.named_goods() }
 
   fn also_asking_for(self, good: Str) -> List<Picky> {
     @asking_for_each(@wants.also_asking_for(good))
-      .filter(lie => not rules_out(@seed, "{self} to {lie}"))
+      .filter(lie => not rules_out(@seed, "{@wants} to {lie.wants}"))
   }
 
   fn without_goods(self, goods: Set<Text>) -> Picky { @asking_for(@wants.without_goods(goods)) }
