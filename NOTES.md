@@ -18,6 +18,8 @@ None.
 12. Measuring changes no property's verdict, and no property's small example.
 13. If anyone loses more than the allowance between a sample's supply and an extra one, going from the smaller to the larger, and both can be judged, "no loss from more supply" is broken.
 14. Getting less because there's less to share is never called a paradox.
+15. A lie or a split in an example is one that the claimant could really make: it's valid, and the true request that's shown offers it in that situation.
+16. If someone's needs are looked up by name, an example in which they envy or lie shows their request from the sample, however the others are valued.
 
 ## Other rules
 - A probe fails with `BadSamples` if there are no samples, or one has no claimants, a negative supply, a repeated name, a negative request or a ranking that lists a good twice.
@@ -34,6 +36,9 @@ None.
 - While an example of envy or lying is shrunk, another claimant may only become the one who envies or lies if their own values are seen to follow their request in that way.
 - Favoritism is the gap between a claimant's best and worst order, and not only the distance from the sample's order.
 - A trial that the rule refuses is counted as skipped, and doesn't fail the scorecard unless the property is left with no trials.
+- A refused extra supply is a skipped trial like any other.
+- An empty list of properties checks only the samples' allocations.
+- A lie never empties a ranking, or replaces one of its goods with another.
 - A sample whose own allocation is impossible gets no trials. When measuring, it keeps its place among the samples, with no sizes.
 - An impossible allocation fails the scorecard even if it was only met while an example was being shrunk.
 - The split that deals out a bundle's odd units in turn is tried after the claimant's other splits. It adds no trial if it's one of those, or leaves either twin with nothing.
@@ -41,6 +46,10 @@ None.
 - The rule is never asked to divide among nobody. Shrinking stops removing claimants at two, and never empties a supply or a built-in request.
 - A good that has left an example's supply is still named there, with 0 of it, for as long as a request names it.
 - A good that only keeps a bystander busy may stay in an example, since the two aren't removed together. So envy in a draft of 200 shifts among 90 claimants can keep over 70 of each.
+- Whoever lies or splits only loses a good from an example if their true request and their false ones can all lose it.
+- If an example's split deals out odd units in turn, a good that's otherwise idle may stay, since it decides which twin gets the next odd unit.
+- With more than 31 goods in the requests, each listing of lies or splits during shrinking uses up one trial of `shrink_effort` for each further good.
+- Shrinking may stop at a large example when its effort runs out, and the scorecard doesn't say so.
 - Idle goods also leave an impossible allocation.
 - Idle goods are looked for once more at the end of shrinking, even if its searches have used up `shrink_effort`.
 - `card.allocations` includes those that were checked while making and shrinking examples, while making a worst case, and while shrinking an impossible one.

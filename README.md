@@ -61,13 +61,13 @@ A bundle is varied in the same ways, for each good that the supply or any reques
 - A ranking has each good put in each of the first five places, and last. A listed good is also swapped with the next and dropped, and the list is cut after it. A ranking of up to 5 goods loses no lie.
 - A request of your own type still gets every valid lie that it offers. To try fewer, give it `fewer_misstatements`.
 
-A property that survives may still fail somewhere else, so give several samples, including some where the supply is scarce. The same inputs always give the same scorecard. The time grows with the square of a sample's size: a simple rule takes under a second for 1,000 claimants, and some seconds for 5,000. Time and memory also grow with the square of the number of goods. Lies take under a second and 100 MB for two rankings of 365 goods, and about 10 seconds for 30 bundles of 90. With 365 goods, the lies of a bundle or the larger supplies take some 500 MB, and more supplies are tried if the amounts are large.
+A property that survives may still fail somewhere else, so give several samples, including some where the supply is scarce. The same inputs always give the same scorecard. The time grows with the square of a sample's size: with whole numbers, a simple rule takes under a second for 1,000 claimants, and some seconds for 5,000. Lies among 1,000 claimants with bundles or rankings can take a minute or two. Time and memory also grow with the square of the number of goods. Lies take under a second and 100 MB for two rankings of 365 goods, and about 10 seconds for 30 bundles of 90. With 365 goods, the lies of a bundle or the larger supplies take some 500 MB, and more supplies are tried if the amounts are large.
 
 | Option | Default | Meaning |
 |-|-|-|
 | `properties` | all six | What to try. |
 | `allowances` | all 0 | The largest size that's excused, for each property (see below). If the odd unit has to go to someone, declare what it's worth, as in `Allowances { tie_breaking: 1, envy: 1 }`. |
-| `shrink_effort` | 100,000 | About how many trials may go into making each example small. With 0, it's shown as it was found. |
+| `shrink_effort` | 100,000 | About how many trials may go into making each example small. With 0, it's shown as it was found. An example that needs 251 days of a year takes about a second with an effort of 1,000, and 10 seconds with the default. |
 | `measure` | `false` | Whether to run every trial on every sample, even after a break, and report the sizes. A broken property then takes as long as a survivor, plus its shrinking. |
 
 ## Trying the supplies that you name
@@ -156,8 +156,9 @@ In a `Situation<G, R>`, G is the type of the supply and the shares, and R is the
 - **Read a bundle with `amount` or `goods`.** A variation may name a good with 0 of it, and `==` tells that apart from not naming it. While an example is being shrunk, a good may not be named at all.
 - **The rule has to be pure,** so give a lottery a fixed seed. It will meet smaller and larger numbers than the samples have, requests for 0, fewer claimants, fewer goods, and names such as "Ann's twin". It can `fail` to refuse one, and that trial is skipped. If it fails on a sample, `probe` passes the failure on. If it panics, so does `probe`.
 - **The rule and the valuation are only given valid requests.** If your own type has limits, such as 40 hours a week, put them in its `is_valid`. If it varies a part as an `Int` or a `Bundle` does, that part mustn't be negative, so check it there too.
+- **An example only shows a lie or a split that its request offers** in that situation, so your own type's members decide what can be shown.
 - **If your own request names goods,** give it `named_goods`, `also_asking_for` and `without_goods`, which `Bundle` and `Ranking` have. Without them, a good that the supply doesn't name never grows, nobody lies about one that's only in the supply, and goods only leave an example's requests through `simpler`.
-- **The requests in the samples are taken to be true.** Shrinking changes requests too, so examples are smallest if you work a claimant's value out from their request. If you look their needs up by name, or otherwise ignore the request, whoever envies or lies keeps the one from the sample.
+- **The requests in the samples are taken to be true.** Shrinking changes requests too, so examples are smallest if you work a claimant's value out from their request. If you look their needs up by name, or otherwise ignore the request, whoever envies or lies keeps the one from the sample. That's decided for each claimant, so you can look up some and not others.
 
 ## What you get
 Print the scorecard, or read it:
@@ -179,14 +180,14 @@ These are **proved** of `probe`, for any rule and valuation that don't panic or 
 - **A property is only called broken for a paradox among one sample's own claimants,** starting from the requests that you gave them. So the verdict on lying always rests on a true request.
 - **A loss between a sample's supply and an extra one is never missed,** if it's from the smaller to the larger, is beyond the allowance, and both can be judged. For bundles, this needs a rule that reads only the amounts, and not how a bundle is written.
 - **Getting less from a smaller supply is never called a paradox.** Every example of a loss from more supply goes from a supply to a larger one.
-- **Every example is real,** however far it was shrunk. Its two situations differ by just the stated change, and the rule gives the shares of both. A new order lists everyone once, and a split is one that the request offers. The parts of a built-in request add up to it.
+- **Every example is real,** however far it was shrunk. Its two situations differ by just the stated change, and the rule gives the shares of both. A new order lists everyone once. A split is a valid one that the request offers, and a lie is a valid one that would be tried if the example's first situation were a sample. The parts of a built-in request add up to it.
 - **Every small example shows a size beyond its property's allowance.** Its values are your function's, for the requests that it shows before the change.
 - **The reported sizes are exact.** When you measure, each sample gets a reading, and a claimant's size is the largest that the trials show there, or 0. A reading only lacks sizes if the sample's own allocation is impossible, or no trial shows a size above 0.
 - **The worst case is the largest, and is real.** There is one just if some size is above 0, and a tie goes to the earliest sample and claimant. It's about that claimant, and starts from that sample, apart from the order or the supply that it's about.
 
 The proofs leave **two gaps:**
 - **Which trials are run is only tested.** The proofs hold for whichever lies, splits, departures, orders and grown supplies are tried, and would hold if there were none. Tests check that they're the ones listed above, and the limit on lies with many goods.
-- **A real example may still have the wrong requests.** It's only tested that the rule and the valuation get valid requests, and that someone whose needs you look up by name keeps their true one. Each has a known bug, described in REVIEWS.md: shrinking can split a request of your own type into invalid ones, and can change a true request if only some claimants are valued by name.
+- **The other promises about requests are only tested.** Tests check that the rule and the valuation only get valid requests, and that someone whose needs you look up by name keeps their true one in an example.
 
 These are **checked as it runs:**
 - A trial that's run again to make an example still shows a paradox, and a worst case has the size that's reported. If not, `probe` panics, which a pure rule shouldn't be able to cause.
@@ -201,6 +202,6 @@ The rest is **only tested:**
 - That no trial of a sample repeats another.
 - Printing, including the limit on a worst case.
 - Which `BadSamples` is given, and that a ranking mustn't list a good twice.
-- That a probe ends and doesn't panic.
+- That a probe ends and doesn't panic, and that the wait for a small example is in line with the effort.
 
-The tests probe well-known rules, and compare lies and splits with plain definitions. tests/model.tests probes erratic rules that also refuse, overdraw and return too many, too few or negative shares. It uses numbers, bundles and rankings, with up to 3 samples of up to 8 claimants, with and without extra supplies, and holds each scorecard against every call that the rule really got, and each measurement against plain definitions of the sizes. Other tests draw samples of up to 50 goods, to check which lies are tried and that idle goods leave.
+The tests probe well-known rules, and compare lies and splits with plain definitions. tests/model.tests probes erratic rules that also refuse, overdraw and return too many, too few or negative shares. It uses numbers, bundles and rankings, with up to 3 samples of up to 8 claimants, with and without extra supplies, and holds each scorecard against every call that the rule really got, and each measurement against plain definitions of the sizes. Other tests draw samples of up to 50 goods, to check which lies are tried and that idle goods leave. tests/picky.tests draws requests of a user's own type, with erratic limits on what's valid and what's offered. The scripts in test/ time 1,000 claimants, and examples that need most of a year's days.
