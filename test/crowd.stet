@@ -53,6 +53,19 @@ fn survives_many_supplies(samples: [Situation<Int, Int>]) -> Bool {
   card.verdict(:no_loss_from_more) is :survived(1_150)
 }
 
+fn claimants_in_a_lie(samples: [Situation<Int, Int>], shrink_effort: Size) -> Size? {
+  options = Options {
+    properties: [:no_gain_from_lying],
+    allowances: Allowances { lying: 1 },
+    shrink_effort,
+  }
+
+  card = probe(all_or_nothing, samples, amount_used, options)
+  :broken(example) = card.verdict(:no_gain_from_lying) else return none
+  Console.print("With an effort of {shrink_effort}, a lie has {example.effects.size} claimants.")
+  example.effects.size
+}
+
 fn main() -> u8 {
   claimants = List.filled_by(crowd, at => Claimant {
     name: "Team {at}",
@@ -77,6 +90,9 @@ fn main() -> u8 {
     ]),
     breaks_only(probe(equal_parts, samples, amount_used, options), [:no_gain_from_splitting]),
     survives_many_supplies(samples),
+    // This example stays large when the effort runs out, and more effort helps.
+    claimants_in_a_lie(samples, Options {}.shrink_effort) == 287,
+    claimants_in_a_lie(samples, 1_000_000) == 2,
   ]
 
   if results.has(false) { 1 } else { 0 }

@@ -1,7 +1,7 @@
 import paradoxes { BadSamples, Options, Situation, probe }
 import ./rules {
-  Budget, Refused, as_requested, budget, equal_parts, first_come, first_example, largest_remainders,
-  more_is_better, only, up_to_request,
+  Budget, Refused, all_or_nothing, as_requested, budget, equal_parts, first_come, first_example,
+  largest_remainders, more_is_better, only, up_to_request,
 }
 
 test "the last in line envies the first" {
@@ -66,6 +66,19 @@ test "trials are counted over all the samples" {
   card = probe(equal_parts, [budget(9, [1, 2]), budget(9, [1, 2, 3])], more_is_better)
   expect card.verdict(:no_envy) is :survived(8)
   expect card.verdict(:no_loss_from_departure) is :survived(5)
+}
+
+test "each chosen property gets a finding, in that order, even if it's chosen twice" {
+  options = Options { properties: [:no_envy, :no_favoritism, :no_envy] }
+  card = probe(all_or_nothing, [budget(20, [6, 8, 2])], up_to_request, options)
+  expect card.findings.map(finding => finding.property) == options.properties
+  expect card.findings.map(finding => finding.verdict) == [:survived(6), :survived(5), :survived(6)]
+  expect card.allocations == 6
+}
+
+test "if no property is chosen, just the sample's own allocation is checked" {
+  card = probe(all_or_nothing, [budget(20, [6, 8, 2])], up_to_request, Options { properties: [] })
+  expect card.passed() and card.allocations == 1 and card.findings.is_empty()
 }
 
 test "a property with no trials hasn't survived" {
