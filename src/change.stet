@@ -1,10 +1,10 @@
 // The experiments that are made on a situation.
 
 import ./goods { Goods }
+import ./moves { false_requests }
 import ./orders { is_order }
 import ./outcome { Claimant, Situation }
 import ./request { Request }
-import ./search { false_requests }
 
 // Each Size is a claimant's position before the change, unless it says otherwise.
 pub type Change<G, R> =
@@ -12,7 +12,8 @@ pub type Change<G, R> =
   | compare(Size, Size)
   // The list holds each claimant's new position.
   | reorder(List<Size>)
-  // The supply grows to this.
+  // The supply becomes this. In an example it's always larger, but the trial of an extra supply may
+  // be a cut.
   | enlarge(G)
   // A claimant leaves, and the supply stays as it was.
   | leave(Size)

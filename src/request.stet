@@ -95,14 +95,14 @@ Bundle is Request {
     false_amounts(self, [], [good]) + shifts_of_emphasis(self, [good])
   }
 
-  // Each good has at most 26 false amounts, and 3 moves from each of two other goods.
+  // Each good has at most 26 false amounts, and 3 transfers from each of two other goods.
   fn fewer_misstatements(self, rivals: [Bundle], goods: [Text]) -> List<Bundle>? {
     var lies = false_amounts(self, rivals, goods)
     asked = @goods().sorted_by(good => @amount(good))
     for target in goods {
       others = asked.filter(good => good != target)
       for source in Set.of(others.first_items(1) + others.last_items(1)) {
-        lies.append(moves(self, source, target))
+        lies.append(transfers(self, source, target))
       }
     }
 
@@ -124,11 +124,13 @@ fn multiples(truth: Bundle) -> List<Bundle> {
   if truth.goods().size > 1 { [2, 10].filter_map(factor => truth.times(factor)) } else { [] }
 }
 
-// Makes every move to one of these goods.
+// Makes every transfer to one of these goods.
 fn shifts_of_emphasis(truth: Bundle, goods: [Text]) -> List<Bundle> {
   var lies = List<Bundle>()
   for source in truth.goods() {
-    for target in goods.filter(good => good != source) { lies.append(moves(truth, source, target)) }
+    for target in goods.filter(good => good != source) {
+      lies.append(transfers(truth, source, target))
+    }
   }
 
   lies
@@ -136,7 +138,7 @@ fn shifts_of_emphasis(truth: Bundle, goods: [Text]) -> List<Bundle> {
 
 // Moves one unit, half or all of what's asked of one good to another. These lies keep the total, so
 // they get past a rule that gives everyone the same number of points to bid.
-fn moves(truth: Bundle, source: Str, target: Str) -> List<Bundle> {
+fn transfers(truth: Bundle, source: Str, target: Str) -> List<Bundle> {
   asked = truth.amount(source)
   Set.of([1, asked - asked / 2, asked]).filter_map(moved => {
     raised = try truth.amount(target).checked_add(moved)

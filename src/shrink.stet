@@ -2,10 +2,11 @@
 
 import ./example { Effect, Example, Valuation, judge }
 import ./goods { Flaw, Goods }
+import ./moves { many_goods, moves }
 import ./outcome { Audit, Claimant, Impossible, Rule, Situation }
 import ./request { Request, valid_simpler }
 import ./scorecard { breaks }
-import ./search { Search, many_goods, moves }
+import ./search { Search }
 import ./shrinker { Shrinker }
 import ./sieve { Sieve, mentions_in }
 

@@ -4,11 +4,11 @@
 import ./change { Change }
 import ./example { Allowances, Magnitude, Valuation, size_of }
 import ./goods { Goods, added_supplies }
+import ./moves { moves }
 import ./orders
 import ./outcome { Outcome, Rule, Situation, is_possible }
 import ./request { Request }
 import ./scorecard { Property, allowance_of }
-import ./search { moves }
 import ./tally { Pair }
 
 // Whether no pair that the property tries shows a size beyond its allowance.
