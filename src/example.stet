@@ -98,26 +98,35 @@ pub spec fn size_of<G: Goods, R>(
   size_of_gain(change, at, value(claimant, share) - value(claimant, before.shares[at]))
 }
 
-// Whether, with these shares after the change, nobody gains or loses in a way that they shouldn't.
-pub spec fn is_harmless<G: Goods, R>(
+// Whether, with these shares after the change, someone gains or loses more than is allowed. Every
+// share is valued by the request from before the change, which is the true one.
+spec fn is_paradox<G: Goods, R>(
   change: Change<G, R>,
   before: Outcome<G, R>,
   shares: [G],
   value: Valuation<G, R>,
   allowances: Allowances,
 ) -> Bool {
-  opaque
-
-  every at, claimant in before.situation.claimants {
-    every share: G {
-      if change.hands_over(at, shares, share) {
-        not is_forbidden(
-          change,
-          at,
-          value(claimant, share) - value(claimant, before.shares[at]),
-          allowances,
-        )
-      }
+  (claimants, had) = (before.situation.claimants, before.shares)
+  match change {
+    :compare(at, envied) =>
+      value(claimants[at], shares[envied]) > value(claimants[at], had[at]) + allowances.envy
+    :lie(at, _) =>
+      value(claimants[at], shares[at]) > value(claimants[at], had[at]) + allowances.lying
+    // Whoever splits gets the shares of both twins.
+    :split(at, _, _) => value(claimants[at], shares[at].plus(shares[at + 1]))
+      > value(claimants[at], had[at]) + allowances.splitting
+    :reorder(positions) => any at, claimant in claimants {
+      (value(claimant, shares[positions[at]]) - value(claimant, had[at])).abs()
+        > allowances.tie_breaking
+    }
+    :enlarge(_) => any at, claimant in claimants {
+      value(claimant, shares[at]) < value(claimant, had[at]) - allowances.more_supply
+    }
+    :leave(leaver) => any at, claimant in claimants {
+      at != leaver
+        and value(claimant, shares[if at < leaver { at } else { at - 1 }])
+          < value(claimant, had[at]) - allowances.departure
     }
   }
 }
@@ -173,70 +182,16 @@ pub fn judge<G: Goods, R: Request>(
 ) -> Example<G, R>? {
   require change.fits(before.shares.size, after.shares.size)
 
-  spec claimants = before.situation.claimants
+  // No paradox is missed, and nothing else is reported.
+  claim (result is not none) == is_paradox(change, before, after.shares, value, allowances)
 
+  // The example is of this very trial, and its subject's true values show the paradox.
   claim if result is some(found) {
     identical(found.change, change)
       and identical(found.before, before)
       and identical(found.after, after)
+      and found.is_valued_by(value)
       and found.shows_harm(allowances)
-  }
-
-  // The values that are reported come from the requests before the change, which are the true ones.
-  claim if result is some(found) { found.is_valued_by(value) }
-  claim if result is some(found) and found.effects.get(found.subject) is some(effect) {
-    effect.before.value == value(claimants[found.subject], before.shares[found.subject])
-      and effect.after is some(holding)
-      and holding.value == value(claimants[found.subject], holding.share)
-  }
-
-  claim if result is none { is_harmless(change, before, after.shares, value, allowances) }
-
-  // A lie is reported just if the liar truly gains more by it than is allowed.
-  claim if change is :lie(liar, _) {
-    (result is not none)
-      == (value(claimants[liar], after.shares[liar])
-        > value(claimants[liar], before.shares[liar]) + allowances.lying)
-  }
-
-  // A new order is reported just if it makes a difference to someone that isn't allowed.
-  claim if change is :reorder(positions) {
-    (result is none) == every at, claimant in claimants {
-      (value(claimant, after.shares[positions[at]]) - value(claimant, before.shares[at])).abs()
-        <= allowances.tie_breaking
-    }
-  }
-
-  // A larger supply is reported just if someone loses more than is allowed.
-  claim if change is :enlarge(_) {
-    (result is none) == every at, claimant in claimants {
-      value(claimant, after.shares[at])
-        >= value(claimant, before.shares[at]) - allowances.more_supply
-    }
-  }
-
-  // So is a departure, if they stayed.
-  claim if change is :leave(leaver) {
-    (result is none) == every at, claimant in claimants {
-      at == leaver
-        or value(claimant, after.shares[if at < leaver { at } else { at - 1 }])
-          >= value(claimant, before.shares[at]) - allowances.departure
-    }
-  }
-
-  // A split is reported just if what both twins get is better for the whole claimant by more than
-  // is allowed.
-  claim if change is :split(at, _, _) {
-    (result is not none)
-      == (value(claimants[at], after.shares[at].plus(after.shares[at + 1]))
-        > value(claimants[at], before.shares[at]) + allowances.splitting)
-  }
-
-  // Envy is reported just if the other share is better by more than is allowed.
-  claim if change is :compare(at, envied) {
-    (result is not none)
-      == (value(claimants[at], after.shares[envied])
-        > value(claimants[at], before.shares[at]) + allowances.envy)
   }
 
   (first, end) = positions_at_stake(change, before.shares.size)
