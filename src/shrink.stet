@@ -2,6 +2,7 @@
 
 import ./example { Effect, Example, Valuation, judge }
 import ./goods { Flaw, Goods }
+import ./keepers { Keepers, changes_values }
 import ./moves { many_goods, moves }
 import ./outcome { Audit, Claimant, Impossible, Rule, Situation }
 import ./request { Request, valid_simpler }
@@ -38,8 +39,8 @@ pub fn shrink_example<G: Goods, R: Request, E>(
   claim if (old example).is_real(rule, value) { result.is_real(rule, value) }
   claim audit.follows(old audit, rule, Audit<G, R>.check returned none)
 
-  subject = copy example.effects[example.subject].name
-  pinned: Text? = if must_keep_request(subject, example, value) { subject } else { none }
+  var keepers = Keepers(example, value)
+  pinned = keepers.pinned()
   var left = effort
   example = sift_example(
     example,
@@ -56,11 +57,7 @@ pub fn shrink_example<G: Goods, R: Request, E>(
   // An extra supply has to lose the same goods as the sample, or a cut would no longer be smaller.
   search.extras = search.extras_in(example, sample)
 
-  // Everyone else's request shrinks too, so they only take the subject's place if they needn't keep
-  // it. That's judged from this example, and only when it matters, as it's slow with many goods.
   unshrunk = copy example
-  var must_keep: Map<Text, Bool> = Map.of_pairs([(subject, false)])
-
   var shrinker = Shrinker.new(sample, involved_in(example), pinned), overhead = 0
   while overhead + search.judged + search.skipped < left and shrinker.propose() is some(smaller) {
     overhead += 1
@@ -69,9 +66,7 @@ pub fn shrink_example<G: Goods, R: Request, E>(
     is_crowded = start.shares.size > crowd
     involved = involved_in(example)
     actors = start.situation.claimants.map(who => who.name).filter(name => {
-      if pinned is not none { return pinned == name }
-      (not is_crowded or involved.has(name))
-        and not must_keep.get_or_insert_by(name, () => must_keep_request(name, unshrunk, value))
+      (not is_crowded or involved.has(name)) and keepers.may_act(name, unshrunk, value)
     })
 
     found = search.find(edit audit, start, rule, value, who => actors.has(who.name))
@@ -276,34 +271,6 @@ fn sift_impossible<G: Goods, R: Request, E>(
   }
 
   impossible
-}
-
-// Someone who is made to ask for less than they need will envy others and gain by asking for more,
-// however fair the rule is. So whoever envies or lies has to keep their request, unless a simpler
-// one is seen to change their values too. It doesn't if the valuation looks their needs up by name.
-fn must_keep_request<G: Goods, R: Request>(
-  name: Str,
-  example: Example<G, R>,
-  value: Valuation<G, R>,
-) -> Bool {
-  if example.change is not :compare(_, _) | :lie(_, _) { return false }
-
-  claimants = example.before.situation.claimants
-  at = claimants.find_where(who => who.name == name) else panic("shrinking adds no claimant")
-  not valid_simpler(claimants[at].request)
-    .any(request => changes_values(request, example.effects[at], value))
-}
-
-// Whether the claimant would value these shares differently with this request.
-fn changes_values<G: Goods, R: Request>(
-  request: R,
-  effect: Effect<G>,
-  value: Valuation<G, R>,
-) -> Bool {
-  claimant = Claimant { name: effect.name, request }
-  after = effect.after else panic("nobody has left")
-  value(claimant, effect.before.share) != effect.before.value
-    or value(claimant, after.share) != after.value
 }
 
 fn involved_in<G: Goods, R>(example: Example<G, R>) -> List<Text> {

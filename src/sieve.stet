@@ -9,8 +9,8 @@ import ./request { Request }
 // Goods that leave the supply and the requests together.
 pub type Batch {
   goods: Set<Text>,
-  // The name of a claimant whose request has to stay as it is.
-  pinned: Text?,
+  // The names of the claimants whose requests don't lose them.
+  spared: List<Text>,
 }
 
 // A round tries each half of the goods, then each quarter, and so on down to each single one. The
@@ -20,14 +20,15 @@ pub type Sieve {
   mentions: List<Text>,
   // At least this many goods have to stay.
   fewest: Size,
-  pinned: Text?,
+  // Every batch spares these claimants.
+  spared: List<Text>,
   // What's left of this round, with the next batch last.
   batches: List<Batch> = [],
   needs_a_round: Bool = true,
 }
 
-pub fn Sieve.new(take mentions: List<Text>, fewest: Size, take pinned: Text? = none) -> Sieve {
-  Sieve { mentions, fewest, pinned }
+pub fn Sieve.new(take mentions: List<Text>, fewest: Size, pinned: Text? = none) -> Sieve {
+  Sieve { mentions, fewest, spared: if pinned is some(name) { [name] } else { [] } }
 }
 
 // Returns none once nothing is left to try.
@@ -55,7 +56,7 @@ fn Sieve.begin_round(edit self) {
   while width > 1 {
     width = width.ceil_div(2)
     for chunk in goods.chunks(width) {
-      @batches.push(Batch { goods: Set.of(chunk), pinned: @pinned })
+      @batches.push(Batch { goods: Set.of(chunk), spared: @spared })
     }
   }
 
@@ -123,11 +124,11 @@ fn Batch.for_actor<R: Request>(self, name: Str, requests: [R]) -> Batch {
     not @out_of_request(name, request).named_goods().any(good => @goods.has(good))
   })
 
-  if can_all_lose { self } else { Batch { goods: @goods, pinned: name } }
+  if can_all_lose { self } else { Batch { goods: @goods, spared: @spared + [copy name] } }
 }
 
 fn Batch.out_of_request<R: Request>(self, name: Str, request: R) -> R {
-  if @pinned == name { return request }
+  if @spared.has(name) { return request }
   smaller = request.without_goods(@goods)
   if smaller.is_valid() { smaller } else { request }
 }
