@@ -139,9 +139,7 @@ fn small_example<G: Goods, R: Request, E>(
   claim audit.follows(old audit, rule, Audit<G, R>.check returned none)
 
   found = try trials.first_example(tally, edit audit, start, rule, value)
-  var retrials =
-    Search<G>(trials.property, trials.allowances, trials.extras_in(found, start.situation))
-  shrink_example(found, start.situation, edit retrials, edit audit, rule, value, effort)
+  shrink_example(found, start.situation, trials, edit audit, rule, value, effort)
 }
 
 pub spec fn are_starts<G: Goods, R, E>(starts: [Outcome<G, R>?], rule: Rule<G, R, E>) -> Bool {

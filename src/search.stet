@@ -19,12 +19,12 @@ import ./survival {
 }
 import ./tally { Pair, Tally, is_evidence }
 
-// Counts a property's trials, over all the situations that it's tried on.
+// Runs a property's trials, and counts them.
 pub type Search<G: Goods> {
   pub readonly property: Property,
   pub readonly allowances: Allowances,
   // Supplies to try as well as the usual ones.
-  pub extras: List<G>,
+  pub readonly extras: List<G>,
   // Whether the trials go on after a break.
   pub readonly is_measuring: Bool,
   pub readonly judged: Int = 0,

@@ -294,19 +294,6 @@ fn Search.try_added<G: Goods, R: Request, E>(
   }
 }
 
-// The example's supplies that would only be tried on this situation as extra ones.
-pub fn Search.extras_in<G: Goods, R: Request>(
-  self,
-  example: Example<G, R>,
-  situation: Situation<G, R>,
-) -> List<G> {
-  if @extras.is_empty() or @property != :no_loss_from_more { return [] }
-
-  own = situation.supply
-  shown = [example.before.situation.supply, example.after.situation.supply]
-  added_supplies(shown, own, own.growth_paths(situation.wanted_goods()))
-}
-
 // Tallies the losses from each supply of the first path to each larger one of the second.
 fn Search.cross_paths<G: Goods, R: Request, E>(
   self,

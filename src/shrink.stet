@@ -1,12 +1,15 @@
 // Makes what a probe found small enough to follow by hand.
 
-import ./example { Effect, Example, Valuation, judge }
-import ./goods { Flaw, Goods }
+part shrink_sifting
+
+import ./effort { Effort }
+import ./example { Allowances, Example, Valuation, judge }
+import ./goods { Flaw, Goods, added_supplies }
 import ./keepers { Keepers, changes_values }
 import ./moves { many_goods, moves }
-import ./outcome { Audit, Claimant, Impossible, Rule, Situation }
-import ./request { Request, valid_simpler }
-import ./scorecard { breaks }
+import ./outcome { Audit, Impossible, Rule, Situation }
+import ./request { Request }
+import ./scorecard { Property, breaks }
 import ./search { Search }
 import ./shrinker { Shrinker }
 import ./sieve { Sieve, mentions_in }
@@ -19,14 +22,47 @@ const crowd = 16
 // few only leave after the searches.
 const few_goods = 3
 
-// Searches smaller and smaller versions of the sample that the example came from. Each gets a whole
-// search, since the very same lie or supply seldom works once the numbers have changed. Idle goods
-// leave first, to make those searches cheap, and again at the end, even if they used all the
-// effort.
+// An example that's being made small.
+type Shrinking<G: Goods, R: Request> {
+  property: Property,
+  allowances: Allowances,
+  example: Example<G, R>,
+  // The situation whose trials show the example. It may have another order or supply.
+  sample: Situation<G, R>,
+  // The extra supplies that those trials need.
+  extras: List<G>,
+  // What's left for sifting.
+  effort: Effort,
+}
+
+// Whether the example is still real, and still breaks the same property.
+spec fn Shrinking.follows<G: Goods, R: Request, E>(
+  self,
+  earlier: Shrinking<G, R>,
+  rule: Rule<G, R, E>,
+  value: Valuation<G, R>,
+) -> Bool {
+  @still_breaks(earlier)
+    and if earlier.example.is_real(rule, value) { @example.is_real(rule, value) }
+}
+
+spec fn Shrinking.still_breaks(self, earlier: Shrinking<G, R>) -> Bool {
+  @property == earlier.property
+    and identical(@allowances, earlier.allowances)
+    and if breaks(earlier.example, @property, @allowances) {
+      breaks(@example, @property, @allowances)
+    }
+}
+
+// Shrinks an example that this search found on the sample, in three stages. Idle goods are sifted
+// out, which makes it cheap to search smaller samples, and then the goods are sifted again.
+//
+// The siftings share the effort. The searches get a copy of what the first one leaves, so the last
+// one still takes place if they use it all.
 pub fn shrink_example<G: Goods, R: Request, E>(
   take example: Example<G, R>,
   take sample: Situation<G, R>,
-  edit search: Search<G>,
+  search: Search<G>,
   edit audit: Audit<G, R>,
   rule: Rule<G, R, E>,
   value: Valuation<G, R>,
@@ -40,176 +76,71 @@ pub fn shrink_example<G: Goods, R: Request, E>(
   claim audit.follows(old audit, rule, Audit<G, R>.check returned none)
 
   var keepers = Keepers(example, value)
-  pinned = keepers.pinned()
-  var left = effort
-  example = sift_example(
+  var shrinking = Shrinking {
+    property: search.property,
+    allowances: search.allowances,
     example,
-    edit sample,
-    few_goods,
-    pinned,
-    search,
-    edit audit,
-    rule,
-    value,
-    edit left,
-  )
+    sample,
+    extras: search.extras,
+    effort: Effort(effort),
+  }
+
+  shrinking.narrow_extras()
+  shrinking.sift(few_goods, keepers.pinned(), edit audit, rule, value)
+  shrinking.search_smaller(edit keepers, edit audit, rule, value)
+  shrinking.sift_fully(keepers.pinned(), edit audit, rule, value)
+  take shrinking.example
+}
+
+// Tries smaller and smaller versions of the sample. Each gets a whole search, since the very same
+// lie or supply seldom works once the numbers have changed.
+fn Shrinking.search_smaller<G: Goods, R: Request, E>(
+  edit self,
+  edit keepers: Keepers,
+  edit audit: Audit<G, R>,
+  rule: Rule<G, R, E>,
+  value: Valuation<G, R>,
+) {
+  claim @follows(old self, rule, value)
+  claim audit.follows(old audit, rule, Audit<G, R>.check returned none)
 
   // An extra supply has to lose the same goods as the sample, or a cut would no longer be smaller.
-  search.extras = search.extras_in(example, sample)
+  @narrow_extras()
 
-  unshrunk = copy example
-  var shrinker = Shrinker.new(sample, involved_in(example), pinned), overhead = 0
-  while overhead + search.judged + search.skipped < left and shrinker.propose() is some(smaller) {
-    overhead += 1
+  unshrunk = copy @example
+  var shrinker = Shrinker.new(@sample, involved_in(@example), keepers.pinned())
+  var effort = copy @effort
+  while not effort.is_spent() and shrinker.propose() is some(smaller) {
+    invariant @follows(old self, rule, value)
+    invariant audit.follows(old audit, rule, Audit<G, R>.check returned none)
+
+    effort.spend(1)
     start = audit.run(smaller, rule) else continue
-    overhead += cost_of_listing(example)
-    is_crowded = start.shares.size > crowd
-    involved = involved_in(example)
+    (involved, is_crowded) = (involved_in(@example), start.shares.size > crowd)
     actors = start.situation.claimants.map(who => who.name).filter(name => {
       (not is_crowded or involved.has(name)) and keepers.may_act(name, unshrunk, value)
     })
 
+    var search = Search<G>(@property, @allowances, @extras)
     found = search.find(edit audit, start, rule, value, who => actors.has(who.name))
-    example = found else continue
-    search.extras = search.extras_in(example, start.situation)
-    shrinker.accept(start.situation, involved_in(example))
+    effort.spend(cost_of_listing(@example) + search.judged + search.skipped)
+
+    @example = found else continue
+    @sample = start.situation
+    @narrow_extras()
+    shrinker.accept(@sample, involved_in(@example))
   }
-
-  example =
-    sift_example(example, edit sample, 1, pinned, search, edit audit, rule, value, edit left)
-  if pinned is none { return example }
-
-  // A value that's all or nothing is only seen to follow the request once the shares have lost the
-  // same goods.
-  sifted = sift_example(example, edit sample, 1, none, search, edit audit, rule, value, edit left)
-  kept = example.before.situation.claimants[example.subject].request
-  if changes_values(kept, sifted.effects[sifted.subject], value) { sifted } else { example }
 }
 
-// Removes the goods that play no part in the example, from the sample too.
-//
-// A lie or a split that has lost some goods may not be on offer any more, and it's slow to find
-// out. So this first removes all that it can, and checks just once. Only if that fails does it
-// start again, and check after each removal.
-fn sift_example<G: Goods, R: Request, E>(
-  take example: Example<G, R>,
-  edit sample: Situation<G, R>,
-  fewest: Size,
-  pinned: Text?,
-  search: Search<G>,
-  edit audit: Audit<G, R>,
-  rule: Rule<G, R, E>,
-  value: Valuation<G, R>,
-  edit effort: Size,
-) -> Example<G, R> {
-  claim if breaks(old example, search.property, search.allowances) {
-    breaks(result, search.property, search.allowances)
-  }
+// Keeps just those of the example's supplies that the usual trials of the sample leave out. Once
+// there are none, no extra supply comes back.
+fn Shrinking.narrow_extras(edit self) {
+  if @property != :no_loss_from_more { @extras.clear() }
+  if @extras.is_empty() { return }
 
-  claim if (old example).is_real(rule, value) { result.is_real(rule, value) }
-  claim audit.follows(old audit, rule, Audit<G, R>.check returned none)
-
-  sieve = Sieve.new(mentions_of(example), fewest, pinned)
-  if example.change.needs_an_offer() {
-    var drafted = copy sample, left = copy effort
-    draft = sift(example, edit drafted, sieve, true, search, edit audit, rule, value, edit left)
-    if mentions_of(draft) == mentions_of(example) {
-      effort = left
-      return example
-    }
-
-    // Another move will do, since which twin gets an odd unit depends on the goods before it.
-    var retry = Search<G>(search.property, search.allowances, [])
-    subject = draft.effects[draft.subject].name
-    checked = as_offered(draft, search, edit audit, rule, value).0
-      else retry.find(edit audit, draft.before, rule, value, who => who.name == subject)
-    if checked is some(found) {
-      (sample, effort) = (drafted, left)
-      return found
-    }
-  }
-
-  sift(example, edit sample, sieve, false, search, edit audit, rule, value, edit effort)
-}
-
-// Repeats the example's own change with fewer goods, which takes one trial and not a whole search.
-// A draft may end with a change that the claimant couldn't make.
-fn sift<G: Goods, R: Request, E>(
-  take example: Example<G, R>,
-  edit sample: Situation<G, R>,
-  take sieve: Sieve,
-  is_draft: Bool,
-  search: Search<G>,
-  edit audit: Audit<G, R>,
-  rule: Rule<G, R, E>,
-  value: Valuation<G, R>,
-  edit effort: Size,
-) -> Example<G, R> {
-  claim if breaks(old example, search.property, search.allowances) {
-    breaks(result, search.property, search.allowances)
-  }
-
-  claim if (old example).is_real(rule, value) {
-    result.before.comes_from(rule) and (is_draft or result.is_real(rule, value))
-  }
-
-  claim audit.follows(old audit, rule, Audit<G, R>.check returned none)
-
-  while effort > 0 and sieve.propose() is some(batch) {
-    (start, change) = batch.out_of_trial(example.before.situation, example.change) else continue
-    changed = change.applied_to(start)
-    mentions = mentions_in(start) + mentions_in(changed)
-    if not sieve.is_progress(mentions) { continue }
-
-    effort -= 1
-    before = audit.run(start, rule) else continue
-    after = audit.run(changed, rule) else continue
-    repeated = judge(change, before, after, value, search.allowances) else continue
-    if is_draft or not change.needs_an_offer() {
-      example = repeated
-    } else {
-      (found, cost) = as_offered(repeated, search, edit audit, rule, value)
-      effort -= min(cost, effort)
-      example = found else continue
-    }
-
-    // Only these examples may start from another order or supply than the sample's.
-    sample = if change is :reorder(_) | :enlarge(_) { batch.out_of(sample) } else { start }
-    sieve.accept(mentions)
-  }
-
-  example
-}
-
-// Makes the draft again with a lie or a split that's really on offer, if there's one like its own.
-// It also returns the effort that that took.
-fn as_offered<G: Goods, R: Request, E>(
-  draft: Example<G, R>,
-  search: Search<G>,
-  edit audit: Audit<G, R>,
-  rule: Rule<G, R, E>,
-  value: Valuation<G, R>,
-) -> (Example<G, R>?, Int) {
-  claim if result.0 is some(found) {
-    breaks(found, search.property, search.allowances)
-      and if draft.before.comes_from(rule) { found.is_real(rule, value) }
-  }
-
-  claim audit.follows(old audit, rule, Audit<G, R>.check returned none)
-
-  (before, sought) = (draft.before, draft.change.printed_requests())
-  var cost = cost_of_listing(draft)
-  for change in moves(search.property, draft.subject, before.situation) {
-    // A request needn't have `==`, so they're compared as they're printed.
-    if change.printed_requests() != sought { continue }
-
-    cost += 1
-    after = audit.run(change.applied_to(before.situation), rule) else continue
-    found = judge(change, before, after, value, search.allowances) else continue
-    return (found, cost)
-  }
-
-  (none, cost)
+  own = @sample.supply
+  shown = [@example.before.situation.supply, @example.after.situation.supply]
+  @extras = added_supplies(shown, own, own.growth_paths(@sample.wanted_goods()))
 }
 
 // A claimant's lies or splits are all listed, however few of them are tried. With many goods that's
@@ -219,10 +150,16 @@ fn cost_of_listing<G: Goods, R: Request>(example: Example<G, R>) -> Int {
   max(example.before.situation.wanted_goods().size - many_goods, 0)
 }
 
-fn mentions_of<G: Goods, R: Request>(example: Example<G, R>) -> List<Text> {
-  mentions_in(example.before.situation) + mentions_in(example.after.situation)
+fn involved_in<G: Goods, R>(example: Example<G, R>) -> List<Text> {
+  var names: List<Text> = [example.effects[example.subject].name]
+  if example.change is :compare(_, other) | :leave(other) {
+    names.push(example.effects[other].name)
+  }
+
+  names
 }
 
+// Has the stages of `shrink_example`, but tries each smaller situation just once.
 pub fn shrink_impossible<G: Goods, R: Request, E>(
   take impossible: Impossible<G, R>,
   edit audit: Audit<G, R>,
@@ -231,12 +168,12 @@ pub fn shrink_impossible<G: Goods, R: Request, E>(
 ) -> Impossible<G, R> {
   claim if (old impossible).is_real(rule) { result.is_real(rule) }
 
-  var left = effort
-  impossible = sift_impossible(impossible, few_goods, edit audit, rule, edit left)
+  var sifting = Effort(effort)
+  impossible = sift_impossible(impossible, few_goods, edit audit, rule, edit sifting)
 
-  var shrinker = Shrinker.new(impossible.situation, [])
-  for _ in 0..left {
-    smaller = shrinker.propose() else break
+  var shrinker = Shrinker.new(impossible.situation, []), searching = copy sifting
+  while not searching.is_spent() and shrinker.propose() is some(smaller) {
+    searching.spend(1)
     found = audit.seek_impossible(smaller, rule) else continue
     if is_same_kind(found.flaw, impossible.flaw) {
       shrinker.accept(found.situation, [])
@@ -244,7 +181,7 @@ pub fn shrink_impossible<G: Goods, R: Request, E>(
     }
   }
 
-  sift_impossible(impossible, 1, edit audit, rule, edit left)
+  sift_impossible(impossible, 1, edit audit, rule, edit sifting)
 }
 
 fn sift_impossible<G: Goods, R: Request, E>(
@@ -252,17 +189,17 @@ fn sift_impossible<G: Goods, R: Request, E>(
   fewest: Size,
   edit audit: Audit<G, R>,
   rule: Rule<G, R, E>,
-  edit effort: Size,
+  edit effort: Effort,
 ) -> Impossible<G, R> {
   claim if (old impossible).is_real(rule) { result.is_real(rule) }
 
   var sieve = Sieve.new(mentions_in(impossible.situation), fewest)
-  while effort > 0 and sieve.propose() is some(batch) {
+  while not effort.is_spent() and sieve.propose() is some(batch) {
     smaller = batch.out_of(impossible.situation)
     mentions = mentions_in(smaller)
     if not sieve.is_progress(mentions) { continue }
 
-    effort -= 1
+    effort.spend(1)
     found = audit.seek_impossible(smaller, rule) else continue
     if is_same_kind(found.flaw, impossible.flaw) {
       sieve.accept(mentions)
@@ -271,15 +208,6 @@ fn sift_impossible<G: Goods, R: Request, E>(
   }
 
   impossible
-}
-
-fn involved_in<G: Goods, R>(example: Example<G, R>) -> List<Text> {
-  var names: List<Text> = [example.effects[example.subject].name]
-  if example.change is :compare(_, other) | :leave(other) {
-    names.push(example.effects[other].name)
-  }
-
-  names
 }
 
 table is_same_kind(first: Flaw, second: Flaw) -> Bool {
