@@ -119,11 +119,12 @@ fn Shrinking.next_draft<G: Goods, R: Request, E>(
   value: Valuation<G, R>,
 ) -> Draft<G, R>? {
   claim identical(self, Shrinking { ..old self, effort: @effort })
-  claim if result is some(draft) {
+  claim if result is some(draft) and breaks(@example, @property, @allowances) {
+    breaks(draft.example, @property, @allowances)
+  }
+
+  claim if result is some(draft) and is_real_if_offered(@example, rule, value) {
     is_real_if_offered(draft.example, rule, value)
-      and if breaks(@example, @property, @allowances) {
-        breaks(draft.example, @property, @allowances)
-      }
   }
 
   claim audit.follows(old audit, rule, Audit<G, R>.check returned none)
