@@ -1,8 +1,8 @@
 // Which lies are tried, on either side of the limit for many goods.
 
 import random
-import /tests/days { days }
-import /tests/plain { Kind, Numbers, range }
+import /tests/helpers/quotas { days }
+import /tests/helpers/plain { Kind, Numbers, range }
 import ./bundle { Bundle }
 import ./ranking { Ranking }
 

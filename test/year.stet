@@ -1,15 +1,10 @@
 // Probes a year of days, and checks that the wait for a small example is in line with the effort.
 
-import paradoxes { Bundle, Claimant, Options, Situation, Verdict, probe }
-
-type Year = Situation<Bundle, Bundle>
-
-fn daily(hours: Int) -> Bundle {
-  Bundle { amounts: Map.of(List.filled_by(365, at => "d{at + 1}"), day => (day, hours)) }
-}
+import paradoxes { Bundle, Options, Situation, Verdict, probe }
+import /tests/helpers/quotas { Quotas, amount_used, daily }
 
 // Meets requests in list order, day by day, up to a cap for each claimant.
-fn capped(year: Year, cap: Int) -> List<Bundle> {
+fn capped(year: Quotas, cap: Int) -> List<Bundle> {
   var left = year.supply
   year.claimants.map(who => {
     var share = Bundle {}, room = cap
@@ -25,14 +20,10 @@ fn capped(year: Year, cap: Int) -> List<Bundle> {
   })
 }
 
-fn hours_used(who: Claimant<Bundle>, share: Bundle) -> Int {
-  share.amounts.map((day, hours) => min(hours, who.request.amount(day))).sum()
-}
-
 fn verdict_on_splitting(cap: Int, effort: Size) -> Verdict<Bundle, Bundle> {
-  sample = Situation(daily(16), [("Ann", daily(8)), ("Bo", daily(8))])
+  sample = Situation(daily(365, 16), [("Ann", daily(365, 8)), ("Bo", daily(365, 8))])
   options = Options { properties: [:no_gain_from_splitting], shrink_effort: effort }
-  probe(year => capped(year, cap), [sample], hours_used, options).verdict(:no_gain_from_splitting)
+  probe(year => capped(year, cap), [sample], amount_used, options).verdict(:no_gain_from_splitting)
 }
 
 fn shrinks_in_time(effort: Size, limit: Duration) -> Bool {

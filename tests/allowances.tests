@@ -1,7 +1,9 @@
 // An allowance excuses sizes up to and including it, for its own property alone.
 
 import paradoxes { Allowances, Amount, Options, Property, Scorecard, probe }
-import ./rules { all_or_nothing, budget, city, first_example, in_cents, tapering, up_to_request }
+import ./helpers/rules {
+  all_or_nothing, budget, city, first_example, in_cents, tapering, up_to_request,
+}
 
 fn city_card(allowances: Allowances) -> Scorecard<Int, Int> {
   probe(in_cents, [city()], up_to_request, Options { allowances })

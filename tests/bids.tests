@@ -1,7 +1,7 @@
 // Requests of the user's own that hold a bundle, and have limits that a bundle hasn't.
 
 import paradoxes { Bundle, Claimant, Options, Request, Situation, Verdict, probe }
-import ./days { Quotas, amount_used, daily, days_in, up_to_equal_parts }
+import ./helpers/quotas { Quotas, amount_used, daily, days_in, shifts, units, up_to_equal_parts }
 
 // It varies just as its bundle does, but has to ask for at least 4 in all.
 data Bid { wants: Bundle }
@@ -16,7 +16,7 @@ Bid is Request {
   }
 
   fn simpler(self) -> List<Bid> { @wants.simpler().map(wants => Bid { wants }) }
-  fn is_valid(self) -> Bool { @wants.is_valid() and total(@wants) >= 4 }
+  fn is_valid(self) -> Bool { @wants.is_valid() and units(@wants) >= 4 }
   fn named_goods(self) -> List<Text> { @wants.named_goods() }
 
   fn also_asking_for(self, good: Str) -> List<Bid> {
@@ -25,9 +25,6 @@ Bid is Request {
 
   fn without_goods(self, goods: Set<Text>) -> Bid { Bid { wants: @wants.without_goods(goods) } }
 }
-
-fn total(bundle: Bundle) -> Int { bundle.amounts.values().sum() }
-fn shifts(early: Int, late: Int) -> Bundle { Bundle([("early", early), ("late", late)]) }
 
 fn quotas_of<R>(week: Situation<Bundle, R>, wants: fn(R) -> Bundle) -> Quotas {
   claimants = week.claimants.map(who => Claimant { name: who.name, request: wants(who.request) })
@@ -43,7 +40,7 @@ test "a bid for at least 4 is never split into smaller ones" {
   [trusting, strict] = [false, true].map(
     is_strict => probe(
       week => {
-        if is_strict and week.claimants.any(who => total(who.request.wants) < 4) {
+        if is_strict and week.claimants.any(who => units(who.request.wants) < 4) {
           panic("a bid isn't valid")
         }
 
@@ -57,7 +54,7 @@ test "a bid for at least 4 is never split into smaller ones" {
 
   :broken(example) = trusting.findings[0].verdict else panic("a twin gets a part of their own")
   for outcome in [example.before, example.after] {
-    expect outcome.situation.claimants.all(who => total(who.request.wants) >= 4)
+    expect outcome.situation.claimants.all(who => units(who.request.wants) >= 4)
   }
 
   expect "{strict}" == "{trusting}"
@@ -86,7 +83,7 @@ Spread is Request {
 }
 
 fn Spread.with_same_total(self, lies: [Bundle]) -> List<Spread> {
-  lies.filter(lie => total(lie) == total(@wants)).map(wants => Spread { wants })
+  lies.filter(lie => units(lie) == units(@wants)).map(wants => Spread { wants })
 }
 
 // Shares out each good in proportion to the requests for it, even if it isn't scarce.
@@ -119,7 +116,7 @@ test "staff who can only move their shifts are never shown asking for more of th
 
   :broken(example) = verdict_on_lying(sample) else panic("moving shifts to early pays")
   :lie(liar, lie) = example.change else panic("it's a lie")
-  expect total(lie.wants) == total(example.before.situation.claimants[liar].request.wants)
+  expect units(lie.wants) == units(example.before.situation.claimants[liar].request.wants)
   expect verdict_on_lying(example.before.situation) is :broken(_)
 }
 
@@ -131,6 +128,6 @@ test "among many days, just the two that such a lie needs stay" {
 
   :broken(example) = verdict_on_lying(sample) else panic("moving shifts to d1 pays")
   :lie(liar, lie) = example.change else panic("it's a lie")
-  expect total(lie.wants) == total(example.before.situation.claimants[liar].request.wants)
+  expect units(lie.wants) == units(example.before.situation.claimants[liar].request.wants)
   expect days_in("{example}").size == 2
 }

@@ -3,12 +3,12 @@
 import paradoxes {
   Allowances, Amount, Bundle, Example, Magnitude, Options, Reading, Scorecard, Situation, probe,
 }
-import ./days { alike, days_in }
-import ./plain { largest_losses, tried_supplies }
-import ./rules {
+import ./helpers/clusters { machine, runs, whole_jobs }
+import ./helpers/plain { largest_losses, tried_supplies }
+import ./helpers/quotas { alike, days_in, with_days }
+import ./helpers/rules {
   Budget, Refused, budget, first_come, first_example, in_cents, more_is_better, only, up_to_request,
 }
-import ./supplies { machine, runs, whole_jobs, with_days }
 
 fn seats() -> Budget { budget(11, [6, 6, 2]) }
 fn pool(supply: Int = 100) -> Budget { budget(supply, [40, 1_000]) }

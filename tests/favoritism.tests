@@ -1,5 +1,5 @@
 import paradoxes { Allowances, Amount, Options, probe }
-import ./rules {
+import ./helpers/rules {
   Budget, budget, equal_parts, first_come, first_example, largest_remainders, more_is_better, only,
 }
 

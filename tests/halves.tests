@@ -1,7 +1,7 @@
 // A twin is tried with half of a bundle, even if it has only 1 of each good.
 
 import paradoxes { Allowances, Bundle, Options, Request, Scorecard, probe }
-import ./days { alike, amount_used, daily, days, take_turns }
+import ./helpers/quotas { alike, amount_used, daily, days, take_turns }
 
 fn probe_month(allowance: Size) -> Scorecard<Bundle, Bundle> {
   probe(take_turns, [alike(daily(30, 1), 2, daily(30, 1))], amount_used, Options {

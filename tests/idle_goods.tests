@@ -4,12 +4,12 @@ import paradoxes { Claimant, Example, Options, Request, Situation, probe }
 import random
 import /src/bundle { Bundle }
 import /src/ranking { Ranking }
-import ./days { alike, amount_used, daily, days, days_in, in_proportion }
-import ./erratic { Scene, World }
-import ./plain { Numbered, Numbers }
-import ./rules { Refused }
-import ./shifts { best_shift, first_choices_first }
-import ./supplies { runs, whole_jobs }
+import ./helpers/clusters { runs, whole_jobs }
+import ./helpers/erratic { Scene, World }
+import ./helpers/plain { Numbered, Numbers }
+import ./helpers/quotas { alike, amount_used, daily, days, days_in, in_proportion, with_days }
+import ./helpers/rosters { best_shift, first_choices_first }
+import ./helpers/rules { Refused }
 
 const lying = Options { properties: [:no_gain_from_lying] }
 

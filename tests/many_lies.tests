@@ -1,9 +1,9 @@
 // With more than 31 goods, fewer lies are tried, but no good is left out.
 
 import paradoxes { Bundle, Options, Ranking, Request, Situation, probe }
-import ./days { alike, amount_used, daily, days, up_to_equal_parts }
-import ./plain { Kind, range }
-import ./shifts { best_shift, pick_in_turn, volunteers_first }
+import ./helpers/plain { Kind, range }
+import ./helpers/quotas { alike, amount_used, daily, days, up_to_equal_parts }
+import ./helpers/rosters { best_shift, pick_in_turn, volunteers_first }
 
 const lying = Options { properties: [:no_gain_from_lying] }
 

@@ -3,14 +3,10 @@
 import paradoxes {
   Allowances, Magnitude, Measurement, Options, Property, Reading, Scorecard, Situation, probe,
 }
-import ./rules {
-  Budget, Refused, all_or_nothing, as_requested, budget, city, first_come, in_cents, only, tapering,
-  up_to_request,
-}
-import ./supplies { machine, runs, whole_jobs }
-
-pub fn measuring(property: Property, allowances: Allowances = Allowances {}) -> Options {
-  Options { properties: [property], allowances, measure: true }
+import ./helpers/clusters { machine, runs, whole_jobs }
+import ./helpers/rules {
+  Refused, all_or_nothing, as_requested, budget, city, first_come, in_cents, measuring, only,
+  servers, tapering, up_to_request, yields_to_the_loudest,
 }
 
 fn measured(card: Scorecard<Int, Int>) -> Measurement<Int, Int> {
@@ -104,16 +100,6 @@ test "nor has a sample whose trials were all skipped, or whose own allocation is
   expect measured(card).samples == [Reading {}, Reading { skipped: 2 }]
   expect measured(card).largest() is none and card.findings[0].verdict is :untested
 }
-
-// Shares in proportion, but grants everything if anyone asks for more than 500.
-pub fn yields_to_the_loudest(situation: Budget) -> List<Int> {
-  requests = as_requested(situation)
-  total = requests.sum()
-  if total <= situation.supply or requests.any(request => request > 500) { return requests }
-  requests.map(request => request * situation.supply / total)
-}
-
-pub fn servers() -> Budget { Situation(100, [("Search", 90), ("Mail", 60), ("Wiki", 15)]) }
 
 test "an impossible allocation that only measuring meets is reported, and gives no size" {
   var options = only(:no_gain_from_lying)

@@ -7,11 +7,11 @@ import paradoxes {
   Request, Scorecard, Situation, Verdict, WorstCase, probe,
 }
 import /src/goods { Goods }
-import ./erratic { Scene, World }
-import ./plain {
+import ./helpers/erratic { Scene, World }
+import ./helpers/plain {
   Numbered, Numbers, bundle_size, largest_losses, permutations, range, tried_supplies,
 }
-import ./rules { Refused }
+import ./helpers/rules { Refused }
 
 port Witness {
   saw(scene: Scene) pure

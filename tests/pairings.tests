@@ -1,10 +1,8 @@
 // The type of the goods and the type of the requests are chosen separately.
 
-import paradoxes { Bundle, Magnitude, Options, Scorecard, Situation, probe }
-import ./rules { budget, first_come }
-
-fn units(bundle: Bundle) -> Int { bundle.amounts.values().sum() }
-fn shifts(early: Int, late: Int) -> Bundle { Bundle([("early", early), ("late", late)]) }
+import paradoxes { Bundle, Options, Situation, probe }
+import ./helpers/quotas { shifts, units }
+import ./helpers/rules { budget, first_come }
 
 fn totals_in_order(situation: Situation<Int, Bundle>) -> List<Int> {
   first_come(budget(situation.supply, situation.claimants.map(who => units(who.request))))

@@ -3,7 +3,8 @@
 
 import paradoxes { Bundle, Change, Claimant, Options, Request, Scorecard, Situation, probe }
 import random
-import ./days { Quotas, amount_used, days, in_proportion, up_to_equal_parts }
+import ./helpers/quotas { Quotas, amount_used, days, in_proportion, up_to_equal_parts }
+import ./helpers/rules { equal_parts }
 
 // It varies as its bundle does, but its seed makes one bundle in three invalid, and withholds one
 // lie or split in three. Which lies those are depends on the rivals too.

@@ -1,5 +1,5 @@
 import paradoxes { BadSamples, Options, Situation, probe }
-import ./rules {
+import ./helpers/rules {
   Budget, Refused, all_or_nothing, as_requested, budget, equal_parts, first_come, first_example,
   largest_remainders, more_is_better, only, up_to_request,
 }

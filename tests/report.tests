@@ -1,8 +1,7 @@
 import paradoxes { Allowances, Bundle, Options, Situation, probe }
-import ./measuring { measuring, servers, yields_to_the_loudest }
-import ./rules {
-  as_requested, budget, city, in_cents, equal_parts, first_come, first_example, largest_remainders,
-  more_is_better, only, up_to_request,
+import ./helpers/rules {
+  as_requested, budget, city, equal_parts, first_come, first_example, in_cents, largest_remainders,
+  measuring, more_is_better, only, servers, up_to_request, yields_to_the_loudest,
 }
 
 test "a scorecard lists the verdicts, and then the examples" {

@@ -1,9 +1,9 @@
-// Rules that divide several goods.
+// Probes of rules that divide several goods.
 
-import paradoxes { Bundle, Claimant, Options, Ranking, Situation, probe }
-import ./rules { only }
-
-pub type Roster = Situation<Bundle, Ranking>
+import paradoxes { Bundle, Options, Ranking, Situation, probe }
+import ./helpers/clusters { fits }
+import ./helpers/rosters { Roster, best_shift, first_choices_first, pick_in_turn, volunteers_first }
+import ./helpers/rules { only }
 
 fn roster() -> Roster {
   Situation(Bundle([("early", 1), ("late", 1), ("night", 1)]), [
@@ -11,40 +11,6 @@ fn roster() -> Roster {
     ("Bo", Ranking(["early", "late", "night"])),
     ("Cy", Ranking(["late", "early", "night"])),
   ])
-}
-
-// Nobody can work more than one shift, so a share is worth its best.
-pub fn best_shift(claimant: Claimant<Ranking>, share: Bundle) -> Int {
-  rank = claimant.request.goods.find_where(shift => share.amount(shift) > 0) else return 0
-  claimant.request.goods.size - rank
-}
-
-// Serial dictatorship.
-pub fn pick_in_turn(situation: Roster) -> List<Bundle> {
-  var left = situation.supply, shares = situation.claimants.map(_ => Bundle {})
-  for at, claimant in situation.claimants {
-    shift = claimant.request.goods.first_where(wanted => left.amount(wanted) > 0) else continue
-    left.add(shift, -1)
-    shares[at].add(shift, 1)
-  }
-
-  shares
-}
-
-// The Boston mechanism.
-pub fn first_choices_first(situation: Roster) -> List<Bundle> {
-  var left = situation.supply, shares = situation.claimants.map(_ => Bundle {})
-  for round in 0..situation.supply.amounts.size {
-    for at, claimant in situation.claimants {
-      shift = claimant.request.goods.get(round) else continue
-      if shares[at].goods().is_empty() and left.amount(shift) > 0 {
-        left.add(shift, -1)
-        shares[at].add(shift, 1)
-      }
-    }
-  }
-
-  shares
 }
 
 test "picking in turn favors the front of the list, but is safe from lies and from growth" {
@@ -129,13 +95,6 @@ test "a negative amount in a supply or a request is rejected, and so is a good t
   expect probe(pick_in_turn, [roster(), twice], best_shift) fails :invalid_request(1, "Cy")
 }
 
-// Whoever is willing to work this shift picks first.
-pub fn volunteers_first(situation: Roster, shift: Str) -> List<Bundle> {
-  queue = situation.claimants.sorted_by(claimant => not claimant.request.goods.has(shift))
-  shares = pick_in_turn(Roster { ..situation, claimants: queue })
-  situation.claimants.map(claimant => shares[queue.find(claimant) else panic("everyone queues")])
-}
-
 test "a lie can ask for a good that nobody wants" {
   days = Ranking(["early", "late"])
   sample = Situation(roster().supply, [("Ann", days), ("Bo", days)])
@@ -148,10 +107,7 @@ test "a lie can ask for a good that nobody wants" {
 // Runs the first job that can have all that it asks for.
 fn first_that_fits(situation: Situation<Bundle, Bundle>) -> List<Bundle> {
   var shares = situation.claimants.map(_ => Bundle {})
-  winner = situation.claimants.find_where(job => {
-    job.request.amounts.all((good, amount) => amount <= situation.supply.amount(good))
-  })
-
+  winner = situation.claimants.find_where(job => fits(job.request, situation.supply))
   if winner is some(at) { shares[at] = situation.claimants[at].request }
   shares
 }

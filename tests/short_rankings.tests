@@ -1,8 +1,8 @@
 // A lie never empties a ranking, or replaces one of its goods with another.
 
 import paradoxes { Bundle, Claimant, Options, Ranking, Situation, probe }
-import ./rules { Refused }
-import ./shifts { Roster, best_shift, first_choices_first, pick_in_turn }
+import ./helpers/rosters { Roster, best_shift, first_choices_first, pick_in_turn }
+import ./helpers/rules { Refused }
 
 const lying = Options { properties: [:no_gain_from_lying] }
 

@@ -1,5 +1,5 @@
 import paradoxes { Claimant, Options, Property, Request, Situation, probe }
-import ./rules {
+import ./helpers/rules {
   Budget, Refused, as_requested, budget, first_come, first_example, largest_remainders,
   more_is_better, up_to_request,
 }

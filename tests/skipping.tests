@@ -1,7 +1,7 @@
 // A situation that can't be judged mustn't hide what comes after it, or go unreported.
 
 import paradoxes { Options, Property, probe }
-import ./rules {
+import ./helpers/rules {
   Budget, Refused, budget, equal_parts, first_come, first_example, more_is_better, only,
 }
 

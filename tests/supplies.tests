@@ -2,34 +2,11 @@
 
 import paradoxes { Allowances, Bundle, Claimant, Example, Options, Situation, Verdict, probe }
 import random
-import ./days { days, days_in }
-import ./erratic { random_extras }
-import ./plain { Numbered, Numbers, bundle_size, has_loss, tried_supplies }
-import ./rules { Refused, only }
-
-type Cluster = Situation<Bundle, Bundle>
-
-fn fits(request: Bundle, room: Bundle) -> Bool {
-  request.amounts.all((good, amount) => amount <= room.amount(good))
-}
-
-// Runs the jobs in list order, each with its whole request if that fits.
-pub fn whole_jobs(cluster: Cluster) -> List<Bundle> {
-  var left = cluster.supply, shares = cluster.claimants.map(_ => Bundle {})
-  for at, job in cluster.claimants {
-    if not fits(job.request, left) { continue }
-    shares[at] = job.request
-    for good, amount in job.request.amounts { left.add(good, -amount) }
-  }
-
-  shares
-}
-
-pub fn runs(job: Claimant<Bundle>, share: Bundle) -> Int {
-  if fits(job.request, share) { 1 } else { 0 }
-}
-
-pub fn machine(cores: Int, disks: Int) -> Bundle { Bundle([("cores", cores), ("disks", disks)]) }
+import ./helpers/clusters { Cluster, machine, runs, whole_jobs }
+import ./helpers/erratic { random_extras }
+import ./helpers/plain { Numbered, Numbers, bundle_size, has_loss, tried_supplies }
+import ./helpers/quotas { days_in, with_days }
+import ./helpers/rules { Refused, only }
 
 fn verdict_for(video: Bundle, mail: Bundle) -> Verdict<Bundle, Bundle> {
   sample = Situation(machine(2, 2), [("Video", video), ("Mail", mail)])
@@ -76,11 +53,6 @@ test "a loss between two series is shown without the goods that play no part in 
   card = probe(whole_jobs, [sample], runs, Options { properties: [:no_loss_from_more] })
   :broken(example) = card.verdict(:no_loss_from_more) else panic("Mail loses")
   expect days_in("{example}").is_empty() and values_of(example) == [(0, 1), (1, 0)]
-}
-
-pub fn with_days(take bundle: Bundle, amount: Int) -> Bundle {
-  for day in days(20) { bundle.add(day, amount) }
-  bundle
 }
 
 test "it survives just if nobody loses between a judged supply and a larger one" (seed: u32) {

@@ -2,7 +2,7 @@
 // another request as the truth.
 
 import paradoxes { Claimant, Options, Situation, probe }
-import ./rules {
+import ./helpers/rules {
   Budget, budget, first_come, first_example, in_cents, more_is_better, up_to_request,
 }
 

@@ -2,7 +2,7 @@
 // hasn't.
 
 import paradoxes { Claimant, Options, Request, Situation, probe }
-import ./rules { only }
+import ./helpers/rules { only }
 
 data Bid { hours: Int, least: Int = 4, most: Int = 40 }
 

@@ -1,7 +1,7 @@
 // The lies and splits of each built-in request are exactly those of the plain definitions.
 
 import paradoxes { Bundle, Ranking, Request }
-import ./plain { Kind, Numbered, Numbers, range }
+import ./helpers/plain { Kind, Numbered, Numbers, range }
 
 type Modest = Int where 0 <= it <= 300
 type Good = Int where 0 <= it <= 6

@@ -1,9 +1,9 @@
 // A worst case is the largest paradox of a property, as it was found on the sample.
 
 import paradoxes { Allowances, Options, Property, Scorecard, WorstCase, probe }
-import ./measuring { measuring, servers, yields_to_the_loudest }
-import ./rules {
-  all_or_nothing, budget, city, first_come, first_example, in_cents, tapering, up_to_request,
+import ./helpers/rules {
+  all_or_nothing, budget, city, first_come, first_example, in_cents, measuring, servers, tapering,
+  up_to_request, yields_to_the_loudest,
 }
 
 fn worst_of(card: Scorecard<Int, Int>) -> WorstCase<Int, Int> {

@@ -1,9 +1,10 @@
 // A worst case is printed in at most 6 lines of 120 characters.
 
 import paradoxes { Allowances, Bundle, Claimant, Options, Situation, probe }
-import ./days { alike, amount_used, daily, days, in_proportion }
-import ./measuring { measuring }
-import ./rules { all_or_nothing, budget, city, first_come, in_cents, tapering, up_to_request }
+import ./helpers/quotas { alike, amount_used, daily, days, in_proportion }
+import ./helpers/rules {
+  all_or_nothing, budget, city, first_come, in_cents, measuring, tapering, up_to_request,
+}
 
 // Returns the worst cases of a printed scorecard, and checks that they keep to the limit.
 fn worst_cases(text: Str) -> List<Text> {

@@ -1,6 +1,6 @@
-// Well-known rules and valuations for the other tests to probe.
+// Rules, valuations and samples for a supply of one good.
 
-import paradoxes { Claimant, Example, Options, Property, Scorecard, Situation }
+import paradoxes { Allowances, Claimant, Example, Options, Property, Scorecard, Situation }
 
 pub type Budget = Situation<Int, Int>
 
@@ -17,8 +17,14 @@ pub fn city() -> Budget {
   Situation(120_000_000, [("Roads", 80_000_000), ("Schools", 55_000_000), ("Parks", 22_000_000)])
 }
 
+pub fn servers() -> Budget { Situation(100, [("Search", 90), ("Mail", 60), ("Wiki", 15)]) }
+
 // Examples are left as they were found, so that a test can compare them with its sample.
 pub fn only(property: Property) -> Options { Options { properties: [property], shrink_effort: 0 } }
+
+pub fn measuring(property: Property, allowances: Allowances = Allowances {}) -> Options {
+  Options { properties: [property], allowances, measure: true }
+}
 
 pub fn first_example(card: Scorecard<Int, Int>) -> Example<Int, Int> {
   :broken(example) = card.findings[0].verdict else panic("the property wasn't broken")
@@ -80,9 +86,16 @@ pub fn largest_remainders(situation: Budget) -> List<Int> {
   if total == 0 { fail Refused {} }
 
   var shares = requests.map(request => request * situation.supply / total)
-  queue = List
-    .filled_by(requests.size, at => at)
-    .sorted_by(at => -(requests[at] * situation.supply % total))
+  var queue = List.filled_by(requests.size, at => at)
+  queue.sort_by_int(at => -(requests[at] * situation.supply % total))
   for at in queue.first_items(situation.supply - shares.sum()) { shares[at] += 1 }
   shares
+}
+
+// Shares in proportion, but grants everything if anyone asks for more than 500.
+pub fn yields_to_the_loudest(situation: Budget) -> List<Int> {
+  requests = as_requested(situation)
+  total = requests.sum()
+  if total <= situation.supply or requests.any(request => request > 500) { return requests }
+  requests.map(request => request * situation.supply / total)
 }

@@ -1,13 +1,22 @@
-// Samples with many goods, which are named d1, d2 and so on.
+// Rules, valuations and samples for bundles. Where there are many goods, they're days that are
+// named d1, d2 and so on.
 
 import paradoxes { Bundle, Claimant, Situation }
 
 pub type Quotas = Situation<Bundle, Bundle>
 
+pub fn shifts(early: Int, late: Int) -> Bundle { Bundle([("early", early), ("late", late)]) }
+pub fn units(bundle: Bundle) -> Int { bundle.amounts.values().sum() }
+
 pub fn days(count: Size) -> List<Text> { List.filled_by(count, at => "d{at + 1}") }
 
 pub fn daily(count: Size, amount: Int) -> Bundle {
   Bundle { amounts: Map.of(days(count), day => (day, amount)) }
+}
+
+pub fn with_days(take bundle: Bundle, amount: Int) -> Bundle {
+  for day in days(20) { bundle.add(day, amount) }
+  bundle
 }
 
 // Makes a situation in which everyone has the same request.
