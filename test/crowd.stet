@@ -1,6 +1,7 @@
 // Probes rules on a large sample, and checks that their examples still come out small.
 
 import paradoxes { Allowances, Claimant, Options, Property, Scorecard, Situation, probe }
+import /tests/helpers/options { only }
 import /tests/helpers/rules { all_or_nothing, equal_parts, in_cents, up_to_request }
 
 const crowd = 1_000
@@ -18,22 +19,17 @@ fn breaks_only(card: Scorecard<Int, Int>, expected: [Property]) -> Bool {
 // Half of the extra supplies are cuts, and none of them is among the 150 usual ones.
 fn survives_many_supplies(samples: [Situation<Int, Int>]) -> Bool {
   extras = List.filled_by(1_000, at => 777 + at * 200_000)
-  card =
-    probe(equal_parts, samples, up_to_request, Options { properties: [:no_loss_from_more] }, extras)
+  card = probe(equal_parts, samples, up_to_request, only(:no_loss_from_more), extras)
   Console.print("{card}\n")
   card.verdict(:no_loss_from_more) is :survived(1_150)
 }
 
-fn claimants_in_a_lie(samples: [Situation<Int, Int>], shrink_effort: Size) -> Size? {
-  options = Options {
-    properties: [:no_gain_from_lying],
-    allowances: Allowances { lying: 1 },
-    shrink_effort,
-  }
+fn claimants_in_a_lie(samples: [Situation<Int, Int>], effort: Size) -> Size? {
+  options = only(:no_gain_from_lying, allowance: 1, effort: effort)
 
   card = probe(all_or_nothing, samples, up_to_request, options)
   :broken(example) = card.verdict(:no_gain_from_lying) else return none
-  Console.print("With an effort of {shrink_effort}, a lie has {example.effects.size} claimants.")
+  Console.print("With an effort of {effort}, a lie has {example.effects.size} claimants.")
   example.effects.size
 }
 

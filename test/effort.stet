@@ -2,7 +2,8 @@
 // their moves are offered, the wait has to be in line with the effort. It's measured against
 // ordinary trials of the same size, so it doesn't depend on the machine.
 
-import paradoxes { Bundle, Claimant, Options, Property, Request, Situation, Verdict, probe }
+import paradoxes { Bundle, Claimant, Property, Request, Situation, Verdict, probe }
+import /tests/helpers/options { only }
 
 const effort = 1_000
 
@@ -66,7 +67,7 @@ fn Case.timed(self, shrink_effort: Size) -> (Verdict<Bundle, Bid>, Duration) {
     year => within_cap(year, open, @cap),
     [Situation(daily(14), [("Ann", bid), ("Bo", bid)])],
     hours_used,
-    Options { properties: [@property], shrink_effort },
+    only(@property, effort: shrink_effort),
   )
 
   (card.verdict(@property), Clock.monotonic() - began)

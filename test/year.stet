@@ -1,6 +1,7 @@
 // Probes a year of days, and checks that the wait for a small example is in line with the effort.
 
 import paradoxes { Bundle, Options, Situation, Verdict, probe }
+import /tests/helpers/options { only }
 import /tests/helpers/quotas { Quotas, amount_used, daily }
 
 // Meets requests in list order, day by day, up to a cap for each claimant.
@@ -22,7 +23,7 @@ fn capped(year: Quotas, cap: Int) -> List<Bundle> {
 
 fn verdict_on_splitting(cap: Int, effort: Size) -> Verdict<Bundle, Bundle> {
   sample = Situation(daily(365, 16), [("Ann", daily(365, 8)), ("Bo", daily(365, 8))])
-  options = Options { properties: [:no_gain_from_splitting], shrink_effort: effort }
+  options = only(:no_gain_from_splitting, effort: effort)
   probe(year => capped(year, cap), [sample], amount_used, options).verdict(:no_gain_from_splitting)
 }
 

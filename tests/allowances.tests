@@ -1,6 +1,7 @@
 // An allowance excuses sizes up to and including it, for its own property alone.
 
-import paradoxes { Allowances, Amount, Options, Property, Scorecard, probe }
+import paradoxes { Allowances, Options, Property, Scorecard, probe }
+import ./helpers/options { only }
 import ./helpers/rules {
   all_or_nothing, budget, city, first_example, in_cents, tapering, up_to_request,
 }
@@ -34,21 +35,18 @@ test "a small example still exceeds its allowance" {
 
 test "a loss from a departure is excused up to its allowance" {
   (departure, survives) = each((3, false), (4, true))
-  options = Options { properties: [:no_loss_from_departure], allowances: Allowances { departure } }
+  options = only(:no_loss_from_departure, allowance: departure)
   card = probe(all_or_nothing, [budget(10, [5]), budget(10, [6, 8, 4])], up_to_request, options)
   verdict = card.verdict(:no_loss_from_departure)
   expect if survives { verdict is :survived(3) } else { verdict is :broken(_) }
 }
 
-fn allowing_a_loss_of(more_supply: Amount) -> Options {
-  Options { properties: [:no_loss_from_more], allowances: Allowances { more_supply } }
-}
-
 test "small losses from more supply add up, though each step is within the allowance" {
   samples = [budget(10, [100, 100])]
-  example = first_example(probe(tapering, samples, up_to_request, allowing_a_loss_of(6)))
+  options = only(:no_loss_from_more, allowance: 6)
+  example = first_example(probe(tapering, samples, up_to_request, options))
   expect example.before.shares[0] == 15 and example.after.shares[0] == 8
 
-  card = probe(tapering, samples, up_to_request, allowing_a_loss_of(7))
+  card = probe(tapering, samples, up_to_request, only(:no_loss_from_more, allowance: 7))
   expect card.verdict(:no_loss_from_more) is :survived(50)
 }

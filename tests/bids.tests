@@ -1,6 +1,7 @@
 // Requests of the user's own that hold a bundle, and have limits that a bundle hasn't.
 
-import paradoxes { Bundle, Claimant, Options, Request, Situation, Verdict, probe }
+import paradoxes { Bundle, Claimant, Request, Situation, Verdict, probe }
+import ./helpers/options { only }
 import ./helpers/quotas { Quotas, amount_used, daily, days_in, shifts, units, up_to_equal_parts }
 
 // It varies just as its bundle does, but has to ask for at least 4 in all.
@@ -48,7 +49,7 @@ test "a bid for at least 4 is never split into smaller ones" {
       },
       [Situation(shifts(3, 3), [("Ann", bid), ("Bo", bid)])],
       (who, share) => shifts_used(who.name, who.request.wants, share),
-      Options { properties: [:no_gain_from_splitting] },
+      only(:no_gain_from_splitting),
     )
   ) else never
 
@@ -104,7 +105,7 @@ fn verdict_on_lying(sample: Situation<Bundle, Spread>) -> Verdict<Bundle, Spread
     always_in_proportion,
     [sample],
     (who, share) => shifts_used(who.name, who.request.wants, share),
-    Options { properties: [:no_gain_from_lying] },
+    only(:no_gain_from_lying),
   ).verdict(:no_gain_from_lying)
 }
 

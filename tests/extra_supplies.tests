@@ -1,13 +1,12 @@
 // The supplies that a user names are tried too, whether they're larger or smaller than a sample's.
 
-import paradoxes {
-  Allowances, Amount, Bundle, Example, Magnitude, Options, Reading, Scorecard, Situation, probe,
-}
+import paradoxes { Bundle, Example, Magnitude, Options, Reading, Scorecard, Situation, probe }
 import ./helpers/clusters { machine, runs, whole_jobs }
+import ./helpers/options { only }
 import ./helpers/plain { largest_losses, tried_supplies }
 import ./helpers/quotas { alike, days_in, with_days }
 import ./helpers/rules {
-  Budget, Refused, budget, first_come, first_example, in_cents, more_is_better, only, up_to_request,
+  Budget, Refused, budget, first_come, first_example, in_cents, more_is_better, up_to_request,
 }
 
 fn seats() -> Budget { budget(11, [6, 6, 2]) }
@@ -25,12 +24,9 @@ fn turns_at_500(situation: Budget) -> List<Int> {
   if situation.supply < 500 { first_come(situation) } else { last_come(situation) }
 }
 
-fn more(measure: Bool, more_supply: Amount = 0) -> Options {
-  Options { properties: [:no_loss_from_more], allowances: Allowances { more_supply }, measure }
-}
-
 fn probe_cluster(measure: Bool, extras: [Bundle]) -> Scorecard<Bundle, Bundle> {
-  probe(whole_jobs, [cluster()], (job, share) => 5 * runs(job, share), more(measure), extras)
+  options = only(:no_loss_from_more, measure: measure)
+  probe(whole_jobs, [cluster()], (job, share) => 5 * runs(job, share), options, extras)
 }
 
 fn worst_example(card: Scorecard<Int, Int>) -> Example<Int, Int> {
@@ -43,10 +39,11 @@ fn supplies_in(example: Example<Int, Int>) -> (Int, Int) {
 
 test "a team that does better after a cut loses on the way back to the sample's supply" {
   measure = each(false, true)
-  usual = probe(in_cents, [seats()], up_to_request, more(measure))
+  usual = probe(in_cents, [seats()], up_to_request, only(:no_loss_from_more, measure: measure))
   expect usual.verdict(:no_loss_from_more) is :survived(50)
 
-  card = probe(in_cents, [seats()], up_to_request, more(measure), extra_supplies: [10])
+  options = only(:no_loss_from_more, measure: measure)
+  card = probe(in_cents, [seats()], up_to_request, options, extra_supplies: [10])
   expect card.verdict(:no_loss_from_more) is :broken(_)
   if not measure { return }
 
@@ -58,10 +55,11 @@ test "a team that does better after a cut loses on the way back to the sample's 
 
 test "a loss is found at a supply that's six times as large" {
   measure = each(false, true)
-  usual = probe(turns_at_500, [pool()], up_to_request, more(measure))
+  usual = probe(turns_at_500, [pool()], up_to_request, only(:no_loss_from_more, measure: measure))
   expect usual.verdict(:no_loss_from_more) is :survived(100)
 
-  card = probe(turns_at_500, [pool()], up_to_request, more(measure), [600])
+  options = only(:no_loss_from_more, measure: measure)
+  card = probe(turns_at_500, [pool()], up_to_request, options, [600])
   expect card.verdict(:no_loss_from_more) is :broken(_)
   if not measure { return }
 
@@ -71,13 +69,15 @@ test "a loss is found at a supply that's six times as large" {
 
 test "that loss is excused up to its allowance" {
   (allowance, survives) = each((39, false), (40, true))
-  card = probe(turns_at_500, [pool()], up_to_request, more(each(false, true), allowance), [600])
+  options = only(:no_loss_from_more, allowance: allowance, measure: each(false, true))
+  card = probe(turns_at_500, [pool()], up_to_request, options, [600])
   verdict = card.verdict(:no_loss_from_more)
   expect if survives { verdict is :survived(101) } else { verdict is :broken(_) }
 }
 
 test "a supply adds no trial if it's the sample's, is tried anyway or was listed before" {
-  card = probe(turns_at_500, [pool()], up_to_request, more(each(false, true)), [300, 100, 150, 300])
+  options = only(:no_loss_from_more, measure: each(false, true))
+  card = probe(turns_at_500, [pool()], up_to_request, options, [300, 100, 150, 300])
   expect card.verdict(:no_loss_from_more) is :survived(101) and card.findings[0].skipped == 0
 }
 
@@ -91,20 +91,23 @@ fn overdraws_plenty(situation: Budget) -> List<Int> {
 }
 
 test "an extra supply that the rule refuses is skipped" {
-  card = probe(refuses_plenty, [pool()], up_to_request, more(each(false, true)), [300, 2_000])
+  options = only(:no_loss_from_more, measure: each(false, true))
+  card = probe(refuses_plenty, [pool()], up_to_request, options, [300, 2_000])
   expect card.verdict(:no_loss_from_more) is :survived(101) and card.findings[0].skipped == 1
   expect card.passed()
 }
 
 test "an extra supply that the rule overdraws is skipped, and fails the scorecard" {
-  card = probe(overdraws_plenty, [pool()], up_to_request, more(each(false, true)), [300, 2_000])
+  options = only(:no_loss_from_more, measure: each(false, true))
+  card = probe(overdraws_plenty, [pool()], up_to_request, options, [300, 2_000])
   expect card.verdict(:no_loss_from_more) is :survived(101) and card.findings[0].skipped == 1
   expect card.impossible?.flaw == :overdrawn("") and not card.passed()
 }
 
 test "getting less of a smaller supply is no paradox, and each sample counts its own trials" {
   measure = each(false, true)
-  card = probe(first_come, [pool(10), pool(100)], up_to_request, more(measure), [5, 30, 80])
+  options = only(:no_loss_from_more, measure: measure)
+  card = probe(first_come, [pool(10), pool(100)], up_to_request, options, [5, 30, 80])
   expect card.verdict(:no_loss_from_more) is :survived(155)
   if not measure { return }
 
@@ -136,7 +139,8 @@ test "a loss is found at a much larger bundle" {
 }
 
 test "a negative extra supply fails the probe, whichever properties are chosen" {
-  options = each(only(:no_loss_from_more), only(:no_envy), Options { properties: [] })
+  options =
+    each(only(:no_loss_from_more, effort: 0), only(:no_envy, effort: 0), Options { properties: [] })
   expect probe(in_cents, [seats()], up_to_request, options, [10, -1]) fails :negative_extra_supply(
     1
   )
@@ -154,7 +158,8 @@ test "a bad sample is reported before a negative extra supply, and a refused one
 
 test "a loss counts between a grown supply and an extra one" {
   // Ann has 10 of the sample's supply, and 40 once that has grown.
-  card = probe(turns_at_500, [pool(10)], up_to_request, more(true, 10), [600])
+  options = only(:no_loss_from_more, allowance: 10, measure: true)
+  card = probe(turns_at_500, [pool(10)], up_to_request, options, [600])
   expect card.verdict(:no_loss_from_more) is :broken(_)
   expect supplies_in(worst_example(card)) == (40, 600)
 }
@@ -162,13 +167,14 @@ test "a loss counts between a grown supply and an extra one" {
 test "a loss counts between two extra supplies, in whichever order they're listed" {
   // Ann has at most 200 in the usual trials, and 300 of 1,300.
   extras = each([400, 1_300], [1_300, 400])
-  card = probe(turns_at_500, [budget(100, [400, 1_000])], up_to_request, more(true), extras)
+  options = only(:no_loss_from_more, measure: true)
+  card = probe(turns_at_500, [budget(100, [400, 1_000])], up_to_request, options, extras)
   expect card.findings[0].measurement?.samples == [Reading { judged: 102, sizes: [100, 0] }]
   expect supplies_in(worst_example(card)) == (400, 1_300)
 }
 
 test "an extra supply may be nothing, or the largest amount" {
-  card = probe(first_come, [pool()], up_to_request, more(false), [Int.max_value(), 0])
+  card = probe(first_come, [pool()], up_to_request, only(:no_loss_from_more), [Int.max_value(), 0])
   expect card.verdict(:no_loss_from_more) is :survived(102)
 }
 
@@ -180,28 +186,30 @@ fn reads_by_position(situation: Situation<Bundle, Bundle>) -> List<Bundle> {
 
 test "the rule can't tell how an extra bundle was written" {
   extras = [Bundle([("tapes", 0), ("disks", 9), ("cores", 3)]), Bundle([("disks", 1)]), Bundle {}]
-  card = probe(reads_by_position, [cluster()], runs, more(false), extras)
+  card = probe(reads_by_position, [cluster()], runs, only(:no_loss_from_more), extras)
   expect card.verdict(:no_loss_from_more) is :survived(105) and card.passed()
 }
 
 test "an example that needs an extra supply keeps it, and the rest is shrunk" {
   sample = budget(100, [40, 70, 1_000, 25, 900, 300])
-  example = first_example(probe(turns_at_500, [sample], up_to_request, more(false), [600]))
+  options = only(:no_loss_from_more)
+  example = first_example(probe(turns_at_500, [sample], up_to_request, options, [600]))
   expect supplies_in(example) == (1, 600)
   expect example.before.situation.claimants.map(who => who.request) == [1, 450, 150]
 }
 
 test "an example leaves its extra supply behind, once the usual trials show the loss" {
-  example = first_example(probe(in_cents, [seats()], up_to_request, more(false), [10]))
+  example = first_example(probe(in_cents, [seats()], up_to_request, only(:no_loss_from_more), [10]))
   (smaller, larger) = supplies_in(example)
   expect smaller < larger < 10
 }
 
 test "an example that the usual trials found is the same with extra supplies" {
   samples = [pool(400)]
-  card = probe(turns_at_500, samples, up_to_request, more(each(false, true)), [400, 500, 900, 7])
+  options = only(:no_loss_from_more, measure: each(false, true))
+  card = probe(turns_at_500, samples, up_to_request, options, [400, 500, 900, 7])
   expect first_example(card)
-    == first_example(probe(turns_at_500, samples, up_to_request, more(false)))
+    == first_example(probe(turns_at_500, samples, up_to_request, only(:no_loss_from_more)))
 }
 
 fn stalls_at_500(situation: Situation<Bundle, Bundle>) -> List<Bundle> {
@@ -211,7 +219,8 @@ fn stalls_at_500(situation: Situation<Bundle, Bundle>) -> List<Bundle> {
 
 test "an example of a cut is still shrunk after its idle goods have left" {
   sample = alike(with_days(machine(10_000, 0), 3), 6, machine(100, 0))
-  card = probe(stalls_at_500, [sample], runs, more(false), [with_days(machine(400, 0), 3)])
+  options = only(:no_loss_from_more)
+  card = probe(stalls_at_500, [sample], runs, options, [with_days(machine(400, 0), 3)])
   :broken(example) = card.verdict(:no_loss_from_more) else panic("the jobs only run after the cut")
   expect days_in("{example}").is_empty() and example.effects.size == 2
 }
@@ -222,7 +231,7 @@ test "the sizes are the largest losses between any two supplies" (own: u8, extra
     sawtooth,
     [budget(supply, [1, 1])],
     more_is_better,
-    Options { ..more(true), shrink_effort: 0 },
+    only(:no_loss_from_more, measure: true, effort: 0),
     named,
   )
 

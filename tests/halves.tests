@@ -1,14 +1,12 @@
 // A twin is tried with half of a bundle, even if it has only 1 of each good.
 
-import paradoxes { Allowances, Bundle, Options, Request, Scorecard, probe }
+import paradoxes { Bundle, Request, Scorecard, probe }
+import ./helpers/options { only }
 import ./helpers/quotas { alike, amount_used, daily, days, take_turns }
 
 fn probe_month(allowance: Size) -> Scorecard<Bundle, Bundle> {
-  probe(take_turns, [alike(daily(30, 1), 2, daily(30, 1))], amount_used, Options {
-    properties: [:no_gain_from_splitting],
-    allowances: Allowances { splitting: allowance },
-    measure: true,
-  })
+  options = only(:no_gain_from_splitting, allowance: allowance, measure: true)
+  probe(take_turns, [alike(daily(30, 1), 2, daily(30, 1))], amount_used, options)
 }
 
 test "asking for the odd days while a twin asks for the even ones gains 5" {
@@ -39,7 +37,7 @@ fn trials(amounts: List<Int>) -> Int {
     quotas => quotas.claimants.map(team => team.request),
     [alike(bundle_of(amounts.map(amount => 2 * amount)), 2, bundle_of(amounts))],
     amount_used,
-    Options { properties: [:no_gain_from_splitting] },
+    only(:no_gain_from_splitting),
   )
 
   :survived(count) = card.findings[0].verdict else panic("everyone has all that they want")

@@ -6,15 +6,15 @@ import /src/bundle { Bundle }
 import /src/ranking { Ranking }
 import ./helpers/clusters { runs, whole_jobs }
 import ./helpers/erratic { Scene, World }
+import ./helpers/options { only }
 import ./helpers/plain { Numbered, Numbers }
 import ./helpers/quotas { alike, amount_used, daily, days, days_in, in_proportion, with_days }
 import ./helpers/rosters { best_shift, first_choices_first }
 import ./helpers/rules { Refused }
 
-const lying = Options { properties: [:no_gain_from_lying] }
-
 test "a lie about one of 90 goods is shown without the others" {
-  card = probe(in_proportion, [alike(daily(90, 60), 30, daily(90, 4))], amount_used, lying)
+  options = only(:no_gain_from_lying)
+  card = probe(in_proportion, [alike(daily(90, 60), 30, daily(90, 4))], amount_used, options)
   :broken(example) = card.findings[0].verdict else panic("asking for more pays")
   expect example.effects.size <= 3 and days_in("{example}").size == 1
 }
@@ -26,7 +26,7 @@ test "a false first choice among 90 shifts is shown with a few of them" {
     ("Cy", Ranking { goods: days(2).reversed() + days(90)[2..] }),
   ])
 
-  card = probe(first_choices_first, [sample], best_shift, lying)
+  card = probe(first_choices_first, [sample], best_shift, only(:no_gain_from_lying))
   :broken(example) = card.findings[0].verdict else panic("Bo gains by putting d2 first")
   expect example.effects.size <= 3 and 1 <= days_in("{example}").size <= 4
 }
@@ -36,7 +36,7 @@ test "whoever lies keeps their whole request if the valuation ignores it, and on
     in_proportion,
     [alike(daily(40, 6), 3, daily(40, 4))],
     (_, share) => share.amounts.map((_, amount) => min(amount, 4)).sum(),
-    lying,
+    only(:no_gain_from_lying),
   )
 
   :broken(example) = card.findings[0].verdict else panic("asking for more pays")
@@ -56,7 +56,7 @@ test "goods leave the request of a job that needs all of it, unless that's looke
     whole_jobs,
     [alike(needs, 2, needs)],
     (job, share) => runs(if is_by_name { Claimant { ..job, request: needs } } else { job }, share),
-    Options { properties: [:no_envy] },
+    only(:no_envy),
   )
 
   :broken(example) = card.findings[0].verdict else panic("only the first job runs")
@@ -73,7 +73,7 @@ test "just the goods that a paradox needs stay, however many and wherever they a
     },
     [alike(daily(90, 1), 1, daily(90, 1))],
     amount_used,
-    Options { properties: [:no_loss_from_more], shrink_effort: 300 },
+    only(:no_loss_from_more, effort: 300),
   )
 
   :broken(example) = card.findings[0].verdict else panic("a second d2 costs everything")
@@ -83,7 +83,7 @@ test "just the goods that a paradox needs stay, however many and wherever they a
 
 test "with no effort, no good leaves" {
   sample = alike(daily(8, 6), 3, daily(8, 4))
-  card = probe(in_proportion, [sample], amount_used, Options { ..lying, shrink_effort: 0 })
+  card = probe(in_proportion, [sample], amount_used, only(:no_gain_from_lying, effort: 0))
   expect card.findings[0].verdict is :broken(example) and example.before.situation == sample
 }
 
@@ -109,7 +109,7 @@ test "goods leave a request of the user's own for as long as it stays valid" {
     },
     [alike(daily(40, 1), 2, Availability { days: days(40) })],
     (_, share) => share.goods().size,
-    Options { properties: [:no_favoritism] },
+    only(:no_favoritism),
   )
 
   :broken(example) = card.findings[0].verdict else panic("the first gets everything")

@@ -1,15 +1,15 @@
 // With more than 31 goods, fewer lies are tried, but no good is left out.
 
-import paradoxes { Bundle, Options, Ranking, Request, Situation, probe }
+import paradoxes { Bundle, Ranking, Request, Situation, probe }
+import ./helpers/options { only }
 import ./helpers/plain { Kind, range }
 import ./helpers/quotas { alike, amount_used, daily, days, up_to_equal_parts }
 import ./helpers/rosters { best_shift, pick_in_turn, volunteers_first }
 
-const lying = Options { properties: [:no_gain_from_lying] }
-
 fn trials_of_two_rankings(goods: Size) -> Int {
   sample = alike(daily(goods, 1), 2, Ranking { goods: days(goods) })
-  :survived(trials) = probe(pick_in_turn, [sample], best_shift, lying).findings[0].verdict
+  options = only(:no_gain_from_lying)
+  :survived(trials) = probe(pick_in_turn, [sample], best_shift, options).findings[0].verdict
     else panic("picking in turn is safe from lies")
   trials
 }
@@ -24,20 +24,21 @@ test "two rankings of a year get at most 40 lies for each day" {
 
 test "so do 30 bundles of a quarter" {
   set_time_limit(300s)
-  card = probe(up_to_equal_parts, [alike(daily(90, 60), 30, daily(90, 4))], amount_used, lying)
+  options = only(:no_gain_from_lying)
+  card = probe(up_to_equal_parts, [alike(daily(90, 60), 30, daily(90, 4))], amount_used, options)
   expect card.findings[0].verdict is :survived(trials) and trials <= 108_000
 }
 
 test "bundles of many goods get at most 40 lies for each" {
   sample = alike(daily(32, 4), 2, daily(32, 4))
-  card = probe(up_to_equal_parts, [sample], amount_used, lying)
+  card = probe(up_to_equal_parts, [sample], amount_used, only(:no_gain_from_lying))
   expect card.findings[0].verdict is :survived(trials) and trials <= 2 * 40 * 32
 }
 
 test "a lie is found about any one of many goods that nobody wants" {
   day = "d{each(3..=90)}"
   sample = Situation(daily(90, 1), [("Ann", Ranking(["d1", "d2"])), ("Bo", Ranking(["d1", "d2"]))])
-  card = probe(week => volunteers_first(week, day), [sample], best_shift, lying)
+  card = probe(week => volunteers_first(week, day), [sample], best_shift, only(:no_gain_from_lying))
   :broken(example) = card.findings[0].verdict else panic("volunteering pays")
   expect example.change is :lie(1, lie) and lie.goods.has(day)
 }
@@ -59,7 +60,7 @@ Wishes is Request {
 
 test "a request of the user's own gets every lie that it offers, even by way of a ranking" {
   sample = alike(daily(61, 1), 1, Wishes { ranking: Ranking { goods: days(60) } })
-  card = probe(_ => [Bundle {}], [sample], (_, _) => 0, lying)
+  card = probe(_ => [Bundle {}], [sample], (_, _) => 0, only(:no_gain_from_lying))
   offered = Kind.ranking.lies(range(0, 60), [[60]])
   expect card.findings[0].verdict is :survived(trials) and trials == offered.size
 }

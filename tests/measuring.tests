@@ -4,9 +4,10 @@ import paradoxes {
   Allowances, Magnitude, Measurement, Options, Property, Reading, Scorecard, Situation, probe,
 }
 import ./helpers/clusters { machine, runs, whole_jobs }
+import ./helpers/options { only }
 import ./helpers/rules {
-  Refused, all_or_nothing, as_requested, budget, city, first_come, in_cents, measuring, only,
-  servers, tapering, up_to_request, yields_to_the_loudest,
+  Refused, all_or_nothing, as_requested, budget, city, first_come, in_cents, servers, tapering,
+  up_to_request, yields_to_the_loudest,
 }
 
 fn measured(card: Scorecard<Int, Int>) -> Measurement<Int, Int> {
@@ -48,7 +49,7 @@ test "measuring changes no verdict and no small example, whatever is allowed" {
 
 test "a loss from more supply is measured from the most that the claimant had" {
   (more_supply, survives) = each((0, false), (6, false), (7, true))
-  options = measuring(:no_loss_from_more, Allowances { more_supply })
+  options = only(:no_loss_from_more, allowance: more_supply, measure: true)
   card = probe(tapering, [budget(10, [100, 100])], up_to_request, options)
   expect measured(card).samples == [reading(50, [7, 0])]
   verdict = card.verdict(:no_loss_from_more)
@@ -58,7 +59,7 @@ test "a loss from more supply is measured from the most that the claimant had" {
 
 test "a loss between two series of supplies is measured" {
   (more_supply, survives) = each((0, false), (4, false), (5, true))
-  options = measuring(:no_loss_from_more, Allowances { more_supply })
+  options = only(:no_loss_from_more, allowance: more_supply, measure: true)
   sample = Situation(machine(2, 2), [("Video", machine(4, 4)), ("Mail", machine(4, 2))])
   card = probe(whole_jobs, [sample], (job, share) => 5 * runs(job, share), options)
   expect card.findings[0].measurement?.samples == [reading(102, [0, 5])]
@@ -68,7 +69,7 @@ test "a loss between two series of supplies is measured" {
 
 test "the samples after a break are measured too, and no allowance is subtracted" {
   (tie_breaking, beyond) = each((0, 5), (2, 3))
-  options = measuring(:no_favoritism, Allowances { tie_breaking })
+  options = only(:no_favoritism, allowance: tie_breaking, measure: true)
   found =
     measured(probe(first_come, [budget(10, [6, 6]), budget(10, [3, 8, 8])], up_to_request, options))
   expect found.samples == [reading(1, [2, 2]), reading(5, [3, 8, 8])]
@@ -77,7 +78,7 @@ test "the samples after a break are measured too, and no allowance is subtracted
 
 test "a sample with no trials has no sizes, and its claimants aren't counted" {
   (departure, beyond) = each((0, 1), (4, 0))
-  options = measuring(:no_loss_from_departure, Allowances { departure })
+  options = only(:no_loss_from_departure, allowance: departure, measure: true)
   card = probe(all_or_nothing, [budget(10, [5]), budget(10, [6, 8, 4])], up_to_request, options)
   expect measured(card).samples == [Reading {}, reading(3, [0, 0, 4])]
   expect measured(card).beyond_allowance() == beyond and measured(card).claimants() == 3
@@ -94,7 +95,7 @@ test "nor has a sample whose trials were all skipped, or whose own allocation is
     },
     [budget(1, [2, 2]), budget(4, [2, 2])],
     up_to_request,
-    measuring(:no_loss_from_departure),
+    only(:no_loss_from_departure, measure: true),
   )
 
   expect measured(card).samples == [Reading {}, Reading { skipped: 2 }]
@@ -102,7 +103,7 @@ test "nor has a sample whose trials were all skipped, or whose own allocation is
 }
 
 test "an impossible allocation that only measuring meets is reported, and gives no size" {
-  var options = only(:no_gain_from_lying)
+  var options = only(:no_gain_from_lying, effort: 0)
   plain = probe(yields_to_the_loudest, [servers()], up_to_request, options)
   expect plain.findings[0].verdict is :broken(_) and plain.impossible is none
 
@@ -119,7 +120,7 @@ test "sizes are exact for values at both ends of the range" {
     first_come,
     [budget(1, [1, 1])],
     (_, share) => if share > 0 { most } else { Int.min_value() },
-    measuring(property, Allowances { tie_breaking: most, envy: most }),
+    only(property, allowance: most, measure: true),
   )
 
   expect measured(card).largest() == 18_446_744_073_709_551_615

@@ -1,37 +1,46 @@
 import paradoxes { BadSamples, Options, Situation, probe }
+import ./helpers/options { only }
 import ./helpers/rules {
   Budget, Refused, all_or_nothing, as_requested, budget, equal_parts, first_come, first_example,
-  largest_remainders, more_is_better, only, up_to_request,
+  largest_remainders, more_is_better, up_to_request,
 }
 
 test "the last in line envies the first" {
-  example = first_example(probe(first_come, [budget(10, [8, 8])], up_to_request, only(:no_envy)))
+  options = only(:no_envy, effort: 0)
+  example = first_example(probe(first_come, [budget(10, [8, 8])], up_to_request, options))
   expect example.change == :compare(1, 0)
 }
 
 test "nobody envies a larger share that they have no use for" {
-  card = probe(first_come, [budget(20, [8, 2, 5])], up_to_request, only(:no_envy))
+  card = probe(first_come, [budget(20, [8, 2, 5])], up_to_request, only(:no_envy, effort: 0))
   expect card.verdict(:no_envy) is :survived(6) and card.passed()
   expect card.verdict(:no_gain_from_lying) is :untested
 }
 
 test "sharing in proportion rewards an inflated request" {
   example = first_example(
-    probe(largest_remainders, [budget(10, [8, 8])], up_to_request, only(:no_gain_from_lying))
+    probe(
+      largest_remainders,
+      [budget(10, [8, 8])],
+      up_to_request,
+      only(:no_gain_from_lying, effort: 0),
+    )
   )
   expect example.change is :lie(liar, lie)
     and lie > example.before.situation.claimants[liar].request
 }
 
 test "a lie that only brings in more than is needed isn't a gain" {
-  card = probe(first_come, [budget(100, [8, 8])], up_to_request, only(:no_gain_from_lying))
+  options = only(:no_gain_from_lying, effort: 0)
+  card = probe(first_come, [budget(100, [8, 8])], up_to_request, options)
 
   // Each tries 0, 1, 4 to 7, 9 to 12, 16, 24 and 80.
   expect card.verdict(:no_gain_from_lying) is :survived(26) and card.allocations == 27
 }
 
 test "equal parts reward splitting" {
-  card = probe(equal_parts, [budget(12, [9, 9])], up_to_request, only(:no_gain_from_splitting))
+  options = only(:no_gain_from_splitting, effort: 0)
+  card = probe(equal_parts, [budget(12, [9, 9])], up_to_request, options)
   expect first_example(card).change is :split(_, _, _) and not card.passed()
 }
 
@@ -41,7 +50,7 @@ test "under largest remainders, a departure can cost someone a seat" {
       largest_remainders,
       [budget(2, [10, 3, 2, 1])],
       more_is_better,
-      only(:no_loss_from_departure),
+      only(:no_loss_from_departure, effort: 0),
     )
   )
   effect = example.effects[example.subject]
@@ -49,15 +58,20 @@ test "under largest remainders, a departure can cost someone a seat" {
 }
 
 test "largest remainders has the Alabama paradox" {
-  card =
-    probe(largest_remainders, [budget(10, [6, 6, 2])], more_is_better, only(:no_loss_from_more))
+  card = probe(
+    largest_remainders,
+    [budget(10, [6, 6, 2])],
+    more_is_better,
+    only(:no_loss_from_more, effort: 0),
+  )
   example = first_example(card)
   expect example.change == :enlarge(11) and example.subject == 2
   expect example.before.shares == [4, 4, 2] and example.after.shares == [5, 5, 1]
 }
 
 test "a loss is found between two larger supplies, though neither is worse than the sample" {
-  card = probe(largest_remainders, [budget(7, [6, 6, 2])], more_is_better, only(:no_loss_from_more))
+  options = only(:no_loss_from_more, effort: 0)
+  card = probe(largest_remainders, [budget(7, [6, 6, 2])], more_is_better, options)
   example = first_example(card)
   expect example.before.situation.supply == 10 and example.change == :enlarge(11)
 }
@@ -86,7 +100,7 @@ test "a property with no trials hasn't survived" {
     equal_parts,
     [budget(9, [1])],
     more_is_better,
-    only(each(:no_envy, :no_loss_from_departure, :no_gain_from_splitting)),
+    only(each(:no_envy, :no_loss_from_departure, :no_gain_from_splitting), effort: 0),
   )
   expect card.findings[0].verdict is :untested and not card.passed()
 }
@@ -100,7 +114,8 @@ test "an overdrawn sample fails the scorecard, and is no evidence about a proper
 }
 
 test "a lie that overdraws the supply is reported as that, and not as a gain" {
-  card = probe(as_requested, [budget(16, [8, 8])], more_is_better, only(:no_gain_from_lying))
+  options = only(:no_gain_from_lying, effort: 0)
+  card = probe(as_requested, [budget(16, [8, 8])], more_is_better, options)
   expect card.impossible?.flaw == :overdrawn("") and not card.passed()
   expect card.findings[0].verdict is :survived(12) and card.findings[0].skipped == 14
 }
@@ -111,7 +126,8 @@ fn needs_three(situation: Budget) -> List<Int> {
 }
 
 test "a variation that the rule refuses is skipped, but a sample that it refuses is a failure" {
-  card = probe(needs_three, [budget(9, [1, 2, 3])], more_is_better, only(:no_loss_from_departure))
+  options = only(:no_loss_from_departure, effort: 0)
+  card = probe(needs_three, [budget(9, [1, 2, 3])], more_is_better, options)
   expect card.findings[0].verdict is :untested and card.findings[0].skipped == 3
   expect probe(needs_three, [budget(9, [1, 2])], more_is_better) fails Refused {}
 }

@@ -1,7 +1,8 @@
 import paradoxes { Allowances, Bundle, Options, Situation, probe }
+import ./helpers/options { only }
 import ./helpers/rules {
   as_requested, budget, city, equal_parts, first_come, first_example, in_cents, largest_remainders,
-  measuring, more_is_better, only, servers, up_to_request, yields_to_the_loudest,
+  more_is_better, servers, up_to_request, yields_to_the_loudest,
 }
 
 test "a scorecard lists the verdicts, and then the examples" {
@@ -21,17 +22,17 @@ test "a scorecard lists the verdicts, and then the examples" {
 }
 
 test "an overdraft and the trials that it cost are both shown" {
-  expect "{probe(as_requested, [budget(16, [8, 8])], more_is_better, only(:no_gain_from_lying))}"
-    == """
-      No more handed out than exists  BROKEN
-      No gain from lying              survived 12 trials (14 skipped)
+  options = only(:no_gain_from_lying, effort: 0)
+  expect "{probe(as_requested, [budget(16, [8, 8])], more_is_better, options)}" == """
+    No more handed out than exists  BROKEN
+    No gain from lying              survived 12 trials (14 skipped)
 
-      No more handed out than exists: The shares add up to more than the supply.
-        Supply: 16
-        Claimant  Request  Share
-        Ann       9        9
-        Bo        8        8
-      """
+    No more handed out than exists: The shares add up to more than the supply.
+      Supply: 16
+      Claimant  Request  Share
+      Ann       9        9
+      Bo        8        8
+    """
 }
 
 test "shares that don't match the claimants can still be shown" {
@@ -42,7 +43,7 @@ test "shares that don't match the claimants can still be shown" {
     ([11, -2], "Bo gets a negative share."),
   )
 
-  text = "{probe(_ => shares, [budget(9, [1, 2])], more_is_better, only(:no_envy))}"
+  text = "{probe(_ => shares, [budget(9, [1, 2])], more_is_better, only(:no_envy, effort: 0))}"
   expect text.contains(expected) and text.contains("UNTESTED")
 }
 
@@ -51,7 +52,7 @@ test "a lie is shown beside the truth, and valued by it" {
     as_requested,
     [budget(20, [8, 3])],
     (claimant, share) => share * claimant.request,
-    only(:no_gain_from_lying),
+    only(:no_gain_from_lying, effort: 0),
   )
   expect "{first_example(card)}" == """
     Ann gains by asking for 9.
@@ -63,7 +64,8 @@ test "a lie is shown beside the truth, and valued by it" {
 }
 
 test "a split shows what the twins get together" {
-  card = probe(equal_parts, [budget(12, [7, 9])], up_to_request, only(:no_gain_from_splitting))
+  options = only(:no_gain_from_splitting, effort: 0)
+  card = probe(equal_parts, [budget(12, [7, 9])], up_to_request, options)
   expect "{first_example(card)}" == """
     Ann gains by posing as two claimants.
       Supply: 12
@@ -78,7 +80,7 @@ test "a departure shows who left" {
     largest_remainders,
     [budget(2, [10, 3, 2, 1])],
     more_is_better,
-    only(:no_loss_from_departure),
+    only(:no_loss_from_departure, effort: 0),
   )
   expect "{first_example(card)}" == """
     Bo loses when Cy leaves.
@@ -92,9 +94,10 @@ test "a departure shows who left" {
 }
 
 test "envy names the other share, and favoritism the other order" {
-  envy = probe(first_come, [budget(10, [8, 8])], up_to_request, only(:no_envy))
+  envy = probe(first_come, [budget(10, [8, 8])], up_to_request, only(:no_envy, effort: 0))
   expect "{first_example(envy)}".starts_with("Bo would rather have Ann's share.\n")
-  favoritism = probe(first_come, [budget(10, [8, 8])], up_to_request, only(:no_favoritism))
+  options = only(:no_favoritism, effort: 0)
+  favoritism = probe(first_come, [budget(10, [8, 8])], up_to_request, options)
   expect "{first_example(favoritism)}".starts_with(
     "Ann's share changes when the list becomes Bo, Ann.\n"
   )
@@ -104,7 +107,8 @@ test "a name or a good can't add a line to the report, or send a terminal a comm
   odd = "x\n\u{1b}[2J"
   supply = Bundle([(odd, 1)])
   sample = Situation(supply, [("Ann", supply), (odd, supply)])
-  card = probe(_ => [supply, Bundle {}], [sample], (_, share) => share.amount(odd), only(:no_envy))
+  options = only(:no_envy, effort: 0)
+  card = probe(_ => [supply, Bundle {}], [sample], (_, share) => share.amount(odd), options)
   lines = "{card}".lines().map(line => copy line)
   expect lines[3] == "No envy: x��[2J would rather have Ann's share."
   expect lines[4] == "  Supply: 1 x��[2J"
@@ -125,8 +129,9 @@ test "a measured line gives the largest size, and how many claimants are beyond 
 }
 
 test "a measured line still says what was skipped, and has no size if nothing was judged" {
-  card = probe(yields_to_the_loudest, [servers()], up_to_request, measuring(:no_gain_from_lying))
+  options = only(:no_gain_from_lying, measure: true)
+  card = probe(yields_to_the_loudest, [servers()], up_to_request, options)
   expect "{card}".contains("BROKEN (2 skipped), worst 24, 3 of 3 claimants")
-  alone = probe(first_come, [budget(9, [1])], up_to_request, measuring(:no_envy))
+  alone = probe(first_come, [budget(9, [1])], up_to_request, only(:no_envy, measure: true))
   expect "{alone}".ends_with("UNTESTED")
 }

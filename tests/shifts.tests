@@ -1,9 +1,9 @@
 // Probes of rules that divide several goods.
 
-import paradoxes { Bundle, Options, Ranking, Situation, probe }
+import paradoxes { Bundle, Ranking, Situation, probe }
 import ./helpers/clusters { fits }
+import ./helpers/options { only }
 import ./helpers/rosters { Roster, best_shift, first_choices_first, pick_in_turn, volunteers_first }
-import ./helpers/rules { only }
 
 fn roster() -> Roster {
   Situation(Bundle([("early", 1), ("late", 1), ("night", 1)]), [
@@ -46,9 +46,8 @@ fn confuses_goods(situation: Situation<Bundle, Bundle>) -> List<Bundle> {
 test "an overdraft that only shows when one good grows is found, and shrunk" {
   wanted = Bundle([("cores", 40), ("disk", 30)])
   sample = Situation(Bundle([("cores", 64), ("disk", 64)]), [("Web", wanted), ("Mail", wanted)])
-  card = probe(confuses_goods, [sample], (_, share) => share.amount("cores"), Options {
-    properties: [:no_loss_from_more],
-  })
+  options = only(:no_loss_from_more)
+  card = probe(confuses_goods, [sample], (_, share) => share.amount("cores"), options)
 
   found = card.impossible else panic("it's overdrawn")
   expect found.flaw == :overdrawn("cores") and "{found.situation.supply}" == "2 disk"
@@ -69,7 +68,7 @@ test "a loss is found whichever good grows, and when they all do" {
     situation => if situation.supply == harmful { [Bundle {}] } else { [supply] },
     [Situation(supply, [("Ann", Ranking(["early"]))])],
     best_shift,
-    Options { properties: [:no_loss_from_more], shrink_effort: 0 },
+    only(:no_loss_from_more, effort: 0),
   )
 
   expect card.verdict(:no_loss_from_more) is :broken(example)
@@ -98,8 +97,12 @@ test "a negative amount in a supply or a request is rejected, and so is a good t
 test "a lie can ask for a good that nobody wants" {
   days = Ranking(["early", "late"])
   sample = Situation(roster().supply, [("Ann", days), ("Bo", days)])
-  card =
-    probe(week => volunteers_first(week, "night"), [sample], best_shift, only(:no_gain_from_lying))
+  card = probe(
+    week => volunteers_first(week, "night"),
+    [sample],
+    best_shift,
+    only(:no_gain_from_lying, effort: 0),
+  )
   expect card.verdict(:no_gain_from_lying) is :broken(example)
     and example.change == :lie(1, Ranking(["early", "night", "late"]))
 }
@@ -119,8 +122,12 @@ test "a good that's wanted grows, whether or not the supply says that it has 0" 
     ("Mail", Bundle([("cores", 4)])),
   ])
 
-  card =
-    probe(first_that_fits, [sample], (_, share) => share.amount("cores"), only(:no_loss_from_more))
+  card = probe(
+    first_that_fits,
+    [sample],
+    (_, share) => share.amount("cores"),
+    only(:no_loss_from_more, effort: 0),
+  )
   expect card.verdict(:no_loss_from_more) is :broken(example)
     and example.change == :enlarge(Bundle([("cores", 4), ("gpus", 1)]))
 }

@@ -1,10 +1,9 @@
 // A lie never empties a ranking, or replaces one of its goods with another.
 
-import paradoxes { Bundle, Claimant, Options, Ranking, Situation, probe }
+import paradoxes { Bundle, Claimant, Ranking, Situation, probe }
+import ./helpers/options { only }
 import ./helpers/rosters { Roster, best_shift, first_choices_first, pick_in_turn }
 import ./helpers/rules { Refused }
-
-const lying = Options { properties: [:no_gain_from_lying] }
 
 // Listing nothing would pay under a rule that served such claimants first, but it's never tried.
 fn needs_a_choice(roster: Roster) -> List<Bundle> {
@@ -16,7 +15,8 @@ fn needs_a_choice(roster: Roster) -> List<Bundle> {
 test "the rule is never given an empty ranking" {
   early = Ranking(["early"])
   sample = Situation(Bundle([("early", 1), ("late", 1)]), [("Ann", early), ("Bo", early)])
-  expect probe(needs_a_choice, [sample], best_shift, lying).findings[0].verdict is :survived(4)
+  options = only(:no_gain_from_lying)
+  expect probe(needs_a_choice, [sample], best_shift, options).findings[0].verdict is :survived(4)
 }
 
 // Everyone ranks early and late, and then these shifts.
@@ -38,7 +38,8 @@ fn earlier_is_better(_who: Claimant<Ranking>, share: Bundle) -> Int {
 }
 
 test "if a form refuses a third choice, no lie brings in another shift" {
-  finding = probe(refuses_three_choices, [three_staff([])], earlier_is_better, lying).findings[0]
+  options = only(:no_gain_from_lying)
+  finding = probe(refuses_three_choices, [three_staff([])], earlier_is_better, options).findings[0]
   expect finding.verdict is :survived(9) and finding.skipped == 9
 }
 
@@ -48,10 +49,8 @@ fn reads_two_choices(take roster: Roster) -> List<Bundle> {
 }
 
 test "that lie is found if the whole ranking is given, and the rule reads only its top" {
-  card = probe(roster => reads_two_choices(roster), [three_staff(["night"])], best_shift, Options {
-    ..lying,
-    measure: true,
-  })
+  options = only(:no_gain_from_lying, measure: true)
+  card = probe(roster => reads_two_choices(roster), [three_staff(["night"])], best_shift, options)
 
   measured = card.measurement(:no_gain_from_lying) else panic("lying was measured")
   expect card.findings[0].verdict is :broken(_) and measured.samples[0].sizes == [0, 0, 1]

@@ -1,4 +1,5 @@
 import paradoxes { Claimant, Options, Property, Request, Situation, probe }
+import ./helpers/options { only }
 import ./helpers/rules {
   Budget, Refused, as_requested, budget, first_come, first_example, largest_remainders,
   more_is_better, up_to_request,
@@ -11,9 +12,7 @@ fn crowd(size: Size) -> Budget {
 }
 
 test "a paradox in a crowd shrinks to two claimants and a few units" {
-  options = Options {
-    properties: [each(Property.no_envy, :no_gain_from_lying, :no_gain_from_splitting)],
-  }
+  options = only(each(Property.no_envy, :no_gain_from_lying, :no_gain_from_splitting))
 
   small =
     first_example(probe(largest_remainders, [crowd(400)], up_to_request, options)).before.situation
@@ -22,15 +21,14 @@ test "a paradox in a crowd shrinks to two claimants and a few units" {
 }
 
 test "favoritism shrinks only as far as the allowance lets it" {
-  var options = Options { properties: [:no_favoritism] }
-  options.allowances.tie_breaking = 10
+  options = only(:no_favoritism, allowance: 10)
   example = first_example(probe(first_come, [crowd(20)], more_is_better, options))
   expect example.before.situation.supply == 11 and example.before.shares == [11, 0]
 }
 
 test "the Alabama paradox shrinks to the three claimants that it needs" {
   states = budget(299, [5_082_871, 4_282_891, 3_077_871, 1_591_749, 1_262_505, 146_608])
-  options = Options { properties: [:no_loss_from_more] }
+  options = only(:no_loss_from_more)
   small =
     first_example(probe(largest_remainders, [states], more_is_better, options)).before.situation
   expect small.claimants.size == 3 and small.supply <= 5
@@ -66,7 +64,7 @@ Restless is Request {
 
 test "shrinking ends even if a request's simpler forms go round in a circle" {
   sample = Situation(1, [("Ann", Restless.up), ("Bo", Restless.up)])
-  options = Options { properties: [:no_envy], shrink_effort: 100 }
+  options = only(:no_envy, effort: 100)
   expect probe(_ => [1, 0], [sample], (_, share) => share, options).verdict(:no_envy) is :broken(_)
 }
 
@@ -75,7 +73,7 @@ test "shrinking goes on past a situation that the rule refuses" {
     situation => if situation.supply == 50 { fail Refused {} } else { first_come(situation) },
     [budget(100, [80, 80])],
     up_to_request,
-    Options { properties: [:no_envy] },
+    only(:no_envy),
   )
 
   expect first_example(card).before.situation == budget(1, [1, 1])

@@ -1,8 +1,9 @@
 // A situation that can't be judged mustn't hide what comes after it, or go unreported.
 
-import paradoxes { Options, Property, probe }
+import paradoxes { Property, probe }
+import ./helpers/options { only }
 import ./helpers/rules {
-  Budget, Refused, budget, equal_parts, first_come, first_example, more_is_better, only,
+  Budget, Refused, budget, equal_parts, first_come, first_example, more_is_better,
 }
 
 type Lapse = refuses | overdraws
@@ -21,7 +22,7 @@ test "a loss is found beyond a supply that's skipped, or on either side of one" 
     },
     [budget(7, [1, 1])],
     more_is_better,
-    only(:no_loss_from_more),
+    only(:no_loss_from_more, effort: 0),
   )
 
   example = first_example(card)
@@ -44,7 +45,7 @@ test "favoritism is found in one order, though all the others are skipped" {
     },
     [budget(3, [1, 1, 1])],
     more_is_better,
-    only(:no_favoritism),
+    only(:no_favoritism, effort: 0),
   )
 
   expect first_example(card).after.shares == [0, 0, 0]
@@ -59,7 +60,7 @@ test "a lie that pays is found after those that are skipped" {
     },
     [budget(99, [5, 5])],
     (claimant, share) => if claimant.name == "Bo" and share == 50 { 1 } else { 0 },
-    only(:no_gain_from_lying),
+    only(:no_gain_from_lying, effort: 0),
   )
 
   // Bo tries 0 to 4, 6 to 10 and 15 first.
@@ -77,19 +78,19 @@ fn overdraws_the_last_unit(situation: Budget) -> List<Int> {
 test "the samples before and after an impossible one are still tried" {
   (fair, impossible, unfair) = (budget(4, [2, 2]), budget(1, [2, 2]), budget(5, [2, 2]))
   rule = overdraws_the_last_unit
-  card = probe(rule, [fair, impossible, fair, fair], more_is_better, only(:no_envy))
+  card = probe(rule, [fair, impossible, fair, fair], more_is_better, only(:no_envy, effort: 0))
   expect card.verdict(:no_envy) is :survived(6) and card.allocations == 4 and not card.passed()
 
-  later = probe(rule, [impossible, fair, unfair], more_is_better, only(:no_envy))
+  later = probe(rule, [impossible, fair, unfair], more_is_better, only(:no_envy, effort: 0))
   expect first_example(later).before.situation == unfair
 }
 
 test "an impossible allocation is reported even if only shrinking meets it" {
   samples = [budget(5, [2, 2])]
-  as_found = probe(overdraws_the_last_unit, samples, more_is_better, only(:no_envy))
+  as_found = probe(overdraws_the_last_unit, samples, more_is_better, only(:no_envy, effort: 0))
   expect as_found.impossible is none
 
-  card = probe(overdraws_the_last_unit, samples, more_is_better, Options { properties: [:no_envy] })
+  card = probe(overdraws_the_last_unit, samples, more_is_better, only(:no_envy))
   expect card.impossible?.situation.supply == 1 and card.impossible?.flaw == :overdrawn("")
   expect first_example(card).before.situation.supply == 3
 }
@@ -104,7 +105,7 @@ test "an overdraft in any kind of trial fails the scorecard, and isn't judged" {
     (:no_loss_from_more, 50),
   )
 
-  options = Options { properties: [property] }
+  options = only(property)
   card = probe(
     situation => situation.claimants.map(_ => if situation == sample { 3 } else { 1_000 }),
     [sample],

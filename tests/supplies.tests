@@ -1,16 +1,17 @@
 // A loss counts between any two supplies that were judged, if the second is the larger.
 
-import paradoxes { Allowances, Bundle, Claimant, Example, Options, Situation, Verdict, probe }
+import paradoxes { Bundle, Claimant, Example, Situation, Verdict, probe }
 import random
 import ./helpers/clusters { Cluster, machine, runs, whole_jobs }
 import ./helpers/erratic { random_extras }
+import ./helpers/options { only }
 import ./helpers/plain { Numbered, Numbers, bundle_size, has_loss, tried_supplies }
 import ./helpers/quotas { days_in, with_days }
-import ./helpers/rules { Refused, only }
+import ./helpers/rules { Refused }
 
 fn verdict_for(video: Bundle, mail: Bundle) -> Verdict<Bundle, Bundle> {
   sample = Situation(machine(2, 2), [("Video", video), ("Mail", mail)])
-  probe(whole_jobs, [sample], runs, only(:no_loss_from_more)).verdict(:no_loss_from_more)
+  probe(whole_jobs, [sample], runs, only(:no_loss_from_more, effort: 0)).verdict(:no_loss_from_more)
 }
 
 fn values_of(example: Example<Bundle, Bundle>) -> List<(Int, Int?)> {
@@ -37,7 +38,7 @@ test "two supplies aren't compared if each has more of something" {
 
 test "a loss between two series is excused up to its allowance" {
   (more_supply, survives) = each((4, false), (5, true))
-  options = Options { properties: [:no_loss_from_more], allowances: Allowances { more_supply } }
+  options = only(:no_loss_from_more, allowance: more_supply)
   sample = Situation(machine(2, 2), [("Video", machine(4, 4)), ("Mail", machine(4, 2))])
   card = probe(whole_jobs, [sample], (job, share) => 5 * runs(job, share), options)
   verdict = card.verdict(:no_loss_from_more)
@@ -50,7 +51,7 @@ test "a loss between two series is shown without the goods that play no part in 
     ("Mail", with_days(machine(4, 2), 1)),
   ])
 
-  card = probe(whole_jobs, [sample], runs, Options { properties: [:no_loss_from_more] })
+  card = probe(whole_jobs, [sample], runs, only(:no_loss_from_more))
   :broken(example) = card.verdict(:no_loss_from_more) else panic("Mail loses")
   expect days_in("{example}").is_empty() and values_of(example) == [(0, 1), (1, 0)]
 }
@@ -80,7 +81,7 @@ fn expect_every_pair(seed: Int) {
     },
     [Cluster { supply: Bundle.of_numbers(supply), claimants: jobs }],
     runs,
-    only(:no_loss_from_more),
+    only(:no_loss_from_more, effort: 0),
     extras.map(extra => Bundle.of_numbers(extra)),
   )
 

@@ -1,7 +1,8 @@
 // A valuation may look needs up by name. Shrinking can't change those, so it mustn't pass off
 // another request as the truth.
 
-import paradoxes { Claimant, Options, Situation, probe }
+import paradoxes { Claimant, Situation, probe }
+import ./helpers/options { only }
 import ./helpers/rules {
   Budget, budget, first_come, first_example, in_cents, more_is_better, up_to_request,
 }
@@ -17,7 +18,7 @@ fn needs_by_name(claimant: Claimant<Int>, share: Int) -> Int {
 }
 
 test "someone who envies or lies isn't made to ask for less than they need" {
-  options = Options { properties: [each(:no_envy, :no_gain_from_lying)] }
+  options = only(each(:no_envy, :no_gain_from_lying))
   example = first_example(probe(with_a_dip, [budget(100, [42, 35])], needs_by_name, options))
   expect example.before.situation.claimants[example.subject].request == 42
 
@@ -27,7 +28,7 @@ test "someone who envies or lies isn't made to ask for less than they need" {
 }
 
 test "nor is someone whose needs could be anything, since more is always better" {
-  options = Options { properties: [:no_envy] }
+  options = only(:no_envy)
   example = first_example(probe(first_come, [budget(100, [80, 80])], more_is_better, options))
   expect example.before.situation == budget(1, [1, 80])
 }
@@ -41,7 +42,7 @@ test "a team whose need is looked up keeps its request, though the others are va
       in_cents,
       [teams()],
       (team, share) => up_to_request(if team.name == known.name { known } else { team }, share),
-      Options { properties: [each(:no_envy, :no_gain_from_lying)] },
+      only(each(:no_envy, :no_gain_from_lying)),
     )
   )
 
@@ -50,7 +51,7 @@ test "a team whose need is looked up keeps its request, though the others are va
 }
 
 test "if no need is looked up, their examples are as small as can be" {
-  options = Options { properties: [each(:no_envy, :no_gain_from_lying)] }
+  options = only(each(:no_envy, :no_gain_from_lying))
   small = first_example(probe(in_cents, [teams()], up_to_request, options)).before.situation
   expect small.claimants.size == 2 and small.supply == 1
 }

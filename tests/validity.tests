@@ -2,7 +2,7 @@
 // hasn't.
 
 import paradoxes { Claimant, Options, Request, Situation, probe }
-import ./helpers/rules { only }
+import ./helpers/options { only }
 
 data Bid { hours: Int, least: Int = 4, most: Int = 40 }
 
@@ -40,11 +40,11 @@ fn hours_used(worker: Claimant<Bid>, hours: Int) -> Int {
 
 test "nobody can gain by asking for more, if they all ask for the most that's valid" {
   samples = [week_of(30, Bid { hours: 40 })]
-  expect probe(in_proportion, samples, hours_used, only(:no_gain_from_lying)).passed()
+  expect probe(in_proportion, samples, hours_used, only(:no_gain_from_lying, effort: 0)).passed()
 }
 
 test "a shrunk example could be a sample" {
-  options = Options { properties: [:no_gain_from_lying] }
+  options = only(:no_gain_from_lying)
   card = probe(in_proportion, [week_of(30, Bid { hours: 20 })], hours_used, options)
   :broken(example) = card.verdict(:no_gain_from_lying) else panic("it can be gamed")
   expect example.before.situation.claimants.map(worker => worker.request.hours) == [4, 4]

@@ -1,9 +1,10 @@
 // A worst case is printed in at most 6 lines of 120 characters.
 
 import paradoxes { Allowances, Bundle, Claimant, Options, Situation, probe }
+import ./helpers/options { only }
 import ./helpers/quotas { alike, amount_used, daily, days, in_proportion }
 import ./helpers/rules {
-  all_or_nothing, budget, city, first_come, in_cents, measuring, tapering, up_to_request,
+  all_or_nothing, budget, city, first_come, in_cents, tapering, up_to_request,
 }
 
 // Returns the worst cases of a printed scorecard, and checks that they keep to the limit.
@@ -44,13 +45,14 @@ test "the worst cases follow the small examples, and an excused one is marked" {
 
 test "a worst case shows the orders, the supplies or who left" {
   samples = [budget(10, [6, 6]), budget(10, [3, 8, 8])]
-  orders = probe(first_come, samples, up_to_request, measuring(:no_favoritism))
-  more = probe(tapering, [budget(10, [100, 100])], up_to_request, measuring(:no_loss_from_more))
+  orders = probe(first_come, samples, up_to_request, only(:no_favoritism, measure: true))
+  options = only(:no_loss_from_more, measure: true)
+  more = probe(tapering, [budget(10, [100, 100])], up_to_request, options)
   leaving = probe(
     all_or_nothing,
     [budget(10, [6, 8, 4])],
     up_to_request,
-    measuring(:no_loss_from_departure),
+    only(:no_loss_from_departure, measure: true),
   )
   expect worst_cases("{orders}\n\n{more}\n\n{leaving}").join("\n\n") == """
     Worst case for "No favoritism by position": 8 in samples[1]
@@ -77,7 +79,7 @@ test "a worst case shows the orders, the supplies or who left" {
 
 test "a lie about 40 goods is cut short" {
   sample = alike(daily(40, 20), 10, daily(40, 4))
-  card = probe(in_proportion, [sample], amount_used, measuring(:no_gain_from_lying))
+  card = probe(in_proportion, [sample], amount_used, only(:no_gain_from_lying, measure: true))
   measured = card.measurement(:no_gain_from_lying) else panic("lying was measured")
   expect measured.samples[0].sizes == List.filled(10, 80) and measured.worst?.claimant == 0
   expect worst_cases("{card}")[0] == """
@@ -96,7 +98,7 @@ test "so is an order of 300 claimants" {
     first_come,
     [Situation { supply: 150, claimants }],
     up_to_request,
-    measuring(:no_favoritism),
+    only(:no_favoritism, measure: true),
   )
   measured = card.measurement(:no_favoritism) else panic("favoritism was measured")
   expect measured.samples[0].judged == 1_099 and measured.samples[0].sizes == List.filled(300, 1)
@@ -117,7 +119,7 @@ test "the one good that a lie is about is shown, wherever it is among many" {
     quotas => quotas.claimants.map(team => Bundle([(day, min(team.request.amount(day), 9))])),
     [alike(daily(60, 100), 2, daily(60, 8))],
     (_, share) => share.amount(day),
-    measuring(:no_gain_from_lying),
+    only(:no_gain_from_lying, measure: true),
   )
 
   lines = worst_cases("{card}")[0].lines().map(line => "{line} ")

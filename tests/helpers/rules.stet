@@ -1,6 +1,6 @@
 // Rules, valuations and samples for a supply of one good.
 
-import paradoxes { Allowances, Claimant, Example, Options, Property, Scorecard, Situation }
+import paradoxes { Claimant, Example, Scorecard, Situation }
 
 pub type Budget = Situation<Int, Int>
 
@@ -18,13 +18,6 @@ pub fn city() -> Budget {
 }
 
 pub fn servers() -> Budget { Situation(100, [("Search", 90), ("Mail", 60), ("Wiki", 15)]) }
-
-// Examples are left as they were found, so that a test can compare them with its sample.
-pub fn only(property: Property) -> Options { Options { properties: [property], shrink_effort: 0 } }
-
-pub fn measuring(property: Property, allowances: Allowances = Allowances {}) -> Options {
-  Options { properties: [property], allowances, measure: true }
-}
 
 pub fn first_example(card: Scorecard<Int, Int>) -> Example<Int, Int> {
   :broken(example) = card.findings[0].verdict else panic("the property wasn't broken")
