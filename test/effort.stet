@@ -2,44 +2,34 @@
 // their moves are offered, the wait has to be in line with the effort. It's measured against
 // ordinary trials of the same size, so it doesn't depend on the machine.
 
-import paradoxes { Bundle, Claimant, Property, Request, Situation, Verdict, probe }
+import paradoxes { Bundle, Property, Request, Situation, Verdict, probe }
+import /tests/helpers/bid { Bid, Terms, bid_used }
 import /tests/helpers/options { only }
+import /tests/helpers/quotas { daily }
 
 const effort = 1_000
 
 // Which of its bundle's splits a request offers.
 type Offer = every_split | first_split | last_split | only_if_large
 
-data Bid { wants: Bundle, offer: Offer }
+// A request's only lies are its simpler forms.
+Offer is Terms {
+  fn lies(self, wants: Bundle, _rivals: [Bid<Offer>]) -> List<Bundle> { wants.simpler() }
+  fn lies_about(self, _wants: Bundle, _good: Str) -> List<Bundle> { [] }
 
-Bid is Request {
-  // Its only lies are its simpler forms.
-  fn misstatements(self, _rivals: [Bid]) -> List<Bid> { @simpler() }
-
-  fn splits(self) -> List<(Bid, Bid)> {
-    all = @wants.splits().map(((kept, moved)) => (@asking_for(kept), @asking_for(moved)))
-    match @offer {
+  fn parts(self, wants: Bundle) -> List<(Bundle, Bundle)> {
+    all = wants.splits()
+    match self {
       :every_split => all
       :first_split => all.first_items(1)
       :last_split => all.last_items(1)
-      :only_if_large => all.filter(_ => @wants.amounts.size >= 260)
+      :only_if_large => all.filter(_ => wants.amounts.size >= 260)
     }
   }
-
-  fn simpler(self) -> List<Bid> { @wants.simpler().map(wants => @asking_for(wants)) }
-  fn is_valid(self) -> Bool { @wants.is_valid() }
-  fn named_goods(self) -> List<Text> { @wants.named_goods() }
-  fn without_goods(self, goods: Set<Text>) -> Bid { @asking_for(@wants.without_goods(goods)) }
-}
-
-fn Bid.asking_for(self, wants: Bundle) -> Bid { Bid { wants, offer: @offer } }
-
-fn daily(hours: Int) -> Bundle {
-  Bundle { amounts: Map.of(List.filled_by(365, at => "{at}"), day => (day, hours)) }
 }
 
 // Meets each request on the open days, unless that's more than the cap. Then it gives nothing.
-fn within_cap(year: Situation<Bundle, Bid>, open: Set<Text>, cap: Int) -> List<Bundle> {
+fn within_cap(year: Situation<Bundle, Bid<Offer>>, open: Set<Text>, cap: Int) -> List<Bundle> {
   var left = year.supply
   year.claimants.map(who => {
     var share = Bundle {}
@@ -53,21 +43,17 @@ fn within_cap(year: Situation<Bundle, Bid>, open: Set<Text>, cap: Int) -> List<B
   })
 }
 
-fn hours_used(who: Claimant<Bid>, share: Bundle) -> Int {
-  share.amounts.map((day, hours) => min(hours, who.request.wants.amount(day))).sum()
-}
-
 data Case { property: Property, offer: Offer, open_one_day_in: Int, cap: Int, most_days: Size }
 
-fn Case.timed(self, shrink_effort: Size) -> (Verdict<Bundle, Bid>, Duration) {
-  bid = Bid { wants: daily(7), offer: @offer }
+fn Case.timed(self, allowed_effort: Size) -> (Verdict<Bundle, Bid<Offer>>, Duration) {
+  bid = Bid { wants: daily(365, 7), terms: @offer }
   open = Set.of(bid.wants.goods().chunks(@open_one_day_in).map(days => days[0]))
   began = Clock.monotonic()
   card = probe(
     year => within_cap(year, open, @cap),
-    [Situation(daily(14), [("Ann", bid), ("Bo", bid)])],
-    hours_used,
-    only(@property, effort: shrink_effort),
+    [Situation(daily(365, 14), [("Ann", bid), ("Bo", bid)])],
+    bid_used,
+    only(@property, effort: allowed_effort),
   )
 
   (card.verdict(@property), Clock.monotonic() - began)

@@ -1,43 +1,18 @@
 // Requests of the user's own that hold a bundle, and have limits that a bundle hasn't.
 
-import paradoxes { Bundle, Claimant, Request, Situation, Verdict, probe }
+import paradoxes { Bundle, Request, Situation, Verdict, probe }
+import ./helpers/bid { Bid, Terms, bid_used, quotas_of }
 import ./helpers/options { only }
-import ./helpers/quotas { Quotas, amount_used, daily, days_in, shifts, units, up_to_equal_parts }
+import ./helpers/quotas { daily, days_in, shifts, units, up_to_equal_parts }
 
-// It varies just as its bundle does, but has to ask for at least 4 in all.
-data Bid { wants: Bundle }
+data AtLeastFour {}
 
-Bid is Request {
-  fn misstatements(self, rivals: [Bid]) -> List<Bid> {
-    @wants.misstatements(rivals.map(rival => rival.wants)).map(wants => Bid { wants })
-  }
-
-  fn splits(self) -> List<(Bid, Bid)> {
-    @wants.splits().map(((kept, moved)) => (Bid { wants: kept }, Bid { wants: moved }))
-  }
-
-  fn simpler(self) -> List<Bid> { @wants.simpler().map(wants => Bid { wants }) }
-  fn is_valid(self) -> Bool { @wants.is_valid() and units(@wants) >= 4 }
-  fn named_goods(self) -> List<Text> { @wants.named_goods() }
-
-  fn also_asking_for(self, good: Str) -> List<Bid> {
-    @wants.also_asking_for(good).map(wants => Bid { wants })
-  }
-
-  fn without_goods(self, goods: Set<Text>) -> Bid { Bid { wants: @wants.without_goods(goods) } }
-}
-
-fn quotas_of<R>(week: Situation<Bundle, R>, wants: fn(R) -> Bundle) -> Quotas {
-  claimants = week.claimants.map(who => Claimant { name: who.name, request: wants(who.request) })
-  Situation { supply: week.supply, claimants }
-}
-
-fn shifts_used(name: Text, wants: Bundle, share: Bundle) -> Int {
-  amount_used(Claimant { name, request: wants }, share)
+AtLeastFour is Terms {
+  fn allows(self, wants: Bundle) -> Bool { units(wants) >= 4 }
 }
 
 test "a bid for at least 4 is never split into smaller ones" {
-  bid = Bid { wants: shifts(4, 4) }
+  bid = Bid { wants: shifts(4, 4), terms: AtLeastFour {} }
   [trusting, strict] = [false, true].map(
     is_strict => probe(
       week => {
@@ -45,10 +20,10 @@ test "a bid for at least 4 is never split into smaller ones" {
           panic("a bid isn't valid")
         }
 
-        up_to_equal_parts(quotas_of(week, each => each.wants))
+        up_to_equal_parts(quotas_of(week))
       },
       [Situation(shifts(3, 3), [("Ann", bid), ("Bo", bid)])],
-      (who, share) => shifts_used(who.name, who.request.wants, share),
+      bid_used,
       only(:no_gain_from_splitting),
     )
   ) else never
@@ -62,30 +37,23 @@ test "a bid for at least 4 is never split into smaller ones" {
 }
 
 // Staff choose how to spread their shifts, but not how many they work.
-data Spread { wants: Bundle }
+data SameTotal {}
 
-Spread is Request {
-  fn misstatements(self, rivals: [Spread]) -> List<Spread> {
-    @with_same_total(@wants.misstatements(rivals.map(rival => rival.wants)))
+SameTotal is Terms {
+  fn lies(self, wants: Bundle, rivals: [Spread]) -> List<Bundle> {
+    wants.misstatements(rivals.map(rival => rival.wants)).filter(lie => units(lie) == units(wants))
   }
 
-  fn splits(self) -> List<(Spread, Spread)> { [] }
-  fn simpler(self) -> List<Spread> { @wants.simpler().map(wants => Spread { wants }) }
-  fn is_valid(self) -> Bool { @wants.is_valid() }
-  fn named_goods(self) -> List<Text> { @wants.named_goods() }
-
-  fn also_asking_for(self, good: Str) -> List<Spread> {
-    @with_same_total(@wants.also_asking_for(good))
+  fn lies_about(self, wants: Bundle, good: Str) -> List<Bundle> {
+    wants.also_asking_for(good).filter(lie => units(lie) == units(wants))
   }
 
-  fn without_goods(self, goods: Set<Text>) -> Spread {
-    Spread { wants: @wants.without_goods(goods) }
-  }
+  fn parts(self, _wants: Bundle) -> List<(Bundle, Bundle)> { [] }
 }
 
-fn Spread.with_same_total(self, lies: [Bundle]) -> List<Spread> {
-  lies.filter(lie => units(lie) == units(@wants)).map(wants => Spread { wants })
-}
+type Spread = Bid<SameTotal>
+
+fn spread(wants: Bundle) -> Spread { Bid { wants, terms: SameTotal {} } }
 
 // Shares out each good in proportion to the requests for it, even if it isn't scarce.
 fn always_in_proportion(week: Situation<Bundle, Spread>) -> List<Bundle> {
@@ -101,18 +69,14 @@ fn always_in_proportion(week: Situation<Bundle, Spread>) -> List<Bundle> {
 }
 
 fn verdict_on_lying(sample: Situation<Bundle, Spread>) -> Verdict<Bundle, Spread> {
-  probe(
-    always_in_proportion,
-    [sample],
-    (who, share) => shifts_used(who.name, who.request.wants, share),
-    only(:no_gain_from_lying),
-  ).verdict(:no_gain_from_lying)
+  card = probe(always_in_proportion, [sample], bid_used, only(:no_gain_from_lying))
+  card.verdict(:no_gain_from_lying)
 }
 
 test "staff who can only move their shifts are never shown asking for more of them" {
   sample = Situation(shifts(10, 10), [
-    ("Ann", Spread { wants: shifts(5, 5) }),
-    ("Bo", Spread { wants: Bundle([("early", 10)]) }),
+    ("Ann", spread(shifts(5, 5))),
+    ("Bo", spread(Bundle([("early", 10)]))),
   ])
 
   :broken(example) = verdict_on_lying(sample) else panic("moving shifts to early pays")
@@ -122,10 +86,8 @@ test "staff who can only move their shifts are never shown asking for more of th
 }
 
 test "among many days, just the two that such a lie needs stay" {
-  sample = Situation(daily(40, 10), [
-    ("Ann", Spread { wants: daily(40, 5) }),
-    ("Bo", Spread { wants: Bundle([("d1", 10)]) }),
-  ])
+  sample =
+    Situation(daily(40, 10), [("Ann", spread(daily(40, 5))), ("Bo", spread(Bundle([("d1", 10)])))])
 
   :broken(example) = verdict_on_lying(sample) else panic("moving shifts to d1 pays")
   :lie(liar, lie) = example.change else panic("it's a lie")

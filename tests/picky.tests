@@ -3,48 +3,35 @@
 
 import paradoxes { Bundle, Change, Claimant, Options, Request, Scorecard, Situation, probe }
 import random
-import ./helpers/quotas { Quotas, amount_used, days, in_proportion, up_to_equal_parts }
-import ./helpers/rules { equal_parts }
+import ./helpers/bid { Bid, Terms, bid_used, quotas_of }
+import ./helpers/quotas { days, in_proportion, up_to_equal_parts }
 
-// It varies as its bundle does, but its seed makes one bundle in three invalid, and withholds one
-// lie or split in three. Which lies those are depends on the rivals too.
-data Picky { wants: Bundle, seed: Int }
+// The seed makes one bundle in three invalid, and withholds one lie or split in three. Which lies
+// those are depends on the rivals too.
+data Whims { seed: Int }
 
-// Some are all printed alike, so that can't be what tells them apart.
-Picky is Shown {
-  fn text(self) -> Text {
-    if @seed % 4 == 0 { "a bid" } else { @wants.text() }
-  }
-}
+type Picky = Bid<Whims>
 
-Picky is Request {
-  fn misstatements(self, rivals: [Picky]) -> List<Picky> {
-    @asking_for_each(@wants.misstatements(rivals.map(rival => rival.wants)))
-      .filter(lie => not rules_out(@seed, "{@wants} to {lie.wants} against {rivals}"))
+Whims is Terms {
+  fn allows(self, wants: Bundle) -> Bool { not rules_out(@seed, "{wants}") }
+
+  fn lies(self, wants: Bundle, rivals: [Picky]) -> List<Bundle> {
+    wants.misstatements(rivals.map(rival => rival.wants))
+      .filter(lie => not rules_out(@seed, "{wants} to {lie} against {rivals}"))
   }
 
-  fn splits(self) -> List<(Picky, Picky)> {
-    @wants.splits()
-      .filter(parts => not rules_out(@seed, "{parts}"))
-      .map(((kept, moved)) => (@asking_for(kept), @asking_for(moved)))
+  fn lies_about(self, wants: Bundle, good: Str) -> List<Bundle> {
+    wants.also_asking_for(good).filter(lie => not rules_out(@seed, "{wants} to {lie}"))
   }
 
-  fn simpler(self) -> List<Picky> { @asking_for_each(@wants.simpler()) }
-  fn is_valid(self) -> Bool { @wants.is_valid() and not rules_out(@seed, "{@wants}") }
-  fn named_goods(self) -> List<Text> { @wants.named_goods() }
-
-  fn also_asking_for(self, good: Str) -> List<Picky> {
-    @asking_for_each(@wants.also_asking_for(good))
-      .filter(lie => not rules_out(@seed, "{@wants} to {lie.wants}"))
+  fn parts(self, wants: Bundle) -> List<(Bundle, Bundle)> {
+    wants.splits().filter(parts => not rules_out(@seed, "{parts}"))
   }
 
-  fn without_goods(self, goods: Set<Text>) -> Picky { @asking_for(@wants.without_goods(goods)) }
-}
-
-fn Picky.asking_for(self, wants: Bundle) -> Picky { Picky { wants, seed: @seed } }
-
-fn Picky.asking_for_each(self, bundles: [Bundle]) -> List<Picky> {
-  bundles.map(wants => @asking_for(wants))
+  // Some are all printed alike, so that can't be what tells them apart.
+  fn wording(self, wants: Bundle) -> Text {
+    if @seed % 4 == 0 { "a bid" } else { wants.text() }
+  }
 }
 
 fn rules_out(seed: Int, what: Str) -> Bool {
@@ -60,8 +47,9 @@ type Week = Situation<Bundle, Picky>
 fn random_week(edit rng: random.Rng) -> Week {
   goods = days(rng.between(2, 6))
   claimants = List.filled_by(rng.between(2, 3), at => {
-    var request = Picky { wants: random_bundle(edit rng, goods), seed: rng.below(1_000) }
-    while not request.is_valid() { request.seed += 1 }
+    wants = random_bundle(edit rng, goods)
+    var request = Bid { wants, terms: Whims { seed: rng.below(1_000) } }
+    while not request.is_valid() { request.terms.seed += 1 }
     Claimant { name: "Team {at}", request }
   })
 
@@ -74,10 +62,10 @@ fn random_bundle(edit rng: random.Rng, goods: [Text]) -> Bundle {
 
 type Policy = equal_parts | proportion | overdraft
 
-fn plain_claimant(who: Claimant<Picky>) -> Claimant<Bundle> {
+fn valid_bid_used(who: Claimant<Picky>, share: Bundle) -> Int {
   require who.request.is_valid()
 
-  Claimant { name: who.name, request: who.request.wants }
+  bid_used(who, share)
 }
 
 // The rule and the valuation both panic on a request that isn't valid.
@@ -86,7 +74,8 @@ fn probe_week(seed: Int) -> Scorecard<Bundle, Picky> {
   (sample, policy) = (random_week(edit rng), Policy.all[rng.below(3)])
   probe(
     week => {
-      quotas = Quotas { supply: week.supply, claimants: week.claimants.map(plain_claimant) }
+      if not week.claimants.all(who => who.request.is_valid()) { panic("a request isn't valid") }
+      quotas = quotas_of(week)
       match policy {
         :equal_parts => up_to_equal_parts(quotas)
         :proportion => in_proportion(quotas)
@@ -94,7 +83,7 @@ fn probe_week(seed: Int) -> Scorecard<Bundle, Picky> {
       }
     },
     [sample],
-    (who, share) => amount_used(plain_claimant(who), share),
+    valid_bid_used,
     Options { shrink_effort: 1_000, measure: rng.below(2) == 0 },
   )
 }

@@ -26,7 +26,11 @@ pub fn alike<R: Owned + Copy>(supply: Bundle, count: Size, request: R) -> Situat
 }
 
 pub fn amount_used(team: Claimant<Bundle>, share: Bundle) -> Int {
-  share.amounts.map((day, amount) => min(amount, team.request.amount(day))).sum()
+  units_wanted(share, team.request)
+}
+
+pub fn units_wanted(share: Bundle, wants: Bundle) -> Int {
+  share.amounts.map((day, amount) => min(amount, wants.amount(day))).sum()
 }
 
 pub fn up_to_equal_parts(quotas: Quotas) -> List<Bundle> {
