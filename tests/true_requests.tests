@@ -1,11 +1,15 @@
 // A valuation may look needs up by name. Shrinking can't change those, so it mustn't pass off
 // another request as the truth.
 
-import paradoxes { Claimant, Situation, probe }
+import paradoxes { Bundle, Claimant, Options, Ranking, Request, Situation, probe }
+import /src/goods { Goods }
+import ./helpers/erratic { World }
 import ./helpers/options { only }
+import ./helpers/plain { Numbered, range }
 import ./helpers/rules {
-  Budget, budget, first_come, first_example, in_cents, more_is_better, up_to_request,
+  Budget, Refused, budget, first_come, first_example, in_cents, more_is_better, up_to_request,
 }
+import ./helpers/worlds { bundles, one_good, plain_claimant, rankings, scene_of, situation_of }
 
 // Grants each request, up to an equal part. Its one fault is that it cuts 40 to 45 down to 30.
 fn with_a_dip(situation: Budget) -> List<Int> {
@@ -54,4 +58,51 @@ test "if no need is looked up, their examples are as small as can be" {
   options = only(each(:no_envy, :no_gain_from_lying))
   small = first_example(probe(in_cents, [teams()], up_to_request, options)).before.situation
   expect small.claimants.size == 2 and small.supply == 1
+}
+
+test "if needs are looked up by name, whoever envies or lies starts from the truth" (seed: u32) {
+  expect_true_starts(seed, _ => true)
+}
+
+test "that holds whichever others are valued by their requests" (seed: u32, is_known: [Bool; 8]) {
+  expect_true_starts(seed, at => is_known[at])
+}
+
+test "it holds in many worlds where just one is valued by their request" {
+  (seed, other) = (each(0..60), each(0..2))
+  expect_true_starts(seed, at => at != other)
+}
+
+// `is_known` says whether the needs of the claimant at a position are looked up by name.
+fn expect_true_starts(seed: Int, is_known: fn(Int) -> Bool) {
+  expect_true_start<Int, Int>(one_good(seed), is_known)
+  expect_true_start<Bundle, Bundle>(bundles(seed), is_known)
+  expect_true_start<Bundle, Ranking>(rankings(seed), is_known)
+}
+
+fn expect_true_start<G: Goods + Numbered, R: Request + Numbered>(
+  world: World,
+  is_known: fn(Int) -> Bool,
+) {
+  claimants = world.samples[0].claimants
+  known = range(0, claimants.size).filter(is_known).map(at => claimants[at])
+  truths = Map.of(known, who => (who.name, who))
+  card = probe(
+    situation => {
+      shares = world.shares(scene_of(situation)) else fail Refused {}
+      shares.map(share => G.of_numbers(share))
+    },
+    [situation_of<G, R>(world, world.samples[0])],
+    (who, share) => {
+      if claimants.all(each => each.name != who.name) { panic("a stranger") }
+      world.worth(truths.get(who.name) else plain_claimant(who), share.numbers())
+    },
+    Options { properties: [:no_envy, :no_gain_from_lying], shrink_effort: 300 },
+  )
+
+  for finding in card.findings {
+    :broken(example) = finding.verdict else continue
+    who = plain_claimant(example.before.situation.claimants[example.subject])
+    if truths.get(who.name) is some(truth) { expect who == truth }
+  }
 }

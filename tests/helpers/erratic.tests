@@ -1,6 +1,6 @@
 // Rules that follow no principle, for comparing probes with plain definitions.
 
-import paradoxes { Allowances, Claimant, Situation }
+import paradoxes { Allowances, Claimant, Property, Situation }
 import random
 import ./plain { Kind, Numbers, range }
 
@@ -129,4 +129,47 @@ pub fn World.worth(self, who: Claimant<Numbers>, share: Numbers) -> Int {
 
     -(share[good] - ideal).abs()
   })
+}
+
+// Returns none if the rule refuses, or its shares are impossible.
+pub fn World.outcome(self, scene: Scene) -> List<Numbers>? {
+  shares = try @shares(scene)
+  if shares.size != scene.claimants.size { return none }
+  for good, amount in scene.supply {
+    if shares.any(share => share[good] < 0) or shares.sum(share => share[good]) > amount {
+      return none
+    }
+  }
+
+  shares
+}
+
+pub fn World.possible_shares(self, scene: Scene) -> List<Numbers> {
+  @outcome(scene) else panic("only possible shares are evidence")
+}
+
+// Includes the share of a twin.
+pub fn World.share_of(self, name: Str, scene: Scene) -> Numbers {
+  var total = scene.supply.map(_ => 0)
+  for at, share in @possible_shares(scene) {
+    if not scene.claimants[at].name.starts_with(name) { continue }
+    for good, amount in share { total[good] += amount }
+  }
+
+  total
+}
+
+pub fn World.value_in(self, who: Claimant<Numbers>, scene: Scene) -> Int {
+  @worth(who, @share_of(who.name, scene))
+}
+
+pub fn World.allowance_for(self, property: Property) -> Int {
+  match property {
+    :no_envy => @allowances.envy
+    :no_favoritism => @allowances.tie_breaking
+    :no_gain_from_lying => @allowances.lying
+    :no_gain_from_splitting => @allowances.splitting
+    :no_loss_from_departure => @allowances.departure
+    :no_loss_from_more => @allowances.more_supply
+  }
 }
