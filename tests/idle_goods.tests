@@ -1,6 +1,6 @@
 // Goods that play no part in a paradox leave its example.
 
-import paradoxes { Claimant, Example, Options, Request, Situation, probe }
+import paradoxes { Claimant, Example, Options, Property, Request, Situation, probe }
 import random
 import /src/bundle { Bundle }
 import /src/ranking { Ranking }
@@ -8,6 +8,7 @@ import ./helpers/clusters { runs, whole_jobs }
 import ./helpers/erratic { Scene, World }
 import ./helpers/options { only }
 import ./helpers/plain { Numbered, Numbers }
+import ./helpers/plain_properties { is_unexcused }
 import ./helpers/quotas { alike, amount_used, daily, days, days_in, in_proportion, with_days }
 import ./helpers/rosters { best_shift, first_choices_first }
 import ./helpers/rules { Refused }
@@ -198,7 +199,7 @@ fn expect_no_idle_goods<R: Padded + Equal>(world: World) {
 
   for finding in card.findings {
     :broken(example) = finding.verdict else continue
-    expect_real(world, example)
+    expect_paradox(world, finding.property, example)
     var needed = lone_days(example.before.situation).union(lone_days(example.after.situation))
     if example.change is :split(at, kept, _) {
       needed.extend(example.before.situation.claimants[at].request.goods_dealt_in_turn(kept))
@@ -217,7 +218,12 @@ fn parts_of<R: Request>(situation: Situation<Bundle, R>) -> List<Text> {
   situation.claimants.map(who => "{who.request}") + ["{situation.supply}"]
 }
 
-fn expect_real<R: Padded + Equal>(world: World, example: Example<Bundle, R>) {
+// The model's `expect_real` can't be used, since it knows nothing of days.
+fn expect_paradox<R: Padded + Equal>(
+  world: World,
+  property: Property,
+  example: Example<Bundle, R>,
+) {
   for outcome in [example.before, example.after] {
     expect shares_in(world, outcome.situation) == outcome.shares
   }
@@ -228,12 +234,7 @@ fn expect_real<R: Padded + Equal>(world: World, example: Example<Bundle, R>) {
   effect = example.effects[example.subject]
   after = effect.after else panic("the subject stays")
   gain = worth_in(world, who, after.share) - worth_in(world, who, effect.before.share)
-  expect match example.change {
-    :compare(_, _) => gain > world.allowances.envy
-    :reorder(_) => gain.abs() > world.allowances.tie_breaking
-    :enlarge(_) | :leave(_) => gain < 0
-    :lie(_, _) | :split(_, _, _) => gain > 0
-  }
+  expect is_unexcused(world, property, gain)
 }
 
 fn shares_in<R: Padded>(world: World, situation: Situation<Bundle, R>) -> List<Bundle>? {

@@ -4,7 +4,9 @@ import paradoxes { Bundle, Options, Property, Ranking, Request, Scorecard }
 import /src/goods { Goods }
 import ./helpers/erratic { Scene, World }
 import ./helpers/plain { Numbered, range }
-import ./helpers/plain_properties { is_reordering, largest_sizes, promised_trials }
+import ./helpers/plain_properties {
+  is_reordering, judged_count, largest_sizes, promised_trials, shuffles, trials_by_sample,
+}
 import ./helpers/witness { Onlooker, Witness, trial_count, witnessed_probe }
 import ./helpers/worlds { bundles, one_good, probe_world, rankings }
 
@@ -81,26 +83,22 @@ fn expect_agreement<G: Goods + Numbered, R: Request + Numbered>(world: World) {
 // Given all that the rule was asked after the samples, checks the verdict on one property.
 fn expect_trials<G: Goods, R>(world: World, card: Scorecard<G, R>, asked: [Scene]) {
   finding = card.findings[0]
+  property = finding.property
   expect finding.skipped == asked.count(scene => world.outcome(scene) is none)
   reported = trial_count(finding.verdict) else return
 
-  var made = 0, looks = 0
-  for sample in world.samples {
+  var judged = 0
+  for at, trials in trials_by_sample(world, property, asked) {
+    sample = world.samples[at]
     if world.outcome(sample) is none { continue }
 
-    size = sample.claimants.size
-    promised = promised_trials(world, finding.property, sample)
-    shuffles = if finding.property == :no_favoritism and size > 6 { 500 } else { 0 }
-    trials = asked[made..made + promised.size + shuffles]
-    made += trials.size
-    looks += size * (size - 1)
     expect Set.of(trials).size == trials.size and not trials.has(sample)
-    expect Set.of(trials).has_all(Set.of(promised))
-    expect shuffles == 0 or trials.all(trial => is_reordering(sample, trial))
-    expect largest_sizes(world, finding.property, sample, trials)
-      .all(largest => largest <= world.allowance_for(finding.property))
+    expect Set.of(trials).has_all(Set.of(promised_trials(world, property, sample)))
+    expect shuffles(property, sample) == 0 or trials.all(trial => is_reordering(sample, trial))
+    expect largest_sizes(world, property, sample, trials)
+      .all(largest => largest <= world.allowance_for(property))
+    judged += judged_count(world, property, sample, trials)
   }
 
-  expect made == asked.size
-  expect reported == if finding.property == :no_envy { looks } else { made - finding.skipped }
+  expect reported == judged
 }

@@ -6,7 +6,7 @@ import paradoxes {
 import /src/goods { Goods }
 import ./helpers/erratic { Scene, World }
 import ./helpers/plain { Numbered }
-import ./helpers/plain_properties { is_reordering, largest_sizes, promised_trials }
+import ./helpers/plain_properties { is_reordering, judged_count, largest_sizes, trials_by_sample }
 import ./helpers/witness { Onlooker, Witness, expect_real, witnessed_probe }
 import ./helpers/worlds { bundles, one_good, probe_world, rankings, scene_of }
 
@@ -77,24 +77,20 @@ fn expect_measurements<G: Goods + Numbered + Equal, R: Request + Numbered + Equa
 }
 
 fn plain_readings(world: World, property: Property, asked: [Scene]) -> List<Reading> {
-  var readings = List<Reading>(), made = 0
-  for sample in world.samples {
+  var readings = List<Reading>()
+  for at, trials in trials_by_sample(world, property, asked) {
+    sample = world.samples[at]
     if world.outcome(sample) is none {
       readings.push(Reading { judged: 0, skipped: 0, sizes: none })
       continue
     }
 
-    size = sample.claimants.size
-    shuffles = if property == :no_favoritism and size > 6 { 500 } else { 0 }
-    trials = asked[made..made + promised_trials(world, property, sample).size + shuffles]
-    made += trials.size
     skipped = trials.count(trial => world.outcome(trial) is none)
-    judged = if property == :no_envy { size * (size - 1) } else { trials.size - skipped }
+    judged = judged_count(world, property, sample, trials)
     sizes = largest_sizes(world, property, sample, trials).map(largest => Magnitude(largest))
     readings.push(Reading { judged, skipped, sizes: if judged > 0 { sizes } else { none } })
   }
 
-  expect made == asked.size
   readings
 }
 

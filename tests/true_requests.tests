@@ -7,9 +7,11 @@ import ./helpers/erratic { World }
 import ./helpers/options { only }
 import ./helpers/plain { Numbered, range }
 import ./helpers/rules {
-  Budget, Refused, budget, first_come, first_example, in_cents, more_is_better, up_to_request,
+  Budget, budget, first_come, first_example, in_cents, more_is_better, up_to_request,
 }
-import ./helpers/worlds { bundles, one_good, plain_claimant, rankings, scene_of, situation_of }
+import ./helpers/worlds {
+  bundles, divide, one_good, plain_claimant, rankings, scene_of, situation_of,
+}
 
 // Grants each request, up to an equal part. Its one fault is that it cuts 40 to 45 down to 30.
 fn with_a_dip(situation: Budget) -> List<Int> {
@@ -88,10 +90,7 @@ fn expect_true_start<G: Goods + Numbered, R: Request + Numbered>(
   known = range(0, claimants.size).filter(is_known).map(at => claimants[at])
   truths = Map.of(known, who => (who.name, who))
   card = probe(
-    situation => {
-      shares = world.shares(scene_of(situation)) else fail Refused {}
-      shares.map(share => G.of_numbers(share))
-    },
+    situation => divide<G>(world, scene_of(situation)),
     [situation_of<G, R>(world, world.samples[0])],
     (who, share) => {
       if claimants.all(each => each.name != who.name) { panic("a stranger") }

@@ -5,6 +5,37 @@ import paradoxes { Claimant, Property }
 import ./erratic { Scene, World }
 import ./plain { Numbers, largest_losses, permutations, range, tried_supplies }
 
+// Orders of more than 6 claimants are also shuffled.
+pub fn shuffles(property: Property, sample: Scene) -> Size {
+  if property == :no_favoritism and sample.claimants.size > 6 { 500 } else { 0 }
+}
+
+// Given all that the rule was asked after the samples, returns each sample's trials. One whose own
+// allocation is impossible has none.
+pub fn trials_by_sample(world: World, property: Property, asked: [Scene]) -> List<List<Scene>> {
+  var trials = List<List<Scene>>(), made = 0
+  for sample in world.samples {
+    count = if world.outcome(sample) is none {
+      0
+    } else {
+      promised_trials(world, property, sample).size + shuffles(property, sample)
+    }
+
+    trials.push(asked[made..made + count])
+    made += count
+  }
+
+  expect made == asked.size
+  trials
+}
+
+// How many of a sample's trials are judged. Envy is judged by looks, without asking the rule again.
+pub fn judged_count(world: World, property: Property, sample: Scene, trials: [Scene]) -> Int {
+  size = sample.claimants.size
+  if property == :no_envy { return size * (size - 1) }
+  trials.count(trial => world.outcome(trial) is not none)
+}
+
 // The situations that README.md promises to try, apart from shuffles.
 pub fn promised_trials(world: World, property: Property, sample: Scene) -> List<Scene> {
   var trials = List<Scene>()
@@ -88,6 +119,17 @@ pub fn largest_sizes(world: World, property: Property, sample: Scene, trials: [S
   })
 }
 
+// Whether a gain is a paradox that the property's allowance doesn't excuse. A loss is negative.
+pub fn is_unexcused(world: World, property: Property, gain: Int) -> Bool {
+  size = match property {
+    :no_envy | :no_gain_from_lying | :no_gain_from_splitting => gain
+    :no_favoritism => gain.abs()
+    :no_loss_from_departure | :no_loss_from_more => -gain
+  }
+
+  size > world.allowance_for(property)
+}
+
 // Whether going from one situation to the other breaks the property, for this claimant of the
 // first.
 pub fn breaks(
@@ -99,28 +141,29 @@ pub fn breaks(
 ) -> Bool {
   own = world.worth(who, world.share_of(who.name, before))
   gain = world.worth(who, world.share_of(who.name, after)) - own
+  is_unfair = is_unexcused(world, property, gain)
   parts = after.claimants.filter(claimant => claimant.name.starts_with(who.name))
   only_they_changed = after == replacing(who, parts, before)
   match property {
     :no_envy => before == after
       and world.possible_shares(before)
-        .any(share => world.worth(who, share) > own + world.allowances.envy)
-    :no_favoritism => is_reordering(before, after) and gain.abs() > world.allowances.tie_breaking
+        .any(share => is_unexcused(world, property, world.worth(who, share) - own))
+    :no_favoritism => is_reordering(before, after) and is_unfair
     :no_gain_from_lying => only_they_changed
       and parts is [liar]
       and lies_of(world, who, before).has(liar.request)
-      and gain > world.allowances.lying
+      and is_unfair
     :no_gain_from_splitting => only_they_changed
       and parts is [first, second]
       and world.kind.splits(who.request).has((first.request, second.request))
-      and gain > world.allowances.splitting
+      and is_unfair
     :no_loss_from_departure => parts.size == 1
       and before.claimants.any(leaver => after == without(leaver.name, before))
-      and -gain > world.allowances.departure
+      and is_unfair
     :no_loss_from_more => after.claimants == before.claimants
       and after.supply != before.supply
       and range(0, after.supply.size).all(good => after.supply[good] >= before.supply[good])
-      and -gain > world.allowances.more_supply
+      and is_unfair
   }
 }
 

@@ -10,6 +10,12 @@ pub fn one_good(seed: Int) -> World { World(seed, :amounts, 1) }
 pub fn bundles(seed: Int) -> World { World(seed, :amounts, bundle_size) }
 pub fn rankings(seed: Int) -> World { World(seed, :ranking, bundle_size) }
 
+// The world's rule.
+pub fn divide<G: Numbered + Owned>(world: World, scene: Scene) -> List<G> {
+  shares = world.shares(scene) else fail Refused {}
+  shares.map(share => G.of_numbers(share))
+}
+
 pub fn probe_world<G: Goods + Numbered, R: Request + Numbered>(
   world: World,
   options: Options,
@@ -19,8 +25,7 @@ pub fn probe_world<G: Goods + Numbered, R: Request + Numbered>(
     situation => {
       scene = scene_of(situation)
       watch(scene)
-      shares = world.shares(scene) else fail Refused {}
-      shares.map(share => G.of_numbers(share))
+      divide<G>(world, scene)
     },
     world.samples.map(sample => situation_of<G, R>(world, sample)),
     (who, share) => world.worth(plain_claimant(who), share.numbers()),
