@@ -1,15 +1,15 @@
 // Goods that play no part in a paradox leave its example.
 
-import paradoxes { Claimant, Example, Options, Property, Request, Situation, probe }
+import paradoxes {
+  Bundle, Claimant, Example, Options, Property, Ranking, Request, Situation, probe,
+}
 import random
-import /src/bundle { Bundle }
-import /src/ranking { Ranking }
 import ./helpers/clusters { runs, whole_jobs }
+import ./helpers/conversions { Numbered, Padded }
 import ./helpers/erratic { Scene, World }
 import ./helpers/options { only }
-import ./helpers/plain { Numbered, Numbers }
 import ./helpers/plain_properties { is_unexcused }
-import ./helpers/quotas { alike, amount_used, daily, days, days_in, in_proportion, with_days }
+import ./helpers/quotas { alike, amount_used, daily, days, days_in, in_proportion }
 import ./helpers/rosters { best_shift, first_choices_first }
 import ./helpers/rules { Refused }
 
@@ -115,50 +115,6 @@ test "goods leave a request of the user's own for as long as it stays valid" {
 
   :broken(example) = card.findings[0].verdict else panic("the first gets everything")
   expect example.before.situation.claimants.all(who => who.request.days.size == 2)
-}
-
-// A request can have days mixed in among its goods. A World's rule never sees them.
-trait Padded: Request + Numbered {
-  with_days(self, count: Size, edit rng: random.Rng) -> Self uses nothing
-  core(self) -> Numbers uses nothing
-
-  // If keeping this part deals out the odd units in turn, the goods that have one. Even a day then
-  // plays a part, since it decides who gets the next odd unit.
-  goods_dealt_in_turn(self, _kept: Self) -> List<Text> uses nothing { [] }
-}
-
-Ranking is Padded {
-  fn with_days(self, count: Size, edit rng: random.Rng) -> Ranking {
-    Ranking { goods: if @goods.is_empty() { [] } else { mixed(@goods, count, edit rng) } }
-  }
-
-  fn core(self) -> Numbers {
-    Ranking { goods: @goods.filter(good => not good.starts_with("d")) }.numbers()
-  }
-}
-
-Bundle is Padded {
-  fn with_days(self, count: Size, edit rng: random.Rng) -> Bundle {
-    if @goods().is_empty() { return self }
-    goods = mixed(@amounts.keys(), count, edit rng)
-    Bundle { amounts: Map.of(goods, good => (good, @amounts.get(good) else rng.below(4))) }
-  }
-
-  fn core(self) -> Numbers { @numbers() }
-
-  fn goods_dealt_in_turn(self, kept: Bundle) -> List<Text> {
-    odd = @goods().filter(good => @amount(good) % 2 == 1)
-    extras = odd.map(good => kept.amount(good) - @amount(good) / 2)
-    is_in_turn = odd.size > 1
-      and extras == List.filled_by(odd.size, at => 1 - at % 2)
-      and @goods().all(good => odd.has(good) or 2 * kept.amount(good) == @amount(good))
-    if is_in_turn { odd } else { [] }
-  }
-}
-
-fn mixed(take goods: List<Text>, count: Size, edit rng: random.Rng) -> List<Text> {
-  for day in days(count) { goods.insert(rng.below(goods.size + 1), day) }
-  goods
 }
 
 test "goods that a rule never looks at leave every example, and it stays real" (seed: u32) {

@@ -1,9 +1,9 @@
 // Holds the verdicts and the trials of erratic rules against plain definitions of the properties.
 
 import paradoxes { Bundle, Options, Property, Ranking, Request, Scorecard }
-import /src/goods { Goods }
+import ./helpers/conversions { Goods, Numbered }
 import ./helpers/erratic { Scene, World }
-import ./helpers/plain { Numbered, range }
+import ./helpers/plain { range }
 import ./helpers/plain_properties {
   is_reordering, judged_count, largest_sizes, promised_trials, shuffles, trials_by_sample,
 }

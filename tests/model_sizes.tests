@@ -3,9 +3,8 @@
 import paradoxes {
   Allowances, Bundle, Magnitude, Options, Property, Ranking, Reading, Request, WorstCase,
 }
-import /src/goods { Goods }
+import ./helpers/conversions { Goods, Numbered }
 import ./helpers/erratic { Scene, World }
-import ./helpers/plain { Numbered }
 import ./helpers/plain_properties { is_reordering, judged_count, largest_sizes, trials_by_sample }
 import ./helpers/witness { Onlooker, Witness, expect_real, witnessed_probe }
 import ./helpers/worlds { bundles, one_good, probe_world, rankings, scene_of }

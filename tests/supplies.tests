@@ -3,9 +3,10 @@
 import paradoxes { Bundle, Claimant, Example, Situation, Verdict, probe }
 import random
 import ./helpers/clusters { Cluster, machine, runs, whole_jobs }
+import ./helpers/conversions { Numbered, bundle_size }
 import ./helpers/erratic { random_extras }
 import ./helpers/options { only }
-import ./helpers/plain { Numbered, Numbers, bundle_size, has_loss, tried_supplies }
+import ./helpers/plain { Numbers, has_loss, tried_supplies }
 import ./helpers/quotas { days_in, with_days }
 import ./helpers/rules { Refused }
 

@@ -2,10 +2,10 @@
 // another request as the truth.
 
 import paradoxes { Bundle, Claimant, Options, Ranking, Request, Situation, probe }
-import /src/goods { Goods }
+import ./helpers/conversions { Goods, Numbered }
 import ./helpers/erratic { World }
 import ./helpers/options { only }
-import ./helpers/plain { Numbered, range }
+import ./helpers/plain { range }
 import ./helpers/rules {
   Budget, budget, first_come, first_example, in_cents, more_is_better, up_to_request,
 }

@@ -1,7 +1,8 @@
 // The lies and splits of each built-in request are exactly those of the plain definitions.
 
 import paradoxes { Bundle, Ranking, Request }
-import ./helpers/plain { Kind, Numbered, Numbers, range }
+import ./helpers/conversions { Numbered }
+import ./helpers/plain { Kind, Numbers, range }
 
 type Modest = Int where 0 <= it <= 300
 type Good = Int where 0 <= it <= 6

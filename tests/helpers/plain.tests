@@ -1,50 +1,8 @@
 // Slow, plain definitions of the variations that README.md promises. They work on lists of numbers,
 // and share no code with the package.
 
-import /src/bundle { Bundle }
-import /src/ranking { Ranking }
-
-// An amount of each good, or for a ranking, the positions of its goods in `goods`.
+// An amount of each good, or for a ranking, the numbers of its goods.
 pub type Numbers = List<Int>
-
-const goods: List<Text> = ["early", "late", "night", "split", "on call", "remote", "weekend"]
-
-pub const bundle_size = 3
-
-pub trait Numbered: Copy {
-  numbers(self) -> Numbers uses nothing
-  of_numbers(numbers: Numbers) -> Self uses nothing
-
-  // Means the same, but doesn't name any of these goods that it has none of.
-  without_zeros(self, _among: Numbers) -> Self uses nothing { self }
-}
-
-pub Int is Numbered {
-  fn numbers(self) -> Numbers { [self] }
-  fn of_numbers(numbers: Numbers) -> Int { numbers[0] }
-}
-
-pub Bundle is Numbered {
-  fn numbers(self) -> Numbers { goods[..bundle_size].map(good => @amounts.get(good) else 0) }
-
-  fn of_numbers(numbers: Numbers) -> Bundle {
-    Bundle { amounts: Map.of(range(0, bundle_size), at => (goods[at], numbers[at])) }
-  }
-
-  fn without_zeros(self, among: Numbers) -> Bundle {
-    var terse = self
-    terse.amounts.retain((good, amount) => amount != 0 or among.all(at => goods[at] != good))
-    terse
-  }
-}
-
-pub Ranking is Numbered {
-  fn numbers(self) -> Numbers {
-    @goods.map(good => goods.find(good) else panic("no such good"))
-  }
-
-  fn of_numbers(numbers: Numbers) -> Ranking { Ranking { goods: numbers.map(at => goods[at]) } }
-}
 
 // How the numbers of a request are read. An Int is the amount of just one good.
 pub type Kind = amounts | ranking

@@ -2,9 +2,8 @@
 // what really happened.
 
 import paradoxes { Example, Impossible, Options, Property, Ranking, Request, Scorecard, Verdict }
-import /src/goods { Goods }
+import ./conversions { Goods, Numbered }
 import ./erratic { Scene, World }
-import ./plain { Numbered }
 import ./plain_properties { breaks, is_well_formed, replacing, twins, without }
 import ./worlds { probe_world, scene_of }
 

@@ -1,9 +1,9 @@
 // Probes an erratic world, whose plain numbers stand for the package's own goods and requests.
 
 import paradoxes { Claimant, Options, Request, Scorecard, Situation, probe }
-import /src/goods { Goods }
+import ./conversions { Goods, Numbered, bundle_size }
 import ./erratic { Scene, World }
-import ./plain { Numbered, Numbers, bundle_size, range }
+import ./plain { Numbers, range }
 import ./rules { Refused }
 
 pub fn one_good(seed: Int) -> World { World(seed, :amounts, 1) }
