@@ -19,10 +19,8 @@ None.
 ### Samples and trials
 - A probe fails with `BadSamples` if there are no samples, or one has no claimants, a negative supply, a repeated name, a negative request or a ranking that lists a good twice. The samples and the extra supplies are checked before the rule is run.
 - A sample whose own allocation is impossible gets no trials. When measuring, it keeps its place among the samples, with no sizes.
-- An empty list of properties checks only the samples' allocations.
 - A refused trial, even of an extra supply, doesn't fail the scorecard unless the property is left with no trials.
 - The rule is never asked to divide among nobody.
-- A lie never empties a ranking, or replaces one of its goods with another.
 - A twin is listed right after the claimant who split. A ranking is split into its top and the rest.
 - The split that deals out a bundle's odd units in turn is tried after the claimant's other splits. It adds no trial if it's one of those, or leaves either twin with nothing.
 - Extra supplies are tried after a sample's usual ones, in the order that they're listed.
@@ -30,7 +28,6 @@ None.
 
 ### Shrinking
 - Shrinking stops removing claimants at two, and never empties a supply or a built-in request.
-- Shrinking may stop at a large example when its effort runs out, and the scorecard doesn't say so.
 - The valuation counts as ignoring a claimant's request unless a simpler request, or one without the idle goods, is seen to change their values. Another claimant only takes over an example of envy or lying if their own request is seen to matter in that way.
 - An extra supply only takes part in shrinking an example that was found with it. It loses its idle goods, but its other amounts stay until the usual trials show a loss without it.
 - Idle goods also leave an impossible allocation. They're looked for once more at the end of any shrinking, even if its searches have used up `shrink_effort`.
