@@ -1,6 +1,6 @@
 // Tries one property on all the samples, and makes its finding.
 
-import /paradoxes { Options }
+import ../paradoxes { Options }
 import ./example { Allowances, Example, Valuation }
 import ./goods { Goods }
 import ./measurement { Measurement, Reading, are_all_zero, is_first_largest }

@@ -1,6 +1,6 @@
 // Checks what a user gives the probe, before the rule is run on any of it.
 
-import /paradoxes { BadSamples }
+import ../paradoxes { BadSamples }
 import ./goods { Goods }
 import ./outcome { Claimant, Situation }
 import ./request { Request }
